@@ -1,0 +1,23 @@
+# Notes
+
+## Open questions about the spec
+- **Does equipment with two feeds share the fuse in one of them?** We say yes, since one of its
+  supplies does pass through that fuse. The note marks it "also fed another way".
+- **Is a relay coil "other equipment"?** We say yes. A load that the relay switches doesn't share
+  the coil's fuse, since its own current never passes through it.
+- **May a path run through a second load?** Only if the master marks that load `series`. Otherwise
+  every lamp would be a way to ground for every other.
+- **What if a relay on the sheet has a coil that can't work?** The sheet is refused, since it
+  couldn't show a working circuit.
+- The spec lists no diodes, so every part conducts both ways.
+
+## Rules that must always hold
+1. Every relay contact on a sheet has its coil drawn too.
+2. A contact names the very column that its coil is in, and a coil names the very columns of its
+   contacts on the sheet.
+3. Only connected wires get a junction dot, and wires that aren't connected never look joined.
+4. Other equipment is named as sharing a fuse only when its supply really passes through that
+   fuse, and as sharing a ground point only when its current really returns through it.
+5. A sheet shows every wire and part that can carry the picked circuit's current, once, and
+   nothing else but the circuits that work its relays.
+6. No path needs a switch or a relay to be in two positions at once.
