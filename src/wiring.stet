@@ -1,0 +1,71 @@
+// A vehicle's wiring as a graph. Its nodes are terminals, splices and ground points, and its links
+// are whatever current can flow through between two of them.
+
+// These are positions in a Wiring's lists.
+pub type PartId = Size
+pub type NodeId = Size
+pub type LinkId = Size
+
+// The battery's terminals are always the first two nodes. Its negative one is the chassis.
+pub const positive: NodeId = 0
+pub const chassis: NodeId = 1
+
+pub type Kind = battery | fuse | switch | relay | load | splice | ground
+pub type Symbol = box | lamp | motor | horn | resistor
+
+pub data Part {
+  id: Text,
+  name: Text,
+  kind: Kind,
+  positions: List<Text> = [],  // A switch or a relay rests in the first of these.
+}
+
+// A splice or a ground point is a single node, whose terminal is "".
+pub data Node { part: PartId, terminal: Text }
+
+pub data Contact {
+  closed_in: List<Int>,  // These index its part's positions.
+  coil: LinkId?,         // This is none in a switch.
+}
+
+// Another load's current may run through one that `is_series`.
+pub data Load { symbol: Symbol, is_series: Bool }
+
+pub type Role =
+  | wire(Text)  // with its colour and size
+  | fuse(Text)  // with its rating
+  | contact(Contact)
+  | coil
+  | load(Load)
+  | ground  // from a ground point to the chassis
+
+pub data Link { a: NodeId, b: NodeId, role: Role }
+
+pub data Wiring {
+  vehicle: Text = "",
+  parts: List<Part> = [],  // The battery is first.
+  nodes: List<Node> = [],
+  links: List<Link> = [],
+  battery_grounds: List<PartId> = [],  // The ground points that the battery is strapped to.
+}
+
+// Whether this is something that current works, and not just something that carries it.
+pub fn Link.is_equipment(self) -> Bool { @role is :coil | :load(_) }
+
+// The part that a link is inside. A wire isn't inside any, so don't ask about one.
+pub fn Wiring.part_of(self, link: LinkId) -> read Part { @parts[@nodes[@links[link].a].part] }
+
+// All the loads and relay coils, in the order that they were listed.
+pub fn Wiring.equipment(self) -> List<LinkId> {
+  var found = List<LinkId>()
+  for id, link in @links {
+    if link.is_equipment() { found.push(id) }
+  }
+
+  found
+}
+
+// Such as "H1 Horn", or just "H1" if it has no name.
+pub fn Part.title(self) -> Text {
+  if @name.is_empty() { @id } else { "{@id} {@name}" }
+}
