@@ -69,3 +69,19 @@ pub fn Wiring.equipment(self) -> List<LinkId> {
 pub fn Part.title(self) -> Text {
   if @name.is_empty() { @id } else { "{@id} {@name}" }
 }
+
+pub fn Link.touches(self, node: NodeId) -> Bool { @a == node or @b == node }
+
+pub fn Link.other_end(self, node: NodeId) -> NodeId {
+  if node == @a { @b } else { @a }
+}
+
+// For each node that any of these links touches, the ones that do.
+pub fn Wiring.links_by_node(self, links: [LinkId]) -> Map<NodeId, List<LinkId>> {
+  var by_node = Map<NodeId, List<LinkId>>()
+  for link in links {
+    for node in [@links[link].a, @links[link].b] { by_node.get_or_insert(node, []).push(link) }
+  }
+
+  by_node
+}
