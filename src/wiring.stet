@@ -55,14 +55,22 @@ pub fn Link.is_equipment(self) -> Bool { @role is :coil | :load(_) }
 // The part that a link is inside. A wire isn't inside any, so don't ask about one.
 pub fn Wiring.part_of(self, link: LinkId) -> read Part { @parts[@nodes[@links[link].a].part] }
 
-// All the loads and relay coils, in the order that they were listed.
-pub fn Wiring.equipment(self) -> List<LinkId> {
+pub fn Wiring.links_where(self, is_wanted: fn(Link) -> Bool) -> List<LinkId> {
   var found = List<LinkId>()
   for id, link in @links {
-    if link.is_equipment() { found.push(id) }
+    if is_wanted(link) { found.push(id) }
   }
 
   found
+}
+
+// All the loads and relay coils, in the order that they were listed.
+pub fn Wiring.equipment(self) -> List<LinkId> { @links_where(link => link.is_equipment()) }
+
+// The name that the wiring list gives a node, such as K1.87 or G101.
+pub fn Wiring.node_name(self, node: NodeId) -> Text {
+  Node { part, terminal } = @nodes[node]
+  if terminal.is_empty() { @parts[part].id } else { "{@parts[part].id}.{terminal}" }
 }
 
 // Such as "H1 Horn", or just "H1" if it has no name.

@@ -1,0 +1,117 @@
+// Small random vehicles, and a slow model of their paths that shares no code with the tracer.
+import random
+import ./reader
+import ./wiring { Load, Wiring }
+
+pub fn read_car(text: Str) -> Wiring {
+  reader.read_wiring(text) catch e { panic("line {e.line else 0}: {e.message}") }
+}
+
+// In `ends`, each terminal is followed by the splice that it's wired to. That's a high one, a
+// lower one, a grounded one or any at all.
+table Sample       | keyword: Str | details: Str                    | ends: Str {
+  fuse             | "fuse"       | "10A"                           | "1=high 2=lower"
+  stray_fuse       | "fuse"       | "5A"                            | "1=any 2=any"
+  switch           | "switch"     | ""                              | "1=high 2=lower"
+  stray_switch     | "switch"     | ""                              | "1=any 2=any"
+  changeover       | "switch"     | "a: 1-2 b: 1-3"                 | "1=lower 2=high 3=any"
+  ganged           | "switch"     | "off: a: 1-2 b: 1-2 3-4 c: 1-4" | "1=high 2=lower 3=any 4=any"
+  relay            | "relay"      | ""                              | "30=high 87=lower 86=high 85=ground"
+  changeover_relay | "relay"      | ""                              | "30=lower 87=high 87a=any 86=high 85=any"
+  lamp             | "load"       | "lamp"                          | "1=lower 2=ground"
+  horn             | "load"       | "horn"                          | "1=high 2=ground"
+  motor            | "load"       | "motor"                         | "1=lower 2=any"
+  resistor         | "load"       | "resistor series"               | "1=high 2=any"
+}
+
+// Parts wired to a few splices at random, so that there are loops, bridges and back feeds.
+pub fn random_list(seed: u64) -> Text {
+  var rng = random.new(seed)
+  var text = "battery B\nground G1\nground G2\nwire B.+ J0\nwire J5 G1 BK 1\nwire J6 G2\n"
+  for i in 0..7 { text.add("splice J{i}\n") }
+  if rng.below(4) == 0 { text.add("wire G1 G2\n") }
+  for i in 0..5 + rng.below(8) {
+    sample = if i < 2 { Sample.fuse } else { Sample.all[rng.below(Sample.all.size)] }
+    high = if i < 2 { 0 } else { rng.below(4) }
+    lower = high + 1 + rng.below(min(2, 4 - high))
+    text.add("{sample.keyword} P{i} \"Part number {i}\" {sample.details}\n")
+    for end in sample.ends.words() {
+      (terminal, some(place)) = end.cut('=') else panic("each end has a place")
+      splice = match place {
+        "high" => high
+        "lower" => lower
+        "ground" => 5 + rng.below(2)
+        else => rng.below(7)
+      }
+
+      text.add("wire P{i}.{terminal} J{splice} RD 1.5\n")
+    }
+  }
+
+  text
+}
+
+// The nodes that wires, fuses and ground points alone join to `start`.
+fn solidly_joined(car: Wiring, start: Int) -> List<Int> {
+  var joined: List<Int> = [start]
+  for _ in car.nodes {
+    for link in car.links {
+      if link.role is :wire(_) | :fuse(_) | :ground and (joined.has(link.a) or joined.has(link.b)) {
+        for node in [link.a, link.b] { _ = joined.push_unique(node) }
+      }
+    }
+  }
+
+  joined
+}
+
+pub fn is_shorted(car: Wiring) -> Bool { solidly_joined(car, 0).has(1) }
+
+// The links before a load, and those after it.
+pub data ModelPath { supply: List<Int>, load: Int, ground: List<Int> }
+
+pub fn ModelPath.links(self) -> List<Int> { @supply + [@load] + @ground }
+
+// Every working path of every load and coil, by trying every way from the battery to the chassis.
+pub fn model_paths(car: Wiring) -> List<ModelPath> {
+  live = solidly_joined(car, 0)
+  grounded = solidly_joined(car, 1)
+  var found = List<ModelPath>(), walks: List<(List<Int>, List<Int>)> = [([0], [])]
+  while walks.pop() is some((nodes, links)) {
+    blockers =
+      links.filter(id => car.links[id].role is :coil | :load(Load { is_series: false, .. }))
+    if blockers.size > 1 or not can_all_close(car, links) { continue }
+
+    at = nodes[nodes.size - 1]
+    if at != 1 {
+      for id, link in car.links {
+        for (near, far) in [(link.a, link.b), (link.b, link.a)] {
+          if near == at and not nodes.has(far) { walks.push((nodes + [far], links + [id])) }
+        }
+      }
+
+      continue
+    }
+
+    for i, id in links {
+      if car.links[id].role is :coil | :load(_)
+          and blockers.all(blocker => blocker == id)
+          and not nodes[..i + 1].any(node => grounded.has(node))
+          and not nodes[i + 1..].any(node => live.has(node)) {
+        found.push(ModelPath { supply: links[..i], load: id, ground: links[i + 1..] })
+      }
+    }
+  }
+
+  found
+}
+
+fn can_all_close(car: Wiring, links: [Int]) -> Bool {
+  links.all(first => {
+    :contact(contact) = car.links[first].role else return true
+    contact.closed_in.any(position => links.all(second => {
+      :contact(other) = car.links[second].role else return true
+      car.part_of(first).id != car.part_of(second).id or other.closed_in.has(position)
+    }))
+  })
+}

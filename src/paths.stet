@@ -1,0 +1,58 @@
+// What a working path is. The search in tracer.stet proposes paths, and `is_working` judges them.
+import ./routes { Route }
+import ./wiring { Link, LinkId, NodeId, PartId, Wiring, chassis, positive }
+
+// One way for current to flow: from the battery to a load or a coil, and from there to the chassis.
+pub data Path { supply: Route, load: LinkId, ground: Route }
+
+pub fn Path.nodes(self) -> List<NodeId> { @supply.nodes + @ground.nodes }
+pub fn Path.links(self) -> List<LinkId> { @supply.links + [@load] + @ground.links }
+
+// Whether a load's current may run through this link on its way.
+pub fn conducts(link: Link) -> Bool {
+  match link.role {
+    :wire(_) | :fuse(_) | :contact(_) | :ground => true
+    :load(load) => load.is_series
+    :coil => false
+  }
+}
+
+// For each switch and relay on the path, the positions that close all the contacts that it uses.
+pub fn Path.positions(self, car: Wiring) -> Map<PartId, List<Int>> {
+  var positions = Map<PartId, List<Int>>()
+  for id in @links() {
+    link = car.links[id]
+    :contact(contact) = link.role else continue
+    edit allowed = positions.get_or_insert(car.nodes[link.a].part, contact.closed_in)
+    allowed.retain(position => contact.closed_in.has(position))
+  }
+
+  positions
+}
+
+pub fn is_working(car: Wiring, path: Path) -> Bool {
+  nodes = path.nodes()
+  links = path.links()
+  path.supply.nodes.size == path.supply.links.size + 1
+    and is_unbroken(car, nodes, links)
+    and nodes.first() == positive
+    and nodes.last() == chassis
+    and Set.of(nodes).size == nodes.size
+    and car.links[path.load].is_equipment()
+    and links.all(link => link == path.load or conducts(car.links[link]))
+    and path.positions(car).all((_, allowed) => not allowed.is_empty())
+}
+
+fn is_unbroken(car: Wiring, nodes: [NodeId], links: [LinkId]) -> Bool {
+  if nodes.size != links.size + 1 { return false }
+
+  for i, id in links {
+    link = car.links[id]
+    if (link.a, link.b) != (nodes[i], nodes[i + 1])
+        and (link.b, link.a) != (nodes[i], nodes[i + 1]) {
+      return false
+    }
+  }
+
+  true
+}

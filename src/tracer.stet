@@ -1,0 +1,203 @@
+// Finds the working paths of loads and relay coils.
+//
+// The search first takes every contact to be closed. If the path that it then finds can't work, it
+// tries again without some of the links, once for each way of settling the problem.
+import ./paths { Path, conducts, is_working }
+import ./routes { Reach, Route }
+import ./wiring { Link, LinkId, NodeId, Wiring, chassis, positive }
+
+// The battery is joined to the chassis by wires and fuses alone.
+pub data Short { route: Route }
+
+pub type Tracer { from_battery: Reach, from_chassis: Reach }
+
+// The links that might carry a load's current, for each way round that it might be fed.
+pub type Region { pub readonly load: LinkId, ways: List<Way> }
+
+// Current enters the load at `entry`, and leaves at `exit`.
+type Way { entry: NodeId, exit: NodeId, supply: List<LinkId>, ground: List<LinkId> }
+
+// What a path has to do, as well as work.
+pub type Demand = anything | fed_through(LinkId) | grounded_through(LinkId) | avoiding(LinkId)
+
+pub fn Tracer.new(car: Wiring) -> Tracer {
+  solid = car.links_where(link => link.role is :wire(_) | :fuse(_) | :ground)
+  if routes.shortest(car, solid, positive, chassis) is some(route) { fail Short { route } }
+
+  // A supply that touched a grounded point would be a short circuit, as would a ground path that
+  // touched a live one.
+  live = Reach(car, solid, positive)
+  grounded = Reach(car, solid, chassis)
+  Tracer {
+    from_battery: Reach(car, conductors_clear_of(car, grounded), positive),
+    from_chassis: Reach(car, conductors_clear_of(car, live), chassis),
+  }
+}
+
+fn conductors_clear_of(car: Wiring, points: Reach) -> List<LinkId> {
+  car.links_where(link => conducts(link) and not points.has(link.a) and not points.has(link.b))
+}
+
+pub fn Tracer.region(self, car: Wiring, load: LinkId) -> Region {
+  link = car.links[load]
+  ways = [(link.a, link.b), (link.b, link.a)].filter_map(((entry, exit)) => {
+    supply = (try @from_battery.links_to(entry)).filter(other => other != load)
+    ground = (try @from_chassis.links_to(exit)).filter(other => other != load)
+    Way {
+      entry,
+      exit,
+      supply: try without_dead_ends(car, supply, positive, entry),
+      ground: try without_dead_ends(car, ground, chassis, exit),
+    }
+  })
+
+  Region { load, ways }
+}
+
+// Leaves out each terminal that current could enter but not leave, such as the middle of a
+// changeover that leads only to another load. The search would get the same answers without this,
+// but each window switch in the vehicle would double its time.
+fn without_dead_ends(
+  car: Wiring,
+  take links: List<LinkId>,
+  from: NodeId,
+  to: NodeId,
+) -> List<LinkId>? {
+  var left = links
+  loop {
+    dead_ends = car.links_by_node(left).filter((node, meeting) => {
+      node != from and node != to and not any_two_close_together(car, meeting)
+    })
+
+    if dead_ends.is_empty() { return left }
+
+    left.retain(
+      link => not dead_ends.has(car.links[link].a) and not dead_ends.has(car.links[link].b)
+    )
+    left = try Reach(car, left, from).links_to(to)
+  }
+}
+
+// These links meet at a node, so any contacts among them are in the same part.
+fn any_two_close_together(car: Wiring, meeting: [LinkId]) -> Bool {
+  meeting.any(first => meeting.any(second => {
+    first != second and match (car.links[first].role, car.links[second].role) {
+      (:contact(a), :contact(b)) => a.closed_in.any(position => b.closed_in.has(position))
+      else => true
+    }
+  }))
+}
+
+// A working path for the load that meets the demand, or none if there's no such path.
+pub fn Region.find(self, car: Wiring, demand: Demand) -> Path? {
+  for way in @ways {
+    path = search(car, @load, way, demand) else continue
+    if not (is_working(car, path) and path.load == @load and meets(path, demand)) {
+      panic("the search found a path that doesn't work")
+    }
+
+    return path
+  }
+
+  none
+}
+
+pub fn meets(path: Path, demand: Demand) -> Bool {
+  match demand {
+    :anything => true
+    :fed_through(link) => path.supply.links.has(link)
+    :grounded_through(link) => path.ground.links.has(link)
+    :avoiding(link) => not path.links().has(link)
+  }
+}
+
+// Working paths that between them have every link of every working path. Each adds at least one.
+pub fn Region.covering_paths(self, car: Wiring) -> List<Path> {
+  first = @find(car, :anything) else return []
+  var covered = Set.of(first.links()), found: List<Path> = [first]
+  for way in @ways {
+    demands = way.supply.map(link => (link, Demand.fed_through(link)))
+      + way.ground.map(link => (link, Demand.grounded_through(link)))
+    for (link, demand) in demands {
+      if covered.has(link) { continue }
+
+      path = @find(car, demand) else continue
+      covered.extend(path.links())
+      found.push(path)
+    }
+  }
+
+  found
+}
+
+fn search(car: Wiring, load: LinkId, way: Way, demand: Demand) -> Path? {
+  path = try propose(car, load, way, demand)
+  narrower_ways = settlements(car, way, path) else return path
+  for narrower in narrower_ways {
+    if search(car, load, narrower, demand) is some(found) { return found }
+  }
+
+  none
+}
+
+// The shortest supply and the shortest ground path, each found without regard to the other.
+fn propose(car: Wiring, load: LinkId, way: Way, demand: Demand) -> Path? {
+  match demand {
+    :anything => Path {
+      supply: try routes.shortest(car, way.supply, positive, way.entry),
+      load,
+      ground: try routes.shortest(car, way.ground, way.exit, chassis),
+    }
+    :fed_through(via) => Path {
+      supply: try routes.through(car, way.supply, positive, way.entry, via),
+      load,
+      ground: try routes.shortest(car, way.ground, way.exit, chassis),
+    }
+    :grounded_through(via) => {
+      ground = try routes.through(car, way.ground, way.exit, chassis, via)
+      Path { supply: try routes.shortest(car, way.supply, positive, way.entry), load, ground }
+    }
+    :avoiding(avoided) if avoided == load => none
+    :avoiding(avoided) => propose(car, load, way.keeping(link => link != avoided), :anything)
+  }
+}
+
+// Returns none if the path works. Otherwise it returns ways that each rule this path out, and
+// between them allow every working path that `way` does.
+fn settlements(car: Wiring, way: Way, path: Path) -> List<Way>? {
+  for part, allowed in path.positions(car) {
+    if allowed.is_empty() {
+      return List.filled_by(car.parts[part].positions.size, position => {
+        way.keeping(link => not is_open(car, car.links[link], part, position))
+      })
+    }
+  }
+
+  ground_nodes = Set.of(path.ground.nodes)
+  shared = try path.supply.nodes.first_where(node => ground_nodes.has(node))
+  var ways = List<Way>()
+  if shared != way.entry {
+    ways.push(Way { ..way, supply: way.supply.filter(link => not car.links[link].touches(shared)) })
+  }
+
+  if shared != way.exit {
+    ways.push(Way { ..way, ground: way.ground.filter(link => not car.links[link].touches(shared)) })
+  }
+
+  ways
+}
+
+// Whether `link` is a contact that's open when `part` is in this position.
+fn is_open(car: Wiring, link: Link, part: Int, position: Int) -> Bool {
+  car.nodes[link.a].part == part
+    and link.role is :contact(contact)
+    and not contact.closed_in.has(position)
+}
+
+fn Way.keeping(self, is_kept: fn(LinkId) -> Bool) -> Way {
+  Way {
+    ..self,
+    supply: @supply.filter(link => is_kept(link)),
+    ground: @ground.filter(link => is_kept(link)),
+  }
+}

@@ -1,0 +1,140 @@
+import ./helpers { ModelPath, is_shorted, model_paths, random_list, read_car }
+
+fn as_model(path: Path) -> ModelPath {
+  ModelPath {
+    supply: path.supply.links.map(link => Int(link)),
+    load: path.load,
+    ground: path.ground.links.map(link => Int(link)),
+  }
+}
+
+fn agrees(found: Path?, wanted: [ModelPath]) -> Bool {
+  if found is some(path) { wanted.has(as_model(path)) } else { wanted.is_empty() }
+}
+
+test "the tracer matches a search of every path" (seed: u64) {
+  car = read_car(random_list(seed))
+  if is_shorted(car) {
+    expect Tracer(car) fails Short { .. }
+    return
+  }
+
+  tracer = Tracer(car)
+  all = model_paths(car)
+  for load in car.equipment() {
+    own = all.filter(path => path.load == load)
+    region = tracer.region(car, load)
+    covering = region.covering_paths(car).map(as_model)
+    expect covering.all(path => own.has(path))
+    expect Set.of(covering.flat_map(path => path.links()))
+      == Set.of(own.flat_map(path => path.links()))
+    for link in car.links_where(link => link.role is not :wire(_)) {
+      expect agrees(region.find(car, :fed_through(link)), own.filter(path => path.supply.has(link)))
+      expect agrees(
+        region.find(car, :grounded_through(link)),
+        own.filter(path => path.ground.has(link)),
+      )
+      expect agrees(
+        region.find(car, :avoiding(link)),
+        own.filter(path => not path.links().has(link)),
+      )
+    }
+  }
+}
+
+// The paths of the first load in the list, each as the parts that it runs through.
+fn traced(list: Str) -> List<Text> {
+  car = read_car("battery B\nground G\n{list}")
+  load = car.links_where(link => link.role is :load(_))[0]
+  Tracer(car).region(car, load).covering_paths(car).map(path => {
+    inside_parts = path.links().filter(link => car.links[link].role is not :wire(_))
+    inside_parts.map(link => car.part_of(link).id).join(" ")
+  })
+}
+
+test "a lamp isn't grounded through another, unless that one is marked series" {
+  lamps = "wire B.+ E1.1\nwire E1.2 E2.1\nwire E2.2 G\nload E1\nload E2"
+  expect traced(lamps) == []
+  expect traced("{lamps} series") == ["E1 E2 G"]
+}
+
+test "current can't cross from one side of a changeover to the other" {
+  lamp = "load E\nwire B.+ S.2\nwire S.3 E.1\nwire E.2 G\nswitch S"
+  expect traced("{lamp} low: 1-2 high: 1-3") == []
+  expect traced("{lamp} low: 1-2 both: 1-2 1-3") == ["S S E G"]
+}
+
+// Each motor is reversed by two changeovers, which all hang on one switched feed.
+fn windows(count: Int) -> Text {
+  var text = "switch Key\nwire B.+ Key.1\nground G2\n"
+  for i in 0..count {
+    text.add("load M{i}\n")
+    for (switch, terminal) in [("Up{i}", 1), ("Down{i}", 2)] {
+      text.add("switch {switch} rest: c-g pressed: c-f\nwire {switch}.c M{i}.{terminal}\n")
+      text.add("wire {switch}.f Key.2\nwire {switch}.g {if i == 0 { "G" } else { "G2" }}\n")
+    }
+  }
+
+  text
+}
+
+test "a reversing motor has a path each way, and forty others don't slow the search" {
+  expect traced(windows(41)) == ["Key Up0 M0 Down0 G", "Key Down0 M0 Up0 G"]
+}
+
+test "sixty doubled wires in a row need 61 paths, and not 2^60" {
+  var text = "load E\nsplice J0\nwire B.+ J0\nwire J60 E.1\nwire E.2 G\n"
+  for i in 0..60 {
+    text.add("splice J{i + 1}\n" + "wire J{i} J{i + 1}\n".repeat(2))
+  }
+
+  expect traced(text).size == 61
+}
+
+test "the check refuses a path that's broken, backward, or through two throws or two loads" {
+  // The nodes are B.+, B.-, E.1, E.2, S.1, S.2, S.3, F.1 and F.2.
+  car = read_car("""
+    battery B
+    load E
+    switch S a: 1-2 b: 1-3
+    load F
+    wire B.+ E.1
+    wire E.2 B.-
+    wire B.+ S.2
+    wire S.3 E.1
+    wire B.+ F.1
+    wire F.2 E.1
+    """)
+  good = Path {
+    supply: Route { nodes: [0, 2], links: [4] },
+    load: 0,
+    ground: Route { nodes: [3, 1], links: [5] },
+  }
+
+  expect is_working(car, good)
+  expect not is_working(car, Path { ..good, supply: good.ground, ground: good.supply })
+  expect not is_working(car, Path { ..good, load: 3 })
+  for supply in [
+    Route { nodes: [2], links: [] },
+    Route { nodes: [0, 2], links: [6] },
+    Route { nodes: [0, 5, 0, 2], links: [6, 6, 4] },
+    Route { nodes: [0, 5, 4, 6, 2], links: [6, 1, 2, 7] },
+    Route { nodes: [0, 7, 8, 2], links: [8, 3, 9] },
+  ] {
+    expect not is_working(car, Path { ..good, supply })
+  }
+}
+
+test "most random vehicles have working paths, and many have a load with several" {
+  var working = 0, branching = 0
+  for seed in 0..100 {
+    car = read_car(random_list(u64(seed)))
+    if is_shorted(car) { continue }
+
+    all = model_paths(car)
+    if not all.is_empty() { working += 1 }
+    if Set.of(all.map(path => path.load)).size < all.size { branching += 1 }
+  }
+
+  expect working > 60 and branching > 30
+}
