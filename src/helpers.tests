@@ -115,3 +115,13 @@ fn can_all_close(car: Wiring, links: [Int]) -> Bool {
     }))
   })
 }
+
+const trainer_list: Str = embed "../examples/trainer.txt"
+
+pub fn trainer() -> Wiring { read_car(trainer_list) }
+
+// The load, coil, fuse or ground link of the part with this id.
+pub fn link_of(car: Wiring, id: Str) -> Size {
+  inside_parts = car.links_where(link => link.role is not :wire(_) | :contact(_))
+  inside_parts.first_where(link => car.part_of(link).id == id) else panic("no such part")
+}

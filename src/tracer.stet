@@ -39,6 +39,8 @@ fn conductors_clear_of(car: Wiring, points: Reach) -> List<LinkId> {
 }
 
 pub fn Tracer.region(self, car: Wiring, load: LinkId) -> Region {
+  claim result.load == load
+
   link = car.links[load]
   ways = [(link.a, link.b), (link.b, link.a)].filter_map(((entry, exit)) => {
     supply = (try @from_battery.links_to(entry)).filter(other => other != load)
@@ -90,6 +92,10 @@ fn any_two_close_together(car: Wiring, meeting: [LinkId]) -> Bool {
 
 // A working path for the load that meets the demand, or none if there's no such path.
 pub fn Region.find(self, car: Wiring, demand: Demand) -> Path? {
+  claim if result is some(path) {
+    is_working(car, path) and path.load == @load and meets(path, demand)
+  }
+
   for way in @ways {
     path = search(car, @load, way, demand) else continue
     if not (is_working(car, path) and path.load == @load and meets(path, demand)) {
@@ -113,6 +119,8 @@ pub fn meets(path: Path, demand: Demand) -> Bool {
 
 // Working paths that between them have every link of every working path. Each adds at least one.
 pub fn Region.covering_paths(self, car: Wiring) -> List<Path> {
+  claim if result.size > 0 { result[0].load == @load }
+
   first = @find(car, :anything) else return []
   var covered = Set.of(first.links()), found: List<Path> = [first]
   for way in @ways {

@@ -93,3 +93,9 @@ pub fn Wiring.links_by_node(self, links: [LinkId]) -> Map<NodeId, List<LinkId>> 
 
   by_node
 }
+
+// The coil that works this link, if it's a relay's contact.
+pub fn Link.coil(self) -> LinkId? {
+  :contact(contact) = @role else return none
+  contact.coil
+}

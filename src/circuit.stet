@@ -1,0 +1,72 @@
+// Cuts one circuit out of the wiring: the paths of the picked equipment, those of the coils that
+// work its relays, those of the coils that work the relays in these, and so on.
+import ./paths { Path }
+import ./tracer { Tracer }
+import ./wiring { LinkId, Wiring }
+
+// A load or a coil that belongs on the sheet has no working path.
+pub data DeadEquipment { link: LinkId }
+
+spec fn has_path_for(paths: [Path], equipment: Int) -> Bool {
+  any path in paths { path.load == equipment }
+}
+
+// Whether `coils` has the coil of this link, if it's a relay's contact.
+spec fn has_coil(car: Wiring, link: Int, coils: [LinkId]) -> Bool {
+  if car.links.get(link) is some(found)
+      and found.role is :contact(contact)
+      and contact.coil is some(coil) {
+    coils.has(coil)
+  } else {
+    true
+  }
+}
+
+spec fn has_coils(car: Wiring, path: Path, coils: [LinkId]) -> Bool {
+  every link in path.supply.links + path.ground.links { has_coil(car, link, coils) }
+}
+
+// `equipment` is what was picked, and then the coils. Each has at least one of the paths.
+pub data Circuit { equipment: List<LinkId>, paths: List<Path> }
+
+pub fn extract(car: Wiring, tracer: Tracer, picked: [LinkId]) -> Circuit {
+  claim if succeeds {
+    every link in picked { result.equipment.has(link) }
+  }
+
+  claim if succeeds {
+    every link in result.equipment { has_path_for(result.paths, link) }
+  }
+
+  claim if succeeds {
+    every path in result.paths { has_coils(car, path, result.equipment) }
+  }
+
+  var equipment = copy picked, paths = List<Path>(), done = 0
+  while done < equipment.size {
+    invariant every link in picked { equipment.has(link) }
+    invariant 0 <= done <= equipment.size
+    invariant every i in 0..done { has_path_for(paths, equipment[i]) }
+    invariant every path in paths { has_coils(car, path, equipment) }
+
+    found = tracer.region(car, equipment[done]).covering_paths(car)
+    if found.is_empty() { fail DeadEquipment { link: equipment[done] } }
+
+    add_coils(car, found, edit equipment)
+    paths.extend(found)
+    done += 1
+  }
+
+  Circuit { equipment, paths }
+}
+
+fn add_coils(car: Wiring, paths: [Path], edit equipment: List<LinkId>) {
+  claim (old equipment).is_prefix_of(equipment)
+  claim every path in paths { has_coils(car, path, equipment) }
+
+  for path in paths {
+    for link in path.supply.links + path.ground.links {
+      if car.links[link].coil() is some(coil) { _ = equipment.push_unique(coil) }
+    }
+  }
+}

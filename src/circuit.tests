@@ -1,0 +1,33 @@
+import ./helpers { link_of, read_car, trainer }
+
+fn equipment_in(car: Wiring, id: Str) -> Text {
+  circuit = extract(car, Tracer(car), [link_of(car, id)])
+  circuit.paths.map(path => car.part_of(path.load).id).join(" ")
+}
+
+test "a circuit has the coils of its own relays, and of theirs" {
+  expect equipment_in(trainer(), "H1") == "H1 K1"
+  expect equipment_in(trainer(), "M1") == "M1 K3 K4"
+  expect equipment_in(trainer(), "M3") == "M3 M3 K5 K6"
+  expect equipment_in(trainer(), "E3") == "E3"
+}
+
+const relay_and_lamp = """
+  battery B
+  relay K
+  load E
+  wire B.+ K.30
+  wire K.87 E.1
+  wire E.2 B.-
+  wire K.85 B.-
+  """
+
+test "a relay that holds itself in is traced once" {
+  car = read_car("{relay_and_lamp}\nswitch Set\nwire B.+ Set.1\nwire Set.2 K.86\nwire K.87 K.86")
+  expect equipment_in(car, "E") == "E E K K"
+}
+
+test "a circuit is refused if one of its coils can't work" {
+  car = read_car(relay_and_lamp)
+  expect equipment_in(car, "E") fails DeadEquipment { link: 0 }
+}

@@ -1,0 +1,50 @@
+// Works out which equipment the master's words stand for.
+import unicode
+import ./wiring { LinkId, Wiring }
+
+pub data Pick { title: Text, equipment: List<LinkId> }
+
+// The words are either all ids, or else words that a name has to have. Relays are only matched by
+// name if no load is, so that "horn" means the horns, and "horn relay" means just the relay's coil.
+pub fn pick(car: Wiring, words: [Text]) -> Pick? {
+  equipment = car.equipment()
+  by_id = words.filter_map(word => {
+    equipment.first_where(link => car.part_of(link).id.equals_no_case_ascii(word))
+  })
+
+  if by_id.size == words.size { return titled_by_names(car, Set.of(by_id).keys()) }
+
+  phrase = words.join(" ")
+  wanted = words_in(phrase)
+  if wanted.is_empty() { return none }
+
+  named = equipment.filter(link => words_in(car.part_of(link).name).has_all(wanted))
+  loads = named.filter(link => car.links[link].role is :load(_))
+  found = if loads.is_empty() { named } else { loads }
+  if found.size > 1 {
+    Pick { title: capitalized(phrase), equipment: found }
+  } else {
+    titled_by_names(car, found)
+  }
+}
+
+fn titled_by_names(car: Wiring, equipment: [LinkId]) -> Pick? {
+  if equipment.is_empty() { return none }
+
+  names = equipment.map(link => {
+    part = car.part_of(link)
+    if part.name.is_empty() { part.id } else { part.name }
+  })
+
+  Pick { title: names.join(" + "), equipment }
+}
+
+fn words_in(text: Str) -> Set<Text> {
+  words = unicode.split_where(text, c => c.is_space() or unicode.is_punctuation_or_symbol(c))
+  Set.of(words.filter(word => not word.is_empty()).map(word => unicode.name_key(word)))
+}
+
+fn capitalized(text: Str) -> Text {
+  first = unicode.first_graphemes(text, 1)
+  unicode.upper(first) + text[first.size..]
+}
