@@ -1,6 +1,8 @@
 // Small random vehicles, and a slow model of their paths that shares no code with the tracer.
 import random
+import ./circuit { Circuit }
 import ./reader
+import ./tracer { Tracer }
 import ./wiring { Load, Wiring }
 
 pub fn read_car(text: Str) -> Wiring {
@@ -124,4 +126,27 @@ pub fn trainer() -> Wiring { read_car(trainer_list) }
 pub fn link_of(car: Wiring, id: Str) -> Size {
   inside_parts = car.links_where(link => link.role is not :wire(_) | :contact(_))
   inside_parts.first_where(link => car.part_of(link).id == id) else panic("no such part")
+}
+
+// The circuit of all the working equipment in a random vehicle, or with `is_single`, of just one
+// piece. It's none if that can't be drawn.
+pub fn random_circuit(car: Wiring, is_single: Bool) -> Circuit? {
+  if is_shorted(car) { return none }
+
+  tracer = Tracer(car) catch _ { panic("the wiring has no short") }
+  drawable = car.equipment().filter(link => {
+    _ = circuit.extract(car, tracer, [link]) catch _ { return false }
+    true
+  })
+
+  if drawable.is_empty() { return none }
+
+  picked = if is_single { drawable[..1] } else { drawable[..] }
+  circuit.extract(car, tracer, picked) catch _ { panic("each can be drawn by itself") }
+}
+
+pub fn trainer_circuit(ids: Str) -> Circuit {
+  car = trainer()
+  picked = ids.words().map(id => link_of(car, id))
+  circuit.extract(car, Tracer(car), picked) catch _ { panic("all of the trainer works") }
 }
