@@ -1,0 +1,29 @@
+// The cross-references between a relay's coil and its contacts.
+import ./grid { Drop, Grid }
+import ./wiring { LinkId, Wiring }
+
+spec fn is_contact_of(car: Wiring, link: Int, coil: LinkId) -> Bool {
+  car.links.get(link) is some(found) and found.role is :contact(contact) and contact.coil == coil
+}
+
+// The column that's written beside each of the coil's contacts.
+pub fn coil_column(grid: Grid, coil: LinkId) -> Int {
+  claim any drop in grid.drops { drop.link == coil }
+  claim every drop in grid.drops {
+    if drop.link == coil { drop.column == result }
+  }
+
+  drawn = grid.drops.first_where(drop => drop.link == coil)
+    else panic("a contact is on the sheet without its coil")
+  drawn.column
+}
+
+// The contacts whose columns are written beside the coil.
+pub fn contacts_of(car: Wiring, grid: Grid, coil: LinkId) -> List<Drop> {
+  claim every drop in result { grid.drops.has(drop) and is_contact_of(car, drop.link, coil) }
+  claim every drop in grid.drops {
+    if is_contact_of(car, drop.link, coil) { result.has(drop) }
+  }
+
+  grid.drops.filter(drop => car.links[drop.link].coil() == coil)
+}
