@@ -1,0 +1,65 @@
+import ./circuit
+import ./helpers { link_of, model_paths, random_circuit, random_list, read_car, trainer }
+
+// Who shares `point` with the circuit of `id`. A star marks one that has another way.
+fn sharers(car: Wiring, id: Str, point: Str) -> Text {
+  tracer = Tracer(car)
+  found = shares(car, tracer, circuit.extract(car, tracer, [link_of(car, id)]))
+  found
+    .filter(share => share.point == link_of(car, point))
+    .map(share => car.part_of(share.path.load).id + if share.has_other_way { "*" } else { "" })
+    .join(" ")
+}
+
+test "a fuse is shared by what it feeds, and not by what's next to it or shares its ground" {
+  expect sharers(trainer(), "H1", "F1") == "H2 E1 E2"
+  expect sharers(trainer(), "H1", "G101") == "H2 E1 E2 E3 E4"
+}
+
+test "a coil's fuse isn't shared by what the relay switches" {
+  expect sharers(trainer(), "H1", "F2") == "K4 K5 K6"
+}
+
+test "a lamp with two feeds is marked, and a back feed counts only if the switches allow it" {
+  expect sharers(trainer(), "E3", "F3") == "K2* E4*"
+
+  // The flasher can feed the fog lamp relay backward through the dip switch, but not the dipped
+  // beam.
+  expect sharers(trainer(), "E4", "F4") == "K2*"
+}
+
+test "a fuse in the ground path of other equipment isn't in its supply" {
+  car = read_car("""
+    battery B
+    fuse F
+    load E1
+    load E2
+    wire B.+ E1.1
+    wire B.+ E2.1
+    wire E1.2 F.1
+    wire E2.2 F.1
+    wire F.2 B.-
+    """)
+  expect sharers(car, "E1", "F") == ""
+}
+
+test "shares match a search of every path" (seed: u64) {
+  car = read_car(random_list(seed))
+  picked = random_circuit(car, true) else return
+  drawn = picked.paths.flat_map(path => path.links())
+  all = model_paths(car)
+  var expected = Set<(Int, Int, Bool)>()
+  for path in all.filter(path => not drawn.has(path.load)) {
+    fuses = path.supply.filter(link => car.links[link].role is :fuse(_))
+    grounds = path.ground.filter(link => car.links[link].role is :ground)
+    for point in (fuses + grounds).filter(link => drawn.has(link)) {
+      has_other_way = all.any(other => other.load == path.load and not other.links().has(point))
+      expected.add((point, path.load, has_other_way))
+    }
+  }
+
+  found = shares(car, Tracer(car), picked)
+  expect Set.of(found.map(share => (Int(share.point), Int(share.path.load), share.has_other_way)))
+    == expected
+  expect found.size == expected.size
+}
