@@ -7,6 +7,9 @@
   the coil's fuse, since its own current never passes through it.
 - **May a path run through a second load?** Only if the master marks that load `series`. Otherwise
   every lamp would be a way to ground for every other.
+- **Is a back feed a supply?** Not if it leads into wiring that the path has already made live, as
+  from one fuse through two switches to the output of another. No current flows that way. A back
+  feed into wiring that would otherwise be dead does count, since it does in the vehicle.
 - **What if a relay on the sheet has a coil that can't work?** The sheet is refused, since it
   couldn't show a working circuit.
 - The spec lists no diodes, so every part conducts both ways.

@@ -76,15 +76,18 @@ pub fn ModelPath.links(self) -> List<Int> { @supply + [@load] + @ground }
 
 // Every working path of every load and coil, by trying every way from the battery to the chassis.
 pub fn model_paths(car: Wiring) -> List<ModelPath> {
-  live = solidly_joined(car, 0)
-  grounded = solidly_joined(car, 1)
+  joined = List.filled_by(car.nodes.size, node => solidly_joined(car, node))
   var found = List<ModelPath>(), walks: List<(List<Int>, List<Int>)> = [([0], [])]
   while walks.pop() is some((nodes, links)) {
     blockers =
       links.filter(id => car.links[id].role is :coil | :load(Load { is_series: false, .. }))
     if blockers.size > 1 or not can_all_close(car, links) { continue }
 
+    // A path mustn't come back to wiring that it has left.
     at = nodes[nodes.size - 1]
+    last_part = links.find_last_where(id => car.links[id].role is :contact(_) | :coil | :load(_))
+    if last_part is some(i) and nodes[..i + 1].any(node => joined[at].has(node)) { continue }
+
     if at != 1 {
       for id, link in car.links {
         for (near, far) in [(link.a, link.b), (link.b, link.a)] {
@@ -96,10 +99,7 @@ pub fn model_paths(car: Wiring) -> List<ModelPath> {
     }
 
     for i, id in links {
-      if car.links[id].role is :coil | :load(_)
-          and blockers.all(blocker => blocker == id)
-          and not nodes[..i + 1].any(node => grounded.has(node))
-          and not nodes[i + 1..].any(node => live.has(node)) {
+      if car.links[id].role is :coil | :load(_) and blockers.all(blocker => blocker == id) {
         found.push(ModelPath { supply: links[..i], load: id, ground: links[i + 1..] })
       }
     }

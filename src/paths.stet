@@ -30,6 +30,27 @@ pub fn Path.positions(self, car: Wiring) -> Map<PartId, List<Int>> {
   positions
 }
 
+// A stretch of a path that leaves a net and comes back to it, as its links that aren't solid.
+pub data Detour { net: NodeId, links: List<LinkId> }
+
+// A detour carries no current, since both its ends are at the same voltage. One in the supply is a
+// back feed into wiring that's live already, and one around the load is a short circuit.
+pub fn Path.detour(self, car: Wiring) -> Detour? {
+  nodes = @nodes()
+  var crossed = List<LinkId>(), entered_after = Map.of_pairs([(car.nets[positive], 0)])
+  for i, link in @links() {
+    if car.links[link].is_solid() { continue }
+
+    crossed.push(link)
+    net = car.nets[nodes[i + 1]]
+    if entered_after.get(net) is some(count) { return Detour { net, links: crossed[count..] } }
+
+    entered_after[net] = crossed.size
+  }
+
+  none
+}
+
 pub fn is_working(car: Wiring, path: Path) -> Bool {
   nodes = path.nodes()
   links = path.links()
@@ -41,6 +62,7 @@ pub fn is_working(car: Wiring, path: Path) -> Bool {
     and car.links[path.load].is_equipment()
     and links.all(link => link == path.load or conducts(car.links[link]))
     and path.positions(car).all((_, allowed) => not allowed.is_empty())
+    and path.detour(car) is none
 }
 
 fn is_unbroken(car: Wiring, nodes: [NodeId], links: [LinkId]) -> Bool {

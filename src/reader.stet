@@ -44,6 +44,7 @@ pub fn read_wiring(text: Str) -> Wiring {
     if statement.keyword == "wire" { reader.add_wire(statement) }
   }
 
+  reader.wiring.nets = reader.wiring.find_nets()
   reader.wiring
 }
 

@@ -20,12 +20,9 @@ test "a coil's fuse isn't shared by what the relay switches" {
   expect sharers(trainer(), "H1", "F2") == "K4 K5 K6"
 }
 
-test "a lamp with two feeds is marked, and a back feed counts only if the switches allow it" {
-  expect sharers(trainer(), "E3", "F3") == "K2* E4*"
-
-  // The flasher can feed the fog lamp relay backward through the dip switch, but not the dipped
-  // beam.
-  expect sharers(trainer(), "E4", "F4") == "K2*"
+test "a lamp with two feeds shares both fuses, but doesn't pass one on to the other's loads" {
+  expect sharers(trainer(), "E3", "F3") == "K2 E4*"
+  expect sharers(trainer(), "E4", "F4") == ""
 }
 
 test "a fuse in the ground path of other equipment isn't in its supply" {

@@ -2,14 +2,17 @@
 //
 // The search first takes every contact to be closed. If the path that it then finds can't work, it
 // tries again without some of the links, once for each way of settling the problem.
-import ./paths { Path, conducts, is_working }
+import ./paths { Detour, Path, conducts, is_working }
 import ./routes { Reach, Route }
 import ./wiring { Link, LinkId, NodeId, Wiring, chassis, positive }
 
 // The battery is joined to the chassis by wires and fuses alone.
 pub data Short { route: Route }
 
-pub type Tracer { from_battery: Reach, from_chassis: Reach }
+pub type Tracer { supply: Side, ground: Side }
+
+// The routes from one of the battery's terminals, from node to node and from net to net.
+type Side { root: NodeId, by_node: Reach, by_net: Reach }
 
 // The links that might carry a load's current, for each way round that it might be fed.
 pub type Region { pub readonly load: LinkId, ways: List<Way> }
@@ -21,36 +24,41 @@ type Way { entry: NodeId, exit: NodeId, supply: List<LinkId>, ground: List<LinkI
 pub type Demand = anything | fed_through(LinkId) | grounded_through(LinkId) | avoiding(LinkId)
 
 pub fn Tracer.new(car: Wiring) -> Tracer {
-  solid = car.links_where(link => link.role is :wire(_) | :fuse(_) | :ground)
+  solid = car.links_where(link => link.is_solid())
   if routes.shortest(car, solid, positive, chassis) is some(route) { fail Short { route } }
 
-  // A supply that touched a grounded point would be a short circuit, as would a ground path that
-  // touched a live one.
-  live = Reach(car, solid, positive)
-  grounded = Reach(car, solid, chassis)
-  Tracer {
-    from_battery: Reach(car, conductors_clear_of(car, grounded), positive),
-    from_chassis: Reach(car, conductors_clear_of(car, live), chassis),
-  }
+  Tracer { supply: Side(car, positive, chassis), ground: Side(car, chassis, positive) }
 }
 
-fn conductors_clear_of(car: Wiring, points: Reach) -> List<LinkId> {
-  car.links_where(link => conducts(link) and not points.has(link.a) and not points.has(link.b))
+fn Side.new(car: Wiring, root: NodeId, other_terminal: NodeId) -> Side {
+  usable =
+    car.links_where(link => conducts(link) and not car.touches_net(link, car.nets[other_terminal]))
+  merged = Wiring {
+    links: car.links.map(link => Link { ..link, a: car.nets[link.a], b: car.nets[link.b] }),
+  }
+
+  Side { root, by_node: Reach(car, usable, root), by_net: Reach(merged, usable, car.nets[root]) }
+}
+
+// The links that might carry the load's current between the battery and this terminal of the load.
+fn Side.links_to(self, car: Wiring, load: LinkId, terminal: NodeId) -> List<LinkId>? {
+  between_nets = Set.of(try @by_net.links_to(car.nets[terminal]))
+  links = (try @by_node.links_to(terminal)).filter(link => {
+    link != load and (car.links[link].is_solid() or between_nets.has(link))
+  })
+
+  without_dead_ends(car, links, @root, terminal)
 }
 
 pub fn Tracer.region(self, car: Wiring, load: LinkId) -> Region {
   claim result.load == load
 
   link = car.links[load]
-  ways = [(link.a, link.b), (link.b, link.a)].filter_map(((entry, exit)) => {
-    supply = (try @from_battery.links_to(entry)).filter(other => other != load)
-    ground = (try @from_chassis.links_to(exit)).filter(other => other != load)
-    Way {
-      entry,
-      exit,
-      supply: try without_dead_ends(car, supply, positive, entry),
-      ground: try without_dead_ends(car, ground, chassis, exit),
-    }
+  ways = [(link.a, link.b), (link.b, link.a)].filter_map(((entry, exit)) => Way {
+    entry,
+    exit,
+    supply: try @supply.links_to(car, load, entry),
+    ground: try @ground.links_to(car, load, exit),
   })
 
   Region { load, ways }
@@ -67,6 +75,7 @@ fn without_dead_ends(
 ) -> List<LinkId>? {
   var left = links
   loop {
+    left = try Reach(car, left, from).links_to(to)
     dead_ends = car.links_by_node(left).filter((node, meeting) => {
       node != from and node != to and not any_two_close_together(car, meeting)
     })
@@ -76,7 +85,6 @@ fn without_dead_ends(
     left.retain(
       link => not dead_ends.has(car.links[link].a) and not dead_ends.has(car.links[link].b)
     )
-    left = try Reach(car, left, from).links_to(to)
   }
 }
 
@@ -181,15 +189,25 @@ fn settlements(car: Wiring, way: Way, path: Path) -> List<Way>? {
     }
   }
 
-  ground_nodes = Set.of(path.ground.nodes)
-  shared = try path.supply.nodes.first_where(node => ground_nodes.has(node))
-  var ways = List<Way>()
-  if shared != way.entry {
-    ways.push(Way { ..way, supply: way.supply.filter(link => not car.links[link].touches(shared)) })
+  Detour { net, links } = try path.detour(car)
+  if not links.has(path.load) {
+    return links.map(left_out => way.keeping(link => link != left_out))
   }
 
-  if shared != way.exit {
-    ways.push(Way { ..way, ground: way.ground.filter(link => not car.links[link].touches(shared)) })
+  // The supply and the ground path meet in this net, which only one of them can have.
+  var ways = List<Way>()
+  if net != car.nets[way.entry] {
+    ways.push(Way {
+      ..way,
+      supply: way.supply.filter(link => not car.touches_net(car.links[link], net)),
+    })
+  }
+
+  if net != car.nets[way.exit] {
+    ways.push(Way {
+      ..way,
+      ground: way.ground.filter(link => not car.touches_net(car.links[link], net)),
+    })
   }
 
   ways

@@ -64,6 +64,23 @@ test "current can't cross from one side of a changeover to the other" {
   expect traced("{lamp} low: 1-2 both: 1-2 1-3") == ["S S E G"]
 }
 
+test "forty lamps that each have two feeds aren't back feeds for another" {
+  var text = "load E\nfuse F1\nfuse F2\nwire B.+ F1.1\nwire B.+ F2.1\nwire F1.2 E.1\nwire E.2 G\n"
+  for i in 0..40 {
+    text.add("load E{i}\nwire E{i}.2 G\n")
+    for fuse in ["F1", "F2"] {
+      text.add("switch {fuse}S{i}\nwire {fuse}.2 {fuse}S{i}.1\nwire {fuse}S{i}.2 E{i}.1\n")
+    }
+  }
+
+  expect traced(text) == ["F1 E G"]
+}
+
+test "a lamp with a wire across it has no path" {
+  lamp = "load E\nswitch S\nswitch T\nwire B.+ S.1\nwire S.2 E.1\nwire E.2 T.1\nwire T.2 G"
+  expect traced(lamp) == ["S E T G"] and traced("{lamp}\nwire E.1 E.2") == []
+}
+
 // Each motor is reversed by two changeovers, which all hang on one switched feed.
 fn windows(count: Int) -> Text {
   var text = "switch Key\nwire B.+ Key.1\nground G2\n"

@@ -1,5 +1,6 @@
 // A vehicle's wiring as a graph. Its nodes are terminals, splices and ground points, and its links
 // are whatever current can flow through between two of them.
+import graph
 
 // These are positions in a Wiring's lists.
 pub type PartId = Size
@@ -47,10 +48,28 @@ pub data Wiring {
   nodes: List<Node> = [],
   links: List<Link> = [],
   battery_grounds: List<PartId> = [],  // The ground points that the battery is strapped to.
+  nets: List<NodeId> = [],             // For each node, the one that stands for its net.
 }
 
 // Whether this is something that current works, and not just something that carries it.
 pub fn Link.is_equipment(self) -> Bool { @role is :coil | :load(_) }
+
+// Whether this always conducts, with no voltage across it. The nodes that such links join are a
+// net.
+pub fn Link.is_solid(self) -> Bool { @role is :wire(_) | :fuse(_) | :ground }
+
+pub fn Wiring.find_nets(self) -> List<NodeId> {
+  var nets = graph.UnionFind.new()
+  for link in @links {
+    if link.is_solid() { _ = nets.union(link.a, link.b) }
+  }
+
+  List.filled_by(@nodes.size, node => nets.find(node))
+}
+
+pub fn Wiring.touches_net(self, link: Link, net: NodeId) -> Bool {
+  @nets[link.a] == net or @nets[link.b] == net
+}
 
 // The part that a link is inside. A wire isn't inside any, so don't ask about one.
 pub fn Wiring.part_of(self, link: LinkId) -> read Part { @parts[@nodes[@links[link].a].part] }
@@ -77,8 +96,6 @@ pub fn Wiring.node_name(self, node: NodeId) -> Text {
 pub fn Part.title(self) -> Text {
   if @name.is_empty() { @id } else { "{@id} {@name}" }
 }
-
-pub fn Link.touches(self, node: NodeId) -> Bool { @a == node or @b == node }
 
 pub fn Link.other_end(self, node: NodeId) -> NodeId {
   if node == @a { @b } else { @a }
