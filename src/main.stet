@@ -1,24 +1,30 @@
-// circuit-sheet LIST
+// circuit-sheet LIST [PICK...] [-o FILE]
 //
-// Reads a vehicle's wiring list, and prints the loads and relays in it.
+// Reads a vehicle's wiring list, and draws the picked circuit as an SVG lesson sheet.
 import cli
 import io
 import system
+import ./circuit { DeadEquipment }
+import ./pick
 import ./reader
-import ./wiring { Wiring }
+import ./sheet
+import ./tracer { Short }
+import ./wiring { LinkId, Wiring }
 
-// Lists the loads and relays in a wiring list.
+// Draws one circuit from a vehicle's wiring list as an SVG lesson sheet.
 data Options {
   list: cli.FileOrDash,  // the wiring list, or - for standard input
+  pick: List<Text>,      // ids, or words from a name; with none, it lists what can be picked
+  out: cli.File?,        // save to this file, and don't print
 }
 
-Options is cli.Cli { list as "LIST" }
+Options is cli.Cli { list as "LIST", pick as "PICK", out as "-o --out FILE" }
 
 // The ways that a run can fail. Each one holds the message for the user.
-type Failure = refused(Text) | read_failed(Text) | write_failed(Text)
+type Failure = refused(Text) | cannot_start(Text) | write_failed(Text)
 
 fn read_list(list: cli.FileOrDash) -> Wiring {
-  bytes = io.reader_or_stdin(list.path()).read_all() catch e { fail Failure.read_failed("{e}") }
+  bytes = io.reader_or_stdin(list.path()).read_all() catch e { fail Failure.cannot_start("{e}") }
   text = bytes.utf8() else fail Failure.refused("{list.text()}: the list isn't UTF-8 text")
   reader.read_wiring(text) catch e {
     place = if e.line is some(line) { "{list.text()}:{line}" } else { "{list.text()}" }
@@ -30,9 +36,38 @@ fn menu(car: Wiring) -> Text {
   car.equipment().map(link => "{car.part_of(link).title()}\n").join("")
 }
 
+fn draw(car: Wiring, words: [Text]) -> Text {
+  picked = pick.pick(car, words) else fail Failure.refused(
+    "no load or relay matches \"{words.join(" ")}\": leave that out to see what can be picked"
+  )
+  sheet.make(car, picked) catch e {
+    fail Failure.refused(match e {
+      Short(short) => {
+        points = short.route.nodes.map(node => car.node_name(node))
+        "the battery is shorted: {points.join(" to ")}"
+      }
+      DeadEquipment(dead) => why_dead(car, dead.link)
+    })
+  }
+}
+
+fn why_dead(car: Wiring, link: LinkId) -> Text {
+  title = car.part_of(link).title()
+  what = if car.links[link].role is :coil { "the coil of {title}" } else { title }
+  "{what} has no working path from the battery to ground: look for a missing wire, or for a load in its way that should be marked series"
+}
+
 fn run(options: Options) {
-  output = menu(read_list(options.list))
-  io.with_stdout(add => add(output)) catch e {
+  if options.list.path() is some(list) and options.out is some(out) {
+    is_same = io.is_same_file(list, out.path()) catch e { fail Failure.cannot_start("{e}") }
+    if is_same {
+      fail Failure.cannot_start("--out would overwrite the wiring list")
+    }
+  }
+
+  car = read_list(options.list)
+  output = if options.pick.is_empty() { menu(car) } else { draw(car, options.pick) }
+  io.save_or_print(options.out?.path(), add => add(output)) catch e {
     fail Failure.write_failed("couldn't write the output: {e}")
   }
 }
@@ -47,7 +82,7 @@ fn main() -> u8 {
   run(options) catch failure {
     return match failure {
       :refused(message) => report_error(1, message)
-      :read_failed(message) => report_error(2, message)
+      :cannot_start(message) => report_error(2, message)
       :write_failed(message) => report_error(3, message)
     }
   }

@@ -1,10 +1,15 @@
 // These tests run the real main on a simulated machine.
-import server/scenarios { CommandResult, run_command }
+import server/scenarios { CommandResult, read_file, run_command }
 
 const van = """
   battery B
   load H1 "Horn" horn
   relay K1 "Horn relay"
+  wire B.+ K1.30
+  wire K1.87 H1.1
+  wire H1.2 B.-
+  wire B.+ K1.86
+  wire K1.85 B.-
   """
 
 fn with_tool(scene: fn()) {
@@ -28,5 +33,41 @@ test "a list that can't be read is reported" with scenarios {
     expect run_command("-", input: "") == failed(1, "-: the list has no battery")
     expect run_command("-", input: [0xff]) == failed(1, "-: the list isn't UTF-8 text")
     expect run_command("-", input: "battery B\nfuse") == failed(1, "-:2: a fuse needs an id")
+  })
+}
+
+test "a sheet is printed or saved" with scenarios {
+  with_tool(() => {
+    printed = run_command("van horn")
+    expect printed.exit_code == 0 and printed.stderr == ""
+    expect printed.stdout.starts_with("<svg ") and printed.stdout.ends_with("</svg>\n")
+    expect printed.stdout.contains(">coil: column 2<")
+      and printed.stdout.contains(">30–87: column 1<")
+    expect run_command("van h1 -o horn.svg") == CommandResult {}
+    expect read_file("horn.svg") == printed.stdout
+  })
+}
+
+test "a sheet is never saved over the list, or when it's refused" with scenarios {
+  with_tool(() => {
+    expect run_command("van horn -o ./van") == failed(2, "--out would overwrite the wiring list")
+    expect read_file("van") == van
+    expect run_command("van radio -o radio.svg")
+      == failed(1, "no load or relay matches \"radio\": leave that out to see what can be picked")
+    expect read_file("radio.svg") is none
+    expect run_command("van horn -o missing/horn.svg").exit_code == 3
+  })
+}
+
+test "wiring that can't work is refused" with scenarios {
+  with_tool(() => {
+    expect run_command("- horn", input: "{van}\nwire K1.30 K1.85")
+      == failed(1, "the battery is shorted: B.+ to K1.30 to K1.85 to B.-")
+
+    no_coil = run_command("- horn", input: van.replace("wire B.+ K1.86", ""))
+    expect no_coil.exit_code == 1 and no_coil.stdout == ""
+    expect no_coil.stderr.starts_with(
+      "circuit-sheet: the coil of K1 Horn relay has no working path"
+    )
   })
 }

@@ -1,0 +1,95 @@
+// The pieces of an SVG picture, and the room that text takes. Lengths are in pixels.
+import markup
+import unicode
+import unicode/wrapping
+
+// Each of these is a class in style.html, which has to give it the same size.
+pub table Style | size: Int | is_bold: Bool {
+  title         | 24        | true
+  heading       | 14        | true
+  id            | 13        | true
+  plain         | 12        | false
+  quiet         | 11        | false
+  reference     | 12        | true
+  share         | 12        | true
+}
+
+pub data Line { text: Text, style: Style }
+pub type Anchor = start | middle | end
+
+pub const line_height = 15
+
+const style_sheet: Html = embed "style.html"
+
+pub fn document(title: Str, width: Int, height: Int, body: [Html]) -> Text {
+  picture: Html = """
+    <svg xmlns="http://www.w3.org/2000/svg" width="{width}" height="{height}" viewBox="0 0 {width} {height}">
+    <title>{title}</title>
+    {style_sheet}{rect("paper", 0, 0, width, height)}{body}</svg>
+
+    """
+  picture.xml()
+}
+
+pub fn line(class: Str, x1: Int, y1: Int, x2: Int, y2: Int) -> Html {
+  "<line class=\"{class}\" x1=\"{x1}\" y1=\"{y1}\" x2=\"{x2}\" y2=\"{y2}\"/>\n"
+}
+
+pub fn rect(class: Str, x: Int, y: Int, width: Int, height: Int) -> Html {
+  "<rect class=\"{class}\" x=\"{x}\" y=\"{y}\" width=\"{width}\" height=\"{height}\"/>\n"
+}
+
+pub fn circle(class: Str, x: Int, y: Int, radius: Int) -> Html {
+  "<circle class=\"{class}\" cx=\"{x}\" cy=\"{y}\" r=\"{radius}\"/>\n"
+}
+
+// `y` is the middle of the text, and not its baseline.
+pub fn text(content: Str, style: Style, x: Int, y: Int, anchor: Anchor = :start) -> Html {
+  baseline = y + style.size * 3 / 8
+  "<text class=\"{style.name}\" x=\"{x}\" y=\"{baseline}\" text-anchor=\"{anchor.name}\">{content}</text>\n"
+}
+
+// Lines one below another, centred on `y`.
+pub fn paragraph(lines: [Line], x: Int, y: Int) -> List<Html> {
+  first_y = y - (lines.size - 1) * line_height / 2
+  List.filled_by(lines.size, i => text(lines[i].text, lines[i].style, x, first_y + i * line_height))
+}
+
+// An estimate for Arial, which errs on the wide side.
+pub fn width(content: Str, style: Style) -> Int {
+  percent = content.char_list().sum(c => match c {
+    ' ' | 'i' | 'j' | 'l' | 'f' | 't' | 'r' | 'I' | '.' | ',' | ':' | ';' | '/' | '(' | ')' | '-' =>
+      34
+    'm' | 'w' | 'M' | 'W' | '%' | '@' => 102
+    'A'..='Z' | '&' => 78
+    '!'..='~' => 58
+    else => 100 * min(unicode.char_width(c), 1)
+  })
+
+  (percent * style.size * if style.is_bold { 11 } else { 10 }).ceil_div(1000)
+}
+
+pub fn widest(lines: [Line]) -> Int {
+  lines.map(each_line => width(each_line.text, each_line.style)).max() else 0
+}
+
+// A word that's wider than `max_width` isn't split, so use `widest` for the room that these need.
+pub fn wrap(content: Str, style: Style, max_width: Int) -> List<Line> {
+  if content.is_empty() { return [] }
+
+  rows = wrapping.at_spaces(content, F64(max_width), word => F64(width(word, style)))
+  rows.map(row => Line { text: row, style })
+}
+
+test "text is escaped, and a character that XML forbids is replaced" {
+  picture = document("A & B", 10, 10, [text("<b>\u{1}", :plain, 0, 0)])
+  expect picture.contains("<title>A &amp; B</title>")
+    and picture.contains(">&lt;b&gt;\u{fffd}</text>")
+}
+
+test "each style has its size in the style sheet" {
+  style = each(Style.all)
+  expect style_sheet.text().contains(".{style.name} \{ font-size: {style.size}px;")
+}
+
+expect wrap("Horn, high tone", :plain, 70).map(row => row.text) == ["Horn, high", "tone"]
