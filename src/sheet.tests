@@ -1,0 +1,184 @@
+// These tests read the finished SVG as an apprentice would, by its lines, dots and words alone, and
+// compare what it says with the wiring list.
+import graph
+import ./helpers { model_paths, random_circuit, random_list, read_car, trainer }
+
+data Point { x: Int, y: Int }
+data Segment { from: Point, to: Point }
+data Words { at: Point, class: Text, anchor: Text, text: Text }
+
+data Page {
+  segments: List<Segment> = [],
+  dots: List<Point> = [],
+  symbols: List<Point> = [],
+  words: List<Words> = [],
+}
+
+fn text_between(element: Str, before: Str, after: Str) -> Text {
+  (_, some(rest)) = element.cut_text(before) else panic("there's no {before} in {element}")
+  rest.cut_text(after).0
+}
+
+fn attribute(element: Str, name: Str) -> Text { text_between(element, " {name}=\"", "\"") }
+fn number(text: Str) -> Int { text.to_int() else panic("{text} isn't a number") }
+
+fn point(element: Str, x: Str, y: Str) -> Point {
+  Point { x: number(attribute(element, x)), y: number(attribute(element, y)) }
+}
+
+fn read_page(picture: Str) -> Page {
+  var page = Page {}
+  for element in picture.lines() {
+    if element.starts_with("<line ") {
+      page.segments.push(Segment {
+        from: point(element, "x1", "y1"),
+        to: point(element, "x2", "y2"),
+      })
+    } else if element.starts_with("<circle class=\"dot\"") {
+      page.dots.push(point(element, "cx", "cy"))
+    } else if element.starts_with("<g class=\"symbol\"") {
+      (x, y) = text_between(element, "translate(", ")").cut(' ')
+      page.symbols.push(Point { x: number(x), y: number(y else "") })
+    } else if element.starts_with("<text ") {
+      page.words.push(Words {
+        at: point(element, "x", "y"),
+        class: attribute(element, "class"),
+        anchor: attribute(element, "text-anchor"),
+        text: text_between(element, ">", "<"),
+      })
+    }
+  }
+
+  page
+}
+
+fn Segment.touches(self, at: Point) -> Bool {
+  @from.x <= at.x <= @to.x and @from.y <= at.y <= @to.y
+}
+
+// A symbol's label, its column's number and its terminals, such as K1.30, with where their wires
+// end.
+data Seen { id: Text, label: List<Text>, column: Text, terminals: List<(Text, Point)> }
+
+fn Page.battery_id(self) -> Text {
+  @words.filter(words => words.class == "id").min_by(words => words.at.x)?.text
+    else panic("there's no battery")
+}
+
+fn Page.look_at(self, symbol: Point) -> Seen {
+  beside = @words.filter(words => words.at.x == symbol.x + 30)
+  in_column = @symbols.filter(other => other.x == symbol.x)
+  label = beside
+    .filter(words => in_column.min_by(other => (other.y - words.at.y).abs()) == symbol)
+    .map(words => words.text)
+  id = label[0].cut(' ').0
+  terminals = [-1, 1].map(side => {
+    name = @words.first_where(
+      words => words.anchor == "end"
+        and words.at == Point { x: symbol.x - 6, y: symbol.y + 24 * side + 4 }
+    )
+    unnamed: Text = if side < 0 { id } else { "{@battery_id()}.-" }  // as at a ground point
+    (
+      name.map(words => "{id}.{words.text.replace("−", "-")}") else unnamed,
+      Point { x: symbol.x, y: symbol.y + 18 * side },
+    )
+  })
+
+  heading = @words.first_where(words => words.anchor == "middle" and words.at.x == symbol.x)
+  Seen { id, label, column: heading?.text else "", terminals }
+}
+
+// Lines are joined at a dot, or where one's end touches another.
+fn Page.joined_terminals(self) -> List<List<Text>> {
+  var joined = graph.UnionFind.new()
+  for at in @dots + @segments.flat_map(segment => [segment.from, segment.to]) {
+    meeting = List.filled_by(@segments.size, i => i).filter(i => @segments[i].touches(at))
+    for i in meeting { _ = joined.union(meeting[0], i) }
+
+    ways_out =
+      meeting.sum(i => if at == @segments[i].from or at == @segments[i].to { 1 } else { 2 })
+    expect @dots.has(at) == (ways_out >= 3)
+  }
+
+  terminals = @symbols.flat_map(symbol => @look_at(symbol).terminals)
+  grouped(terminals.map(((name, at)) => {
+    (
+      name,
+      joined.find(
+        @segments.find_where(segment => segment.touches(at)) else panic("{name} has no wire")
+      ),
+    )
+  }))
+}
+
+fn grouped(members: [(Text, Size)]) -> List<List<Text>> {
+  members
+    .group_by(((_, group)) => group)
+    .map((_, group) => group.map(((name, _)) => name).sorted())
+    .sorted()
+}
+
+// The links of every path of the picked equipment, and of every coil that those need.
+fn expected_links(car: Wiring, picked: [Size]) -> List<Int> {
+  all = model_paths(car)
+  var wanted = Set.of(picked.map(link => Int(link))), links = Set<Int>()
+  for _ in car.equipment() {
+    links.extend(all.filter(path => wanted.has(path.load)).flat_map(path => path.links()))
+    for link in links {
+      if car.links[link].role is :contact(contact) and contact.coil is some(coil) {
+        wanted.add(coil)
+      }
+    }
+  }
+
+  links.keys()
+}
+
+fn check_connections(car: Wiring, page: Page, links: [Int]) {
+  var joined = graph.UnionFind.new(), terminals: List<Size> = [0, 1]
+  for wiring.Link { a, b, role } in links.map(link => car.links[link]) {
+    if role is :wire(_) { _ = joined.union(a, b) } else { terminals.extend([a, b]) }
+  }
+
+  expect page.joined_terminals()
+    == grouped(terminals.map(node => (car.node_name(node), joined.find(node))))
+}
+
+fn check_references(car: Wiring, page: Page) {
+  seen = page.symbols.map(symbol => page.look_at(symbol))
+  for relay in car.parts.filter(part => part.kind == :relay) {
+    pieces = seen.filter(piece => piece.id == relay.id)
+    if pieces.is_empty() { continue }
+
+    [coil] = pieces.filter(piece => piece.label[0] == "{relay.id} coil")
+      else panic("{relay.id} needs one coil")
+    contacts = pieces.filter(piece => piece != coil)
+    expect contacts.all(contact => contact.label.last() == "coil: column {coil.column}")
+    expect coil.label.filter(line => line.contains(": column ")).sorted()
+      == contacts
+        .map(contact => {
+          terminals = contact.terminals.map(((name, _)) => name.trim_prefix("{relay.id}.")).sorted()
+          "{terminals.join("–")}: column {contact.column}"
+        })
+        .sorted()
+  }
+}
+
+fn check_sheet(car: Wiring, picked: [Size]) {
+  page = read_page(make(car, Pick { title: "Test", equipment: picked }))
+  check_connections(car, page, expected_links(car, picked))
+  check_references(car, page)
+}
+
+test "each of the trainer's sheets says what its wiring list does" {
+  car = trainer()
+  for link in car.equipment() {
+    if car.part_of(link).id != "R1" { check_sheet(car, [link]) }  // R1 works only in series.
+  }
+}
+
+test "a random vehicle's sheet says what its wiring list does" (seed: u64, is_single: Bool) {
+  car = read_car(random_list(seed))
+  picked = random_circuit(car, is_single) else return
+  check_sheet(car, picked.equipment)
+}
