@@ -2,22 +2,29 @@
 import ./grid { Drop, Grid }
 import ./references
 import ./svg { Line }
-import ./wiring { Contact, LinkId, NodeId, Part, Wiring }
+import ./wiring { Contact, LinkId, Part, Wiring }
 
 const max_width = 140
 
 // The lines go on the right of the symbol, and its terminals on the left.
 pub data Label { lines: List<Line>, top_terminal: Text = "", bottom_terminal: Text = "" }
 
-pub fn of_drop(car: Wiring, grid: Grid, drop: Drop) -> Label {
+// `note` is the letter of the note on who else shares this fuse or ground point, if anyone does.
+pub fn of_drop(car: Wiring, grid: Grid, drop: Drop, note: Text?) -> Label {
+  pointer: List<Line> = if note is some(letter) {
+    [Line { text: "shared: note {letter}", style: :share }]
+  } else {
+    []
+  }
+
   part = car.part_of(drop.link)
   lines = match car.links[drop.link].role {
     :wire(details) => return Label { lines: svg.wrap(details, :quiet, max_width) }
-    :fuse(rating) => named(part, rating)
+    :fuse(rating) => named(part, rating) + pointer
     :contact(contact) => named(part) + contact_lines(grid, part, contact)
     :coil => named(part, "coil") + coil_lines(car, grid, drop.link)
     :load(_) => named(part)
-    :ground => return Label { lines: named(part) }
+    :ground => return Label { lines: named(part) + pointer }
   }
 
   Label {
@@ -64,7 +71,7 @@ fn coil_lines(car: Wiring, grid: Grid, coil: LinkId) -> List<Line> {
 }
 
 // Such as "30–87".
-pub fn terminals(car: Wiring, link: LinkId) -> Text {
+fn terminals(car: Wiring, link: LinkId) -> Text {
   "{car.nodes[car.links[link].a].terminal}–{car.nodes[car.links[link].b].terminal}"
 }
 

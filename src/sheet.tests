@@ -1,7 +1,7 @@
 // These tests read the finished SVG as an apprentice would, by its lines, dots and words alone, and
 // compare what it says with the wiring list.
 import graph
-import ./helpers { model_paths, random_circuit, random_list, read_car, trainer }
+import ./helpers { link_of, model_paths, random_circuit, random_list, read_car, trainer }
 
 data Point { x: Int, y: Int }
 data Segment { from: Point, to: Point }
@@ -164,9 +164,43 @@ fn check_references(car: Wiring, page: Page) {
   }
 }
 
+// The note with this mark, with its lines joined.
+fn Page.note(self, mark: Str) -> Text {
+  start = @words.find_last_where(words => words.at.x == margin and words.text == mark)
+    else panic("there's no note {mark}")
+  rest = @words[start + 1..]
+  rest[..rest.find_where(words => words.at.x == margin) else rest.size]
+    .map(words => words.text)
+    .join(" ")
+}
+
+// Follows the pointer beside each fuse and ground point to its note.
+fn check_sharing(car: Wiring, page: Page, links: [Int]) {
+  others = model_paths(car).filter(path => not links.has(path.load))
+  seen = page.symbols.map(symbol => page.look_at(symbol))
+  for link in links.filter(link => car.links[link].role is :fuse(_) | :ground) {
+    is_ground = car.links[link].role is :ground
+    users =
+      others.filter(path => if is_ground { path.ground.has(link) } else { path.supply.has(link) })
+    piece =
+      seen.first_where(piece => piece.id == car.part_of(link).id) else panic("it's on the sheet")
+    var named = Set<Text>()
+    for letter in piece.label.filter_map(line => line.strip_prefix("shared: note ")) {
+      note = page.note(letter)
+      (opening, some(names)) = note.cut_text(": ") else panic("a note has a colon")
+      expect opening.words().has(piece.id)
+      for name in names.split_text("; ") { named.add(name.cut(' ').0) }
+    }
+
+    expect named == Set.of(users.map(path => car.part_of(path.load).id))
+  }
+}
+
 fn check_sheet(car: Wiring, picked: [Size]) {
   page = read_page(make(car, Pick { title: "Test", equipment: picked }))
-  check_connections(car, page, expected_links(car, picked))
+  links = expected_links(car, picked)
+  check_connections(car, page, links)
+  check_sharing(car, page, links)
   check_references(car, page)
 }
 
@@ -181,4 +215,23 @@ test "a random vehicle's sheet says what its wiring list does" (seed: u64, is_si
   car = read_car(random_list(seed))
   picked = random_circuit(car, is_single) else return
   check_sheet(car, picked.equipment)
+}
+
+fn trainer_page(id: Str) -> Page {
+  car = trainer()
+  read_page(make(car, Pick { title: id, equipment: [link_of(car, id)] }))
+}
+
+test "the notes follow each path, and say what else is on its fuses and grounds" {
+  horn = trainer_page("H1")
+  expect horn.note("2")
+    == "K1 Horn relay (coil), when S1 is run or start and S2 is pressed: "
+      + "battery + → F0 → S1 30–15 → F2 → K1 coil → S2 1–2 → G201 → ground"
+  expect horn.note("B")
+    == "Fuse F1 also feeds: H2 Horn, low tone; E1 Fog lamp, left; E2 Fog lamp, right."
+  expect trainer_page("E3").note("B")
+    == "Fuse F3 also feeds: K2 Fog lamp relay (coil); E4 Headlamp, main beam (also fed another way)."
+  expect trainer_page("M3").note("2–3")
+    == "M3 Window motor, when K6 is on and K5 is off: "
+      + "battery + → F0 → F6 → K6 87–30 → M3 → K5 30–87a → G201 → ground"
 }
