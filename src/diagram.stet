@@ -1,5 +1,6 @@
 // Draws a Grid, with columns and rows that are wide enough for its labels.
 import markup
+import ./colours
 import ./grid { Bus, Drop, Grid }
 import ./junctions
 import ./labels { Label }
@@ -12,7 +13,7 @@ pub data Picture { pieces: List<Html>, right: Int, bottom: Int }
 const gap = 8  // between a line and the text beside it
 const label_offset = symbols.half_width + gap
 const empty_band = 14
-const wire_band = 34
+const wire_band = 38
 const symbol_band = 80
 const number_band = 44  // above and below the rails, for the columns' numbers
 
@@ -131,11 +132,15 @@ fn draw_bus(car: Wiring, scale: Scale, bus: Bus) -> List<Html> {
 fn draw_drop(car: Wiring, scale: Scale, drop: Drop, label: Label) -> List<Html> {
   (x, top, bottom) = (scale.xs[drop.column], scale.ys[drop.top.row], scale.ys[drop.bottom.row])
   middle = (scale.ys[drop.band] + scale.ys[drop.band + 1]) / 2
-  if symbols.of_role(car.links[drop.link].role) is some(shape) {
+  role = car.links[drop.link].role
+  :wire(details) = role else {
+    shape = symbols.of_role(role) else panic("all but a wire has a symbol")
     return draw_part(shape, label, x, top, middle, bottom)
   }
 
-  [svg.line("wire", x, top, x, bottom)] + svg.paragraph(label.lines, x + gap + 2, middle)
+  [svg.line("wire", x, top, x, bottom)]
+    + colours.sleeve(details, x, top, bottom)
+    + svg.paragraph(label.lines, x + gap + 2, middle)
 }
 
 fn draw_part(shape: Html, label: Label, x: Int, top: Int, middle: Int, bottom: Int) -> List<Html> {

@@ -20,4 +20,16 @@ text { font-family: Arial, Helvetica, "Liberation Sans", sans-serif; fill: #1d23
 .lit { fill: #fff3c4; }
 .relay { fill: #dcebff; stroke: #0b57b0; }
 .linkage { stroke-width: 1; stroke-dasharray: 2 3; }
+.sleeve { stroke: #1d232b; stroke-width: 0.75; }
+.black { fill: #1d232b; }
+.brown { fill: #8a5226; }
+.red { fill: #dd2c2c; }
+.orange { fill: #f58a1f; }
+.yellow { fill: #fada24; }
+.green { fill: #239a47; }
+.blue { fill: #2469d6; }
+.violet { fill: #8e44c4; }
+.grey { fill: #9aa0a6; }
+.white { fill: #fff; }
+.pink { fill: #f79ac0; }
 </style>
