@@ -71,3 +71,24 @@ test "wiring that can't work is refused" with scenarios {
     )
   })
 }
+
+const trainer: Str = embed "../examples/trainer.txt"
+
+test "a list with a damaged byte or a lost line is drawn or refused" (position: u16, new_byte: u8?)
+    with scenarios {
+  var input = copy trainer.bytes
+  at = Int(position) % input.size
+  if new_byte is some(byte) {
+    input[at] = byte
+  } else {
+    input.remove_range(at, at + input[at..].find_or_end('\n'))
+  }
+
+  with_tool(() => {
+    ended = run_command("- H1 E1 E4 M1 M2 M3", input: input)
+    is_drawn = ended.exit_code == 0 and ended.stdout.ends_with("</svg>\n")
+    is_refused =
+      ended.exit_code == 1 and ended.stdout == "" and ended.stderr.starts_with("circuit-sheet: ")
+    expect is_drawn or is_refused
+  })
+}

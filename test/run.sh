@@ -1,6 +1,7 @@
 #!/bin/sh
 # Tests the output and exit codes of the built program, $PROGRAM. It runs in an empty folder.
-set -eu
+set -e
+set -u
 
 # Runs a command, saves what it prints in the files out and err, and checks its exit code.
 expect_exit() {
@@ -18,9 +19,18 @@ expect_text() {
   grep -qF -- "$2" "$1" || { echo "expected '$2' in $1, but got: $(cat "$1")"; exit 1; }
 }
 
-printf 'battery B\nload H1 "Horn"\n' > list
-expect_exit 0 "$PROGRAM" list
-expect_text out 'H1 Horn'
+trainer="$(dirname "$0")/../examples/trainer.txt"
+
+expect_exit 0 "$PROGRAM" "$trainer"
+expect_text out 'H1 Horn, high tone'
+
+expect_exit 0 "$PROGRAM" "$trainer" horn -o horn.svg
+expect_text horn.svg '>coil: column 3<'
+expect_text horn.svg '>30–87: column 1<'
+expect_text horn.svg 'Fuse F1 also feeds: E1 Fog lamp, left; E2 Fog lamp, right.'
+
+expect_exit 1 "$PROGRAM" "$trainer" radio
+expect_text err 'no load or relay matches'
 
 expect_exit 2 "$PROGRAM" missing
 expect_text err 'no such file or folder'

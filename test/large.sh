@@ -1,0 +1,23 @@
+#!/bin/sh
+# Draws one lamp, and then all of them, from a list that's far longer than any vehicle's.
+set -e
+
+awk 'BEGIN {
+  print "battery B\nfuse Main\nswitch Key\nwire B.+ Main.1\nwire Main.2 Key.1"
+  for (i = 0; i < 20; i++) print "ground G" i
+  for (i = 0; i < 1000; i++) {
+    print "fuse F" i "\nrelay K" i "\nswitch S" i "\nload E" i " \"Lamp " i "\" lamp"
+    print "wire Main.2 F" i ".1\nwire F" i ".2 K" i ".30\nwire K" i ".87 E" i ".1"
+    print "wire E" i ".2 G" i % 20 "\nwire Key.2 K" i ".86\nwire K" i ".85 S" i ".1"
+    print "wire S" i ".2 G" (i * 7) % 20
+  }
+}' > list
+
+"$PROGRAM" list E500 > one.svg
+test "$(grep -c '>coil: column ' one.svg)" = 1
+grep -q 'E999' one.svg
+
+"$PROGRAM" list lamp > all.svg
+test "$(grep -c '>coil: column ' all.svg)" = 1000
+test "$(grep -c '>30–87: column ' all.svg)" = 1000
+grep -q '>2000<' all.svg
