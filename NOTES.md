@@ -24,3 +24,20 @@
 5. A sheet shows every wire and part that can carry the picked circuit's current, once, and
    nothing else but the circuits that work its relays.
 6. No path needs a switch or a relay to be in two positions at once.
+
+## Other rules that a user would notice
+- Nothing is drawn twice. A path's column has only what no column to its left has, and joins those
+  sideways for the rest. A path that would add nothing gets no column, and one that reverses a motor
+  may need two.
+- The two sides of a changeover are drawn as two contacts.
+- Any relay may be on or off, whatever its coil is doing at the time. So one that's fed only through
+  its own contact is still drawn.
+- Picked words match a relay's name only if they match no load's. Picking a relay draws its coil.
+- A list is refused if wires and fuses alone join the battery to ground, whichever circuit is
+  picked. A short that needs a switch closed is left off the sheet.
+- Equipment with no working path of its own, such as a series resistor ahead of a motor, can't be
+  picked, and isn't named in the sharing notes.
+- A fuse in the ground path of other equipment isn't noted as shared with it.
+- A wire from the battery's negative to a ground point is named beside the battery, and not drawn.
+- A splice is labelled with its id alone.
+- `--out` is refused if it's the wiring list itself.
