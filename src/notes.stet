@@ -47,7 +47,7 @@ pub fn on_sharing(car: Wiring, shares: [Share], point_letters: Map<LinkId, Text>
   if notes.is_empty() {
     notes.push(Note {
       mark: Line { text: "", style: :share },
-      text: "No other equipment shares a fuse or a ground point on this sheet.",
+      text: "No other equipment is fed through these fuses or grounded at these points.",
     })
   }
 
