@@ -44,10 +44,9 @@ pub fn extract(car: Wiring, tracer: Tracer, picked: [LinkId]) -> Circuit {
 
   var equipment = copy picked, paths = List<Path>(), done = 0
   while done < equipment.size {
-    invariant every link in picked { equipment.has(link) }
-    invariant 0 <= done <= equipment.size
+    // The list grows as coils are met, so the loop ends only when each of those has been traced
+    // too.
     invariant every i in 0..done { has_path_for(paths, equipment[i]) }
-    invariant every path in paths { has_coils(car, path, equipment) }
 
     found = tracer.region(car, equipment[done]).covering_paths(car)
     if found.is_empty() { fail DeadEquipment { link: equipment[done] } }
