@@ -122,6 +122,35 @@ const trainer_list: Str = embed "../examples/trainer.txt"
 
 pub fn trainer() -> Wiring { read_car(trainer_list) }
 
+// A resistor ahead of a motor, and a sender behind a gauge.
+pub const blower_and_gauge = """
+  battery B
+  ground G1
+  ground G2
+  fuse F1 "Heater and horn" 25A
+  fuse F2 "Gauges" 5A
+  switch S1 "Blower switch" off: slow: C-L fast: C-H
+  load R1 "Blower resistor" resistor series
+  load M1 "Blower motor" motor
+  switch S2 "Horn button"
+  load H1 "Horn" horn
+  load P1 "Fuel gauge"
+  load B1 "Fuel sender" resistor series
+  wire B.+ F1.1
+  wire F1.2 S1.C
+  wire S1.L R1.1
+  wire R1.2 M1.1
+  wire S1.H M1.1
+  wire M1.2 G1
+  wire F1.2 S2.1
+  wire S2.2 H1.1
+  wire H1.2 G2
+  wire B.+ F2.1
+  wire F2.2 P1.1
+  wire P1.2 B1.1
+  wire B1.2 G2
+  """
+
 // The load, coil, fuse or ground link of the part with this id.
 pub fn link_of(car: Wiring, id: Str) -> Size {
   inside_parts = car.links_where(link => link.role is not :wire(_) | :contact(_))

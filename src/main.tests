@@ -1,5 +1,6 @@
 // These tests run the real main on a simulated machine.
 import server/scenarios { CommandResult, read_file, run_command }
+import ./helpers { blower_and_gauge }
 
 const van = """
   battery B
@@ -69,6 +70,35 @@ test "wiring that can't work is refused" with scenarios {
     expect no_coil.stderr.starts_with(
       "circuit-sheet: the coil of K1 Horn relay has no working path"
     )
+  })
+}
+
+test "a series load can be picked" with scenarios {
+  with_tool(() => {
+    for words in ["blower", "R1", "fuel", "horn"] {
+      expect run_command("- {words} -o sheet.svg", input: blower_and_gauge) == CommandResult {}
+    }
+  })
+}
+
+test "a series load is refused if no working path runs through it" with scenarios {
+  two_positions_at_once = """
+    battery B
+    ground G1
+    switch S1 "Selector" a: 1-2 b: 3-4
+    load R1 "Resistor" resistor series
+    load M1 "Motor" motor
+    wire B.+ S1.1
+    wire S1.2 R1.1
+    wire R1.2 M1.1
+    wire M1.2 S1.3
+    wire S1.4 G1
+    """
+  why = "has no working path from the battery to ground: look for a missing wire, or for a load in its way that should be marked series"
+  with_tool(() => {
+    expect run_command("- R1", input: two_positions_at_once) == failed(1, "R1 Resistor {why}")
+    expect run_command("- blower", input: blower_and_gauge.replace("wire R1.2 M1.1", ""))
+      == failed(1, "R1 Blower resistor {why}")
   })
 }
 

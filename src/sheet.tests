@@ -1,7 +1,10 @@
 // These tests read the finished SVG as an apprentice would, by its lines, dots and words alone, and
 // compare what it says with the wiring list.
 import graph
-import ./helpers { link_of, model_paths, random_circuit, random_list, read_car, trainer }
+import ./helpers {
+  blower_and_gauge, link_of, model_paths, random_circuit, random_list, read_car, trainer,
+}
+import ./pick
 
 data Point { x: Int, y: Int }
 data Segment { from: Point, to: Point }
@@ -234,4 +237,62 @@ test "the notes follow each path, and say what else is on its fuses and grounds"
   expect trainer_page("M3").note("2–3")
     == "M3 Window motor, when K6 is on and K5 is off: "
       + "battery + → F0 → F6 → K6 87–30 → M3 → K5 30–87a → G201 → ground"
+}
+
+fn sheet_for(car: Wiring, words: Str) -> Text {
+  make(car, pick.pick(car, [words]) else panic("nothing matches {words}"))
+}
+
+// The parts in each column, from the top down.
+fn Page.parts_by_column(self) -> List<Text> {
+  seen = @symbols.sorted_by(symbol => (symbol.x, symbol.y)).map(symbol => @look_at(symbol))
+  seen
+    .filter(piece => piece.id != @battery_id())
+    .group_by(piece => piece.column)
+    .map((column, pieces) => "{column}: {pieces.map(piece => piece.label[0]).join(", ")}")
+}
+
+test "a motor that's picked with its resistor is drawn as it is alone" {
+  car = if each(true, false) { trainer() } else { read_car(blower_and_gauge) }
+  motor = pick.pick(car, ["blower motor"]) else panic("there's a blower motor")
+  expect sheet_for(car, "blower") == make(car, Pick { ..motor, title: "Blower" })
+}
+
+test "a series load's sheet has just the paths that run through it" {
+  car = read_car(blower_and_gauge)
+  expect read_page(sheet_for(car, "blower")).parts_by_column()
+    == ["1: F1 25A, S1, M1, G1", "2: S1, R1"]
+  expect read_page(sheet_for(car, "fuel")).parts_by_column() == ["1: F2 5A, P1, B1, G2"]
+
+  resistor = read_page(sheet_for(car, "R1"))
+  expect resistor.parts_by_column() == ["1: F1 25A, S1, R1, M1, G1"]
+  expect resistor.note("1")
+    == "M1 Blower motor, when S1 is slow: battery + → F1 → S1 C–L → R1 → M1 → G1 → ground"
+}
+
+test "a series load's sheet has the circuits of its relays" {
+  car = read_car("""
+    battery B
+    ground G1
+    relay K1 "Pump relay"
+    switch S1 "Pump switch"
+    load R1 "Ballast resistor" resistor series
+    load M1 "Fuel pump" motor
+    wire B.+ K1.30
+    wire K1.87 R1.1
+    wire R1.2 M1.1
+    wire M1.2 G1
+    wire B.+ S1.1
+    wire S1.2 K1.86
+    wire K1.85 G1
+    """)
+  page = read_page(sheet_for(car, "ballast"))
+  expect page.parts_by_column() == ["1: K1, R1, M1, G1", "2: S1, K1 coil"]
+  check_references(car, page)
+}
+
+test "a series load that's off the sheet is named in its notes" {
+  horn = read_page(sheet_for(read_car(blower_and_gauge), "horn"))
+  expect horn.note("A") == "Fuse F1 also feeds: R1 Blower resistor; M1 Blower motor."
+  expect horn.note("B") == "Ground point G2 is also the ground for: P1 Fuel gauge; B1 Fuel sender."
 }
