@@ -1,4 +1,4 @@
-import ./helpers { link_of, read_car, trainer }
+import ./helpers { is_shorted, link_of, model_paths, random_list, read_car, trainer }
 
 fn equipment_in(car: Wiring, id: Str) -> Text {
   circuit = extract(car, Tracer(car), [link_of(car, id)])
@@ -30,4 +30,20 @@ test "a relay that holds itself in is traced once" {
 test "a circuit is refused if one of its coils can't work" {
   car = read_car(relay_and_lamp)
   expect equipment_in(car, "E") fails DeadEquipment { link: 0 }
+}
+
+test "nothing is said to have no working path when one runs through it" (seed: u64) {
+  car = read_car(random_list(seed))
+  if is_shorted(car) { return }
+
+  tracer = Tracer(car)
+  carrying_current = Set.of(model_paths(car).flat_map(path => path.links()))
+  for picked in car.equipment() {
+    _ = extract(car, tracer, [picked]) catch dead {
+      expect not carrying_current.has(dead.link)
+      continue
+    }
+
+    expect carrying_current.has(picked)
+  }
 }

@@ -24,9 +24,12 @@ table Sample       | keyword: Str | details: Str                    | ends: Str 
   horn             | "load"       | "horn"                          | "1=high 2=ground"
   motor            | "load"       | "motor"                         | "1=lower 2=any"
   resistor         | "load"       | "resistor series"               | "1=high 2=any"
+  gauge            | "load"       | ""                              | "1=high 2=lower"
+  sender           | "load"       | "resistor series"               | "1=lower 2=ground"
 }
 
-// Parts wired to a few splices at random, so that there are loops, bridges and back feeds.
+// Parts wired to a few splices at random, so that there are loops, bridges and back feeds. A
+// few of the wires have a series load in them.
 pub fn random_list(seed: u64) -> Text {
   var rng = random.new(seed)
   var text = "battery B\nground G1\nground G2\nwire B.+ J0\nwire J5 G1 BK 1\nwire J6 G2\n"
@@ -46,7 +49,14 @@ pub fn random_list(seed: u64) -> Text {
         else => rng.below(7)
       }
 
-      text.add("wire P{i}.{terminal} J{splice} RD 1.5\n")
+      if rng.below(12) == 0 {
+        series = "R{i}x{terminal}"
+        text.add(
+          "load {series} series\nwire P{i}.{terminal} {series}.1\nwire {series}.2 J{splice}\n"
+        )
+      } else {
+        text.add("wire P{i}.{terminal} J{splice} RD 1.5\n")
+      }
     }
   }
 
@@ -75,6 +85,7 @@ pub data ModelPath { supply: List<Int>, load: Int, ground: List<Int> }
 pub fn ModelPath.links(self) -> List<Int> { @supply + [@load] + @ground }
 
 // Every working path of every load and coil, by trying every way from the battery to the chassis.
+// A path is listed once for each load or coil that it runs through.
 pub fn model_paths(car: Wiring) -> List<ModelPath> {
   joined = List.filled_by(car.nodes.size, node => solidly_joined(car, node))
   var found = List<ModelPath>(), walks: List<(List<Int>, List<Int>)> = [([0], [])]
@@ -99,7 +110,7 @@ pub fn model_paths(car: Wiring) -> List<ModelPath> {
     }
 
     for i, id in links {
-      if car.links[id].role is :coil | :load(_) and blockers.all(blocker => blocker == id) {
+      if car.links[id].role is :coil | :load(_) {
         found.push(ModelPath { supply: links[..i], load: id, ground: links[i + 1..] })
       }
     }

@@ -209,9 +209,7 @@ fn check_sheet(car: Wiring, picked: [Size]) {
 
 test "each of the trainer's sheets says what its wiring list does" {
   car = trainer()
-  for link in car.equipment() {
-    if car.part_of(link).id != "R1" { check_sheet(car, [link]) }  // R1 works only in series.
-  }
+  for link in car.equipment() { check_sheet(car, [link]) }
 }
 
 test "a random vehicle's sheet says what its wiring list does" (seed: u64, is_single: Bool) {

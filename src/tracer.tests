@@ -155,3 +155,17 @@ test "most random vehicles have working paths, and many have a load with several
 
   expect working > 60 and branching > 30
 }
+
+test "many random vehicles have a series load before what it serves, and many have one after" {
+  var before = 0, after = 0
+  for seed in 0..100 {
+    car = read_car(random_list(u64(seed)))
+    if is_shorted(car) { continue }
+
+    served = model_paths(car).filter(path => not conducts(car.links[path.load]))
+    if served.any(path => path.supply.any(link => car.links[link].is_equipment())) { before += 1 }
+    if served.any(path => path.ground.any(link => car.links[link].is_equipment())) { after += 1 }
+  }
+
+  expect before > 15 and after > 15
+}
