@@ -24,6 +24,7 @@
 5. A sheet shows every wire and part that can carry the picked circuit's current, once, and
    nothing else but the circuits that work its relays.
 6. No path needs a switch or a relay to be in two positions at once.
+7. No load is said to have no working path when a working path runs through it.
 
 ## Other rules that a user would notice
 - Nothing is drawn twice. A path's column has only what no column to its left has, and joins those
@@ -35,8 +36,13 @@
 - Picked words match a relay's name only if they match no load's. Picking a relay draws its coil.
 - A list is refused if wires and fuses alone join the battery to ground, whichever circuit is
   picked. A short that needs a switch closed is left off the sheet.
-- Equipment with no working path of its own, such as a series resistor ahead of a motor, can't be
-  picked, and isn't named in the sharing notes.
+- A `series` load's paths are all the working paths that run through it, whichever load or coil they
+  work. Picking it draws just those, with the circuits of the relays whose contacts are in them. Off
+  the sheet, it shares a fuse that comes before it on one of those paths, and a ground point that
+  comes after it, and "another way" is judged by the same paths.
+- A path's note is headed by the load or coil that it works, even if a `series` load was picked.
+- A `series` load that's picked with something that it serves is drawn after the rest of the pick.
+- Equipment with no working path is refused if it's picked, and isn't named in the sharing notes.
 - A fuse in the ground path of other equipment isn't noted as shared with it.
 - A wire from the battery's negative to a ground point is named beside the battery, and not drawn.
 - A splice is labelled with its id alone.

@@ -42,7 +42,7 @@ pub fn extract(car: Wiring, tracer: Tracer, picked: [LinkId]) -> Circuit {
     every path in result.paths { has_coils(car, path, result.equipment) }
   }
 
-  var equipment = copy picked, paths = List<Path>(), done = 0
+  var equipment = in_drawing_order(tracer, picked), paths = List<Path>(), done = 0
   while done < equipment.size {
     // The list grows as coils are met, so the loop ends only when each of those has been traced
     // too.
@@ -57,6 +57,15 @@ pub fn extract(car: Wiring, tracer: Tracer, picked: [LinkId]) -> Circuit {
   }
 
   Circuit { equipment, paths }
+}
+
+// A series load that's picked with something that it serves goes last, so that a motor is drawn the
+// same way whether or not its resistor is picked too.
+fn in_drawing_order(tracer: Tracer, picked: [LinkId]) -> List<LinkId> {
+  claim every link in picked { result.has(link) }
+
+  all = Set.of(picked)
+  picked.sorted_by(link => tracer.may_serve(link).any(served => all.has(served)))
 }
 
 fn add_coils(car: Wiring, paths: [Path], edit equipment: List<LinkId>) {

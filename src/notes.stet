@@ -69,7 +69,7 @@ pub fn on_paths(car: Wiring, paths: [NumberedPath]) -> Section {
 
     Note {
       mark: Line { text: mark, style: :reference },
-      text: "{equipment_name(car, path.load)}, {conditions(car, path)}:\n{stops(car, path).join(" → ")}",
+      text: "{equipment_name(car, path.worked(car))}, {conditions(car, path)}:\n{stops(car, path).join(" → ")}",
     }
   })
 

@@ -3,6 +3,7 @@ import ./routes { Route }
 import ./wiring { Link, LinkId, NodeId, PartId, Wiring, chassis, positive }
 
 // One way for current to flow: from the battery to a load or a coil, and from there to the chassis.
+// If that's a series load, either half may run through the load or coil that the path works.
 pub data Path { supply: Route, load: LinkId, ground: Route }
 
 pub fn Path.nodes(self) -> List<NodeId> { @supply.nodes + @ground.nodes }
@@ -15,6 +16,11 @@ pub fn conducts(link: Link) -> Bool {
     :load(load) => load.is_series
     :coil => false
   }
+}
+
+// The load or coil that the current works. If it meets only series loads, that's the path's own.
+pub fn Path.worked(self, car: Wiring) -> LinkId {
+  @links().first_where(link => not conducts(car.links[link])) else @load
 }
 
 // For each switch and relay on the path, the positions that close all the contacts that it uses.
@@ -60,7 +66,7 @@ pub fn is_working(car: Wiring, path: Path) -> Bool {
     and nodes.last() == chassis
     and Set.of(nodes).size == nodes.size
     and car.links[path.load].is_equipment()
-    and links.all(link => link == path.load or conducts(car.links[link]))
+    and links.count(link => not conducts(car.links[link])) <= 1
     and path.positions(car).all((_, allowed) => not allowed.is_empty())
     and path.detour(car) is none
 }

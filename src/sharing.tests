@@ -40,6 +40,50 @@ test "a fuse in the ground path of other equipment isn't in its supply" {
   expect sharers(car, "E1", "F") == ""
 }
 
+test "a series load shares a fuse that's before it, and not one that's after it" {
+  // E and M have the fuse F in common, but only M's current runs through R and Sender.
+  list = """
+    battery B
+    fuse F
+    load E
+    load M
+    load R series
+    load Sender series
+    wire B.+ E.1
+    wire B.+ R.1
+    wire R.2 M.1
+    switch S a: 1-2 3-4 b: 5-2 3-6
+    wire E.2 S.1
+    wire M.2 S.5
+    wire S.2 F.1
+    wire F.2 S.3
+    wire S.4 B.-
+    wire S.6 Sender.1
+    wire Sender.2 B.-
+    """
+  expect sharers(read_car(list), "E", "F") == "Sender"
+}
+
+test "a series load has another way if any path through it does, whatever that one works" {
+  list = """
+    battery B
+    ground G1
+    ground G2
+    load Dimmer series
+    load E1
+    load E2
+    load H
+    wire B.+ Dimmer.1
+    wire Dimmer.2 E1.1
+    wire Dimmer.2 E2.1
+    wire B.+ H.1
+    wire H.2 G1
+    wire E1.2 G1
+    """
+  expect sharers(read_car(list), "H", "G1") == "Dimmer E1"
+  expect sharers(read_car("{list}\nwire E2.2 G2"), "H", "G1") == "Dimmer* E1"
+}
+
 test "shares match a search of every path" (seed: u64) {
   car = read_car(random_list(seed))
   picked = random_circuit(car, true) else return

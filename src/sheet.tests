@@ -192,7 +192,7 @@ fn check_sharing(car: Wiring, page: Page, links: [Int]) {
       note = page.note(letter)
       (opening, some(names)) = note.cut_text(": ") else panic("a note has a colon")
       expect opening.words().has(piece.id)
-      for name in names.split_text("; ") { named.add(name.cut(' ').0) }
+      for name in names.trim_suffix(".").split_text("; ") { named.add(name.cut(' ').0) }
     }
 
     expect named == Set.of(users.map(path => car.part_of(path.load).id))

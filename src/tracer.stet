@@ -9,12 +9,18 @@ import ./wiring { Link, LinkId, NodeId, Wiring, chassis, positive }
 // The battery is joined to the chassis by wires and fuses alone.
 pub data Short { route: Route }
 
-pub type Tracer { supply: Side, ground: Side }
+pub type Tracer {
+  merged: Wiring,                     // The links, from net to net.
+  sides: Sides,                       // These are over all the links that conduct.
+  served: Map<LinkId, List<LinkId>>,  // See `may_serve`.
+}
+
+type Sides { supply: Side, ground: Side }
 
 // The routes from one of the battery's terminals, from node to node and from net to net.
 type Side { root: NodeId, by_node: Reach, by_net: Reach }
 
-// The links that might carry a load's current, for each way round that it might be fed.
+// The links that might carry a load's current, for each way that it might be fed.
 pub type Region { pub readonly load: LinkId, ways: List<Way> }
 
 // Current enters the load at `entry`, and leaves at `exit`.
@@ -27,17 +33,52 @@ pub fn Tracer.new(car: Wiring) -> Tracer {
   solid = car.links_where(link => link.is_solid())
   if routes.shortest(car, solid, positive, chassis) is some(route) { fail Short { route } }
 
-  Tracer { supply: Side(car, positive, chassis), ground: Side(car, chassis, positive) }
-}
-
-fn Side.new(car: Wiring, root: NodeId, other_terminal: NodeId) -> Side {
-  usable =
-    car.links_where(link => conducts(link) and not car.touches_net(link, car.nets[other_terminal]))
   merged = Wiring {
     links: car.links.map(link => Link { ..link, a: car.nets[link.a], b: car.nets[link.b] }),
   }
 
+  sides = Sides(car, merged, car.links_where(link => conducts(link)))
+  var served = Map<LinkId, List<LinkId>>()
+  for worked in car.links_where(link => not conducts(link)) {
+    for series in sides.series_loads_near(car, worked) {
+      served.get_or_insert(series, []).push(worked)
+    }
+  }
+
+  Tracer { merged, sides, served }
+}
+
+// Every coil and ordinary load whose current can run through this series load, and perhaps others.
+pub fn Tracer.may_serve(self, series: LinkId) -> List<LinkId> { @served.get(series) else [] }
+
+fn Sides.new(car: Wiring, merged: Wiring, links: [LinkId]) -> Sides {
+  Sides {
+    supply: Side(car, merged, links, positive, chassis),
+    ground: Side(car, merged, links, chassis, positive),
+  }
+}
+
+fn Side.new(
+  car: Wiring,
+  merged: Wiring,
+  links: [LinkId],
+  root: NodeId,
+  other_terminal: NodeId,
+) -> Side {
+  usable = links.filter(link => not car.touches_net(car.links[link], car.nets[other_terminal]))
   Side { root, by_node: Reach(car, usable, root), by_net: Reach(merged, usable, car.nets[root]) }
+}
+
+// The series loads on any route from either terminal of the battery to either end of `worked`.
+fn Sides.series_loads_near(self, car: Wiring, worked: LinkId) -> Set<LinkId> {
+  var found = Set<LinkId>()
+  for end in [car.links[worked].a, car.links[worked].b] {
+    for links in [@supply.by_net.links_to(car.nets[end]), @ground.by_net.links_to(car.nets[end])] {
+      found.extend((links else []).filter(link => car.links[link].is_equipment()))
+    }
+  }
+
+  found
 }
 
 // The links that might carry the load's current between the battery and this terminal of the load.
@@ -50,16 +91,30 @@ fn Side.links_to(self, car: Wiring, load: LinkId, terminal: NodeId) -> List<Link
   without_dead_ends(car, links, @root, terminal)
 }
 
-pub fn Tracer.region(self, car: Wiring, load: LinkId) -> Region {
-  claim result.load == load
-
+fn Sides.ways(self, car: Wiring, load: LinkId) -> List<Way> {
   link = car.links[load]
-  ways = [(link.a, link.b), (link.b, link.a)].filter_map(((entry, exit)) => Way {
+  [(link.a, link.b), (link.b, link.a)].filter_map(((entry, exit)) => Way {
     entry,
     exit,
     supply: try @supply.links_to(car, load, entry),
     ground: try @ground.links_to(car, load, exit),
   })
+}
+
+pub fn Tracer.region(self, car: Wiring, load: LinkId) -> Region {
+  claim result.load == load
+
+  // A series load also has ways within those of each thing that it serves. Taking these one at a
+  // time keeps a path from running through two of them.
+  var ways = @sides.ways(car, load)
+  for worked in @may_serve(load) {
+    for way in @sides.ways(car, worked) {
+      links = Set.of(way.supply + [worked] + way.ground)
+      if links.has(load) {
+        ways.append(Sides(car, @merged, links.keys()).ways(car, load))
+      }
+    }
+  }
 
   Region { load, ways }
 }
@@ -131,16 +186,17 @@ pub fn Region.covering_paths(self, car: Wiring) -> List<Path> {
 
   first = @find(car, :anything) else return []
   var covered = Set.of(first.links()), found: List<Path> = [first]
-  for way in @ways {
-    demands = way.supply.map(link => (link, Demand.fed_through(link)))
+  demands = @ways.flat_map(way => {
+    way.supply.map(link => (link, Demand.fed_through(link)))
       + way.ground.map(link => (link, Demand.grounded_through(link)))
-    for (link, demand) in demands {
-      if covered.has(link) { continue }
+  })
 
-      path = @find(car, demand) else continue
-      covered.extend(path.links())
-      found.push(path)
-    }
+  for (link, demand) in Set.of(demands) {
+    if covered.has(link) { continue }
+
+    path = @find(car, demand) else continue
+    covered.extend(path.links())
+    found.push(path)
   }
 
   found

@@ -58,6 +58,12 @@ test "a lamp isn't grounded through another, unless that one is marked series" {
   expect traced("{lamps} series") == ["E1 E2 G"]
 }
 
+test "a series load has the paths of all that it serves, but none through two of them" {
+  dimmer = "load R series\nload E\nrelay K\nwire B.+ R.1\nwire R.2 E.1\nwire K.85 G"
+  expect traced("{dimmer}\nwire E.2 G\nwire R.2 K.86") == ["R E G", "R K G"]
+  expect traced("{dimmer}\nwire E.2 K.86") == []
+}
+
 test "current can't cross from one side of a changeover to the other" {
   lamp = "load E\nwire B.+ S.2\nwire S.3 E.1\nwire E.2 G\nswitch S"
   expect traced("{lamp} low: 1-2 high: 1-3") == []
@@ -140,6 +146,19 @@ test "the check refuses a path that's broken, backward, or through two throws or
   ] {
     expect not is_working(car, Path { ..good, supply })
   }
+}
+
+test "the check lets a series load's path work one other load, and not two" {
+  // The nodes are B.+, B.-, E.1, E.2, R.1, R.2, F.1 and F.2.
+  list = "battery B\nload E\nload R series\nwire B.+ E.1\nwire E.2 R.1\nwire R.2 F.1\nwire F.2 B.-"
+  path = Path {
+    supply: Route { nodes: [0, 2, 3, 4], links: [3, 0, 4] },
+    load: 1,
+    ground: Route { nodes: [5, 6, 7, 1], links: [5, 2, 6] },
+  }
+
+  expect is_working(read_car("{list}\nload F series"), path)
+  expect not is_working(read_car("{list}\nload F"), path)
 }
 
 test "most random vehicles have working paths, and many have a load with several" {
