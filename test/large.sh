@@ -21,3 +21,17 @@ grep -q 'E999' one.svg
 test "$(grep -c '>coil: column ' all.svg)" = 1000
 test "$(grep -c '>30–87: column ' all.svg)" = 1000
 grep -q '>2000<' all.svg
+
+# Now each lamp has a resistor of its own, and one shunt carries the current of the whole vehicle.
+awk '
+  $2 == "B.+" { print "load Shunt series\nwire B.+ Shunt.1\nwire Shunt.2 " $3; next }
+  $2 ~ /[.]87$/ { print "load R" NR " series\nwire " $2 " R" NR ".1\nwire R" NR ".2 " $3; next }
+  { print }
+' list > series
+
+"$PROGRAM" series E500 > one.svg
+test "$(grep -ow 'R[0-9][0-9]*' one.svg | sort -u | wc -l)" -eq 1000
+
+"$PROGRAM" series Shunt > all.svg
+test "$(grep -c '>coil: column ' all.svg)" = 1000
+grep -q '>2000<' all.svg

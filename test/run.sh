@@ -29,6 +29,9 @@ expect_text horn.svg '>coil: column 3<'
 expect_text horn.svg '>30–87: column 1<'
 expect_text horn.svg 'Fuse F1 also feeds: E1 Fog lamp, left; E2 Fog lamp, right.'
 
+expect_exit 0 "$PROGRAM" "$trainer" blower
+expect_text out '<title>Blower</title>'
+
 expect_exit 1 "$PROGRAM" "$trainer" radio
 expect_text err 'no load or relay matches'
 
