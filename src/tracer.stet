@@ -11,7 +11,7 @@ pub data Short { route: Route }
 
 pub type Tracer {
   merged: Wiring,                     // The links, from net to net.
-  sides: Sides,                       // These are over all the links that conduct.
+  own_ways: Map<LinkId, List<Way>>,   // For each load and coil, over the links that conduct.
   served: Map<LinkId, List<LinkId>>,  // See `may_serve`.
 }
 
@@ -38,14 +38,16 @@ pub fn Tracer.new(car: Wiring) -> Tracer {
   }
 
   sides = Sides(car, merged, car.links_where(link => conducts(link)))
+  own_ways = Map.of(car.equipment(), load => (load, sides.ways(car, load)))
   var served = Map<LinkId, List<LinkId>>()
   for worked in car.links_where(link => not conducts(link)) {
-    for series in sides.series_loads_near(car, worked) {
+    links = own_ways[worked].flat_map(way => way.supply + way.ground)
+    for series in Set.of(links.filter(link => car.links[link].is_equipment())) {
       served.get_or_insert(series, []).push(worked)
     }
   }
 
-  Tracer { merged, sides, served }
+  Tracer { merged, own_ways, served }
 }
 
 // Every coil and ordinary load whose current can run through this series load, and perhaps others.
@@ -67,18 +69,6 @@ fn Side.new(
 ) -> Side {
   usable = links.filter(link => not car.touches_net(car.links[link], car.nets[other_terminal]))
   Side { root, by_node: Reach(car, usable, root), by_net: Reach(merged, usable, car.nets[root]) }
-}
-
-// The series loads on any route from either terminal of the battery to either end of `worked`.
-fn Sides.series_loads_near(self, car: Wiring, worked: LinkId) -> Set<LinkId> {
-  var found = Set<LinkId>()
-  for end in [car.links[worked].a, car.links[worked].b] {
-    for links in [@supply.by_net.links_to(car.nets[end]), @ground.by_net.links_to(car.nets[end])] {
-      found.extend((links else []).filter(link => car.links[link].is_equipment()))
-    }
-  }
-
-  found
 }
 
 // The links that might carry the load's current between the battery and this terminal of the load.
@@ -106,9 +96,9 @@ pub fn Tracer.region(self, car: Wiring, load: LinkId) -> Region {
 
   // A series load also has ways within those of each thing that it serves. Taking these one at a
   // time keeps a path from running through two of them.
-  var ways = @sides.ways(car, load)
+  var ways = @own_ways[load]
   for worked in @may_serve(load) {
-    for way in @sides.ways(car, worked) {
+    for way in @own_ways[worked] {
       links = Set.of(way.supply + [worked] + way.ground)
       if links.has(load) {
         ways.append(Sides(car, @merged, links.keys()).ways(car, load))

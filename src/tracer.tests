@@ -64,6 +64,21 @@ test "a series load has the paths of all that it serves, but none through two of
   expect traced("{dimmer}\nwire E.2 K.86") == []
 }
 
+test "a series load isn't searched for a way to serve a lamp that's only beside it" {
+  car = read_car("""
+    battery B
+    load R series
+    load E
+    switch Key
+    wire B.+ Key.1
+    wire Key.2 R.1
+    wire Key.2 E.1
+    wire R.2 B.-
+    wire E.2 B.-
+    """)
+  expect Tracer(car).may_serve(0).is_empty()
+}
+
 test "current can't cross from one side of a changeover to the other" {
   lamp = "load E\nwire B.+ S.2\nwire S.3 E.1\nwire E.2 G\nswitch S"
   expect traced("{lamp} low: 1-2 high: 1-3") == []
