@@ -1,18 +1,8 @@
 # Notes
 
 ## Open questions about the spec
-- **Does equipment with two feeds share the fuse in one of them?** We say yes, since one of its
-  supplies does pass through that fuse. The note marks it "also fed another way".
-- **Is a relay coil "other equipment"?** We say yes. A load that the relay switches doesn't share
-  the coil's fuse, since its own current never passes through it.
-- **May a path run through a second load?** Only if the master marks that load `series`. Otherwise
-  every lamp would be a way to ground for every other.
-- **Is a back feed a supply?** Not if it leads into wiring that the path has already made live, as
-  from one fuse through two switches to the output of another. No current flows that way. A back
-  feed into wiring that would otherwise be dead does count, since it does in the vehicle.
-- **What if a relay on the sheet has a coil that can't work?** The sheet is refused, since it
-  couldn't show a working circuit.
-- The spec lists no diodes, so every part conducts both ways.
+- **If a picked `series` load feeds a relay's coil, are that coil's other feeds drawn?** We say no,
+  unless one of the relay's contacts is on the sheet. Only the paths through the load were picked.
 
 ## Rules that must always hold
 1. Every relay contact on a sheet has its coil drawn too.
@@ -27,6 +17,16 @@
 7. No load is said to have no working path when a working path runs through it.
 
 ## Other rules that a user would notice
+- Equipment with two feeds shares the fuse in each of them, and the note marks it "also fed another
+  way".
+- A relay coil counts as other equipment. A load that the relay switches doesn't share the coil's
+  fuse, since its own current never passes through it.
+- A path runs through a second load only if the master marks that load `series`.
+- A back feed isn't a supply if it leads into wiring that the path has already made live, as from one
+  fuse through two switches to the output of another. One into wiring that would otherwise be dead
+  is a supply.
+- A sheet is refused if one of its relays has a coil that can't work.
+- There are no diodes, so every part conducts both ways.
 - Nothing is drawn twice. A path's column has only what no column to its left has, and joins those
   sideways for the rest. A path that would add nothing gets no column, and one that reverses a motor
   may need two.
@@ -41,7 +41,7 @@
   the sheet, it shares a fuse that comes before it on one of those paths, and a ground point that
   comes after it, and "another way" is judged by the same paths.
 - A path's note is headed by the load or coil that it works, even if a `series` load was picked.
-- A `series` load that's picked with something that it serves is drawn after the rest of the pick.
+- A `series` load that's picked with something that it may serve is drawn after the rest of the pick.
 - Equipment with no working path is refused if it's picked, and isn't named in the sharing notes.
 - A fuse in the ground path of other equipment isn't noted as shared with it.
 - A wire from the battery's negative to a ground point is named beside the battery, and not drawn.
