@@ -43,7 +43,7 @@ a whole car, and this is a whole list:
 | `switch ID` | `ID.1` `ID.2` | Open until it's switched on. |
 | `switch ID off: run: 30-15 start: 30-15 30-50` | as named | Each position, and the terminals that it joins. It rests in the first. |
 | `relay ID` | `ID.86` `ID.85` `ID.30` `ID.87` `ID.87a` | Short for `coil: 86-85 off: 30-87a on: 30-87`. Write that out for other terminals or more contacts. |
-| `load ID lamp` | `ID.1` `ID.2` | Its symbol is `lamp`, `motor`, `horn`, `resistor` or, by default, `box`. Add `series` if another load's current runs through it, as with a blower's resistor. |
+| `load ID lamp` | `ID.1` `ID.2` | Its symbol is `lamp`, `motor`, `horn`, `resistor` or, by default, `box`. Add `series` if another load's current runs through it, as with a blower's resistor. Picking it draws the paths that run through it. |
 | `splice ID` | `ID` | A place where wires meet. They may also meet at a terminal. |
 | `ground ID` | `ID` | A point on the chassis. |
 | `wire END END RD/WH 1.5` | | Drawn in colour for BK, BN, RD, OG, YE, GN, BU, VT, GY, WH and PK, or their English names. |
@@ -61,17 +61,18 @@ Any part can have a `"Name"` after its id. Ids and terminals match in upper or l
   other connection's line touches it. This rests on the check of the layout below.
 
 **Checked on every run,** and the program stops rather than draw a sheet that fails
-- Each path is unbroken from battery to ground, and needs no switch or relay in two positions.
+- Each path is unbroken from battery to ground, needs no switch or relay in two positions, and has
+  at most one coil or load that isn't marked `series`.
 - Equipment is named as sharing a fuse only if one such path reaches it through that fuse, and as
   sharing a ground point only if one leaves it through that point.
 - Each contact that's placed has its coil placed, nothing is placed twice, and no two lines run together.
 
 **Only tested**
 - Reading the list and picking from it.
-- That no path and no sharing equipment is missed. Random vehicles are compared with a search of
-  every path.
+- That no path and no sharing equipment is missed, and so that no load is said to have no working
+  path when one runs through it. Random vehicles are compared with a search of every path.
 - Turning all this into pixels and words. The tests read the SVG back by its lines, dots and labels,
   and compare its connections, column references and sharing notes with the list.
 
 One circuit from a list of 20,000 lines takes well under a second. The search is slower where many
-switches form loops with each other, and no limit is set on its time.
+switches or series loads form loops with each other, and no limit is set on its time.
