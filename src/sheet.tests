@@ -1,95 +1,8 @@
-// These tests read the finished SVG as an apprentice would, by its lines, dots and words alone, and
-// compare what it says with the wiring list.
+// These tests compare what the finished SVG says with the wiring list.
 import graph
-import ./helpers {
-  blower_and_gauge, link_of, model_paths, random_circuit, random_list, read_car, trainer,
-}
+import ./helpers { blower_and_gauge, link_of, model_paths, read_car, trainer }
+import ./page { Lesson, Page, random_lesson, read_page, trainer_lessons }
 import ./pick
-
-data Point { x: Int, y: Int }
-data Segment { from: Point, to: Point }
-data Words { at: Point, class: Text, anchor: Text, text: Text }
-
-data Page {
-  segments: List<Segment> = [],
-  dots: List<Point> = [],
-  symbols: List<Point> = [],
-  words: List<Words> = [],
-}
-
-fn text_between(element: Str, before: Str, after: Str) -> Text {
-  (_, some(rest)) = element.cut_text(before) else panic("there's no {before} in {element}")
-  rest.cut_text(after).0
-}
-
-fn attribute(element: Str, name: Str) -> Text { text_between(element, " {name}=\"", "\"") }
-fn number(text: Str) -> Int { text.to_int() else panic("{text} isn't a number") }
-
-fn point(element: Str, x: Str, y: Str) -> Point {
-  Point { x: number(attribute(element, x)), y: number(attribute(element, y)) }
-}
-
-fn read_page(picture: Str) -> Page {
-  var page = Page {}
-  for element in picture.lines() {
-    if element.starts_with("<line ") {
-      page.segments.push(Segment {
-        from: point(element, "x1", "y1"),
-        to: point(element, "x2", "y2"),
-      })
-    } else if element.starts_with("<circle class=\"dot\"") {
-      page.dots.push(point(element, "cx", "cy"))
-    } else if element.starts_with("<g class=\"symbol\"") {
-      (x, y) = text_between(element, "translate(", ")").cut(' ')
-      page.symbols.push(Point { x: number(x), y: number(y else "") })
-    } else if element.starts_with("<text ") {
-      page.words.push(Words {
-        at: point(element, "x", "y"),
-        class: attribute(element, "class"),
-        anchor: attribute(element, "text-anchor"),
-        text: text_between(element, ">", "<"),
-      })
-    }
-  }
-
-  page
-}
-
-fn Segment.touches(self, at: Point) -> Bool {
-  @from.x <= at.x <= @to.x and @from.y <= at.y <= @to.y
-}
-
-// A symbol's label, its column's number and its terminals, such as K1.30, with where their wires
-// end.
-data Seen { id: Text, label: List<Text>, column: Text, terminals: List<(Text, Point)> }
-
-fn Page.battery_id(self) -> Text {
-  @words.filter(words => words.class == "id").min_by(words => words.at.x)?.text
-    else panic("there's no battery")
-}
-
-fn Page.look_at(self, symbol: Point) -> Seen {
-  beside = @words.filter(words => words.at.x == symbol.x + 30)
-  in_column = @symbols.filter(other => other.x == symbol.x)
-  label = beside
-    .filter(words => in_column.min_by(other => (other.y - words.at.y).abs()) == symbol)
-    .map(words => words.text)
-  id = label[0].cut(' ').0
-  terminals = [-1, 1].map(side => {
-    name = @words.first_where(
-      words => words.anchor == "end"
-        and words.at == Point { x: symbol.x - 6, y: symbol.y + 24 * side + 4 }
-    )
-    unnamed: Text = if side < 0 { id } else { "{@battery_id()}.-" }  // as at a ground point
-    (
-      name.map(words => "{id}.{words.text.replace("−", "-")}") else unnamed,
-      Point { x: symbol.x, y: symbol.y + 18 * side },
-    )
-  })
-
-  heading = @words.first_where(words => words.anchor == "middle" and words.at.x == symbol.x)
-  Seen { id, label, column: heading?.text else "", terminals }
-}
 
 // Lines are joined at a dot, or where one's end touches another.
 fn Page.joined_terminals(self) -> List<List<Text>> {
@@ -119,22 +32,6 @@ fn grouped(members: [(Text, Size)]) -> List<List<Text>> {
     .group_by(((_, group)) => group)
     .map((_, group) => group.map(((name, _)) => name).sorted())
     .sorted()
-}
-
-// The links of every path of the picked equipment, and of every coil that those need.
-fn expected_links(car: Wiring, picked: [Size]) -> List<Int> {
-  all = model_paths(car)
-  var wanted = Set.of(picked.map(link => Int(link))), links = Set<Int>()
-  for _ in car.equipment() {
-    links.extend(all.filter(path => wanted.has(path.load)).flat_map(path => path.links()))
-    for link in links {
-      if car.links[link].role is :contact(contact) and contact.coil is some(coil) {
-        wanted.add(coil)
-      }
-    }
-  }
-
-  links.keys()
 }
 
 fn check_connections(car: Wiring, page: Page, links: [Int]) {
@@ -167,16 +64,6 @@ fn check_references(car: Wiring, page: Page) {
   }
 }
 
-// The note with this mark, with its lines joined.
-fn Page.note(self, mark: Str) -> Text {
-  start = @words.find_last_where(words => words.at.x == margin and words.text == mark)
-    else panic("there's no note {mark}")
-  rest = @words[start + 1..]
-  rest[..rest.find_where(words => words.at.x == margin) else rest.size]
-    .map(words => words.text)
-    .join(" ")
-}
-
 // Follows the pointer beside each fuse and ground point to its note.
 fn check_sharing(car: Wiring, page: Page, links: [Int]) {
   others = model_paths(car).filter(path => not links.has(path.load))
@@ -199,23 +86,19 @@ fn check_sharing(car: Wiring, page: Page, links: [Int]) {
   }
 }
 
-fn check_sheet(car: Wiring, picked: [Size]) {
-  page = read_page(make(car, Pick { title: "Test", equipment: picked }))
-  links = expected_links(car, picked)
+fn check_sheet(lesson: Lesson) {
+  Lesson { car, page, links } = lesson
   check_connections(car, page, links)
   check_sharing(car, page, links)
   check_references(car, page)
 }
 
 test "each of the trainer's sheets says what its wiring list does" {
-  car = trainer()
-  for link in car.equipment() { check_sheet(car, [link]) }
+  for lesson in trainer_lessons() { check_sheet(lesson) }
 }
 
 test "a random vehicle's sheet says what its wiring list does" (seed: u64, is_single: Bool) {
-  car = read_car(random_list(seed))
-  picked = random_circuit(car, is_single) else return
-  check_sheet(car, picked.equipment)
+  check_sheet(random_lesson(seed, is_single) else return)
 }
 
 fn trainer_page(id: Str) -> Page {

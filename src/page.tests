@@ -1,0 +1,140 @@
+// Reads a finished SVG as an apprentice would, by its lines, dots and words alone.
+import ./helpers { model_paths, random_circuit, random_list, read_car, trainer }
+import ./pick { Pick }
+import ./sheet
+import ./wiring { Wiring }
+
+const left_edge = 28  // of the title, the headings and the notes' marks
+
+pub data Point { x: Int, y: Int }
+pub data Segment { from: Point, to: Point }
+pub data Words { at: Point, class: Text, anchor: Text, text: Text }
+
+pub data Page {
+  segments: List<Segment> = [],
+  dots: List<Point> = [],
+  symbols: List<Point> = [],
+  words: List<Words> = [],
+}
+
+fn text_between(element: Str, before: Str, after: Str) -> Text {
+  (_, some(rest)) = element.cut_text(before) else panic("there's no {before} in {element}")
+  rest.cut_text(after).0
+}
+
+fn attribute(element: Str, name: Str) -> Text { text_between(element, " {name}=\"", "\"") }
+fn number(text: Str) -> Int { text.to_int() else panic("{text} isn't a number") }
+
+fn point(element: Str, x: Str, y: Str) -> Point {
+  Point { x: number(attribute(element, x)), y: number(attribute(element, y)) }
+}
+
+pub fn read_page(picture: Str) -> Page {
+  var page = Page {}
+  for element in picture.lines() {
+    if element.starts_with("<line ") {
+      page.segments.push(Segment {
+        from: point(element, "x1", "y1"),
+        to: point(element, "x2", "y2"),
+      })
+    } else if element.starts_with("<circle class=\"dot\"") {
+      page.dots.push(point(element, "cx", "cy"))
+    } else if element.starts_with("<g class=\"symbol\"") {
+      (x, y) = text_between(element, "translate(", ")").cut(' ')
+      page.symbols.push(Point { x: number(x), y: number(y else "") })
+    } else if element.starts_with("<text ") {
+      page.words.push(Words {
+        at: point(element, "x", "y"),
+        class: attribute(element, "class"),
+        anchor: attribute(element, "text-anchor"),
+        text: text_between(element, ">", "<"),
+      })
+    }
+  }
+
+  page
+}
+
+pub fn Segment.touches(self, at: Point) -> Bool {
+  @from.x <= at.x <= @to.x and @from.y <= at.y <= @to.y
+}
+
+// A symbol's label, its column's number and its terminals, such as K1.30, with where their wires
+// end.
+pub data Seen { id: Text, label: List<Text>, column: Text, terminals: List<(Text, Point)> }
+
+pub fn Page.battery_id(self) -> Text {
+  @words.filter(words => words.class == "id").min_by(words => words.at.x)?.text
+    else panic("there's no battery")
+}
+
+pub fn Page.look_at(self, symbol: Point) -> Seen {
+  beside = @words.filter(words => words.at.x == symbol.x + 30)
+  in_column = @symbols.filter(other => other.x == symbol.x)
+  label = beside
+    .filter(words => in_column.min_by(other => (other.y - words.at.y).abs()) == symbol)
+    .map(words => words.text)
+  id = label[0].cut(' ').0
+  terminals = [-1, 1].map(side => {
+    name = @words.first_where(
+      words => words.anchor == "end"
+        and words.at == Point { x: symbol.x - 6, y: symbol.y + 24 * side + 4 }
+    )
+    unnamed: Text = if side < 0 { id } else { "{@battery_id()}.-" }  // as at a ground point
+    (
+      name.map(words => "{id}.{words.text.replace("−", "-")}") else unnamed,
+      Point { x: symbol.x, y: symbol.y + 18 * side },
+    )
+  })
+
+  heading = @words.first_where(words => words.anchor == "middle" and words.at.x == symbol.x)
+  Seen { id, label, column: heading?.text else "", terminals }
+}
+
+// The note with this mark, with its lines joined.
+pub fn Page.note(self, mark: Str) -> Text {
+  start = @words.find_last_where(words => words.at.x == left_edge and words.text == mark)
+    else panic("there's no note {mark}")
+  rest = @words[start + 1..]
+  rest[..rest.find_where(words => words.at.x == left_edge) else rest.size]
+    .map(words => words.text)
+    .join(" ")
+}
+
+// A sheet, with the list that it's from and the links that it ought to show.
+pub data Lesson { car: Wiring, page: Page, links: List<Int> }
+
+pub fn lesson(car: Wiring, picked: [Size]) -> Lesson {
+  picture = sheet.make(car, Pick { title: "Test", equipment: picked }) catch _ {
+    panic("the pick can be drawn")
+  }
+
+  Lesson { car, page: read_page(picture), links: expected_links(car, picked) }
+}
+
+// One for each load and coil.
+pub fn trainer_lessons() -> List<Lesson> {
+  car = trainer()
+  car.equipment().map(link => lesson(car, [link]))
+}
+
+pub fn random_lesson(seed: u64, is_single: Bool) -> Lesson? {
+  car = read_car(random_list(seed))
+  lesson(car, (try random_circuit(car, is_single)).equipment)
+}
+
+// The links of every path of the picked equipment, and of every coil that those need.
+fn expected_links(car: Wiring, picked: [Size]) -> List<Int> {
+  all = model_paths(car)
+  var wanted = Set.of(picked.map(link => Int(link))), links = Set<Int>()
+  for _ in car.equipment() {
+    links.extend(all.filter(path => wanted.has(path.load)).flat_map(path => path.links()))
+    for link in links {
+      if car.links[link].role is :contact(contact) and contact.coil is some(coil) {
+        wanted.add(coil)
+      }
+    }
+  }
+
+  links.keys()
+}
