@@ -28,6 +28,21 @@ table Sample       | keyword: Str | details: Str                    | ends: Str 
   sender           | "load"       | "resistor series"               | "1=lower 2=ground"
 }
 
+// What a list may say of a wire's insulation, and the colours that it's then drawn in.
+pub const insulations: List<(Text, Text)> = [
+  ("RD", "red"),
+  ("BK", "black"),
+  ("RD/WH", "red white"),
+  ("WH/RD", "white red"),
+  ("bn/YE", "brown yellow"),
+  ("OG/GN", "orange green"),
+  ("BU/VT", "blue violet"),
+  ("GY/PK", "grey pink"),
+  ("Gray/purple", "grey violet"),
+  ("green", "green"),
+  ("sw/ge", ""),
+]
+
 // Parts wired to a few splices at random, so that there are loops, bridges and back feeds. A
 // few of the wires have a series load in them.
 pub fn random_list(seed: u64) -> Text {
@@ -55,7 +70,9 @@ pub fn random_list(seed: u64) -> Text {
           "load {series} series\nwire P{i}.{terminal} {series}.1\nwire {series}.2 J{splice}\n"
         )
       } else {
-        text.add("wire P{i}.{terminal} J{splice} RD 1.5\n")
+        // No two wires have the same size, so a label that's beside the wrong one shows.
+        (insulation, _) = insulations[text.size % insulations.size]
+        text.add("wire P{i}.{terminal} J{splice} {insulation} 0.{text.size}\n")
       }
     }
   }

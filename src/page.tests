@@ -9,12 +9,14 @@ const left_edge = 28  // of the title, the headings and the notes' marks
 pub data Point { x: Int, y: Int }
 pub data Segment { from: Point, to: Point }
 pub data Words { at: Point, class: Text, anchor: Text, text: Text }
+pub data Rect { class: Text, from: Point, to: Point }
 
 pub data Page {
   segments: List<Segment> = [],
   dots: List<Point> = [],
   symbols: List<Point> = [],
   words: List<Words> = [],
+  rects: List<Rect> = [],
 }
 
 fn text_between(element: Str, before: Str, after: Str) -> Text {
@@ -42,6 +44,11 @@ pub fn read_page(picture: Str) -> Page {
     } else if element.starts_with("<g class=\"symbol\"") {
       (x, y) = text_between(element, "translate(", ")").cut(' ')
       page.symbols.push(Point { x: number(x), y: number(y else "") })
+    } else if element.starts_with("<rect ") {
+      from = point(element, "x", "y")
+      size = point(element, "width", "height")
+      to = Point { x: from.x + size.x, y: from.y + size.y }
+      page.rects.push(Rect { class: attribute(element, "class"), from, to })
     } else if element.starts_with("<text ") {
       page.words.push(Words {
         at: point(element, "x", "y"),
@@ -89,6 +96,36 @@ pub fn Page.look_at(self, symbol: Point) -> Seen {
 
   heading = @words.first_where(words => words.anchor == "middle" and words.at.x == symbol.x)
   Seen { id, label, column: heading?.text else "", terminals }
+}
+
+// The upright lines, apart from those that lead into a symbol.
+pub fn Page.wires(self) -> List<Segment> {
+  @segments.filter(segment => {
+    Segment { from, to } = segment
+    from.x == to.x and not @symbols.any(symbol => {
+      symbol.x == from.x and (symbol.y - 18 == to.y or symbol.y + 18 == from.y)
+    })
+  })
+}
+
+// The terminals, splices and ground points that are at the end of a wire, with no other wire
+// between. There are none if wires meet at the terminal of a part that isn't drawn.
+pub fn Page.names_at(self, end: Point) -> Set<Text> {
+  across = @segments.first_where(segment => segment.from.y == segment.to.y and segment.touches(end))
+    else Segment { from: end, to: end }
+  var names = Set<Text>()
+  for (name, at) in @symbols.flat_map(symbol => @look_at(symbol).terminals) {
+    lead = @segments.first_where(segment => segment.touches(at)) else panic("{name} has no wire")
+    if across.touches(lead.from) or across.touches(lead.to) { names.add(name) }
+  }
+
+  for words in @words {
+    if words.anchor == "end" and words.at == Point { x: across.from.x - 8, y: end.y + 4 } {
+      names.add(words.text)
+    }
+  }
+
+  names
 }
 
 // The note with this mark, with its lines joined.
