@@ -15,6 +15,7 @@ pub data Page {
   segments: List<Segment> = [],
   dots: List<Point> = [],
   symbols: List<Point> = [],
+  drawings: Map<Point, Text> = Map(),  // of each symbol
   words: List<Words> = [],
   rects: List<Rect> = [],
 }
@@ -43,7 +44,9 @@ pub fn read_page(picture: Str) -> Page {
       page.dots.push(point(element, "cx", "cy"))
     } else if element.starts_with("<g class=\"symbol\"") {
       (x, y) = text_between(element, "translate(", ")").cut(' ')
-      page.symbols.push(Point { x: number(x), y: number(y else "") })
+      at = Point { x: number(x), y: number(y else "") }
+      page.symbols.push(at)
+      page.drawings[at] = text_between(element, ">", "</g>")
     } else if element.starts_with("<rect ") {
       from = point(element, "x", "y")
       size = point(element, "width", "height")
@@ -96,6 +99,31 @@ pub fn Page.look_at(self, symbol: Point) -> Seen {
 
   heading = @words.first_where(words => words.anchor == "middle" and words.at.x == symbol.x)
   Seen { id, label, column: heading?.text else "", terminals }
+}
+
+// The straight lines of the first path in a symbol's drawing, in a list for each unbroken stroke.
+pub fn strokes(drawing: Str) -> List<List<Segment>> {
+  var found = List<List<Segment>>(), at = Point { x: 0, y: 0 }
+  var path = text_between(drawing, "<path d='", "'")
+  for command in ["M", "L", "H", "V"] { path = path.replace(command, ";{command} ") }
+  for step in path.trim_prefix(";").split(';') {
+    to = match step.words().list() {
+      ["M" | "L", x, y] => Point { x: number(x), y: number(y) }
+      ["H", x] => Point { ..at, x: number(x) }
+      ["V", y] => Point { ..at, y: number(y) }
+      else => panic("{step} isn't a straight line")
+    }
+
+    if step.starts_with("M") {
+      found.push([])
+    } else {
+      found[found.size - 1].push(Segment { from: at, to })
+    }
+
+    at = to
+  }
+
+  found
 }
 
 // The upright lines, apart from those that lead into a symbol.
