@@ -25,6 +25,10 @@ fn text_between(element: Str, before: Str, after: Str) -> Text {
   rest.cut_text(after).0
 }
 
+fn unescaped(text: Str) -> Text {
+  text.replace("&lt;", "<").replace("&gt;", ">").replace("&amp;", "&")
+}
+
 fn attribute(element: Str, name: Str) -> Text { text_between(element, " {name}=\"", "\"") }
 fn number(text: Str) -> Int { text.to_int() else panic("{text} isn't a number") }
 
@@ -57,7 +61,7 @@ pub fn read_page(picture: Str) -> Page {
         at: point(element, "x", "y"),
         class: attribute(element, "class"),
         anchor: attribute(element, "text-anchor"),
-        text: text_between(element, ">", "<"),
+        text: unescaped(text_between(element, ">", "<")),
       })
     }
   }

@@ -58,8 +58,9 @@ pub fn paragraph(lines: [Line], x: Int, y: Int) -> List<Html> {
 // An estimate for Arial, which errs on the wide side.
 pub fn width(content: Str, style: Style) -> Int {
   percent = content.char_list().sum(c => match c {
-    ' ' | 'i' | 'j' | 'l' | 'f' | 't' | 'r' | 'I' | '.' | ',' | ':' | ';' | '/' | '(' | ')' | '-' =>
-      34
+    ' ' | 'i' | 'j' | 'l' | 'f' | 't' | 'I' | '.' | ',' | ':' | ';' | '/' | '(' | ')' | '-' => 34
+    'r' => 36
+    '+' | '<' | '=' | '>' | '~' => 59
     'm' | 'w' | 'M' | 'W' | '%' | '@' => 102
     'A'..='Z' | '&' => 78
     '!'..='~' => 58
