@@ -3,6 +3,10 @@
 ## Open questions about the spec
 - **If a picked `series` load feeds a relay's coil, are that coil's other feeds drawn?** We say no,
   unless one of the relay's contacts is on the sheet. Only the paths through the load were picked.
+- **Should "Follow the current" leave out a position that also closes a contact around the path?**
+  With `slow: C-L fast: C-L C-H`, the path through a blower's resistor says "when S1 is slow or
+  fast", though in fast the resistor is bypassed. We leave it in: a note has each position that
+  closes all of the path's own contacts, whatever else it closes, even a short.
 
 ## Rules that must always hold
 1. Every relay contact on a sheet has its coil drawn too.

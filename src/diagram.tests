@@ -2,13 +2,6 @@
 import ./helpers { insulations, read_car }
 import ./page { Lesson, Page, Point, Segment, lesson, random_lesson, strokes, trainer_lessons }
 
-fn Page.label_of(self, wire: Segment) -> Text {
-  @words
-    .filter(words => wire.touches(Point { x: words.at.x - 10, y: words.at.y }))
-    .map(words => words.text)
-    .join(" ")
-}
-
 // The sleeve's colour, and then that of the stripe that's painted on it.
 fn Page.colours_of(self, wire: Segment) -> Text {
   on_wire = @rects.filter(rect => {

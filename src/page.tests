@@ -82,6 +82,15 @@ pub fn Page.battery_id(self) -> Text {
     else panic("there's no battery")
 }
 
+// A column's number is printed above it and below it. The battery's has none.
+pub fn Page.number_over(self, x: Int) -> Text {
+  match @words.filter(words => words.anchor == "middle" and words.at.x == x) {
+    [] => ""
+    [above, below] if above.text == below.text => above.text
+    else => panic("the column at {x} needs the same number at each end")
+  }
+}
+
 pub fn Page.look_at(self, symbol: Point) -> Seen {
   beside = @words.filter(words => words.at.x == symbol.x + 30)
   in_column = @symbols.filter(other => other.x == symbol.x)
@@ -101,8 +110,7 @@ pub fn Page.look_at(self, symbol: Point) -> Seen {
     )
   })
 
-  heading = @words.first_where(words => words.anchor == "middle" and words.at.x == symbol.x)
-  Seen { id, label, column: heading?.text else "", terminals }
+  Seen { id, label, column: @number_over(symbol.x), terminals }
 }
 
 // The straight lines of the first path in a symbol's drawing, in a list for each unbroken stroke.
@@ -140,6 +148,13 @@ pub fn Page.wires(self) -> List<Segment> {
   })
 }
 
+pub fn Page.label_of(self, wire: Segment) -> Text {
+  @words
+    .filter(words => wire.touches(Point { x: words.at.x - 10, y: words.at.y }))
+    .map(words => words.text)
+    .join(" ")
+}
+
 // The terminals, splices and ground points that are at the end of a wire, with no other wire
 // between. There are none if wires meet at the terminal of a part that isn't drawn.
 pub fn Page.names_at(self, end: Point) -> Set<Text> {
@@ -168,6 +183,15 @@ pub fn Page.note(self, mark: Str) -> Text {
   rest[..rest.find_where(words => words.at.x == left_edge) else rest.size]
     .map(words => words.text)
     .join(" ")
+}
+
+// The marks of the notes under this heading, from the top down.
+pub fn Page.marks_under(self, heading: Str) -> List<Text> {
+  at_edge = @words.filter(words => words.at.x == left_edge)
+  start = at_edge.find_where(words => words.class == "heading" and words.text == heading)
+    else panic("there's no heading {heading}")
+  rest = at_edge[start + 1..]
+  rest[..rest.find_where(words => words.class == "heading") else rest.size].map(words => words.text)
 }
 
 // A sheet, with the list that it's from and the links that it ought to show.

@@ -1,0 +1,147 @@
+// These tests compare the notes on the finished SVG with a search of every path, and with the
+// diagram above them.
+import ./helpers { ModelPath, link_of, model_paths, read_car }
+import ./page { Lesson, Page, lesson, random_lesson, trainer_lessons }
+
+fn full_name(car: Wiring, link: Int) -> Text {
+  part = car.part_of(link)
+  suffix = if car.links[link].role is :coil { "(coil)" } else { "" }
+  "{part.id} {part.name} {suffix}".words().list().join(" ")
+}
+
+// Tries each switch and relay in every position, and keeps those that let the current through.
+fn expected_conditions(car: Wiring, links: [Int]) -> Text {
+  contacts = links.filter(link => car.links[link].role is :contact(_))
+  if contacts.is_empty() { return "always" }
+
+  settings = contacts.group_by(link => car.part_of(link).id).map((id, own) => {
+    var working = List<Text>()
+    for position, name in car.part_of(own[0]).positions {
+      if own.all(
+        link => car.links[link].role is :contact(contact) and contact.closed_in.has(position)
+      ) {
+        working.push(name)
+      }
+    }
+
+    "{id} is {working.join(" or ")}"
+  })
+
+  "when {settings.join(" and ")}"
+}
+
+// What the note on this path ought to say, by walking along it from the battery.
+fn expected_note(car: Wiring, path: ModelPath) -> Text {
+  var at = 0, worked = path.load, stops = "battery +"
+  for id in path.links() {
+    link = car.links[id]
+    next = if link.a == at { link.b } else { link.a }
+    if link.role is :coil or (link.role is :load(load) and not load.is_series) { worked = id }
+    if link.role is not :wire(_) { stops.add(" → {car.part_of(id).id}") }
+    if link.role is :coil { stops.add(" coil") }
+    if link.role is :contact(_) {
+      stops.add(" {car.nodes[at].terminal}–{car.nodes[next].terminal}")
+    }
+
+    at = next
+  }
+
+  "{full_name(car, worked)}, {expected_conditions(car, path.links())}: {stops} → ground"
+}
+
+// A mark is a column such as 4, or a range such as 2–3.
+fn columns_of(mark: Str) -> List<Text> {
+  numbers = mark.split_text("–").map(number => number.to_int() else panic("{mark} isn't a column"))
+  List.filled_by(numbers[numbers.size - 1] - numbers[0] + 1, i => "{numbers[0] + i}")
+}
+
+// The wires and parts in these columns. A wire goes by its label, and a part by its terminals.
+fn Page.drawn_in(self, columns: [Text]) -> List<Text> {
+  parts = @symbols.map(symbol => @look_at(symbol)).filter(seen => columns.has(seen.column))
+  wires = @wires().filter(wire => columns.has(@number_over(wire.from.x)))
+  (
+    parts.map(seen => seen.terminals.map(((name, _)) => name).sorted().join(" "))
+      + wires.map(wire => @label_of(wire))
+  ).sorted()
+}
+
+fn as_drawn(car: Wiring, links: [Int]) -> List<Text> {
+  links
+    .map(id => {
+      link = car.links[id]
+      :wire(details) =
+        link.role else return [link.a, link.b].map(node => car.node_name(node)).sorted().join(" ")
+      details
+    })
+    .sorted()
+}
+
+// Whether each note follows a working path, such that its columns hold just what that path adds to
+// those before it. Two paths that differ only in their wires have the same note, so both are tried.
+fn has_path_for_each(
+  lesson: Lesson,
+  working: Map<Text, List<ModelPath>>,
+  marks: [Text],
+  followed: [Int],
+) -> Bool {
+  mark = marks.first() else return Set.of(followed) == Set.of(lesson.links)
+  candidates = working.get(lesson.page.note(mark)) else return false
+  drawn = lesson.page.drawn_in(columns_of(mark))
+  candidates.any(path => {
+    added = path.links().filter(link => not followed.has(link))
+    as_drawn(lesson.car, added) == drawn
+      and has_path_for_each(lesson, working, marks[1..], followed + added)
+  })
+}
+
+fn check_paths(lesson: Lesson) {
+  Lesson { car, page, .. } = lesson
+  working = model_paths(car).group_by(path => expected_note(car, path))
+  marks = page.marks_under("Follow the current")
+  expect marks.map(mark => page.note(mark)).filter(note => not working.has(note)) == []
+  expect marks.flat_map(mark => columns_of(mark))
+    == page.words.filter(words => words.anchor == "middle").chunks(2).map(pair => pair[0].text)
+  expect has_path_for_each(lesson, working, marks, [])
+}
+
+test "each of the trainer's notes follows the working path that's in its columns" {
+  for each_lesson in trainer_lessons() { check_paths(each_lesson) }
+}
+
+test "each of a random vehicle's notes follows the working path that's in its columns" (
+  seed: u64,
+  is_single: Bool,
+) {
+  check_paths(random_lesson(seed, is_single) else return)
+}
+
+test "a note has the positions that close all of a switch's contacts on the path" {
+  car = read_car("""
+    battery B
+    load E
+    switch S a: 1-2 b: 1-2 3-4 c: 3-4 d: 4-3 2-1
+    wire B.+ S.2
+    wire S.1 E.2
+    wire E.1 S.3
+    wire S.4 B.-
+    """)
+  expect lesson(car, [0]).page.note("1")
+    == "E, when S is b or d: battery + → S 2–1 → E → S 3–4 → ground"
+}
+
+// NOTES.md has an open question about this.
+test "a note has a position even if that also closes a contact around part of the path" {
+  car = read_car("""
+    battery B
+    load R series
+    load M
+    switch S off: slow: C-L fast: C-L C-H
+    wire B.+ S.C
+    wire S.L R.1
+    wire R.2 M.1
+    wire S.H M.1
+    wire M.2 B.-
+    """)
+  expect lesson(car, [link_of(car, "R")]).page.note("1")
+    == "M, when S is slow or fast: battery + → S C–L → R → M → ground"
+}
