@@ -145,3 +145,91 @@ test "a note has a position even if that also closes a contact around part of th
   expect lesson(car, [link_of(car, "R")]).page.note("1")
     == "M, when S is slow or fast: battery + → S C–L → R → M → ground"
 }
+
+// What the note on this fuse or ground point ought to say, or none if nothing shares it.
+fn expected_sharing(car: Wiring, off_sheet: [ModelPath], point: Int) -> Text? {
+  is_ground = car.links[point].role is :ground
+  users = off_sheet.filter(path => if is_ground {
+    path.ground.has(point)
+  } else {
+    path.supply.has(point)
+  })
+
+  if users.is_empty() { return none }
+
+  names = Set.of(users.map(path => path.load)).keys().sorted().map(load => {
+    name = full_name(car, load)
+    if off_sheet.all(path => path.load != load or path.links().has(point)) { return name }
+
+    "{name} (also {if is_ground { "grounded" } else { "fed" }} another way)"
+  })
+
+  id = car.part_of(point).id
+  opening = if is_ground {
+    "Ground point {id} is also the ground for"
+  } else {
+    "Fuse {id} also feeds"
+  }
+
+  "{opening}: {names.join("; ")}."
+}
+
+// Follows the pointer beside each fuse and ground point to its note. No note may be left over.
+fn check_sharing(lesson: Lesson) {
+  Lesson { car, page, links } = lesson
+  off_sheet = model_paths(car).filter(path => not links.has(path.load))
+  seen = page.symbols.map(symbol => page.look_at(symbol))
+  var pointed_to = List<Text>()
+  for point in links.filter(link => car.links[link].role is :fuse(_) | :ground) {
+    piece =
+      seen.first_where(piece => piece.id == car.part_of(point).id) else panic("it's on the sheet")
+    pointers =
+      piece.label.filter_map(line => line.strip_prefix("shared: note ")).map(mark => "{mark}")
+    expect pointers.size <= 1
+    expect pointers.first().map(mark => page.note(mark)) == expected_sharing(car, off_sheet, point)
+    pointed_to.extend(pointers)
+  }
+
+  marks = page.marks_under("Shared with other equipment")
+  if pointed_to.is_empty() {
+    expect marks == [""] and page.note("").starts_with("No other equipment")
+  } else {
+    expect marks.sorted() == pointed_to.sorted()
+    expect marks == List.filled_by(marks.size, i => letter(i))
+  }
+}
+
+test "the trainer's notes name just what shares each fuse and ground point" {
+  for each_lesson in trainer_lessons() { check_sharing(each_lesson) }
+}
+
+test "a random vehicle's notes name just what shares each fuse and ground point" (
+  seed: u64,
+  is_single: Bool,
+) {
+  check_sharing(random_lesson(seed, is_single) else return)
+}
+
+test "many random vehicles have a sharer with another way, of each kind" {
+  var fed = 0, grounded = 0
+  for seed in 0..100 {
+    page = (random_lesson(u64(seed), true) else continue).page
+    notes = page.marks_under("Shared with other equipment").map(mark => page.note(mark))
+    if notes.any(note => note.contains("(also fed another way)")) { fed += 1 }
+    if notes.any(note => note.contains("(also grounded another way)")) { grounded += 1 }
+  }
+
+  expect fed >= 10 and grounded >= 3
+}
+
+test "each of thirty shared fuses has a note of its own" {
+  var list = "battery B\nload E\nsplice J0\nwire B.+ J0\nwire J30 E.1\nwire E.2 B.-\n"
+  for i in 1..=30 {
+    list.add("fuse F{i}\nsplice J{i}\nwire J{i - 1} F{i}.1\nwire F{i}.2 J{i}\n")
+    list.add("load E{i}\nwire J{i} E{i}.1\nwire E{i}.2 B.-\n")
+  }
+
+  drawn = lesson(read_car(list), [0])
+  check_sharing(drawn)
+  expect drawn.page.note("AD") == "Fuse F30 also feeds: E30."
+}

@@ -1,6 +1,6 @@
 // These tests compare what the finished SVG says with the wiring list.
 import graph
-import ./helpers { blower_and_gauge, link_of, model_paths, read_car, trainer }
+import ./helpers { blower_and_gauge, link_of, read_car, trainer }
 import ./page { Lesson, Page, random_lesson, read_page, trainer_lessons }
 import ./pick
 
@@ -64,32 +64,9 @@ fn check_references(car: Wiring, page: Page) {
   }
 }
 
-// Follows the pointer beside each fuse and ground point to its note.
-fn check_sharing(car: Wiring, page: Page, links: [Int]) {
-  others = model_paths(car).filter(path => not links.has(path.load))
-  seen = page.symbols.map(symbol => page.look_at(symbol))
-  for link in links.filter(link => car.links[link].role is :fuse(_) | :ground) {
-    is_ground = car.links[link].role is :ground
-    users =
-      others.filter(path => if is_ground { path.ground.has(link) } else { path.supply.has(link) })
-    piece =
-      seen.first_where(piece => piece.id == car.part_of(link).id) else panic("it's on the sheet")
-    var named = Set<Text>()
-    for letter in piece.label.filter_map(line => line.strip_prefix("shared: note ")) {
-      note = page.note(letter)
-      (opening, some(names)) = note.cut_text(": ") else panic("a note has a colon")
-      expect opening.words().has(piece.id)
-      for name in names.trim_suffix(".").split_text("; ") { named.add(name.cut(' ').0) }
-    }
-
-    expect named == Set.of(users.map(path => car.part_of(path.load).id))
-  }
-}
-
 fn check_sheet(lesson: Lesson) {
   Lesson { car, page, links } = lesson
   check_connections(car, page, links)
-  check_sharing(car, page, links)
   check_references(car, page)
 }
 
