@@ -1,8 +1,8 @@
 // Cuts one circuit out of the wiring: the paths of the picked equipment, those of the coils that
 // work its relays, those of the coils that work the relays in these, and so on.
-import ./paths { Path }
+import ./paths { Path, carries_current }
 import ./tracer { Tracer }
-import ./wiring { LinkId, Wiring }
+import ./wiring { LinkId, Wiring, is_contact_of }
 
 // A load or a coil that belongs on the sheet has no working path.
 pub data DeadEquipment { link: LinkId }
@@ -26,6 +26,12 @@ spec fn has_coils(car: Wiring, path: Path, coils: [LinkId]) -> Bool {
   every link in path.supply.links + path.ground.links { has_coil(car, link, coils) }
 }
 
+spec fn works_a_contact(car: Wiring, coil: LinkId, paths: [Path]) -> Bool {
+  any path in paths {
+    any link in path.supply.links + path.ground.links { is_contact_of(car, link, coil) }
+  }
+}
+
 // `equipment` is what was picked, and then the coils. Each has at least one of the paths.
 pub data Circuit { equipment: List<LinkId>, paths: List<Path> }
 
@@ -42,17 +48,31 @@ pub fn extract(car: Wiring, tracer: Tracer, picked: [LinkId]) -> Circuit {
     every path in result.paths { has_coils(car, path, result.equipment) }
   }
 
+  claim if succeeds {
+    every path in result.paths {
+      carries_current(car, path) and result.equipment.has(path.load)
+    }
+  }
+
+  // Nothing else is there but the circuits that work its relays.
+  claim if succeeds {
+    every link in result.equipment { picked.has(link) or works_a_contact(car, link, result.paths) }
+  }
+
   var equipment = in_drawing_order(tracer, picked), paths = List<Path>(), done = 0
   while done < equipment.size {
     // The list grows as coils are met, so the loop ends only when each of those has been traced
     // too.
     invariant every i in 0..done { has_path_for(paths, equipment[i]) }
+    invariant every path in paths { carries_current(car, path) and equipment.has(path.load) }
+    invariant every link in equipment { picked.has(link) or works_a_contact(car, link, paths) }
 
     found = tracer.region(car, equipment[done]).covering_paths(car)
     if found.is_empty() { fail DeadEquipment { link: equipment[done] } }
 
     add_coils(car, found, edit equipment)
     paths.extend(found)
+    prove paths[paths.size - 1].load == equipment[done]  // This is the path that it now has.
     done += 1
   }
 
@@ -63,6 +83,7 @@ pub fn extract(car: Wiring, tracer: Tracer, picked: [LinkId]) -> Circuit {
 // same way whether or not its resistor is picked too.
 fn in_drawing_order(tracer: Tracer, picked: [LinkId]) -> List<LinkId> {
   claim every link in picked { result.has(link) }
+  claim every link in result { picked.has(link) }
 
   all = Set.of(picked)
   picked.sorted_by(link => tracer.may_serve(link).any(served => all.has(served)))
@@ -71,6 +92,9 @@ fn in_drawing_order(tracer: Tracer, picked: [LinkId]) -> List<LinkId> {
 fn add_coils(car: Wiring, paths: [Path], edit equipment: List<LinkId>) {
   claim (old equipment).is_prefix_of(equipment)
   claim every path in paths { has_coils(car, path, equipment) }
+  claim every link in equipment {
+    (old equipment).has(link) or works_a_contact(car, link, paths)
+  }
 
   for path in paths {
     for link in path.supply.links + path.ground.links {

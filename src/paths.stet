@@ -9,6 +9,84 @@ pub data Path { supply: Route, load: LinkId, ground: Route }
 pub fn Path.nodes(self) -> List<NodeId> { @supply.nodes + @ground.nodes }
 pub fn Path.links(self) -> List<LinkId> { @supply.links + [@load] + @ground.links }
 
+// The rules for a path, as claims state them. These share no code with `is_working`.
+pub spec fn carries_current(car: Wiring, path: Path) -> Bool {
+  nodes = path.supply.nodes + path.ground.nodes
+  links = all_links(path)
+  path.supply.nodes.size == path.supply.links.size + 1
+    and runs_from_battery_to_ground(car, nodes, links)
+    and nodes.all_distinct(node => node)
+    and car.links.get(path.load)?.role is some(:coil | :load(_))
+    and links.count(link => uses_up_voltage(car, link)) <= 1
+    and has_a_position_for_each_part(car, links)
+    and enters_no_net_twice(car, nodes, links)
+}
+
+pub spec fn all_links(path: Path) -> [LinkId] {
+  path.supply.links + [path.load] + path.ground.links
+}
+
+// Whether the link's ends are these two nodes, either way round.
+pub spec fn joins(car: Wiring, link: Int, from: Int, to: Int) -> Bool {
+  car.links.get(link) is some(found)
+    and ((found.a == from and found.b == to) or (found.a == to and found.b == from))
+}
+
+spec fn runs_from_battery_to_ground(car: Wiring, nodes: [NodeId], links: [LinkId]) -> Bool {
+  nodes.size == links.size + 1
+    and nodes[0] == positive
+    and nodes[links.size] == chassis
+    and every i, link in links { joins(car, link, nodes[i], nodes[i + 1]) }
+}
+
+spec fn uses_up_voltage(car: Wiring, link: Int) -> Bool {
+  found = car.links.get(link) else return false
+  found.role is :coil or (found.role is :load(load) and not load.is_series)
+}
+
+// The switch or relay that this link is a contact of.
+spec fn contact_owner(car: Wiring, link: Int) -> PartId? {
+  found = try car.links.get(link)
+  if found.role is :contact(_) { car.nodes.get(found.a)?.part } else { none }
+}
+
+spec fn is_closed_in(car: Wiring, link: Int, position: Int) -> Bool {
+  car.links.get(link)?.role is some(:contact(contact)) and contact.closed_in.has(position)
+}
+
+spec fn closes_all(car: Wiring, links: [LinkId], part: Int, position: Int) -> Bool {
+  every link in links {
+    if contact_owner(car, link) == part { is_closed_in(car, link, position) }
+  }
+}
+
+spec fn has_a_position_for_each_part(car: Wiring, links: [LinkId]) -> Bool {
+  every link in links {
+    if contact_owner(car, link) is some(part) {
+      any position: Int { closes_all(car, links, part, position) }
+    }
+  }
+}
+
+// The net that the path's link number `i` leads into, if that's a contact, a coil or a load.
+spec fn net_entered(car: Wiring, nodes: [NodeId], links: [LinkId], i: Int) -> NodeId? {
+  found = try car.links.get(try links.get(i))
+  if found.role is :contact(_) | :coil | :load(_) {
+    car.nets.get(try nodes.get(i + 1))
+  } else {
+    none
+  }
+}
+
+spec fn enters_no_net_twice(car: Wiring, nodes: [NodeId], links: [LinkId]) -> Bool {
+  every i in 0..links.size { enters_a_new_net(car, nodes, links, i) }
+}
+
+spec fn enters_a_new_net(car: Wiring, nodes: [NodeId], links: [LinkId], i: Int) -> Bool {
+  net = net_entered(car, nodes, links, i) else return true
+  car.nets.get(positive) != net and every j in 0..i { net_entered(car, nodes, links, j) != net }
+}
+
 // Whether a load's current may run through this link on its way.
 pub fn conducts(link: Link) -> Bool {
   match link.role {
@@ -25,8 +103,29 @@ pub fn Path.worked(self, car: Wiring) -> LinkId {
 
 // For each switch and relay on the path, the positions that close all the contacts that it uses.
 pub fn Path.positions(self, car: Wiring) -> Map<PartId, List<Int>> {
+  claim every link in all_links(self) {
+    if contact_owner(car, link) is some(part) { result.has(part) }
+  }
+
+  claim every part, allowed in result {
+    every position: Int {
+      allowed.has(position) == closes_all(car, all_links(self), part, position)
+    }
+  }
+
+  links = @links()
   var positions = Map<PartId, List<Int>>()
-  for id in @links() {
+  for done, id in links {
+    invariant every link in links[..done] {
+      if contact_owner(car, link) is some(part) { positions.has(part) }
+    }
+
+    invariant every part, allowed in positions {
+      every position: Int {
+        allowed.has(position) == closes_all(car, links[..done], part, position)
+      }
+    }
+
     link = car.links[id]
     :contact(contact) = link.role else continue
     edit allowed = positions.get_or_insert(car.nodes[link.a].part, contact.closed_in)
@@ -42,9 +141,21 @@ pub data Detour { net: NodeId, links: List<LinkId> }
 // A detour carries no current, since both its ends are at the same voltage. One in the supply is a
 // back feed into wiring that's live already, and one around the load is a short circuit.
 pub fn Path.detour(self, car: Wiring) -> Detour? {
+  claim if result is none {
+    enters_no_net_twice(car, @supply.nodes + @ground.nodes, all_links(self))
+  }
+
   nodes = @nodes()
+  links = @links()
   var crossed = List<LinkId>(), entered_after = Map.of_pairs([(car.nets[positive], 0)])
-  for i, link in @links() {
+  for i, link in links {
+    invariant entered_after.has(car.nets[positive])
+    invariant every j in 0..i {
+      if net_entered(car, nodes, links, j) is some(net) { entered_after.has(net) }
+    }
+
+    invariant every j in 0..i { enters_a_new_net(car, nodes, links, j) }
+
     if car.links[link].is_solid() { continue }
 
     crossed.push(link)
@@ -58,6 +169,8 @@ pub fn Path.detour(self, car: Wiring) -> Detour? {
 }
 
 pub fn is_working(car: Wiring, path: Path) -> Bool {
+  claim if result { carries_current(car, path) }
+
   nodes = path.nodes()
   links = path.links()
   path.supply.nodes.size == path.supply.links.size + 1
@@ -67,11 +180,27 @@ pub fn is_working(car: Wiring, path: Path) -> Bool {
     and Set.of(nodes).size == nodes.size
     and car.links[path.load].is_equipment()
     and links.count(link => not conducts(car.links[link])) <= 1
-    and path.positions(car).all((_, allowed) => not allowed.is_empty())
+    and can_close_together(car, path)
     and path.detour(car) is none
 }
 
+fn can_close_together(car: Wiring, path: Path) -> Bool {
+  claim if result { has_a_position_for_each_part(car, all_links(path)) }
+
+  positions = path.positions(car)
+  prove every part, allowed in positions {
+    if allowed.size > 0 { closes_all(car, all_links(path), part, allowed[0]) }
+  }
+
+  positions.all((_, allowed) => not allowed.is_empty())
+}
+
 fn is_unbroken(car: Wiring, nodes: [NodeId], links: [LinkId]) -> Bool {
+  claim if result {
+    nodes.size == links.size + 1
+      and every i, link in links { joins(car, link, nodes[i], nodes[i + 1]) }
+  }
+
   if nodes.size != links.size + 1 { return false }
 
   for i, id in links {

@@ -1,10 +1,6 @@
 // The cross-references between a relay's coil and its contacts.
 import ./grid { Drop, Grid }
-import ./wiring { LinkId, Wiring }
-
-spec fn is_contact_of(car: Wiring, link: Int, coil: LinkId) -> Bool {
-  car.links.get(link) is some(found) and found.role is :contact(contact) and contact.coil == coil
-}
+import ./wiring { LinkId, Wiring, is_contact_of }
 
 // The column that's written beside each of the coil's contacts.
 pub fn coil_column(grid: Grid, coil: LinkId) -> Int {

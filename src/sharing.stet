@@ -1,6 +1,6 @@
 // Finds the equipment off the sheet that shares a fuse or a ground point with it.
 import ./circuit { Circuit }
-import ./paths { Path, is_working }
+import ./paths { Path, carries_current }
 import ./tracer { Demand, Tracer }
 import ./wiring { LinkId, Wiring }
 
@@ -10,7 +10,7 @@ pub data Share { point: LinkId, path: Path, has_other_way: Bool }
 
 spec fn is_true_share(car: Wiring, share: Share) -> Bool {
   point = car.links.get(share.point) else return false
-  is_working(car, share.path) and match point.role {
+  carries_current(car, share.path) and match point.role {
     :fuse(_) => share.path.supply.links.has(share.point)
     :ground => share.path.ground.links.has(share.point)
     else => false

@@ -2,7 +2,7 @@
 //
 // The search first takes every contact to be closed. If the path that it then finds can't work, it
 // tries again without some of the links, once for each way of settling the problem.
-import ./paths { Detour, Path, conducts, is_working }
+import ./paths { Detour, Path, carries_current, conducts, is_working }
 import ./routes { Reach, Route }
 import ./wiring { Link, LinkId, NodeId, Wiring, chassis, positive }
 
@@ -146,7 +146,7 @@ fn any_two_close_together(car: Wiring, meeting: [LinkId]) -> Bool {
 // A working path for the load that meets the demand, or none if there's no such path.
 pub fn Region.find(self, car: Wiring, demand: Demand) -> Path? {
   claim if result is some(path) {
-    is_working(car, path) and path.load == @load and meets(path, demand)
+    carries_current(car, path) and path.load == @load and meets(path, demand)
   }
 
   for way in @ways {
@@ -172,7 +172,7 @@ pub fn meets(path: Path, demand: Demand) -> Bool {
 
 // Working paths that between them have every link of every working path. Each adds at least one.
 pub fn Region.covering_paths(self, car: Wiring) -> List<Path> {
-  claim if result.size > 0 { result[0].load == @load }
+  claim every path in result { carries_current(car, path) and path.load == @load }
 
   first = @find(car, :anything) else return []
   var covered = Set.of(first.links()), found: List<Path> = [first]

@@ -116,3 +116,7 @@ pub fn Link.coil(self) -> LinkId? {
   :contact(contact) = @role else return none
   contact.coil
 }
+
+pub spec fn is_contact_of(car: Wiring, link: Int, coil: LinkId) -> Bool {
+  car.links.get(link) is some(found) and found.role is :contact(contact) and contact.coil == coil
+}
