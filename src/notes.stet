@@ -6,14 +6,33 @@ import ./labels
 import ./paths { Path }
 import ./sharing { Share }
 import ./svg { Line }
-import ./wiring { LinkId, Wiring }
+import ./wiring { LinkId, NodeId, Part, Wiring }
 
 // Its mark is written to the left of it, as a column's number or a letter.
 pub data Note { mark: Line, text: Text }
 pub data Section { heading: Text, notes: List<Note> }
 
+// Whether each shared point on the grid has a letter, nothing else has one, and no two are alike.
+pub spec fn are_true_letters(
+  grid: Grid,
+  shares: [Share],
+  point_letters: Map<LinkId, Text>,
+) -> Bool {
+  (every drop in grid.drops {
+    point_letters.has(drop.link) == any share in shares { share.point == drop.link }
+  })
+    and (every point, _ in point_letters {
+      any drop in grid.drops { drop.link == point }
+    })
+    and every point, mark in point_letters {
+      every other, other_mark in point_letters { point == other or mark != other_mark }
+    }
+}
+
 // A letter for each shared fuse and then each shared ground point, from left to right.
 pub fn letters(car: Wiring, grid: Grid, shares: [Share]) -> Map<LinkId, Text> {
+  claim are_true_letters(grid, shares, result)
+
   shared = Set.of(shares.map(share => share.point))
   points = grid.drops
     .filter(drop => shared.has(drop.link))
@@ -21,27 +40,78 @@ pub fn letters(car: Wiring, grid: Grid, shares: [Share]) -> Map<LinkId, Text> {
   Map.of_pairs(List.filled_by(points.size, i => (points[i].link, letter(i))))
 }
 
+// A is 1, and AA is 27.
+spec fn letter_number(mark: [u8]) -> Int {
+  last = mark.last() else return 0
+  26 * letter_number(mark[..mark.size - 1]) + last - 64
+}
+
 // A to Z, and then AA, AB and so on.
 fn letter(index: Size) -> Text {
+  claim letter_number(result) == index + 1
+
   last = "{Char(u8(65 + index % 26))}"
   if index < 26 { last } else { letter(index / 26 - 1) + last }
 }
 
-pub fn on_sharing(car: Wiring, shares: [Share], point_letters: Map<LinkId, Text>) -> Section {
-  by_point = shares.group_by(share => share.point)
-  var notes = point_letters.map((point, mark) => {
-    id = car.part_of(point).id
-    (opening, caveat) = if car.links[point].role is :ground {
-      ("Ground point {id} is also the ground for", " (also grounded another way)")
+// Whether each letter has one note, which is on that letter's point and has just its shares.
+pub spec fn are_true_notes(
+  car: Wiring,
+  shares: [Share],
+  point_letters: Map<LinkId, Text>,
+  notes: [Note],
+) -> Bool {
+  notes.size == max(point_letters.size, 1) and every i, entry in point_letters.entry_list() {
+    notes[i].mark.text == entry.value
+      and is_note_on(
+        car,
+        entry.key,
+        shares.filter(share => share.point == entry.key),
+        notes[i].text,
+      )
+  }
+}
+
+spec fn is_note_on(car: Wiring, point: LinkId, sharers: [Share], text: [u8]) -> Bool {
+  link = car.links.get(point) else return false
+  id = part_at(car, link.a)?.id else return false
+  is_ground = link.role is :ground
+  names = sharers.map(share => sharer_words(car, share, is_ground)).join("; ")
+  opening = if is_ground {
+    "Ground point " + id + " is also the ground for"
+  } else {
+    "Fuse " + id + " also feeds"
+  }
+
+  text == opening + ": " + names + "."
+}
+
+spec fn part_at(car: Wiring, node: NodeId) -> Part? {
+  car.parts.get((try car.nodes.get(node)).part)
+}
+
+spec fn sharer_words(car: Wiring, share: Share, is_ground: Bool) -> [u8] {
+  link = car.links.get(share.path.load) else return []
+  part = part_at(car, link.a) else return []
+  part.id.bytes
+    + (if part.name.size > 0 { " " + part.name } else { "" })
+    + (if link.role is :coil { " (coil)" } else { "" })
+    + (if share.other_way is none {
+      ""
+    } else if is_ground {
+      " (also grounded another way)"
     } else {
-      ("Fuse {id} also feeds", " (also fed another way)")
-    }
-
-    names = by_point[point].map(share => {
-      equipment_name(car, share.path.load) + if share.has_other_way { caveat } else { "" }
+      " (also fed another way)"
     })
+}
 
-    Note { mark: Line { text: mark, style: :share }, text: "{opening}: {names.join("; ")}." }
+pub fn on_sharing(car: Wiring, shares: [Share], point_letters: Map<LinkId, Text>) -> Section {
+  claim are_true_notes(car, shares, point_letters, result.notes)
+
+  by_point = shares.group_by(share => share.point)
+  var notes = point_letters.map((point, mark) => Note {
+    mark: Line { text: mark, style: :share },
+    text: on_point(car, point, by_point[point]),
   })
 
   if notes.is_empty() {
@@ -52,6 +122,23 @@ pub fn on_sharing(car: Wiring, shares: [Share], point_letters: Map<LinkId, Text>
   }
 
   Section { heading: "Shared with other equipment", notes }
+}
+
+fn on_point(car: Wiring, point: LinkId, sharers: [Share]) -> Text {
+  claim is_note_on(car, point, sharers, result)
+
+  id = car.part_of(point).id
+  (opening, caveat) = if car.links[point].role is :ground {
+    ("Ground point {id} is also the ground for", " (also grounded another way)")
+  } else {
+    ("Fuse {id} also feeds", " (also fed another way)")
+  }
+
+  names = sharers.map(share => {
+    equipment_name(car, share.path.load) + if share.other_way is none { "" } else { caveat }
+  })
+
+  "{opening}: {names.join("; ")}."
 }
 
 fn equipment_name(car: Wiring, link: LinkId) -> Text {

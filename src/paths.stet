@@ -26,6 +26,10 @@ pub spec fn all_links(path: Path) -> [LinkId] {
   path.supply.links + [path.load] + path.ground.links
 }
 
+pub spec fn is_on_a_path(paths: [Path], link: LinkId) -> Bool {
+  any path in paths { all_links(path).has(link) }
+}
+
 // Whether the link's ends are these two nodes, either way round.
 pub spec fn joins(car: Wiring, link: Int, from: Int, to: Int) -> Bool {
   car.links.get(link) is some(found)

@@ -1,26 +1,40 @@
 // Finds the equipment off the sheet that shares a fuse or a ground point with it.
 import ./circuit { Circuit }
-import ./paths { Path, carries_current }
+import ./paths { Path, all_links, carries_current, is_on_a_path }
 import ./tracer { Demand, Tracer }
 import ./wiring { LinkId, Wiring }
 
 // `point` is the fuse or the ground link, and `path` is the evidence: its load is the equipment.
-// That `has_other_way` if it also has a working path without the point.
-pub data Share { point: LinkId, path: Path, has_other_way: Bool }
+// `other_way` is a working path of the same equipment without the point, if there is one.
+pub data Share { point: LinkId, path: Path, other_way: Path? }
 
-spec fn is_true_share(car: Wiring, share: Share) -> Bool {
+pub spec fn is_true_share(car: Wiring, share: Share) -> Bool {
   point = car.links.get(share.point) else return false
-  carries_current(car, share.path) and match point.role {
+  is_through_point = match point.role {
     :fuse(_) => share.path.supply.links.has(share.point)
     :ground => share.path.ground.links.has(share.point)
     else => false
   }
+
+  is_through_point and carries_current(car, share.path) and has_true_other_way(car, share)
+}
+
+spec fn has_true_other_way(car: Wiring, share: Share) -> Bool {
+  other = share.other_way else return true
+  carries_current(car, other)
+    and other.load == share.path.load
+    and not all_links(other).has(share.point)
 }
 
 pub fn shares(car: Wiring, tracer: Tracer, circuit: Circuit) -> List<Share> {
   claim every share in result { is_true_share(car, share) }
 
-  drawn = Set.of(circuit.paths.flat_map(path => path.links()))
+  // The point is on the sheet, and the equipment isn't.
+  claim every share in result {
+    is_on_a_path(circuit.paths, share.point) and not is_on_a_path(circuit.paths, share.path.load)
+  }
+
+  drawn = links_in(circuit.paths)
   points = drawn.keys().filter(link => car.links[link].role is :fuse(_) | :ground)
   var found = List<Share>()
   for other in car.equipment() {
@@ -35,10 +49,22 @@ pub fn shares(car: Wiring, tracer: Tracer, circuit: Circuit) -> List<Share> {
       }
 
       path = region.find(car, demand) else continue
-      has_other_way = region.find(car, :avoiding(point)) is not none
-      found.push(Share { point, path, has_other_way })
+      found.push(Share { point, path, other_way: region.find(car, :avoiding(point)) })
     }
   }
 
   found
+}
+
+fn links_in(paths: [Path]) -> Set<LinkId> {
+  claim every link: LinkId { result.has(link) == is_on_a_path(paths, link) }
+
+  var links = Set<LinkId>()
+  for done, path in paths {
+    invariant every link: LinkId { links.has(link) == is_on_a_path(paths[..done], link) }
+
+    links.extend(path.links())
+  }
+
+  links
 }

@@ -7,7 +7,7 @@ fn sharers(car: Wiring, id: Str, point: Str) -> Text {
   found = shares(car, tracer, circuit.extract(car, tracer, [link_of(car, id)]))
   found
     .filter(share => share.point == link_of(car, point))
-    .map(share => car.part_of(share.path.load).id + if share.has_other_way { "*" } else { "" })
+    .map(share => car.part_of(share.path.load).id + if share.other_way is none { "" } else { "*" })
     .join(" ")
 }
 
@@ -100,7 +100,8 @@ test "shares match a search of every path" (seed: u64) {
   }
 
   found = shares(car, Tracer(car), picked)
-  expect Set.of(found.map(share => (Int(share.point), Int(share.path.load), share.has_other_way)))
-    == expected
+  expect Set.of(
+    found.map(share => (Int(share.point), Int(share.path.load), share.other_way is not none))
+  ) == expected
   expect found.size == expected.size
 }
