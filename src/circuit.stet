@@ -7,7 +7,7 @@ import ./wiring { LinkId, Wiring, is_contact_of }
 // A load or a coil that belongs on the sheet has no working path.
 pub data DeadEquipment { link: LinkId }
 
-spec fn has_path_for(paths: [Path], equipment: Int) -> Bool {
+pub spec fn has_path_for(paths: [Path], equipment: Int) -> Bool {
   any path in paths { path.load == equipment }
 }
 
@@ -22,7 +22,7 @@ spec fn has_coil(car: Wiring, link: Int, coils: [LinkId]) -> Bool {
   }
 }
 
-spec fn has_coils(car: Wiring, path: Path, coils: [LinkId]) -> Bool {
+pub spec fn has_coils(car: Wiring, path: Path, coils: [LinkId]) -> Bool {
   every link in path.supply.links + path.ground.links { has_coil(car, link, coils) }
 }
 

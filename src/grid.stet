@@ -50,3 +50,7 @@ fn drops_end_on_buses(drops: [Drop], buses: [Bus]) -> Bool {
       and buses.any(bus => bus.holds(drop.bottom, drop.column))
   })
 }
+
+pub spec fn has_drop(grid: Grid, link: LinkId) -> Bool {
+  any drop in grid.drops { drop.link == link }
+}

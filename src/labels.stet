@@ -1,6 +1,6 @@
 // The words beside each link.
-import ./grid { Drop, Grid }
-import ./references
+import ./grid { Drop, Grid, has_drop }
+import ./references { has_coil_of }
 import ./svg { Line }
 import ./wiring { Contact, LinkId, Part, Wiring }
 
@@ -11,6 +11,8 @@ pub data Label { lines: List<Line>, top_terminal: Text = "", bottom_terminal: Te
 
 // `note` is the letter of the note on who else shares this fuse or ground point, if anyone does.
 pub fn of_drop(car: Wiring, grid: Grid, drop: Drop, note: Text?) -> Label {
+  proved require has_coil_of(car, grid, drop.link)
+
   pointer: List<Line> = if note is some(letter) {
     [Line { text: "shared: note {letter}", style: :share }]
   } else {
@@ -49,6 +51,8 @@ fn named(part: Part, detail: Str = "") -> List<Line> {
 }
 
 fn contact_lines(grid: Grid, part: Part, contact: Contact) -> List<Line> {
+  proved require if contact.coil is some(coil) { has_drop(grid, coil) }
+
   coil = contact.coil else return svg.wrap(
     "closed: {position_names(part, contact.closed_in).join(", ")}",
     :quiet,

@@ -8,6 +8,11 @@ import ./grid { Bus, Drop, End, Grid }
 import ./wiring { NodeId, Wiring, chassis, positive }
 
 pub fn arrange(car: Wiring, columns: Columns) -> Grid {
+  claim result.drops.size == columns.placements.size and every i, drop in result.drops {
+    Placement { link: drop.link, column: drop.column, top: drop.top.node, bottom: drop.bottom.node }
+      == columns.placements[i]
+  }
+
   levels = assign_levels(car, columns)
   var buses = Map<NodeId, Bus>(), last_rows = List<Int>()
   for level in buses_by_level(columns, levels) {

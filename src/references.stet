@@ -1,10 +1,15 @@
 // The cross-references between a relay's coil and its contacts.
-import ./grid { Drop, Grid }
-import ./wiring { LinkId, Wiring, is_contact_of }
+import ./grid { Drop, Grid, has_drop }
+import ./wiring { Contact, LinkId, Wiring, is_contact_of }
+
+pub spec fn has_coil_of(car: Wiring, grid: Grid, link: LinkId) -> Bool {
+  some(:contact(Contact { coil: some(coil), .. })) = car.links.get(link)?.role else return true
+  has_drop(grid, coil)
+}
 
 // The column that's written beside each of the coil's contacts.
 pub fn coil_column(grid: Grid, coil: LinkId) -> Int {
-  claim any drop in grid.drops { drop.link == coil }
+  proved require has_drop(grid, coil)
   claim every drop in grid.drops {
     if drop.link == coil { drop.column == result }
   }
