@@ -1,6 +1,5 @@
 // Draws each wire's insulation in its own colours.
-import markup
-import ./svg
+import ./svg { Piece }
 
 // Each name is also a class in style.html. The codes are those of IEC 60757.
 table Colour | code: Str {
@@ -40,9 +39,9 @@ fn insulation(details: Str) -> (Colour, Colour?)? {
 }
 
 // The wire's ends are left bare, to show where one wire stops and the next begins.
-pub fn sleeve(details: Str, x: Int, top: Int, bottom: Int) -> List<Html> {
+pub fn sleeve(details: Str, x: Int, top: Int, bottom: Int) -> List<Piece> {
   (main, stripe) = insulation(details) else return []
-  var pieces: List<Html> = [svg.rect("sleeve {main.name}", x - 3, top + 4, 6, bottom - top - 8)]
+  var pieces: List<Piece> = [svg.rect("sleeve {main.name}", x - 3, top + 4, 6, bottom - top - 8)]
   if stripe is some(colour) {
     pieces.push(svg.rect(colour.name, x - 1, top + 5, 2, bottom - top - 10))
   }

@@ -4,11 +4,11 @@ import ./colours
 import ./grid { Bus, Drop, Grid }
 import ./junctions
 import ./labels { Label }
-import ./svg
+import ./svg { Piece, Point }
 import ./symbols
 import ./wiring { Wiring, chassis, positive }
 
-pub data Picture { pieces: List<Html>, right: Int, bottom: Int }
+pub data Picture { pieces: List<Piece>, right: Int, bottom: Int }
 
 const gap = 8  // between a line and the text beside it
 const label_offset = symbols.half_width + gap
@@ -27,7 +27,7 @@ pub fn draw(car: Wiring, grid: Grid, drop_labels: [Label], left: Int, top: Int) 
   (top_rail, bottom_rail) = (scale.ys[0], scale.ys[scale.ys.size - 1])
   bottom = bottom_rail + number_band
 
-  var pieces = List<Html>()
+  var pieces = List<Piece>()
   for column in 1..scale.xs.size { pieces.append(draw_stripe(scale, column, top, bottom)) }
 
   pieces.append(
@@ -43,7 +43,7 @@ pub fn draw(car: Wiring, grid: Grid, drop_labels: [Label], left: Int, top: Int) 
   for i, drop in grid.drops { pieces.append(draw_drop(car, scale, drop, drop_labels[i])) }
   for bus in grid.buses { pieces.append(draw_bus(car, scale, bus)) }
   for dot in junctions.dots(grid) {
-    pieces.push(svg.circle("dot", scale.xs[dot.column], scale.ys[dot.row], 4))
+    pieces.push(:dot(Point { x: scale.xs[dot.column], y: scale.ys[dot.row] }))
   }
 
   Picture { pieces, right: scale.xs[scale.xs.size - 1] - scale.indent + scale.pitch, bottom }
@@ -97,10 +97,10 @@ fn splice_id(car: Wiring, bus: Bus) -> Text? {
   if part.kind == :splice { part.id } else { none }
 }
 
-fn draw_stripe(scale: Scale, column: Int, top: Int, bottom: Int) -> List<Html> {
+fn draw_stripe(scale: Scale, column: Int, top: Int, bottom: Int) -> List<Piece> {
   x = scale.xs[column]
   class = if column % 2 == 1 { "odd" } else { "even" }
-  var pieces: List<Html> = [svg.rect(class, x - scale.indent, top, scale.pitch, bottom - top)]
+  var pieces: List<Piece> = [svg.rect(class, x - scale.indent, top, scale.pitch, bottom - top)]
   half = max(11, svg.width("{column}", :reference) / 2 + 4)
   for y in [top + 19, bottom - 19] {
     pieces.push(svg.rect("number", x - half, y - 11, 2 * half, 22))
@@ -110,9 +110,9 @@ fn draw_stripe(scale: Scale, column: Int, top: Int, bottom: Int) -> List<Html> {
   pieces
 }
 
-fn draw_bus(car: Wiring, scale: Scale, bus: Bus) -> List<Html> {
+fn draw_bus(car: Wiring, scale: Scale, bus: Bus) -> List<Piece> {
   (left, y) = (scale.xs[bus.left], scale.ys[bus.row])
-  var pieces = List<Html>(), class = "wire"
+  var pieces = List<Piece>(), class = "wire"
   if bus.node == positive {
     class = "positive"
     pieces.push(svg.text("Battery +", :quiet, left, y - 12))
@@ -129,7 +129,7 @@ fn draw_bus(car: Wiring, scale: Scale, bus: Bus) -> List<Html> {
   pieces
 }
 
-fn draw_drop(car: Wiring, scale: Scale, drop: Drop, label: Label) -> List<Html> {
+fn draw_drop(car: Wiring, scale: Scale, drop: Drop, label: Label) -> List<Piece> {
   (x, top, bottom) = (scale.xs[drop.column], scale.ys[drop.top.row], scale.ys[drop.bottom.row])
   middle = (scale.ys[drop.band] + scale.ys[drop.band + 1]) / 2
   role = car.links[drop.link].role
@@ -143,11 +143,11 @@ fn draw_drop(car: Wiring, scale: Scale, drop: Drop, label: Label) -> List<Html> 
     + svg.paragraph(label.lines, x + gap + 2, middle)
 }
 
-fn draw_part(shape: Html, label: Label, x: Int, top: Int, middle: Int, bottom: Int) -> List<Html> {
-  var pieces: List<Html> = [
+fn draw_part(shape: Html, label: Label, x: Int, top: Int, middle: Int, bottom: Int) -> List<Piece> {
+  var pieces: List<Piece> = [
     svg.line("wire", x, top, x, middle - symbols.reach),
     svg.line("wire", x, middle + symbols.reach, x, bottom),
-    symbols.place(shape, x, middle),
+    :symbol(shape, Point { x, y: middle }),
   ]
   for (terminal, side) in [(label.top_terminal, -1), (label.bottom_terminal, 1)] {
     y = middle + side * (symbols.reach + 6)

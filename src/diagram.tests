@@ -1,6 +1,6 @@
 // These tests compare each wire and part on the finished SVG with the wiring list.
 import ./helpers { insulations, read_car }
-import ./page { Lesson, Page, Point, Segment, lesson, random_lesson, strokes, trainer_lessons }
+import ./page { Lesson, Page, Segment, lesson, random_lesson, strokes, trainer_lessons }
 
 // The sleeve's colour, and then that of the stripe that's painted on it.
 fn Page.colours_of(self, wire: Segment) -> Text {

@@ -1,11 +1,10 @@
 // The notes below the diagram: each path in words, and what else shares a fuse or a ground point.
-import markup
 import ./columns { NumberedPath }
 import ./grid { Grid }
 import ./labels
 import ./paths { Path }
 import ./sharing { Share }
-import ./svg { Line }
+import ./svg { Line, Piece }
 import ./wiring { LinkId, NodeId, Part, Wiring }
 
 // Its mark is written to the left of it, as a column's number or a letter.
@@ -192,7 +191,7 @@ fn stops(car: Wiring, path: Path) -> List<Text> {
 // Draws the section from `top` down, and returns its right edge and its bottom.
 pub fn draw(
   section: Section,
-  edit pieces: List<Html>,
+  edit pieces: List<Piece>,
   left: Int,
   top: Int,
   width: Int,

@@ -1,5 +1,4 @@
 // Puts a whole lesson sheet together.
-import markup
 import ./circuit { Circuit, has_coils, has_path_for }
 import ./columns { Columns }
 import ./diagram
@@ -11,7 +10,7 @@ import ./paths { Path, all_links, carries_current, is_on_a_path, joins }
 import ./pick { Pick }
 import ./references { has_coil_of }
 import ./sharing { Share, is_true_share }
-import ./svg
+import ./svg { Piece }
 import ./tracer { Tracer }
 import ./wiring { LinkId, Wiring }
 
@@ -103,7 +102,7 @@ pub fn make(car: Wiring, picked: Pick) -> Text {
   picture = diagram.draw(car, grid, drop_labels, margin, header_height)
 
   subtitle = if car.vehicle.is_empty() { "Lesson sheet" } else { "{car.vehicle} · lesson sheet" }
-  var pieces: List<Html> = [
+  var pieces: List<Piece> = [
     svg.text(picked.title, :title, margin, 38),
     svg.text(subtitle, :plain, margin, 65),
   ]

@@ -17,40 +17,60 @@ pub table Style | size: Int | is_bold: Bool {
 pub data Line { text: Text, style: Style }
 pub type Anchor = start | middle | end
 
+pub data Point { x: Int, y: Int }
+
+// A sheet stays in this form until `document` writes it, so that claims can say what's where.
+pub type Piece =
+  | line(class: Text, from: Point, to: Point)
+  | rect(class: Text, corner: Point, width: Int, height: Int)
+  | dot(Point)
+  | symbol(Html, Point)
+  | text(Line, Point, Anchor)  // The point is at the text's middle height, and not its baseline.
+
 pub const line_height = 15
 
 const style_sheet: Html = embed "style.html"
 
-pub fn document(title: Str, width: Int, height: Int, body: [Html]) -> Text {
+pub fn document(title: Str, width: Int, height: Int, pieces: [Piece]) -> Text {
+  paper = element(rect("paper", 0, 0, width, height))
+  body = pieces.map(piece => element(piece))
   picture: Html = """
     <svg xmlns="http://www.w3.org/2000/svg" width="{width}" height="{height}" viewBox="0 0 {width} {height}">
     <title>{title}</title>
-    {style_sheet}{rect("paper", 0, 0, width, height)}{body}</svg>
+    {style_sheet}{paper}{body}</svg>
 
     """
   picture.xml()
 }
 
-pub fn line(class: Str, x1: Int, y1: Int, x2: Int, y2: Int) -> Html {
-  "<line class=\"{class}\" x1=\"{x1}\" y1=\"{y1}\" x2=\"{x2}\" y2=\"{y2}\"/>\n"
+fn element(piece: Piece) -> Html {
+  match piece {
+    :line(class, from, to) =>
+      "<line class=\"{class}\" x1=\"{from.x}\" y1=\"{from.y}\" x2=\"{to.x}\" y2=\"{to.y}\"/>\n"
+    :rect(class, corner, width, height) => "<rect class=\"{class}\" x=\"{corner.x}\" y=\"{corner.y}\" width=\"{width}\" height=\"{height}\"/>\n"
+    :dot(at) => "<circle class=\"dot\" cx=\"{at.x}\" cy=\"{at.y}\" r=\"4\"/>\n"
+    :symbol(shape, at) => "<g class=\"symbol\" transform=\"translate({at.x} {at.y})\">{shape}</g>\n"
+    :text(Line { text: content, style }, at, anchor) => {
+      baseline = at.y + style.size * 3 / 8
+      "<text class=\"{style.name}\" x=\"{at.x}\" y=\"{baseline}\" text-anchor=\"{anchor.name}\">{content}</text>\n"
+    }
+  }
 }
 
-pub fn rect(class: Str, x: Int, y: Int, width: Int, height: Int) -> Html {
-  "<rect class=\"{class}\" x=\"{x}\" y=\"{y}\" width=\"{width}\" height=\"{height}\"/>\n"
+pub fn line(class: Str, x1: Int, y1: Int, x2: Int, y2: Int) -> Piece {
+  :line(class, Point { x: x1, y: y1 }, Point { x: x2, y: y2 })
 }
 
-pub fn circle(class: Str, x: Int, y: Int, radius: Int) -> Html {
-  "<circle class=\"{class}\" cx=\"{x}\" cy=\"{y}\" r=\"{radius}\"/>\n"
+pub fn rect(class: Str, x: Int, y: Int, width: Int, height: Int) -> Piece {
+  :rect(class, Point { x, y }, width, height)
 }
 
-// `y` is the middle of the text, and not its baseline.
-pub fn text(content: Str, style: Style, x: Int, y: Int, anchor: Anchor = :start) -> Html {
-  baseline = y + style.size * 3 / 8
-  "<text class=\"{style.name}\" x=\"{x}\" y=\"{baseline}\" text-anchor=\"{anchor.name}\">{content}</text>\n"
+pub fn text(content: Str, style: Style, x: Int, y: Int, anchor: Anchor = :start) -> Piece {
+  :text(Line { text: content, style }, Point { x, y }, anchor)
 }
 
 // Lines one below another, centred on `y`.
-pub fn paragraph(lines: [Line], x: Int, y: Int) -> List<Html> {
+pub fn paragraph(lines: [Line], x: Int, y: Int) -> List<Piece> {
   first_y = y - (lines.size - 1) * line_height / 2
   List.filled_by(lines.size, i => text(lines[i].text, lines[i].style, x, first_y + i * line_height))
 }

@@ -6,10 +6,6 @@ import ./wiring { Contact, Role, Symbol }
 pub const reach = 18
 pub const half_width = 22
 
-pub fn place(shape: Html, x: Int, y: Int) -> Html {
-  "<g class=\"symbol\" transform=\"translate({x} {y})\">{shape}</g>\n"
-}
-
 pub fn battery() -> Html {
   "<path d='M0 -18V-11M-16 -11H16M-16 4H16M0 11V18'/><path stroke-width='4' d='M-7 -4H7M-7 11H7'/>"
 }
