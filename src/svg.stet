@@ -96,6 +96,8 @@ pub fn widest(lines: [Line]) -> Int {
 
 // A word that's wider than `max_width` isn't split, so use `widest` for the room that these need.
 pub fn wrap(content: Str, style: Style, max_width: Int) -> List<Line> {
+  claim every row in result { row.style == style }
+
   if content.is_empty() { return [] }
 
   rows = wrapping.at_spaces(content, F64(max_width), word => F64(width(word, style)))
