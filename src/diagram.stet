@@ -4,49 +4,41 @@ import ./colours
 import ./grid { Bus, Drop, Grid }
 import ./junctions
 import ./labels { Label }
-import ./svg { Piece, Point }
+import ./picture_rules {
+  belongs, is_number, is_picture_of, keeps_apart, shows_dot, shows_dots, shows_drop, shows_number,
+  shows_part,
+}
+import ./svg { Piece, Point, is_ordinary }
 import ./symbols
 import ./wiring { Wiring, chassis, positive }
 
-pub data Picture { pieces: List<Piece>, right: Int, bottom: Int }
+pub data Picture { pieces: List<Piece>, scale: Scale, right: Int, bottom: Int }
 
 const gap = 8  // between a line and the text beside it
-const label_offset = symbols.half_width + gap
+pub const label_offset = symbols.half_width + gap
 const empty_band = 14
 const wire_band = 38
 const symbol_band = 80
 const number_band = 44  // above and below the rails, for the columns' numbers
 
 // Where the grid's columns and rows are. A column's stripe begins `indent` to the left of its line.
-type Scale { xs: List<Int>, ys: List<Int>, indent: Int, pitch: Int }
+pub data Scale { xs: List<Int>, ys: List<Int>, indent: Int, pitch: Int }
 
-// `drop_labels` has a label for each of the grid's drops.
 pub fn draw(car: Wiring, grid: Grid, drop_labels: [Label], left: Int, top: Int) -> Picture {
+  proved require drop_labels.size == grid.drops.size
+  claim is_picture_of(car, grid, drop_labels, result.scale, result.pieces)
+
   battery = labels.of_battery(car)
   scale = measure(car, grid, drop_labels, battery, left, top)
   (top_rail, bottom_rail) = (scale.ys[0], scale.ys[scale.ys.size - 1])
   bottom = bottom_rail + number_band
-
-  var pieces = List<Piece>()
-  for column in 1..scale.xs.size { pieces.append(draw_stripe(scale, column, top, bottom)) }
-
-  pieces.append(
-    draw_part(
-      symbols.battery(),
-      battery,
-      scale.xs[0],
-      top_rail,
-      (top_rail + bottom_rail) / 2,
-      bottom_rail,
-    )
-  )
-  for i, drop in grid.drops { pieces.append(draw_drop(car, scale, drop, drop_labels[i])) }
-  for bus in grid.buses { pieces.append(draw_bus(car, scale, bus)) }
-  for dot in junctions.dots(grid) {
-    pieces.push(:dot(Point { x: scale.xs[dot.column], y: scale.ys[dot.row] }))
-  }
-
-  Picture { pieces, right: scale.xs[scale.xs.size - 1] - scale.indent + scale.pitch, bottom }
+  middle = (top_rail + bottom_rail) / 2
+  pieces = draw_stripes(scale, top, bottom)
+    + draw_part(symbols.battery(), battery, scale.xs[0], top_rail, middle, bottom_rail)
+    + draw_links(car, grid, scale, drop_labels)
+    + draw_dots(grid, scale)
+  right = scale.xs[scale.xs.size - 1] - scale.indent + scale.pitch
+  Picture { pieces, scale, right, bottom }
 }
 
 fn measure(
@@ -57,6 +49,8 @@ fn measure(
   left: Int,
   top: Int,
 ) -> Scale {
+  claim keeps_apart(result.xs) and keeps_apart(result.ys)
+
   var indent = symbols.half_width + 2 * gap, label_width = 90
   for label in drop_labels {
     label_width = max(label_width, svg.widest(label.lines))
@@ -76,17 +70,28 @@ fn measure(
   battery_x = left + symbols.half_width
   first_x = battery_x + label_offset + svg.widest(battery.lines) + 2 * gap + indent
   var xs: List<Int> = [battery_x]
-  for column in 0..last_column { xs.push(first_x + column * pitch) }
+  for column in 0..last_column {
+    invariant keeps_apart(xs) and every x in xs { x < first_x + column * pitch }
+
+    xs.push(first_x + column * pitch)
+  }
 
   var bands = List.filled(last_row, empty_band)
   for i, drop in grid.drops {
+    invariant every band in bands { band > 0 }
+
     least = if car.links[drop.link].role is :wire(_) { wire_band } else { symbol_band }
     bands[drop.band] = max(bands[drop.band], max(least, height(drop_labels[i])))
   }
 
   bands[0] += max(height(battery) - bands.sum(), 0)
   var ys: List<Int> = [top + number_band]
-  for row, band in bands { ys.push(ys[row] + band) }
+  for row, band in bands {
+    invariant keeps_apart(ys) and ys.size == row + 1
+
+    ys.push(ys[row] + band)
+  }
+
   Scale { xs, ys, indent, pitch }
 }
 
@@ -97,7 +102,26 @@ fn splice_id(car: Wiring, bus: Bus) -> Text? {
   if part.kind == :splice { part.id } else { none }
 }
 
+fn draw_stripes(scale: Scale, top: Int, bottom: Int) -> List<Piece> {
+  claim every column in 1..scale.xs.size { shows_number(scale, column, result) }
+  claim every piece in result {
+    is_ordinary(piece) or any column in 1..scale.xs.size { is_number(scale, column, piece) }
+  }
+
+  var pieces = List<Piece>()
+  for column in 1..scale.xs.size {
+    invariant every earlier in 1..column { shows_number(scale, earlier, pieces) }
+
+    pieces.append(draw_stripe(scale, column, top, bottom))
+  }
+
+  pieces
+}
+
 fn draw_stripe(scale: Scale, column: Int, top: Int, bottom: Int) -> List<Piece> {
+  claim shows_number(scale, column, result)
+  claim every piece in result { is_ordinary(piece) or is_number(scale, column, piece) }
+
   x = scale.xs[column]
   class = if column % 2 == 1 { "odd" } else { "even" }
   var pieces: List<Piece> = [svg.rect(class, x - scale.indent, top, scale.pitch, bottom - top)]
@@ -110,7 +134,34 @@ fn draw_stripe(scale: Scale, column: Int, top: Int, bottom: Int) -> List<Piece> 
   pieces
 }
 
+fn draw_dots(grid: Grid, scale: Scale) -> List<Piece> {
+  claim every piece in result { belongs(grid, scale, piece) }
+  claim shows_dots(grid, scale, result)
+
+  junctions.dots(grid)
+    .map(dot => Piece.dot(Point { x: scale.xs[dot.column], y: scale.ys[dot.row] }))
+}
+
+fn draw_links(car: Wiring, grid: Grid, scale: Scale, drop_labels: [Label]) -> List<Piece> {
+  proved require drop_labels.size == grid.drops.size
+  claim every piece in result { is_ordinary(piece) }
+  claim every i, drop in grid.drops { shows_drop(car, scale, drop, drop_labels[i].lines, result) }
+
+  var pieces = List<Piece>()
+  for i, drop in grid.drops {
+    invariant every j in 0..i {
+      shows_drop(car, scale, grid.drops[j], drop_labels[j].lines, pieces)
+    }
+
+    pieces.append(draw_drop(car, scale, drop, drop_labels[i]))
+  }
+
+  pieces + grid.buses.flat_map(bus => draw_bus(car, scale, bus))
+}
+
 fn draw_bus(car: Wiring, scale: Scale, bus: Bus) -> List<Piece> {
+  claim every piece in result { is_ordinary(piece) }
+
   (left, y) = (scale.xs[bus.left], scale.ys[bus.row])
   var pieces = List<Piece>(), class = "wire"
   if bus.node == positive {
@@ -130,6 +181,9 @@ fn draw_bus(car: Wiring, scale: Scale, bus: Bus) -> List<Piece> {
 }
 
 fn draw_drop(car: Wiring, scale: Scale, drop: Drop, label: Label) -> List<Piece> {
+  claim every piece in result { is_ordinary(piece) }
+  claim shows_drop(car, scale, drop, label.lines, result)
+
   (x, top, bottom) = (scale.xs[drop.column], scale.ys[drop.top.row], scale.ys[drop.bottom.row])
   middle = (scale.ys[drop.band] + scale.ys[drop.band + 1]) / 2
   role = car.links[drop.link].role
@@ -144,6 +198,9 @@ fn draw_drop(car: Wiring, scale: Scale, drop: Drop, label: Label) -> List<Piece>
 }
 
 fn draw_part(shape: Html, label: Label, x: Int, top: Int, middle: Int, bottom: Int) -> List<Piece> {
+  claim every piece in result { is_ordinary(piece) }
+  claim shows_part(x, middle, label.lines, result)
+
   var pieces: List<Piece> = [
     svg.line("wire", x, top, x, middle - symbols.reach),
     svg.line("wire", x, middle + symbols.reach, x, bottom),

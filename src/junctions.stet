@@ -37,19 +37,24 @@ spec fn lines_meeting(grid: Grid, bus: Bus, column: Int) -> Int {
     + (if column < bus.right { 1 } else { 0 })
 }
 
-pub fn dots(grid: Grid) -> List<Dot> {
-  claim every dot in result { joins_only_its_node(grid, dot) }
-  claim every dot in result {
-    any bus in grid.buses {
-      bus.covers(dot.column, dot.row) and lines_meeting(grid, bus, dot.column) >= 3
-    }
+pub spec fn is_true_dot(grid: Grid, dot: Dot) -> Bool {
+  joins_only_its_node(grid, dot) and any bus in grid.buses {
+    bus.covers(dot.column, dot.row) and lines_meeting(grid, bus, dot.column) >= 3
   }
+}
+
+pub spec fn needs_dot(grid: Grid, drop: Drop, bus: Bus) -> Bool {
+  (bus.holds(drop.top, drop.column) or bus.holds(drop.bottom, drop.column))
+    and lines_meeting(grid, bus, drop.column) >= 3
+}
+
+pub fn dots(grid: Grid) -> List<Dot> {
+  claim every dot in result { is_true_dot(grid, dot) }
 
   // No junction goes without its dot.
   claim every drop in grid.drops {
     every bus in grid.buses {
-      if (bus.holds(drop.top, drop.column) or bus.holds(drop.bottom, drop.column))
-          and lines_meeting(grid, bus, drop.column) >= 3 {
+      if needs_dot(grid, drop, bus) {
         result.has(Dot { node: bus.node, column: drop.column, row: bus.row })
       }
     }

@@ -69,8 +69,22 @@ pub fn text(content: Str, style: Style, x: Int, y: Int, anchor: Anchor = :start)
   :text(Line { text: content, style }, Point { x, y }, anchor)
 }
 
+// Whether the piece is this line, within a paragraph of `count` lines that's centred on `y`.
+pub spec fn is_in_paragraph(piece: Piece, wanted: Line, x: Int, y: Int, count: Int) -> Bool {
+  piece is :text(shown, at, :start)
+    and shown == wanted
+    and at.x == x
+    and 2 * (at.y - y).abs() <= count * line_height
+}
+
+// Whether this is anything but a junction dot or centred text.
+pub spec fn is_ordinary(piece: Piece) -> Bool { piece is not :dot(_) | :text(_, _, :middle) }
+
 // Lines one below another, centred on `y`.
 pub fn paragraph(lines: [Line], x: Int, y: Int) -> List<Piece> {
+  claim result.size == lines.size
+    and every i, piece in result { is_in_paragraph(piece, lines[i], x, y, lines.size) }
+
   first_y = y - (lines.size - 1) * line_height / 2
   List.filled_by(lines.size, i => text(lines[i].text, lines[i].style, x, first_y + i * line_height))
 }

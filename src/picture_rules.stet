@@ -1,0 +1,90 @@
+// What it means for a sheet's pieces to be a true picture of a Grid. Only claims use this.
+import ./diagram { Scale, label_offset }
+import ./grid { Drop, Grid }
+import ./junctions { Dot, is_true_dot, needs_dot }
+import ./labels { Label }
+import ./svg { Line, Piece, Point, is_in_paragraph }
+import ./wiring { Wiring }
+
+pub spec fn is_picture_of(
+  car: Wiring,
+  grid: Grid,
+  drop_labels: [Label],
+  scale: Scale,
+  pieces: [Piece],
+) -> Bool {
+  keeps_apart(scale.xs)
+    and keeps_apart(scale.ys)
+    and (every piece in pieces { belongs(grid, scale, piece) })
+    and (every column in 1..scale.xs.size { shows_number(scale, column, pieces) })
+    and drop_labels.size == grid.drops.size
+    and (every i, drop in grid.drops { shows_drop(car, scale, drop, drop_labels[i].lines, pieces) })
+    and shows_dots(grid, scale, pieces)
+}
+
+pub spec fn keeps_apart(places: [Int]) -> Bool {
+  every i in 0..places.size {
+    every j in 0..i { places[j] < places[i] }
+  }
+}
+
+pub spec fn is_at(scale: Scale, at: Point, column: Int, row: Int) -> Bool {
+  scale.xs.get(column) == at.x and scale.ys.get(row) == at.y
+}
+
+// Each dot is one of the grid's junctions. The only text that's centred is a column's own number.
+pub spec fn belongs(grid: Grid, scale: Scale, piece: Piece) -> Bool {
+  match piece {
+    :dot(at) => any dot: Dot {
+      is_true_dot(grid, dot) and is_at(scale, at, dot.column, dot.row)
+    }
+    :text(_, _, :middle) => any column in 1..scale.xs.size { is_number(scale, column, piece) }
+    else => true
+  }
+}
+
+pub spec fn is_number(scale: Scale, column: Int, piece: Piece) -> Bool {
+  piece is :text(line, at, :middle)
+    and scale.xs.get(column) == at.x
+    and line.text == signed_decimal(column)
+}
+
+pub spec fn shows_number(scale: Scale, column: Int, pieces: [Piece]) -> Bool {
+  any piece in pieces { is_number(scale, column, piece) }
+}
+
+// A part's symbol is in its column, and each line of its label is beside it.
+pub spec fn shows_drop(
+  car: Wiring,
+  scale: Scale,
+  drop: Drop,
+  lines: [Line],
+  pieces: [Piece],
+) -> Bool {
+  x = scale.xs.get(drop.column) else return false
+  (some(above), some(below)) =
+    (scale.ys.get(drop.band), scale.ys.get(drop.band + 1)) else return false
+  car.links.get(drop.link)?.role is some(:wire(_))
+    or shows_part(x, (above + below) / 2, lines, pieces)
+}
+
+pub spec fn shows_part(x: Int, y: Int, lines: [Line], pieces: [Piece]) -> Bool {
+  (any piece in pieces { piece is :symbol(_, at) and at.x == x and at.y == y })
+    and every line in lines {
+      any piece in pieces {
+        is_in_paragraph(piece, line, x + label_offset, y, lines.size)
+      }
+    }
+}
+
+pub spec fn shows_dots(grid: Grid, scale: Scale, pieces: [Piece]) -> Bool {
+  every drop in grid.drops {
+    every bus in grid.buses {
+      if needs_dot(grid, drop, bus) { shows_dot(scale, drop.column, bus.row, pieces) }
+    }
+  }
+}
+
+pub spec fn shows_dot(scale: Scale, column: Int, row: Int, pieces: [Piece]) -> Bool {
+  any piece in pieces { piece is :dot(at) and is_at(scale, at, column, row) }
+}
