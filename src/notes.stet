@@ -4,7 +4,7 @@ import ./grid { Grid }
 import ./labels
 import ./paths { Path }
 import ./sharing { Share }
-import ./svg { Line, Piece }
+import ./svg { Line, Piece, is_ordinary }
 import ./wiring { LinkId, NodeId, Part, Wiring }
 
 // Its mark is written to the left of it, as a column's number or a letter.
@@ -196,6 +196,9 @@ pub fn draw(
   top: Int,
   width: Int,
 ) -> (Int, Int) {
+  claim (old pieces).is_prefix_of(pieces)
+  claim every piece in pieces[(old pieces).size..] { is_ordinary(piece) }
+
   indent = max(svg.widest(section.notes.map(note => note.mark)) + 10, 34)
   var y = top + 30, right = left + width
   pieces.push(svg.text(section.heading, :heading, left, y))

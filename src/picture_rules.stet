@@ -2,8 +2,9 @@
 import ./diagram { Scale, label_offset }
 import ./grid { Drop, Grid }
 import ./junctions { Dot, is_true_dot, needs_dot }
-import ./labels { Label }
-import ./svg { Line, Piece, Point, is_in_paragraph }
+import ./labels { Label, must_refer_to, reference_words }
+import ./plan { Plan, has_true_labels }
+import ./svg { Line, Piece, Point, is_in_paragraph, is_ordinary }
 import ./wiring { Wiring }
 
 pub spec fn is_picture_of(
@@ -87,4 +88,53 @@ pub spec fn shows_dots(grid: Grid, scale: Scale, pieces: [Piece]) -> Bool {
 
 pub spec fn shows_dot(scale: Scale, column: Int, row: Int, pieces: [Piece]) -> Bool {
   any piece in pieces { piece is :dot(at) and is_at(scale, at, column, row) }
+}
+
+// The rule as an apprentice meets it. Wherever a contact and its coil are drawn, there's a number
+// over each one's column, and the label beside the other names that very number.
+pub spec fn references_agree(car: Wiring, grid: Grid, scale: Scale, pieces: [Piece]) -> Bool {
+  every drop in grid.drops {
+    every other in grid.drops {
+      if must_refer_to(car, drop.link, other.link) {
+        shows_number(scale, other.column, pieces) and every piece in pieces {
+          if piece is :text(number, at, :middle) and scale.xs.get(other.column) == at.x {
+            is_written_beside(
+              scale,
+              drop,
+              reference_words(car, drop.link, other.link) + number.text,
+              pieces,
+            )
+          }
+        }
+      }
+    }
+  }
+}
+
+spec fn is_written_beside(scale: Scale, drop: Drop, words: [u8], pieces: [Piece]) -> Bool {
+  any piece in pieces {
+    piece is :text(line, at, :start)
+      and line.text == words
+      and scale.xs.get(drop.column) == at.x - label_offset
+  }
+}
+
+pub proof fn references_follow(car: Wiring, planned: Plan, scale: Scale, pieces: [Piece]) {
+  require has_true_labels(car, planned), every drop in planned.grid.drops { drop.column >= 1 }
+  require is_picture_of(car, planned.grid, planned.drop_labels, scale, pieces)
+  claim references_agree(car, planned.grid, scale, pieces)
+}
+
+// The title and the notes can't spoil the picture.
+pub proof fn ordinary_pieces_keep_it(
+  car: Wiring,
+  planned: Plan,
+  scale: Scale,
+  picture: [Piece],
+  whole: [Piece],
+) {
+  require is_picture_of(car, planned.grid, planned.drop_labels, scale, picture)
+  require every piece in picture { whole.has(piece) }
+  require every piece in whole { is_ordinary(piece) or picture.has(piece) }
+  claim is_picture_of(car, planned.grid, planned.drop_labels, scale, whole)
 }
