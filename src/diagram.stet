@@ -5,8 +5,8 @@ import ./grid { Bus, Drop, Grid }
 import ./junctions
 import ./labels { Label }
 import ./picture_rules {
-  belongs, is_number, is_picture_of, keeps_apart, shows_dot, shows_dots, shows_drop, shows_number,
-  shows_part,
+  belongs, has_room, is_along_bus, is_along_drop, is_number, is_picture_of, keeps_apart, shows_dot,
+  shows_dots, shows_drop, shows_number, shows_part,
 }
 import ./svg { Piece, Point, is_ordinary }
 import ./symbols
@@ -50,6 +50,7 @@ fn measure(
   top: Int,
 ) -> Scale {
   claim keeps_apart(result.xs) and keeps_apart(result.ys)
+  claim every drop in grid.drops { has_room(result, drop) }
 
   var indent = symbols.half_width + 2 * gap, label_width = 90
   for label in drop_labels {
@@ -79,6 +80,9 @@ fn measure(
   var bands = List.filled(last_row, empty_band)
   for i, drop in grid.drops {
     invariant every band in bands { band > 0 }
+    invariant every earlier in grid.drops[..i] {
+      0 <= earlier.band < bands.size and bands[earlier.band] >= wire_band
+    }
 
     least = if car.links[drop.link].role is :wire(_) { wire_band } else { symbol_band }
     bands[drop.band] = max(bands[drop.band], max(least, height(drop_labels[i])))
@@ -88,6 +92,7 @@ fn measure(
   var ys: List<Int> = [top + number_band]
   for row, band in bands {
     invariant keeps_apart(ys) and ys.size == row + 1
+    invariant every above in 0..row { ys[above + 1] - ys[above] == bands[above] }
 
     ys.push(ys[row] + band)
   }
@@ -144,7 +149,8 @@ fn draw_dots(grid: Grid, scale: Scale) -> List<Piece> {
 
 fn draw_links(car: Wiring, grid: Grid, scale: Scale, drop_labels: [Label]) -> List<Piece> {
   proved require drop_labels.size == grid.drops.size
-  claim every piece in result { is_ordinary(piece) }
+  proved require keeps_apart(scale.ys) and every drop in grid.drops { has_room(scale, drop) }
+  claim every piece in result { belongs(grid, scale, piece) }
   claim every i, drop in grid.drops { shows_drop(car, scale, drop, drop_labels[i].lines, result) }
 
   var pieces = List<Piece>()
@@ -160,7 +166,9 @@ fn draw_links(car: Wiring, grid: Grid, scale: Scale, drop_labels: [Label]) -> Li
 }
 
 fn draw_bus(car: Wiring, scale: Scale, bus: Bus) -> List<Piece> {
-  claim every piece in result { is_ordinary(piece) }
+  claim every piece in result {
+    is_ordinary(piece) or (piece is :line(_, from, to) and is_along_bus(scale, bus, from, to))
+  }
 
   (left, y) = (scale.xs[bus.left], scale.ys[bus.row])
   var pieces = List<Piece>(), class = "wire"
@@ -181,7 +189,11 @@ fn draw_bus(car: Wiring, scale: Scale, bus: Bus) -> List<Piece> {
 }
 
 fn draw_drop(car: Wiring, scale: Scale, drop: Drop, label: Label) -> List<Piece> {
-  claim every piece in result { is_ordinary(piece) }
+  proved require keeps_apart(scale.ys) and has_room(scale, drop)
+  claim every piece in result {
+    is_ordinary(piece) or (piece is :line(_, from, to) and is_along_drop(scale, drop, from, to))
+  }
+
   claim shows_drop(car, scale, drop, label.lines, result)
 
   (x, top, bottom) = (scale.xs[drop.column], scale.ys[drop.top.row], scale.ys[drop.bottom.row])
@@ -198,7 +210,15 @@ fn draw_drop(car: Wiring, scale: Scale, drop: Drop, label: Label) -> List<Piece>
 }
 
 fn draw_part(shape: Html, label: Label, x: Int, top: Int, middle: Int, bottom: Int) -> List<Piece> {
-  claim every piece in result { is_ordinary(piece) }
+  claim every piece in result {
+    is_ordinary(piece)
+      or (piece is :line(_, from, to)
+        and from.x == x
+        and to.x == x
+        and ((from.y == top and to.y == middle - symbols.reach)
+          or (from.y == middle + symbols.reach and to.y == bottom)))
+  }
+
   claim shows_part(x, middle, label.lines, result)
 
   var pieces: List<Piece> = [

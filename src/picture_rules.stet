@@ -1,10 +1,11 @@
 // What it means for a sheet's pieces to be a true picture of a Grid. Only claims use this.
 import ./diagram { Scale, label_offset }
-import ./grid { Drop, Grid }
+import ./grid { Bus, Drop, End, Grid }
 import ./junctions { Dot, is_true_dot, needs_dot }
 import ./labels { Label, must_refer_to, reference_words }
 import ./plan { Plan, has_true_labels }
 import ./svg { Line, Piece, Point, is_in_paragraph, is_ordinary }
+import ./symbols
 import ./wiring { Wiring }
 
 pub spec fn is_picture_of(
@@ -33,15 +34,40 @@ pub spec fn is_at(scale: Scale, at: Point, column: Int, row: Int) -> Bool {
   scale.xs.get(column) == at.x and scale.ys.get(row) == at.y
 }
 
-// Each dot is one of the grid's junctions. The only text that's centred is a column's own number.
+// Each dot is one of the grid's junctions, and each line is the battery's or one of the grid's. The
+// only text that's centred is a column's own number.
 pub spec fn belongs(grid: Grid, scale: Scale, piece: Piece) -> Bool {
   match piece {
     :dot(at) => any dot: Dot {
       is_true_dot(grid, dot) and is_at(scale, at, dot.column, dot.row)
     }
     :text(_, _, :middle) => any column in 1..scale.xs.size { is_number(scale, column, piece) }
+    :line(_, from, to) => is_upright_in(scale, 0, from, to)
+      or (any bus in grid.buses { is_along_bus(scale, bus, from, to) })
+      or any drop in grid.drops { is_along_drop(scale, drop, from, to) }
     else => true
   }
+}
+
+pub spec fn is_upright_in(scale: Scale, column: Int, from: Point, to: Point) -> Bool {
+  scale.xs.get(column) == from.x and from.x == to.x
+}
+
+pub spec fn is_along_bus(scale: Scale, bus: Bus, from: Point, to: Point) -> Bool {
+  is_at(scale, from, bus.left, bus.row) and is_at(scale, to, bus.right, bus.row)
+}
+
+pub spec fn is_along_drop(scale: Scale, drop: Drop, from: Point, to: Point) -> Bool {
+  (some(top), some(bottom)) =
+    (scale.ys.get(drop.top.row), scale.ys.get(drop.bottom.row)) else return false
+  is_upright_in(scale, drop.column, from, to) and top <= from.y <= to.y <= bottom
+}
+
+// Whether there's room for a symbol between the drop's ends.
+pub spec fn has_room(scale: Scale, drop: Drop) -> Bool {
+  (some(above), some(below)) =
+    (scale.ys.get(drop.band), scale.ys.get(drop.band + 1)) else return false
+  drop.top.row <= drop.band < drop.bottom.row and below - above >= 2 * symbols.reach
 }
 
 pub spec fn is_number(scale: Scale, column: Int, piece: Piece) -> Bool {
@@ -117,6 +143,36 @@ spec fn is_written_beside(scale: Scale, drop: Drop, words: [u8], pieces: [Piece]
       and line.text == words
       and scale.xs.get(drop.column) == at.x - label_offset
   }
+}
+
+// The rule for dots, in pixels. Any line that touches a dot is a line of that dot's own node.
+pub spec fn dots_join_only_their_own(grid: Grid, scale: Scale, pieces: [Piece]) -> Bool {
+  every piece in pieces {
+    if piece is :dot(at) {
+      any dot: Dot {
+        is_at(scale, at, dot.column, dot.row)
+          and every other in pieces { stays_off_or_joins(grid, scale, dot, at, other) }
+      }
+    }
+  }
+}
+
+spec fn stays_off_or_joins(grid: Grid, scale: Scale, dot: Dot, at: Point, piece: Piece) -> Bool {
+  :line(_, from, to) = piece else return true
+  not (from.x <= at.x <= to.x and from.y <= at.y <= to.y)
+    or (any bus in grid.buses { is_along_bus(scale, bus, from, to) and bus.node == dot.node })
+    or any drop in grid.drops {
+      is_along_drop(scale, drop, from, to)
+        and [drop.top, drop.bottom].has(End { node: dot.node, row: dot.row })
+    }
+}
+
+pub proof fn dots_follow(grid: Grid, scale: Scale, pieces: [Piece]) {
+  require keeps_apart(scale.xs),
+    keeps_apart(scale.ys),
+    every drop in grid.drops { drop.column >= 1 }
+  require every piece in pieces { belongs(grid, scale, piece) }
+  claim dots_join_only_their_own(grid, scale, pieces)
 }
 
 pub proof fn references_follow(car: Wiring, planned: Plan, scale: Scale, pieces: [Piece]) {

@@ -3,7 +3,8 @@ import ./diagram { Scale }
 import ./notes
 import ./pick { Pick }
 import ./picture_rules {
-  is_picture_of, ordinary_pieces_keep_it, references_agree, references_follow,
+  dots_follow, dots_join_only_their_own, is_picture_of, ordinary_pieces_keep_it, references_agree,
+  references_follow,
 }
 import ./plan { Plan, has_true_labels, shows_just }
 import ./svg { Piece, is_ordinary }
@@ -30,6 +31,10 @@ fn compose(car: Wiring, planned: Plan, title: Str) -> Sheet {
   claim is_picture_of(car, planned.grid, planned.drop_labels, result.scale, result.pieces)
   claim references_agree(car, planned.grid, result.scale, result.pieces) by {
     references_follow(car, planned, result.scale, result.pieces)
+  }
+
+  claim dots_join_only_their_own(planned.grid, result.scale, result.pieces) by {
+    dots_follow(planned.grid, result.scale, result.pieces)
   }
 
   picture = diagram.draw(car, planned.grid, planned.drop_labels, margin, header_height)

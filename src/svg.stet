@@ -77,8 +77,10 @@ pub spec fn is_in_paragraph(piece: Piece, wanted: Line, x: Int, y: Int, count: I
     and 2 * (at.y - y).abs() <= count * line_height
 }
 
-// Whether this is anything but a junction dot or centred text.
-pub spec fn is_ordinary(piece: Piece) -> Bool { piece is not :dot(_) | :text(_, _, :middle) }
+// Whether this is anything but a line, a junction dot or centred text.
+pub spec fn is_ordinary(piece: Piece) -> Bool {
+  piece is not :line(_, _, _) | :dot(_) | :text(_, _, :middle)
+}
 
 // Lines one below another, centred on `y`.
 pub fn paragraph(lines: [Line], x: Int, y: Int) -> List<Piece> {
