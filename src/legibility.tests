@@ -1,7 +1,7 @@
 // No text on a sheet may run into other text, a line or a symbol, or off the paper.
 import random
-import ./helpers { random_circuit, random_list, read_car }
-import ./page { Page, Point, Rect, Words, read_page, trainer_lessons }
+import ./helpers { link_of, random_circuit, random_list, read_car }
+import ./page { Page, Point, Rect, Words, lesson, read_page, trainer_lessons }
 import ./pick { Pick }
 import ./sheet
 import ./svg { Style }
@@ -96,7 +96,7 @@ fn check_legible(page: Page) {
 }
 
 test "the trainer's sheets are legible" {
-  for lesson in trainer_lessons() { check_legible(lesson.page) }
+  for each_lesson in trainer_lessons() { check_legible(each_lesson.page) }
 }
 
 // A run of one character, which is the worst case for a width that's estimated.
@@ -152,4 +152,19 @@ test "no character is wider than its estimate" {
       expect arial_width(run, style) <= svg.width(run, style)
     }
   }
+}
+
+test "the sheet grows for a battery's long name, and for a long word in a note" {
+  car = read_car("""
+    battery B "{"Battery ".repeat(60)}"
+    fuse F
+    load E
+    load Other "{"W".repeat(200)}"
+    wire B.+ F.1
+    wire F.2 E.1
+    wire F.2 Other.1
+    wire E.2 B.-
+    wire Other.2 B.-
+    """)
+  check_legible(lesson(car, [link_of(car, "E")]).page)
 }

@@ -197,6 +197,12 @@ fn check_sharing(lesson: Lesson) {
     expect marks.sorted() == pointed_to.sorted()
     expect marks == List.filled_by(marks.size, i => letter(i))
   }
+
+  // The letters go to the fuses and then the ground points, from left to right.
+  lettered = page.symbols
+    .sorted_by(at => (page.drawings[at].contains("<circle"), at.x, at.y))
+    .flat_map(at => page.look_at(at).label.filter(line => line.starts_with("shared: ")))
+  expect lettered == marks.first_items(pointed_to.size).map(mark => "shared: note {mark}")
 }
 
 test "the trainer's notes name just what shares each fuse and ground point" {

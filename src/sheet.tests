@@ -154,3 +154,12 @@ test "a series load that's off the sheet is named in its notes" {
   expect horn.note("A") == "Fuse F1 also feeds: R1 Blower resistor; M1 Blower motor."
   expect horn.note("B") == "Ground point G2 is also the ground for: P1 Fuel gauge; B1 Fuel sender."
 }
+
+test "a sheet is headed by the pick and the vehicle, and names the battery's ground strap" {
+  page = read_page(sheet_for(trainer(), "fog"))
+  expect page.words[..2].map(words => words.text) == ["Fog", "Trainer hatchback · lesson sheet"]
+
+  battery = page.look_at(page.symbols.min_by(at => at.x) else panic("there's a battery"))
+  expect battery.label == ["BAT", "12 V battery", "grounded at G100"]
+  expect not page.symbols.any(symbol => page.look_at(symbol).id == "G100")
+}
