@@ -81,7 +81,7 @@ pub fn random_list(seed: u64) -> Text {
 }
 
 // The nodes that wires, fuses and ground points alone join to `start`.
-fn solidly_joined(car: Wiring, start: Int) -> List<Int> {
+pub fn solidly_joined(car: Wiring, start: Int) -> List<Int> {
   var joined: List<Int> = [start]
   for _ in car.nodes {
     for link in car.links {

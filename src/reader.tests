@@ -1,3 +1,4 @@
+import ./helpers { random_list, solidly_joined }
 import ./wiring { positive }
 
 fn mistake_in(lines: Str) -> Text {
@@ -52,6 +53,8 @@ test "a mistake names its line" {
   expect mistake_in("battery C") == "2: there's already a battery, on line 1"
   expect mistake_in("lamp E1").starts_with("2: lamp isn't one of")
   expect mistake_in("vehicle Van") == "2: a vehicle takes just a name, in quotes"
+  expect mistake_in("vehicle \"Van\"\nvehicle \"Bus\"") == "3: the vehicle already has a name"
+  expect mistake_in("splice X\nwire B.+ X.1") == "3: X.1 isn't a terminal: write X"
   expect mistake_in("fuse") == "2: a fuse needs an id"
   expect mistake_in("fuse F1\nload f1") == "3: f1 is listed twice"
   expect mistake_in("fuse F.1") == "2: an id can't have a dot in it, as F.1 does"
@@ -69,4 +72,21 @@ test "a mistake names its line" {
   expect mistake_in("wire B.+ b.+") == "2: both ends of the wire are at B.+"
   expect mistake_in("fuse F1\nwire B.+ F1.1 F1.2")
     == "3: a wire has only two ends, so F1.2 needs a wire of its own"
+}
+
+// The claims take these on trust.
+test "a contact has its own relay's coil, and a net is just what's solidly joined" (seed: u64) {
+  car = read_wiring(random_list(seed))
+  for id, link in car.links {
+    :contact(contact) = link.role else continue
+    part = car.nodes[link.a].part
+    own_coils = car.links_where(other => other.role is :coil and car.nodes[other.a].part == part)
+    expect car.nodes[link.b].part == part and contact.coil == own_coils.first()
+    expect own_coils.size == if car.part_of(id).kind == :relay { 1 } else { 0 }
+  }
+
+  for node, net in car.nets {
+    joined = solidly_joined(car, node)
+    for other, other_net in car.nets { expect (net == other_net) == joined.has(other) }
+  }
 }
