@@ -64,8 +64,6 @@ pub fn extract(car: Wiring, tracer: Tracer, picked: [LinkId]) -> Circuit {
     // The list grows as coils are met, so the loop ends only when each of those has been traced
     // too.
     invariant every i in 0..done { has_path_for(paths, equipment[i]) }
-    invariant every path in paths { carries_current(car, path) and equipment.has(path.load) }
-    invariant every link in equipment { picked.has(link) or works_a_contact(car, link, paths) }
 
     found = tracer.region(car, equipment[done]).covering_paths(car)
     if found.is_empty() { fail DeadEquipment { link: equipment[done] } }

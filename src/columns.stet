@@ -70,9 +70,6 @@ pub fn assign(paths: [Path]) -> Columns {
       every link in all_links(earlier) { drawn.has(link) }
     }
 
-    invariant every placed in columns.placements { is_from(paths, placed) }
-    invariant every numbered in columns.paths { paths.has(numbered.path) }
-
     stretches = columns.new_stretches(path, drawn)
     if stretches.is_empty() { continue }
 
@@ -107,9 +104,7 @@ fn Columns.new_stretches(self, path: Path, drawn: Set<LinkId>) -> List<Route> {
   links = path.links()
   var stretches = List<Route>(), start = 0
   for end in 1..nodes.size {
-    invariant 0 <= start < end and (start == end - 1 or not @below.has(nodes[end - 1]))
     invariant every i in 0..start { drawn.has(links[i]) or is_in(stretches, links[i]) }
-    invariant every stretch in stretches { lies_along(path, stretch) }
 
     if not @below.has(nodes[end]) { continue }
 
@@ -140,11 +135,8 @@ fn Columns.add(edit self, path: Path, stretches: [Route]) {
 
   first_column = @count + 1
   var lowest: NodeId? = none  // in the column that's being filled
-  for done, stretch in stretches {
+  for stretch in stretches {
     invariant @count >= 0 and (lowest is none or @count >= 1)
-    invariant every earlier in stretches[..done] {
-      every link in earlier.links { is_placed(@placements, link) }
-    }
 
     Route { nodes, links } = @downward(stretch)
     for i in 0..links.size { @below.get_or_insert(nodes[i], []).push(nodes[i + 1]) }

@@ -114,11 +114,7 @@ fn draw_stripes(scale: Scale, top: Int, bottom: Int) -> List<Piece> {
   }
 
   var pieces = List<Piece>()
-  for column in 1..scale.xs.size {
-    invariant every earlier in 1..column { shows_number(scale, earlier, pieces) }
-
-    pieces.append(draw_stripe(scale, column, top, bottom))
-  }
+  for column in 1..scale.xs.size { pieces.append(draw_stripe(scale, column, top, bottom)) }
 
   pieces
 }

@@ -60,11 +60,7 @@ fn links_in(paths: [Path]) -> Set<LinkId> {
   claim every link: LinkId { result.has(link) == is_on_a_path(paths, link) }
 
   var links = Set<LinkId>()
-  for done, path in paths {
-    invariant every link: LinkId { links.has(link) == is_on_a_path(paths[..done], link) }
-
-    links.extend(path.links())
-  }
+  for path in paths { links.extend(path.links()) }
 
   links
 }

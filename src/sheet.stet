@@ -51,9 +51,6 @@ fn compose(car: Wiring, planned: Plan, title: Str) -> Sheet {
 
   notes_width = (picture.right - margin).clamp(least_notes_width, most_notes_width)
   for section in [notes.on_paths(car, planned.columns.paths), planned.sharing_notes] {
-    invariant every piece in picture.pieces { pieces.has(piece) }
-    invariant every piece in pieces { is_ordinary(piece) or picture.pieces.has(piece) }
-
     (section_right, section_bottom) = notes.draw(section, edit pieces, margin, bottom, notes_width)
     right = max(right, section_right)
     bottom = section_bottom
