@@ -19,10 +19,14 @@
    nothing else but the circuits that work its relays.
 6. No path needs a switch or a relay to be in two positions at once.
 7. No load is said to have no working path when a working path runs through it.
+8. A note in "Follow the current" gives a working path's parts in the order that the current meets
+   them, and just the positions that close its contacts.
+9. A contact is drawn as it rests, and each wire and part has its own label, clear of all else.
 
 ## Other rules that a user would notice
 - Equipment with two feeds shares the fuse in each of them, and the note marks it "also fed another
   way".
+- Notes are lettered from left to right, first for the fuses and then for the ground points.
 - A relay coil counts as other equipment. A load that the relay switches doesn't share the coil's
   fuse, since its own current never passes through it.
 - A path runs through a second load only if the master marks that load `series`.

@@ -52,27 +52,51 @@ Any part can have a `"Name"` after its id. Ids and terminals match in upper or l
 
 ## How sure it is
 
-**Proved**
-- The circuit that's cut out has a path for all that was picked, and for the coil of each relay
-  contact in it. Whether a circuit is rightly refused is only tested.
-- The column worked out for a contact's reference is the one that its coil is placed in, and a coil
-  refers to exactly those of its contacts that are placed.
+**Proved,** for any sheet that's drawn. These proofs start from the parts and wires as they were read,
+and stop at the list of lines, dots, symbols and text that's then written out as SVG.
+- The sheet has all that was picked, and the coil of each relay contact on it. It has every wire and
+  part of the paths that were found for those, each between its own two ends, and no others.
+- Each column has a number over it, and no second one that differs. A contact's label names the
+  number over its coil's column, and a coil's label names the number over each of its contacts, with
+  that contact's terminals. Neither has any other column reference.
+- Each part has a symbol in its own column, with its label beside it.
 - A junction dot goes wherever three or four lines of one connection meet and nowhere else, and no
-  other connection's line touches it. This rests on the check of the layout below.
+  other connection's line touches it. Each line is the battery's, or lies where the layout put a
+  wire, a part or a connection.
+- A fuse or ground point that was found to be shared points to a letter that no other has. That
+  letter's note names that point and just the equipment that was found for it, none of which is on
+  the sheet. It says "another way" for just those where a second path was found.
+
+The proofs about references and dots rest on the check of the layout below.
 
 **Checked on every run,** and the program stops rather than draw a sheet that fails
-- Each path is unbroken from battery to ground, needs no switch or relay in two positions, and has
-  at most one coil or load that isn't marked `series`.
+- Each path is unbroken from battery to ground, needs no switch or relay in two positions, never
+  comes back to wiring that it has left, and has at most one coil or load that isn't marked `series`.
 - Equipment is named as sharing a fuse only if one such path reaches it through that fuse, and as
-  sharing a ground point only if one leaves it through that point.
-- Each contact that's placed has its coil placed, nothing is placed twice, and no two lines run together.
+  sharing a ground point only if one leaves it through that point. It's marked "another way" only if
+  it also has such a path without that fuse or point.
+- In the layout, nothing is placed twice, no two lines run together, and each wire and part ends on
+  its own connections.
+
+It's proved that the check of a path enforces those rules, which `carries_current` in
+[src/paths.stet](src/paths.stet) states without using its code. It's also proved that no path
+behind a column or a note skips the check.
 
 **Only tested**
-- Reading the list and picking from it.
-- That no path and no sharing equipment is missed, and so that no load is said to have no working
-  path when one runs through it. Random vehicles are compared with a search of every path.
-- Turning all this into pixels and words. The tests read the SVG back by its lines, dots and labels,
-  and compare its connections, column references and sharing notes with the list.
+- Reading the list and picking from it. That includes which coil a contact belongs to, and which
+  terminals are joined by wires and fuses alone.
+- That no path, no sharing equipment and no "another way" is missed, and that a circuit is refused
+  only when it should be. So is the rule that no load is said to have no working path when one runs
+  through it. Random vehicles are compared with a search of every path.
+- The finished SVG. The tests read it back for the trainer and for random vehicles, and compare it
+  with the list:
+  - its connections, dots and column references
+  - each wire's ends, label and colours
+  - each part's symbol and label, a contact's state at rest, and a switch's "closed:" positions
+  - each "Follow the current" note's order of parts, switch positions and columns
+  - each sharing note's letter and words
+- That no text overlaps other text, a line or a symbol, or runs off its column or the paper. This
+  goes by Arial's widths for ASCII and a few other characters. Other fonts and scripts aren't tested.
 
 One circuit from a list of 20,000 lines takes well under a second. The search is slower where many
 switches or series loads form loops with each other, and no limit is set on its time.
