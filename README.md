@@ -59,7 +59,8 @@ and stop at the list of lines, dots, symbols and text that's then written out as
 - Each column has a number over it, and no second one that differs. A contact's label names the
   number over its coil's column, and a coil's label names the number over each of its contacts, with
   that contact's terminals. Neither has any other column reference.
-- Each part has a symbol in its own column, with its label beside it.
+- Each of those wires and parts is drawn in its own column, with lines that reach the connections
+  at its two ends. A part has a symbol there, with its label beside it.
 - A junction dot goes wherever three or four lines of one connection meet and nowhere else, and no
   other connection's line touches it. Each line is the battery's, or lies where the layout put a
   wire, a part or a connection.

@@ -5,8 +5,8 @@ import ./grid { Bus, Drop, Grid }
 import ./junctions
 import ./labels { Label }
 import ./picture_rules {
-  belongs, has_room, is_along_bus, is_along_drop, is_number, is_picture_of, keeps_apart, shows_dot,
-  shows_dots, shows_drop, shows_number, shows_part,
+  belongs, has_room, is_along_bus, is_along_drop, is_number, is_picture_of, keeps_apart, shows_bus,
+  shows_upright, shows_dots, shows_drop, shows_number, shows_part,
 }
 import ./svg { Piece, Point, is_ordinary }
 import ./symbols
@@ -148,6 +148,7 @@ fn draw_links(car: Wiring, grid: Grid, scale: Scale, drop_labels: [Label]) -> Li
   proved require keeps_apart(scale.ys) and every drop in grid.drops { has_room(scale, drop) }
   claim every piece in result { belongs(grid, scale, piece) }
   claim every i, drop in grid.drops { shows_drop(car, scale, drop, drop_labels[i].lines, result) }
+  claim every bus in grid.buses { shows_bus(scale, bus, result) }
 
   var pieces = List<Piece>()
   for i, drop in grid.drops {
@@ -162,6 +163,7 @@ fn draw_links(car: Wiring, grid: Grid, scale: Scale, drop_labels: [Label]) -> Li
 }
 
 fn draw_bus(car: Wiring, scale: Scale, bus: Bus) -> List<Piece> {
+  claim shows_bus(scale, bus, result)
   claim every piece in result {
     is_ordinary(piece) or (piece is :line(_, from, to) and is_along_bus(scale, bus, from, to))
   }
@@ -216,6 +218,8 @@ fn draw_part(shape: Html, label: Label, x: Int, top: Int, middle: Int, bottom: I
   }
 
   claim shows_part(x, middle, label.lines, result)
+  claim shows_upright(x, top, middle - symbols.reach, result)
+  claim shows_upright(x, middle + symbols.reach, bottom, result)
 
   var pieces: List<Piece> = [
     svg.line("wire", x, top, x, middle - symbols.reach),

@@ -21,6 +21,7 @@ pub spec fn is_picture_of(
     and (every column in 1..scale.xs.size { shows_number(scale, column, pieces) })
     and drop_labels.size == grid.drops.size
     and (every i, drop in grid.drops { shows_drop(car, scale, drop, drop_labels[i].lines, pieces) })
+    and (every bus in grid.buses { shows_bus(scale, bus, pieces) })
     and shows_dots(grid, scale, pieces)
 }
 
@@ -80,7 +81,14 @@ pub spec fn shows_number(scale: Scale, column: Int, pieces: [Piece]) -> Bool {
   any piece in pieces { is_number(scale, column, piece) }
 }
 
-// A part's symbol is in its column, and each line of its label is beside it.
+pub spec fn shows_bus(scale: Scale, bus: Bus, pieces: [Piece]) -> Bool {
+  bus.left >= bus.right or any piece in pieces {
+    piece is :line(_, from, to) and is_along_bus(scale, bus, from, to)
+  }
+}
+
+// A wire is one line from end to end. A part has a line from each end to its symbol, and its label
+// beside that.
 pub spec fn shows_drop(
   car: Wiring,
   scale: Scale,
@@ -89,10 +97,24 @@ pub spec fn shows_drop(
   pieces: [Piece],
 ) -> Bool {
   x = scale.xs.get(drop.column) else return false
+  (some(top), some(bottom)) =
+    (scale.ys.get(drop.top.row), scale.ys.get(drop.bottom.row)) else return false
+  if car.links.get(drop.link)?.role is some(:wire(_)) {
+    return shows_upright(x, top, bottom, pieces)
+  }
+
   (some(above), some(below)) =
     (scale.ys.get(drop.band), scale.ys.get(drop.band + 1)) else return false
-  car.links.get(drop.link)?.role is some(:wire(_))
-    or shows_part(x, (above + below) / 2, lines, pieces)
+  middle = (above + below) / 2
+  shows_upright(x, top, middle - symbols.reach, pieces)
+    and shows_part(x, middle, lines, pieces)
+    and shows_upright(x, middle + symbols.reach, bottom, pieces)
+}
+
+pub spec fn shows_upright(x: Int, top: Int, bottom: Int, pieces: [Piece]) -> Bool {
+  any piece in pieces {
+    piece is :line(_, from, to) and from.x == x and to.x == x and from.y == top and to.y == bottom
+  }
 }
 
 pub spec fn shows_part(x: Int, y: Int, lines: [Line], pieces: [Piece]) -> Bool {
