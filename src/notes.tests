@@ -129,8 +129,7 @@ test "a note has the positions that close all of a switch's contacts on the path
     == "E, when S is b or d: battery + → S 2–1 → E → S 3–4 → ground"
 }
 
-// NOTES.md has an open question about this.
-test "a note has a position even if that also closes a contact around part of the path" {
+test "a note leaves out a position that also closes a contact around a load on the path" {
   car = read_car("""
     battery B
     load R series
@@ -143,7 +142,7 @@ test "a note has a position even if that also closes a contact around part of th
     wire M.2 B.-
     """)
   expect lesson(car, [link_of(car, "R")]).page.note("1")
-    == "M, when S is slow or fast: battery + → S C–L → R → M → ground"
+    == "M, when S is slow: battery + → S C–L → R → M → ground"
 }
 
 // What the note on this fuse or ground point ought to say, or none if nothing shares it.

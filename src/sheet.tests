@@ -163,3 +163,35 @@ test "a sheet is headed by the pick and the vehicle, and names the battery's gro
   expect battery.label == ["BAT", "12 V battery", "grounded at G100"]
   expect not page.symbols.any(symbol => page.look_at(symbol).id == "G100")
 }
+
+// In start, 30–16 goes around the ballast, and both of the ballast's ends are at the battery.
+const ballast_ignition = """
+  battery B
+  ground G1
+  switch S1 "Ignition switch" off: run: 30-15 start: 30-15 30-16
+  fuse F1 "Ignition" 10A
+  load R1 "Ballast resistor" resistor series
+  load T1 "Ignition coil"
+  fuse F2 "Wipers" 15A
+  load M1 "Wiper motor" motor
+  wire B.+ S1.30
+  wire S1.15 F1.1
+  wire F1.2 R1.1
+  wire R1.2 T1.1
+  wire S1.16 T1.1
+  wire T1.2 G1
+  wire S1.15 F2.1
+  wire F2.2 M1.1
+  wire M1.2 G1
+  """
+
+test "the ignition's fuse isn't said to feed the wipers" {
+  ignition = read_page(sheet_for(read_car(ballast_ignition), "T1"))
+  expect ignition.marks_under("Shared with other equipment").map(mark => ignition.note(mark))
+    == ["Ground point G1 is also the ground for: M1 Wiper motor."]
+}
+
+test "the wipers aren't fed backward through a bypassed ballast" {
+  expect read_page(sheet_for(read_car(ballast_ignition), "M1")).parts_by_column()
+    == ["1: S1, F2 15A, M1, G1"]
+}
