@@ -1,4 +1,5 @@
 // Small random vehicles, and a slow model of their paths that shares no code with the tracer.
+import graph
 import random
 import ./circuit { Circuit }
 import ./reader
@@ -18,6 +19,7 @@ table Sample       | keyword: Str | details: Str                    | ends: Str 
   stray_switch     | "switch"     | ""                              | "1=any 2=any"
   changeover       | "switch"     | "a: 1-2 b: 1-3"                 | "1=lower 2=high 3=any"
   ganged           | "switch"     | "off: a: 1-2 b: 1-2 3-4 c: 1-4" | "1=high 2=lower 3=any 4=any"
+  two_speed        | "switch"     | "off: slow: 1-2 fast: 1-2 1-3"  | "1=high 2=lower 3=any"
   relay            | "relay"      | ""                              | "30=high 87=lower 86=high 85=ground"
   changeover_relay | "relay"      | ""                              | "30=lower 87=high 87a=any 86=high 85=any"
   lamp             | "load"       | "lamp"                          | "1=lower 2=ground"
@@ -80,6 +82,39 @@ pub fn random_list(seed: u64) -> Text {
   text
 }
 
+// A few loads, and two switches whose positions each close several contacts. These often bypass a
+// load or a row of loads, through one contact or through a chain of them.
+pub fn random_ganged_list(seed: u64) -> Text {
+  var rng = random.new(seed)
+  places = ["B.+", "J1", "J2", "J3", "J4", "G"]
+  var text = "battery B\nground G\nsplice J1\nsplice J2\nsplice J3\nsplice J4\n"
+  for i in 0..5 {
+    part = if i < 2 { "load P{i}" } else if i < 4 { "load P{i} series" } else { "fuse P{i}" }
+    from = rng.below(5)
+    to = min(from + 1 + rng.below(2), 5)
+    text.add("{part}\nwire P{i}.1 {places[from]}\nwire P{i}.2 {places[to]}\n")
+  }
+
+  for switch in ["S", "T"] {
+    var terminals = Set<Int>()
+    text.add("switch {switch}")
+    for position in ["a", "b", "c"] {
+      text.add(" {position}:")
+      for _ in 0..1 + rng.below(3) {
+        from = rng.below(5)
+        to = min(from + 1 + rng.below(2), 5)
+        terminals.extend([from, to])
+        text.add(" {from}-{to}")
+      }
+    }
+
+    for terminal in terminals { text.add("\nwire {switch}.{terminal} {places[terminal]}") }
+    text.add("\n")
+  }
+
+  text
+}
+
 // The nodes that wires, fuses and ground points alone join to `start`.
 pub fn solidly_joined(car: Wiring, start: Int) -> List<Int> {
   var joined: List<Int> = [start]
@@ -126,6 +161,9 @@ pub fn model_paths(car: Wiring) -> List<ModelPath> {
       continue
     }
 
+    contacts = links.filter(id => car.links[id].role is :contact(_))
+    if contacts.any(contact => working_positions(car, links, contact).is_empty()) { continue }
+
     for i, id in links {
       if car.links[id].role is :coil | :load(_) {
         found.push(ModelPath { supply: links[..i], load: id, ground: links[i + 1..] })
@@ -144,6 +182,37 @@ fn can_all_close(car: Wiring, links: [Int]) -> Bool {
       car.part_of(first).id != car.part_of(second).id or other.closed_in.has(position)
     }))
   })
+}
+
+// Tries this contact's switch or relay in each position, and names those in which the current runs
+// along the whole path.
+pub fn working_positions(car: Wiring, path: [Int], contact: Int) -> List<Text> {
+  part = car.nodes[car.links[contact].a].part
+  own = car.links_where(link => link.role is :contact(_) and car.nodes[link.a].part == part)
+  loads = path.filter(id => car.links[id].role is :coil | :load(_))
+  var working = List<Text>()
+  for position, name in car.parts[part].positions {
+    closed = own.filter(id => car.links[id].role is :contact(each) and each.closed_in.has(position))
+    is_unbroken = own.all(id => closed.has(id) or not path.has(id))
+    conducting = path + closed.map(id => Int(id))
+    if is_unbroken and not loads.any(load => has_way_around(car, load, conducting)) {
+      working.push(name)
+    }
+  }
+
+  working
+}
+
+// Whether the load's ends are still joined if it's taken out, by these links and the fixed wiring.
+fn has_way_around(car: Wiring, load: Int, conducting: [Int]) -> Bool {
+  var joined = graph.UnionFind.new()
+  for id, link in car.links {
+    if link.role is :wire(_) | :fuse(_) | :ground or (id != load and conducting.has(id)) {
+      _ = joined.union(link.a, link.b)
+    }
+  }
+
+  joined.find(car.links[load].a) == joined.find(car.links[load].b)
 }
 
 const trainer_list: Str = embed "../examples/trainer.txt"

@@ -1,6 +1,8 @@
 // These tests compare the notes on the finished SVG with a search of every path, and with the
 // diagram above them.
-import ./helpers { ModelPath, link_of, model_paths, read_car }
+import ./helpers {
+  ModelPath, link_of, model_paths, random_circuit, random_ganged_list, read_car, working_positions,
+}
 import ./page { Lesson, Page, lesson, random_lesson, trainer_lessons }
 
 fn full_name(car: Wiring, link: Int) -> Text {
@@ -9,22 +11,12 @@ fn full_name(car: Wiring, link: Int) -> Text {
   "{part.id} {part.name} {suffix}".words().list().join(" ")
 }
 
-// Tries each switch and relay in every position, and keeps those that let the current through.
 fn expected_conditions(car: Wiring, links: [Int]) -> Text {
   contacts = links.filter(link => car.links[link].role is :contact(_))
   if contacts.is_empty() { return "always" }
 
   settings = contacts.group_by(link => car.part_of(link).id).map((id, own) => {
-    var working = List<Text>()
-    for position, name in car.part_of(own[0]).positions {
-      if own.all(
-        link => car.links[link].role is :contact(contact) and contact.closed_in.has(position)
-      ) {
-        working.push(name)
-      }
-    }
-
-    "{id} is {working.join(" or ")}"
+    "{id} is {working_positions(car, links, own[0]).join(" or ")}"
   })
 
   "when {settings.join(" and ")}"
@@ -113,6 +105,11 @@ test "each of a random vehicle's notes follows the working path that's in its co
   is_single: Bool,
 ) {
   check_paths(random_lesson(seed, is_single) else return)
+}
+
+test "so does each note where switches close several contacts at once" (seed: u64) {
+  car = read_car(random_ganged_list(seed))
+  check_paths(lesson(car, (random_circuit(car, false) else return).equipment))
 }
 
 test "a note has the positions that close all of a switch's contacts on the path" {

@@ -1,4 +1,4 @@
-import ./helpers { ModelPath, is_shorted, model_paths, random_list, read_car }
+import ./helpers { ModelPath, is_shorted, model_paths, random_ganged_list, random_list, read_car }
 
 fn as_model(path: Path) -> ModelPath {
   ModelPath {
@@ -12,8 +12,7 @@ fn agrees(found: Path?, wanted: [ModelPath]) -> Bool {
   if found is some(path) { wanted.has(as_model(path)) } else { wanted.is_empty() }
 }
 
-test "the tracer matches a search of every path" (seed: u64) {
-  car = read_car(random_list(seed))
+fn check_against_model(car: Wiring) {
   if is_shorted(car) {
     expect Tracer(car) fails Short { .. }
     return
@@ -40,6 +39,14 @@ test "the tracer matches a search of every path" (seed: u64) {
       )
     }
   }
+}
+
+test "the tracer matches a search of every path" (seed: u64) {
+  check_against_model(read_car(random_list(seed)))
+}
+
+test "it does so where switches close several contacts at once" (seed: u64) {
+  check_against_model(read_car(random_ganged_list(seed)))
 }
 
 // The paths of the first load in the list, each as the parts that it runs through.
