@@ -3,10 +3,8 @@
 ## Open questions about the spec
 - **If a picked `series` load feeds a relay's coil, are that coil's other feeds drawn?** We say no,
   unless one of the relay's contacts is on the sheet. Only the paths through the load were picked.
-- **Should "Follow the current" leave out a position that also closes a contact around the path?**
-  With `slow: C-L fast: C-L C-H`, the path through a blower's resistor says "when S1 is slow or
-  fast", though in fast the resistor is bypassed. We leave it in: a note has each position that
-  closes all of the path's own contacts, whatever else it closes, even a short.
+- **Should a load be refused if the only position that feeds it also shorts the battery?** We say
+  yes, since no current would run through it.
 
 ## Rules that must always hold
 1. Every relay contact on a sheet has its coil drawn too.
@@ -17,10 +15,11 @@
    fuse, and as sharing a ground point only when its current really returns through it.
 5. A sheet shows every wire and part that can carry the picked circuit's current, once, and
    nothing else but the circuits that work its relays.
-6. No path needs a switch or a relay to be in two positions at once.
+6. No path needs a switch or a relay to be in two positions at once, or in a position whose own
+   contacts bypass a load or a coil on that path.
 7. No load is said to have no working path when a working path runs through it.
 8. A note in "Follow the current" gives a working path's parts in the order that the current meets
-   them, and just the positions that close its contacts.
+   them, and just the positions that close its contacts without bypassing a load or a coil on it.
 9. A contact is drawn as it rests, and each wire and part has its own label, clear of all else.
 
 ## Other rules that a user would notice
@@ -43,7 +42,8 @@
   its own contact is still drawn.
 - Picked words match a relay's name only if they match no load's. Picking a relay draws its coil.
 - A list is refused if wires and fuses alone join the battery to ground, whichever circuit is
-  picked. A short that needs a switch closed is left off the sheet.
+  picked. A short that needs a switch closed is left off the sheet, and a position that makes one by
+  itself works no path through that switch.
 - A `series` load's paths are all the working paths that run through it, whichever load or coil they
   work. Picking it draws just those, with the circuits of the relays whose contacts are in them. Off
   the sheet, it shares a fuse that comes before it on one of those paths, and a ground point that

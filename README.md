@@ -71,8 +71,9 @@ and stop at the list of lines, dots, symbols and text that's then written out as
 The proofs about references and dots rest on the check of the layout below.
 
 **Checked on every run,** and the program stops rather than draw a sheet that fails
-- Each path is unbroken from battery to ground, needs no switch or relay in two positions, never
-  comes back to wiring that it has left, and has at most one coil or load that isn't marked `series`.
+- Each path is unbroken from battery to ground, never comes back to wiring that it has left, and has
+  at most one coil or load that isn't marked `series`. Each switch and relay on it has a position
+  that closes its contacts there, and doesn't by itself bypass a load or a coil on the path.
 - Equipment is named as sharing a fuse only if one such path reaches it through that fuse, and as
   sharing a ground point only if one leaves it through that point. It's marked "another way" only if
   it also has such a path without that fuse or point.
@@ -84,8 +85,8 @@ It's proved that the check of a path enforces those rules, which `carries_curren
 behind a column or a note skips the check.
 
 **Only tested**
-- Reading the list and picking from it. That includes which coil a contact belongs to, and which
-  terminals are joined by wires and fuses alone.
+- Reading the list and picking from it. That includes which coil a contact belongs to, which
+  terminals are joined by wires and fuses alone, and which are joined in each position of a switch.
 - That no path, no sharing equipment and no "another way" is missed, and that a circuit is refused
   only when it should be. So is the rule that no load is said to have no working path when one runs
   through it. Random vehicles are compared with a search of every path.

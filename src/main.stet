@@ -54,7 +54,7 @@ fn draw(car: Wiring, words: [Text]) -> Text {
 fn why_dead(car: Wiring, link: LinkId) -> Text {
   title = car.part_of(link).title()
   what = if car.links[link].role is :coil { "the coil of {title}" } else { title }
-  "{what} has no working path from the battery to ground: look for a missing wire, or for a load in its way that should be marked series"
+  "{what} has no working path from the battery to ground: look for a missing wire, a contact that closes across it, or a load in its way that should be marked series"
 }
 
 fn run(options: Options) {

@@ -94,7 +94,7 @@ test "a series load is refused if no working path runs through it" with scenario
     wire M1.2 S1.3
     wire S1.4 G1
     """
-  why = "has no working path from the battery to ground: look for a missing wire, or for a load in its way that should be marked series"
+  why = "has no working path from the battery to ground: look for a missing wire, a contact that closes across it, or a load in its way that should be marked series"
   with_tool(() => {
     expect run_command("- R1", input: two_positions_at_once) == failed(1, "R1 Resistor {why}")
     expect run_command("- blower", input: blower_and_gauge.replace("wire R1.2 M1.1", ""))

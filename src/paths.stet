@@ -18,7 +18,7 @@ pub spec fn carries_current(car: Wiring, path: Path) -> Bool {
     and nodes.all_distinct(node => node)
     and car.links.get(path.load)?.role is some(:coil | :load(_))
     and links.count(link => uses_up_voltage(car, link)) <= 1
-    and has_a_position_for_each_part(car, links)
+    and has_a_position_for_each_part(car, nodes, links)
     and enters_no_net_twice(car, nodes, links)
 }
 
@@ -64,10 +64,42 @@ spec fn closes_all(car: Wiring, links: [LinkId], part: Int, position: Int) -> Bo
   }
 }
 
-spec fn has_a_position_for_each_part(car: Wiring, links: [LinkId]) -> Bool {
+// Two nodes have the same group if the part's contacts join them in this position.
+spec fn group_of(car: Wiring, part: PartId, position: Int, node: Int) -> NodeId? {
+  (try car.groups.get((part, position))).get(try car.nets.get(node))
+}
+
+spec fn has_load_between(car: Wiring, links: [LinkId], from: Int, to: Int) -> Bool {
+  any i, link in links {
+    from <= i < to and car.links.get(link)?.role is some(:coil | :load(_))
+  }
+}
+
+// Whether the position joins no two of the path's nodes that have a coil or a load between them.
+spec fn bypasses_no_load(
+  car: Wiring,
+  nodes: [NodeId],
+  links: [LinkId],
+  part: PartId,
+  position: Int,
+) -> Bool {
+  every to in 0..nodes.size {
+    every from in 0..to {
+      if group_of(car, part, position, nodes[from]) is some(group)
+          and group_of(car, part, position, nodes[to]) == group {
+        not has_load_between(car, links, from, to)
+      }
+    }
+  }
+}
+
+spec fn has_a_position_for_each_part(car: Wiring, nodes: [NodeId], links: [LinkId]) -> Bool {
   every link in links {
     if contact_owner(car, link) is some(part) {
-      any position: Int { closes_all(car, links, part, position) }
+      any position: Int {
+        closes_all(car, links, part, position)
+          and bypasses_no_load(car, nodes, links, part, position)
+      }
     }
   }
 }
@@ -106,7 +138,7 @@ pub fn Path.worked(self, car: Wiring) -> LinkId {
 }
 
 // For each switch and relay on the path, the positions that close all the contacts that it uses.
-pub fn Path.positions(self, car: Wiring) -> Map<PartId, List<Int>> {
+pub fn Path.closing_positions(self, car: Wiring) -> Map<PartId, List<Int>> {
   claim every link in all_links(self) {
     if contact_owner(car, link) is some(part) { result.has(part) }
   }
@@ -134,6 +166,48 @@ pub fn Path.positions(self, car: Wiring) -> Map<PartId, List<Int>> {
     :contact(contact) = link.role else continue
     edit allowed = positions.get_or_insert(car.nodes[link.a].part, contact.closed_in)
     allowed.retain(position => contact.closed_in.has(position))
+  }
+
+  positions
+}
+
+// The links of a stretch that has a coil or a load in it, and whose ends the part joins in this
+// position. The current would go around that stretch, and not through it.
+pub fn Path.bypassed(self, car: Wiring, part: PartId, position: Int) -> List<LinkId>? {
+  claim if result is none {
+    bypasses_no_load(car, @supply.nodes + @ground.nodes, all_links(self), part, position)
+  }
+
+  groups = try car.groups.get((part, position))
+  nodes = @nodes()
+  links = @links()
+  var first_met = Map<NodeId, Int>(), last_load = -1
+  for i, node in nodes {
+    invariant every _, first in first_met { first < i }
+    invariant not has_load_between(car, links, last_load + 1, i - 1)
+    invariant every j in 0..i {
+      if group_of(car, part, position, nodes[j]) is some(group) {
+        first_met.get(group) is some(first) and first <= j
+      }
+    }
+
+    invariant bypasses_no_load(car, nodes[..i], links, part, position)
+
+    if i > 0 and car.links[links[i - 1]].is_equipment() { last_load = i - 1 }
+
+    group = groups.get(car.nets[node]) else continue
+    start = first_met.get_or_insert(group, i)
+    if start <= last_load { return links[start..i] }
+  }
+
+  none
+}
+
+// For each switch and relay on the path, the positions in which the current runs along all of it.
+pub fn Path.positions(self, car: Wiring) -> Map<PartId, List<Int>> {
+  var positions = Map<PartId, List<Int>>()
+  for part, closing in @closing_positions(car) {
+    positions[part] = closing.filter(position => @bypassed(car, part, position) is none)
   }
 
   positions
@@ -184,12 +258,14 @@ pub fn is_working(car: Wiring, path: Path) -> Bool {
     and Set.of(nodes).size == nodes.size
     and car.links[path.load].is_equipment()
     and links.count(link => not conducts(car.links[link])) <= 1
-    and can_close_together(car, path)
+    and can_be_switched_on(car, path)
     and path.detour(car) is none
 }
 
-fn can_close_together(car: Wiring, path: Path) -> Bool {
-  claim if result { has_a_position_for_each_part(car, all_links(path)) }
+fn can_be_switched_on(car: Wiring, path: Path) -> Bool {
+  claim if result {
+    has_a_position_for_each_part(car, path.supply.nodes + path.ground.nodes, all_links(path))
+  }
 
   positions = path.positions(car)
   prove every part, allowed in positions {

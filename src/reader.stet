@@ -45,6 +45,7 @@ pub fn read_wiring(text: Str) -> Wiring {
   }
 
   reader.wiring.nets = reader.wiring.find_nets()
+  reader.wiring.groups = reader.wiring.find_groups()
   reader.wiring
 }
 

@@ -105,3 +105,16 @@ test "shares match a search of every path" (seed: u64) {
   ) == expected
   expect found.size == expected.size
 }
+
+test "twenty bypassed ballasts on one switch don't slow the search for sharers" {
+  var text = "battery B\nload E\nfuse F\nswitch T\nwire E.2 B.-\n", bypasses = ""
+  text.add("wire B.+ T.1\nwire T.2 F.1\nwire F.2 E.1\nwire B.+ S.30\nwire S.15 F.2\n")
+  for i in 0..20 {
+    text.add("load R{i} series\nload C{i}\nwire F.2 R{i}.1\nwire R{i}.2 C{i}.1\n")
+    text.add("wire S.b{i} C{i}.1\nwire C{i}.2 B.-\n")
+    bypasses.add(" 30-b{i}")
+  }
+
+  car = read_car("{text}switch S off: run: 30-15 start: 30-15{bypasses}")
+  expect sharers(car, "E", "F") == List.filled_by(20, i => "R{i}* C{i}*").join(" ")
+}

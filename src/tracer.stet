@@ -227,7 +227,7 @@ fn propose(car: Wiring, load: LinkId, way: Way, demand: Demand) -> Path? {
 // Returns none if the path works. Otherwise it returns ways that each rule this path out, and
 // between them allow every working path that `way` does.
 fn settlements(car: Wiring, way: Way, path: Path) -> List<Way>? {
-  for part, allowed in path.positions(car) {
+  for part, allowed in path.closing_positions(car) {
     if allowed.is_empty() {
       return List.filled_by(car.parts[part].positions.size, position => {
         way.keeping(link => not is_open(car, car.links[link], part, position))
@@ -235,10 +235,8 @@ fn settlements(car: Wiring, way: Way, path: Path) -> List<Way>? {
     }
   }
 
-  Detour { net, links } = try path.detour(car)
-  if not links.has(path.load) {
-    return links.map(left_out => way.keeping(link => link != left_out))
-  }
+  Detour { net, links } = path.detour(car) else return bypass_settlements(car, way, path)
+  if not links.has(path.load) { return way.without_each(car, links) }
 
   // The supply and the ground path meet in this net, which only one of them can have.
   var ways = List<Way>()
@@ -259,6 +257,30 @@ fn settlements(car: Wiring, way: Way, path: Path) -> List<Way>? {
   ways
 }
 
+// Each position that closes a part's contacts may also bypass a stretch of the path. Then a working
+// path has to do without one of those contacts, or without a link of one of those stretches.
+fn bypass_settlements(car: Wiring, way: Way, path: Path) -> List<Way>? {
+  for part, allowed in path.positions(car) {
+    if not allowed.is_empty() { continue }
+
+    contacts = path.links().filter(link => {
+      car.links[link].role is :contact(_) and car.nodes[car.links[link].a].part == part
+    })
+
+    stretches = path.closing_positions(car)[part].flat_map(position => {
+      path.bypassed(car, part, position) else panic("only a bypass rules such a position out")
+    })
+
+    suspects = Set.of(contacts + stretches)
+      .keys()
+      .filter(link => { link != path.load and not car.links[link].is_solid() })
+
+    return way.without_each(car, suspects)
+  }
+
+  none
+}
+
 // Whether `link` is a contact that's open when `part` is in this position.
 fn is_open(car: Wiring, link: Link, part: Int, position: Int) -> Bool {
   car.nodes[link.a].part == part
@@ -272,4 +294,18 @@ fn Way.keeping(self, is_kept: fn(LinkId) -> Bool) -> Way {
     supply: @supply.filter(link => is_kept(link)),
     ground: @ground.filter(link => is_kept(link)),
   }
+}
+
+// The ways that each lack one of these links. Links in a row leave the same way once its dead ends
+// are gone, and searching that once for each of them would double the time with every such row.
+fn Way.without_each(self, car: Wiring, links: [LinkId]) -> List<Way> {
+  var ways = List<Way>()
+  for left_out in links {
+    rest = @keeping(link => link != left_out)
+    supply = without_dead_ends(car, rest.supply, positive, @entry) else continue
+    ground = without_dead_ends(car, rest.ground, chassis, @exit) else continue
+    _ = ways.push_unique(Way { ..self, supply, ground })
+  }
+
+  ways
 }

@@ -109,6 +109,23 @@ test "a lamp with a wire across it has no path" {
   expect traced(lamp) == ["S E T G"] and traced("{lamp}\nwire E.1 E.2") == []
 }
 
+test "a lamp has no path if its switch always shorts it" {
+  lamp = "load E\nwire B.+ S.1\nwire S.2 E.1\nwire E.2 G\nwire S.3 G\nswitch S off: on: 1-2 2-3"
+  expect traced(lamp) == [] and traced("{lamp} safe: 1-2") == ["S E G"]
+}
+
+test "forty resistors that one position bypasses aren't back feeds, and don't slow the search" {
+  var text = "load E\nwire B.+ S.30\nwire S.15 E.1\nwire E.2 G\n", bypasses = ""
+  for i in 0..40 {
+    text.add("load R{i} series\nload T{i}\nwire S.15 R{i}.1\nwire R{i}.2 T{i}.1\n")
+    text.add("wire S.b{i} T{i}.1\nwire T{i}.2 G\n")
+    bypasses.add(" 30-b{i}")
+  }
+
+  text.add("switch S off: run: 30-15 start: 30-15{bypasses}\n")
+  expect traced(text) == ["S E G"]
+}
+
 // Each motor is reversed by two changeovers, which all hang on one switched feed.
 fn windows(count: Int) -> Text {
   var text = "switch Key\nwire B.+ Key.1\nground G2\n"
@@ -181,6 +198,20 @@ test "the check lets a series load's path work one other load, and not two" {
 
   expect is_working(read_car("{list}\nload F series"), path)
   expect not is_working(read_car("{list}\nload F"), path)
+}
+
+test "the check refuses a path whose switch always bypasses one of its loads" {
+  // The nodes are B.+, B.-, E.1, E.2, R.1, R.2, S.1, S.2 and S.3.
+  list = "battery B\nload E\nload R series\nswitch S fast: 1-2 1-3"
+  wires = "wire B.+ S.1\nwire S.2 R.1\nwire R.2 E.1\nwire E.2 B.-\nwire S.3 E.1"
+  path = Path {
+    supply: Route { nodes: [0, 6, 7, 4, 5, 2], links: [4, 2, 5, 1, 6] },
+    load: 0,
+    ground: Route { nodes: [3, 1], links: [7] },
+  }
+
+  expect is_working(read_car("{list} slow: 1-2\n{wires}"), path)
+  expect not is_working(read_car("{list}\n{wires}"), path)
 }
 
 test "most random vehicles have working paths, and many have a load with several" {

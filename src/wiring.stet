@@ -48,8 +48,12 @@ pub data Wiring {
   nodes: List<Node> = [],
   links: List<Link> = [],
   battery_grounds: List<PartId> = [],  // The ground points that the battery is strapped to.
-  nets: List<NodeId> = [],             // For each node, the one that stands for its net.
+  nets: List<NodeId> = [],  // For each node, the one that stands for its net.
+  groups: Map<(PartId, Int), NetGroups> = Map(),  // For each position that closes a contact.
 }
+
+// For each net that a position's contacts touch, the one that stands for all that they join it to.
+pub type NetGroups = Map<NodeId, NodeId>
 
 // Whether this is something that current works, and not just something that carries it.
 pub fn Link.is_equipment(self) -> Bool { @role is :coil | :load(_) }
@@ -65,6 +69,24 @@ pub fn Wiring.find_nets(self) -> List<NodeId> {
   }
 
   List.filled_by(@nodes.size, node => nets.find(node))
+}
+
+// This needs the nets.
+pub fn Wiring.find_groups(self) -> Map<(PartId, Int), NetGroups> {
+  var found = Map<(PartId, Int), NetGroups>()
+  for link in @links {
+    :contact(contact) = link.role else continue
+    for position in contact.closed_in {
+      edit groups = found.get_or_insert((@nodes[link.a].part, position), Map())
+      for net in [@nets[link.a], @nets[link.b]] { _ = groups.get_or_insert(net, net) }
+      (kept, dropped) = (groups[@nets[link.a]], groups[@nets[link.b]])
+      for net in groups.keys() {
+        if groups[net] == dropped { groups[net] = kept }
+      }
+    }
+  }
+
+  found
 }
 
 pub fn Wiring.touches_net(self, link: Link, net: NodeId) -> Bool {
