@@ -38,5 +38,9 @@ expect_text err 'no load or relay matches'
 expect_exit 2 "$PROGRAM" missing
 expect_text err 'no such file or folder'
 
+cp "$trainer" car.txt
+expect_exit 2 "$PROGRAM" - horn -o car.txt < car.txt
+cmp car.txt "$trainer"
+
 expect_exit 0 "$PROGRAM" --help
 expect_text out usage
