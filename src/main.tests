@@ -1,5 +1,5 @@
 // These tests run the real main on a simulated machine.
-import server/scenarios { CommandResult, read_file, run_command }
+import server/scenarios { CommandResult, read_file, run_command, write_file }
 import ./helpers { blower_and_gauge }
 
 const van = """
@@ -57,6 +57,25 @@ test "a sheet is never saved over the list, or when it's refused" with scenarios
       == failed(1, "no load or relay matches \"radio\": leave that out to see what can be picked")
     expect read_file("radio.svg") is none
     expect run_command("van horn -o missing/horn.svg").exit_code == 3
+  })
+}
+
+test "the list survives, however it arrives and whatever would be saved" with scenarios {
+  command = "{each("van", "./van", "-")} {each("", "horn")} -o {each("van", "./van")}"
+  with_tool(() => {
+    ended = run_command(command, input: van)
+    expect read_file("van") == van
+    expect ended == failed(2, "--out would overwrite the wiring list")
+  })
+}
+
+test "any other file is saved over, even one of the list's size" with scenarios {
+  list = each("van", "-")
+  earlier = each("", "<svg/>", "x".repeat(van.size))
+  with_tool(() => {
+    write_file("horn.svg", earlier)
+    expect run_command("{list} horn -o horn.svg", input: van) == CommandResult {}
+    expect read_file("horn.svg") == run_command("van horn").stdout
   })
 }
 
