@@ -54,4 +54,5 @@
 - A fuse in the ground path of other equipment isn't noted as shared with it.
 - A wire from the battery's negative to a ground point is named beside the battery, and not drawn.
 - A splice is labelled with its id alone.
-- `--out` is refused if it's the wiring list itself.
+- `--out` is refused if it's the wiring list itself, or has the same bytes as a list on standard
+  input.

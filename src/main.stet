@@ -23,8 +23,7 @@ Options is cli.Cli { list as "LIST", pick as "PICK", out as "-o --out FILE" }
 // The ways that a run can fail. Each one holds the message for the user.
 type Failure = refused(Text) | cannot_start(Text) | write_failed(Text)
 
-fn read_list(list: cli.FileOrDash) -> Wiring {
-  bytes = io.reader_or_stdin(list.path()).read_all() catch e { fail Failure.cannot_start("{e}") }
+fn read_list(list: cli.FileOrDash, bytes: [u8]) -> Wiring {
   text = bytes.utf8() else fail Failure.refused("{list.text()}: the list isn't UTF-8 text")
   reader.read_wiring(text) catch e {
     place = if e.line is some(line) { "{list.text()}:{line}" } else { "{list.text()}" }
@@ -57,15 +56,25 @@ fn why_dead(car: Wiring, link: LinkId) -> Text {
   "{what} has no working path from the battery to ground: look for a missing wire, a contact that closes across it, or a load in its way that should be marked series"
 }
 
+// Standard input has no name to compare, and may be a pipe, so that list is known by its bytes.
+fn is_the_list(out: Path, list: cli.FileOrDash, bytes: [u8]) -> Bool {
+  if list.path() is some(path) { return io.is_same_file(path, out) }
+
+  found = io.stat(out) else return false
+  found.kind == :file and found.size == bytes.size and io.read(out) == bytes
+}
+
 fn run(options: Options) {
-  if options.list.path() is some(list) and options.out is some(out) {
-    is_same = io.is_same_file(list, out.path()) catch e { fail Failure.cannot_start("{e}") }
+  list = options.list
+  bytes = io.reader_or_stdin(list.path()).read_all() catch e { fail Failure.cannot_start("{e}") }
+  car = read_list(list, bytes)
+  if options.out is some(out) {
+    is_same = is_the_list(out.path(), list, bytes) catch e { fail Failure.cannot_start("{e}") }
     if is_same {
       fail Failure.cannot_start("--out would overwrite the wiring list")
     }
   }
 
-  car = read_list(options.list)
   output = if options.pick.is_empty() { menu(car) } else { draw(car, options.pick) }
   io.save_or_print(options.out?.path(), add => add(output)) catch e {
     fail Failure.write_failed("couldn't write the output: {e}")
