@@ -74,6 +74,13 @@ test "a mistake names its line" {
     == "3: a wire has only two ends, so F1.2 needs a wire of its own"
 }
 
+test "a comma or a missing space in a switch's line is a mistake" {
+  expect mistake_in("switch S1 off: run: 30-15 start: 30-15, 30-50")
+    == "2: only spaces go between positions and pairs, but found 30-15,"
+  expect mistake_in("switch S1 off: run: 30-15 start:30-15 30-50")
+    == "2: only spaces go between positions and pairs, but found start:30-15"
+}
+
 // The claims take these on trust.
 test "a contact has its own relay's coil, and a net is just what's solidly joined" (seed: u64) {
   car = read_wiring(random_list(seed))
