@@ -81,6 +81,22 @@ test "a comma or a missing space in a switch's line is a mistake" {
     == "2: only spaces go between positions and pairs, but found start:30-15"
 }
 
+test "a slip between a line's positions and pairs never makes it another part" {
+  (part, details) = each(
+    ("switch S1", "off: run: 30-15 start: 30-15 30-50"),
+    ("switch S1", "rest: B+-30/51 half-on: B+-X1.2 30/51-L"),
+    ("relay K1", "coil: 86-85 on: 30-87 30-87b off: 30-87a"),
+  )
+  words = details.words().list()
+  at = each(1..words.size)
+  slip =
+    each(",", ", ", " ,", " , ", ";", "; ", if words[at - 1].ends_with(":") { "" } else { ":" })
+  meant = read_wiring("battery B\n{part} {details}")
+  typed = "battery B\n{part} {words[..at].join(" ")}{slip}{words[at..].join(" ")}"
+  found = read_wiring(typed) catch _ { return }
+  expect found == meant
+}
+
 // The claims take these on trust.
 test "a contact has its own relay's coil, and a net is just what's solidly joined" (seed: u64) {
   car = read_wiring(random_list(seed))
