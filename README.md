@@ -48,7 +48,8 @@ a whole car, and this is a whole list:
 | `ground ID` | `ID` | A point on the chassis. |
 | `wire END END RD/WH 1.5` | | Drawn in colour for BK, BN, RD, OG, YE, GN, BU, VT, GY, WH and PK, or their English names. |
 
-Any part can have a `"Name"` after its id. Ids and terminals match in upper or lower case.
+Any part can have a `"Name"` after its id. Ids and terminals match in upper or lower case. The name
+of a terminal or a position can't have a comma, a semicolon or a colon in it.
 
 ## How sure it is
 

@@ -17,6 +17,9 @@ type Position { name: Text, pairs: List<Text> }
 const plain_switch: List<Text> = ["off:", "on:", "1-2"]
 const plain_relay: List<Text> = ["coil:", "86-85", "off:", "30-87a", "on:", "30-87"]
 
+// Taking one of these as part of a terminal's name would quietly make a new terminal, with no wire.
+const separators = ascii_set(",;:")
+
 pub fn read_wiring(text: Str) -> Wiring {
   all = statements.split(text)
   battery = all.first_where(statement => statement.keyword == "battery")
@@ -116,6 +119,10 @@ fn read_load(statement: Statement, details: [Text]) -> Load {
 fn read_positions(statement: Statement, words: [Text]) -> List<Position> {
   var positions = List<Position>()
   for word in words {
+    if word.trim_suffix(":").find_in(separators) is not none {
+      fail statement.mistake("only spaces go between positions and pairs, but found {word}")
+    }
+
     if word.strip_suffix(":") is some(name) and not name.is_empty() {
       if positions.any(position => position.name.equals_no_case_ascii(name)) {
         fail statement.mistake("{word} is listed twice")
