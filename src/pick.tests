@@ -9,6 +9,7 @@ const list = """
   load E1 "Low beam"
   load E2 "Thorn lamp"
   load E3
+  load Ö1 "Oil lamp"
   """
 
 fn picked(words: Str) -> Text {
@@ -22,3 +23,4 @@ expect picked("LOW horn") == "Horn, low tone: H2"
 expect picked("horn relay") == "Horn relay: K1"
 expect picked("e3 h1 E3") == "E3 + Horn, high tone: E3 H1"
 expect picked(each("F1", "H1 H9", "hor", ",", "")) == "nothing"
+expect picked("ö1") == "Oil lamp: Ö1"

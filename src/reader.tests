@@ -15,6 +15,12 @@ test "wires may come before their parts, and name them in any case" {
   ]
 }
 
+test "ids and terminals match in either case, in any alphabet" {
+  expect mistake_in("switch Ö1 on: Б-Л\nwire B.+ ö1.б") == "no mistake"
+  expect mistake_in("load Ö1\nload ö1") == "3: ö1 is listed twice"
+  expect mistake_in("switch S1 on: Б-б").ends_with("such as 30-87, but found Б-б")
+}
+
 test "a plain relay is a changeover relay with the usual terminals" {
   car = read_wiring("battery B\nrelay K1")
   expect car.nodes[2..].map(node => node.terminal) == ["86", "85", "30", "87a", "87"]
