@@ -8,10 +8,8 @@ pub data Pick { title: Text, equipment: List<LinkId> }
 // name if no load is, so that "horn" means the horns, and "horn relay" means just the relay's coil.
 pub fn pick(car: Wiring, words: [Text]) -> Pick? {
   equipment = car.equipment()
-  by_id = words.filter_map(word => {
-    equipment.first_where(link => car.part_of(link).id.equals_no_case_ascii(word))
-  })
-
+  with_id = Map.of(equipment, link => (unicode.name_key(car.part_of(link).id), link))
+  by_id = words.filter_map(word => with_id.get(unicode.name_key(word)))
   if by_id.size == words.size { return titled_by_names(car, Set.of(by_id).keys()) }
 
   phrase = words.join(" ")

@@ -1,10 +1,11 @@
 // Reads a wiring list, whose format README.md describes.
+import unicode { name_key }
 import ./statements { Mistake, Statement }
 import ./wiring {
   Contact, Kind, Link, LinkId, Load, Node, NodeId, Part, PartId, Role, Symbol, Wiring, chassis,
 }
 
-// Ids and terminals are matched in any case, so these keys are in lower case.
+// Ids and terminals are matched in any case, so these maps go by their `name_key`.
 type Reader {
   wiring: Wiring = Wiring {},
   parts: Map<Text, PartId> = Map(),
@@ -66,7 +67,7 @@ fn Reader.add_part(edit self, statement: Statement, kind: Kind) {
     fail statement.mistake("an id can't have a dot in it, as {id} does")
   }
 
-  if @parts.has(id.lower_ascii()) { fail statement.mistake("{id} is listed twice") }
+  if @parts.has(name_key(id)) { fail statement.mistake("{id} is listed twice") }
 
   details = statement.words[1..]
   if kind is :battery | :splice | :ground and details.first() is some(extra) {
@@ -74,7 +75,7 @@ fn Reader.add_part(edit self, statement: Statement, kind: Kind) {
   }
 
   part = @wiring.parts.size
-  @parts[id.lower_ascii()] = part
+  @parts[name_key(id)] = part
   @wiring.parts.push(Part { id, name: statement.name else "", kind })
   match kind {
     :battery => for terminal in ["+", "-"] { _ = @node(part, terminal) }
@@ -143,7 +144,7 @@ fn read_pair(statement: Statement, pair: Str) -> (Text, Text) {
   if pair.split('-').list() is [a, b]
       and not a.is_empty()
       and not b.is_empty()
-      and not a.equals_no_case_ascii(b) {
+      and name_key(a) != name_key(b) {
     return (a, b)
   }
 
@@ -196,7 +197,7 @@ fn Reader.add_contacts(
 
 // Returns a terminal's node, which is added if it's new.
 fn Reader.node(edit self, part: PartId, terminal: Str) -> NodeId {
-  node = @terminals.get_or_insert((part, terminal.lower_ascii()), @wiring.nodes.size)
+  node = @terminals.get_or_insert((part, name_key(terminal)), @wiring.nodes.size)
   if node == @wiring.nodes.size { @wiring.nodes.push(Node { part, terminal }) }
   node
 }
@@ -237,15 +238,15 @@ fn Reader.add_wire(edit self, statement: Statement) {
 // Looks up an end such as K1.87 or G101.
 fn Reader.find_node(self, end: Str) -> NodeId? {
   (id, terminal) = end.cut('.')
-  part = try @parts.get(id.lower_ascii())
-  @terminals.get((part, (terminal else "").lower_ascii()))
+  part = try @parts.get(name_key(id))
+  @terminals.get((part, name_key(terminal else "")))
 }
 
 fn Reader.wire_end(self, statement: Statement, end: Str) -> NodeId {
   if @find_node(end) is some(node) { return node }
 
   (id, _) = end.cut('.')
-  part = @parts.get(id.lower_ascii()) else fail statement.mistake("{end} isn't on any listed part")
+  part = @parts.get(name_key(id)) else fail statement.mistake("{end} isn't on any listed part")
   choices = @wiring.nodes.filter(node => node.part == part).map(node => {
     if node.terminal.is_empty() { "{id}" } else { "{id}.{node.terminal}" }
   })
