@@ -28,6 +28,13 @@ test "it lists the loads and relays" with scenarios {
   })
 }
 
+test "a name can't send commands to the terminal" with scenarios {
+  with_tool(() => {
+    expect run_command("-", input: "battery B\nload E1 \"Lamp\u{1b}[2J\"")
+      == CommandResult { stdout: "E1 Lamp\u{fffd}[2J\n" }
+  })
+}
+
 test "a list that can't be read is reported" with scenarios {
   with_tool(() => {
     expect run_command("bus") == failed(2, "\"bus\": no such file or folder")
