@@ -3,6 +3,7 @@
 // Reads a vehicle's wiring list, and draws the picked circuit as an SVG lesson sheet.
 import cli
 import io
+import printf
 import system
 import ./circuit { DeadEquipment }
 import ./pick
@@ -32,7 +33,9 @@ fn read_list(list: cli.FileOrDash, bytes: [u8]) -> Wiring {
 }
 
 fn menu(car: Wiring) -> Text {
-  car.equipment().map(link => "{car.part_of(link).title()}\n").join("")
+  car.equipment()
+    .map(link => printf.replace_control_chars(car.part_of(link).title()) + "\n")
+    .join("")
 }
 
 fn draw(car: Wiring, words: [Text]) -> Text {
