@@ -95,11 +95,24 @@ test "a slip between a line's positions and pairs never makes it another part" {
   )
   words = details.words().list()
   at = each(1..words.size)
-  slip =
-    each(",", ", ", " ,", " , ", ";", "; ", if words[at - 1].ends_with(":") { "" } else { ":" })
+  slip = each(
+    "  ",
+    "\t",
+    ",",
+    ", ",
+    " ,",
+    " , ",
+    ";",
+    "; ",
+    if words[at - 1].ends_with(":") { "" } else { ":" },
+  )
   meant = read_wiring("battery B\n{part} {details}")
   typed = "battery B\n{part} {words[..at].join(" ")}{slip}{words[at..].join(" ")}"
-  found = read_wiring(typed) catch _ { return }
+  found = read_wiring(typed) catch _ {
+    expect slip is not "  " | "\t"
+    return
+  }
+
   expect found == meant
 }
 
