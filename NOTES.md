@@ -5,6 +5,17 @@
   unless one of the relay's contacts is on the sheet. Only the paths through the load were picked.
 - **Should a load be refused if the only position that feeds it also shorts the battery?** We say
   yes, since no current would run through it.
+- **Should a relay follow its coil?** We say no: any relay may be on or off, and each switch or relay
+  is judged for a bypass by itself. That can put a wrong name in a sharing note:
+  - If a starter relay bypasses a ballast resistor, the ignition's fuse is said to feed the wipers
+    backward through the ballast, though the key feeds them directly whenever that relay is on.
+  - Lamps behind a relay whose coil can't work are named as sharing their fuse, though picking them
+    is refused.
+- **Should a master switch in the battery's negative lead be drawn?** We say no. The negative is the
+  chassis, so a switch, a fuse or a shunt between it and a ground point is left off the sheet without
+  a warning, and a note can say "always".
+- **Should the search give up after a time?** We set no limit. Six window motors that are all marked
+  `series`, each with two reversing switches, take about 4 seconds, and eight take far longer.
 
 ## Rules that must always hold
 1. Every relay contact on a sheet has its coil drawn too.

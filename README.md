@@ -65,9 +65,10 @@ and stop at the list of lines, dots, symbols and text that's then written out as
 - A junction dot goes wherever three or four lines of one connection meet and nowhere else, and no
   other connection's line touches it. Each line is the battery's, or lies where the layout put a
   wire, a part or a connection.
-- A fuse or ground point that was found to be shared points to a letter that no other has. That
-  letter's note names that point and just the equipment that was found for it, none of which is on
-  the sheet. It says "another way" for just those where a second path was found.
+- A fuse or ground point that was found to be shared points to a letter that no other has. The
+  wording of that letter's note names that point and just the equipment that was found for it, none
+  of which is on the sheet. It says "another way" for just those where a second path was found. That
+  the note is then printed, and printed whole, is only tested.
 
 The proofs about references and dots rest on the check of the layout below.
 
@@ -81,7 +82,10 @@ The proofs about references and dots rest on the check of the layout below.
 - In the layout, nothing is placed twice, no two lines run together, and each wire and part ends on
   its own connections.
 
-It's proved that the check of a path enforces those rules, which `carries_current` in
+Those rules take any relay to be on or off, whatever its coil is doing, and miss a bypass that needs
+a second switch or relay. [NOTES.md](NOTES.md) has the cases where that names too many sharers.
+
+It's proved that the check of a path enforces the rules above, which `carries_current` in
 [src/paths.stet](src/paths.stet) states without using its code. It's also proved that no path
 behind a column or a note skips the check.
 
