@@ -15,7 +15,7 @@
   chassis, so a switch, a fuse or a shunt between it and a ground point is left off the sheet without
   a warning, and a note can say "always".
 - **Should the search give up after a time?** We set no limit. Six window motors that are all marked
-  `series`, each with two reversing switches, take about 4 seconds, and eight take far longer.
+  `series`, each with two reversing switches, take about 4 seconds, and eight take over a minute.
 
 ## Rules that must always hold
 1. Every relay contact on a sheet has its coil drawn too.

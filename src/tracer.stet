@@ -273,7 +273,7 @@ fn bypass_settlements(car: Wiring, way: Way, path: Path) -> List<Way>? {
 
     suspects = Set.of(contacts + stretches)
       .keys()
-      .filter(link => { link != path.load and not car.links[link].is_solid() })
+      .filter(link => link != path.load and not car.links[link].is_solid())
 
     return way.without_each(car, suspects)
   }
