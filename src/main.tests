@@ -128,6 +128,48 @@ test "a series load is refused if no working path runs through it" with scenario
   })
 }
 
+test "a coil that can't work is refused, though its lamp has a second feed" with scenarios {
+  list = """
+    battery B
+    ground G1
+    relay K1 "Fog relay"
+    switch S1 "Override switch"
+    load E1 "Fog lamp" lamp
+    wire B.+ K1.30
+    wire K1.87 E1.1
+    wire B.+ S1.1
+    wire S1.2 E1.1
+    wire E1.2 G1
+    wire K1.85 G1
+    """
+  with_tool(() => {
+    ended = run_command("- E1 -o sheet.svg", input: list)
+    expect ended.exit_code == 1 and read_file("sheet.svg") is none
+    expect ended.stderr.starts_with("circuit-sheet: the coil of K1 Fog relay has no working path")
+  })
+}
+
+test "a lamp is refused if its relay needs another position of the same switch" with scenarios {
+  list = """
+    battery B
+    ground G1
+    switch S1 "Dip switch" dip: 56-56b main: 56-56a
+    relay K1 "Spot lamp relay"
+    load E1 "Spot lamp" lamp
+    wire B.+ S1.56
+    wire S1.56a K1.86
+    wire K1.85 G1
+    wire S1.56b K1.30
+    wire K1.87 E1.1
+    wire E1.2 G1
+    """
+  with_tool(() => {
+    ended = run_command("- E1 -o sheet.svg", input: list)
+    expect ended.exit_code == 1 and read_file("sheet.svg") is none
+    expect ended.stderr.starts_with("circuit-sheet: E1 Spot lamp has no working path")
+  })
+}
+
 const trainer: Str = embed "../examples/trainer.txt"
 
 test "a list with a damaged byte or a lost line is drawn or refused" (position: u16, new_byte: u8?)
