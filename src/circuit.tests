@@ -1,4 +1,7 @@
-import ./helpers { is_shorted, link_of, model_paths, random_list, read_car, trainer }
+import graph
+import ./helpers {
+  is_shorted, link_of, model_paths, random_list, random_relay_list, read_car, trainer, wired_paths,
+}
 
 fn equipment_in(car: Wiring, id: Str) -> Text {
   circuit = extract(car, Tracer(car), [link_of(car, id)])
@@ -33,7 +36,7 @@ test "a circuit is refused if one of its coils can't work" {
 }
 
 test "nothing is said to have no working path when one runs through it" (seed: u64) {
-  car = read_car(random_list(seed))
+  car = read_car(if each(true, false) { random_list(seed) } else { random_relay_list(seed) })
   if is_shorted(car) { return }
 
   tracer = Tracer(car)
@@ -45,5 +48,26 @@ test "nothing is said to have no working path when one runs through it" (seed: u
     }
 
     expect carrying_current.has(picked)
+  }
+}
+
+test "a pick is refused just if it, or a coil that it's wired through, can't work" (seed: u64) {
+  car = read_car(if each(true, false) { random_list(seed) } else { random_relay_list(seed) })
+  if is_shorted(car) { return }
+
+  (tracer, wired) = (Tracer(car), wired_paths(car))
+  working = Set.of(model_paths(car).map(path => path.load))
+  for picked in car.equipment() {
+    involved = graph.reachable([Int(picked)], load => {
+      links = wired.filter(path => path.load == load).flat_map(path => path.links())
+      links.filter_map(link => car.links[link].coil()).map(coil => Int(coil))
+    })
+
+    _ = extract(car, tracer, [picked]) catch dead {
+      expect involved.has(dead.link) and not working.has(dead.link)
+      continue
+    }
+
+    expect working.has_all(involved)
   }
 }

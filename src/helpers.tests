@@ -115,6 +115,67 @@ pub fn random_ganged_list(seed: u64) -> Text {
   text
 }
 
+// Each terminal is an input, which is fed from earlier parts, an output, or one that's wired last,
+// to any output at all.
+table RelaySample | keyword: Str | details: Str                       | ends: Str {
+  fuse            | "fuse"       | ""                                 | "1=in 2=out"
+  selector        | "switch"     | "a: 1-2 b: 1-3"                    | "1=in 2=out 3=out"
+  key             | "switch"     | "off: a: 1-2 b: 1-2 1-3 c: 1-3"    | "1=in 2=out 3=out"
+  relay           | "relay"      | ""                                 | "30=in 87=out 86=any 85=ground"
+  changeover      | "relay"      | ""                                 | "30=in 87=out 87a=out 86=any 85=ground"
+  two_pole        | "relay"      | "coil: 86-85 off: 1-2 on: 1-2 3-4" | "1=in 2=out 3=any 4=any 86=any 85=ground"
+  resistor        | "load"       | "series"                           | "1=in 2=out"
+}
+
+// Relays whose coils are fed through selectors, each other and themselves. Parts often have an
+// output in common, so that one's contact closes around another's load.
+pub fn random_relay_list(seed: u64) -> Text {
+  var rng = random.new(seed), places: List<Text> = ["B.+"], loose_ends = List<Text>()
+  var text = "battery B\nground G\n"
+  var samples: List<RelaySample> = [:selector, :fuse, :resistor, :relay, :changeover]
+  for _ in 0..1 + rng.below(4) {
+    samples.push(RelaySample.all[rng.below(RelaySample.all.size)])
+  }
+
+  rng.shuffle(edit samples[1..])
+  for i, sample in samples {
+    text.add("{sample.keyword} P{i} {sample.details}\n")
+    for end in sample.ends.words() {
+      (terminal, some(kind)) = end.cut('=') else panic("each end has a kind")
+      place = match kind {
+        "any" => {
+          loose_ends.push("P{i}.{terminal}")
+          continue
+        }
+        "ground" => "G"
+        "in" => places[if rng.below(6) == 0 { 0 } else { rng.below(places.size) }]
+        "out" if places.size > 2 and rng.below(3) == 0 => places[1 + rng.below(places.size - 1)]
+        else => {
+          text.add("splice J{places.size}\n")
+          places.push("J{places.size}")
+          places[places.size - 1]
+        }
+      }
+
+      text.add("wire P{i}.{terminal} {place} RD 0.{text.size}\n")
+    }
+  }
+
+  for place in places[3..] {
+    text.add("load E{place} lamp\nwire {place} E{place}.1 RD 0.{text.size}\n")
+    text.add("wire E{place}.2 G RD 0.{text.size}\n")
+  }
+
+  for end in loose_ends {
+    // The selector's two outputs are first. A coil on one often clashes with a contact on the
+    // other.
+    choices = if rng.below(2) == 0 { 2 } else { places.size - 1 }
+    text.add("wire {end} {places[1 + rng.below(choices)]} RD 0.{text.size}\n")
+  }
+
+  text
+}
+
 // The nodes that wires, fuses and ground points alone join to `start`.
 pub fn solidly_joined(car: Wiring, start: Int) -> List<Int> {
   var joined: List<Int> = [start]
@@ -136,9 +197,10 @@ pub data ModelPath { supply: List<Int>, load: Int, ground: List<Int> }
 
 pub fn ModelPath.links(self) -> List<Int> { @supply + [@load] + @ground }
 
-// Every working path of every load and coil, by trying every way from the battery to the chassis.
-// A path is listed once for each load or coil that it runs through.
-pub fn model_paths(car: Wiring) -> List<ModelPath> {
+// Every path that would work if relays could be set by hand, and each part were judged by itself.
+// It tries every way from the battery to the chassis, and lists a path once for each load or coil
+// that it runs through.
+pub fn wired_paths(car: Wiring) -> List<ModelPath> {
   joined = List.filled_by(car.nodes.size, node => solidly_joined(car, node))
   var found = List<ModelPath>(), walks: List<(List<Int>, List<Int>)> = [([0], [])]
   while walks.pop() is some((nodes, links)) {
@@ -162,7 +224,7 @@ pub fn model_paths(car: Wiring) -> List<ModelPath> {
     }
 
     contacts = links.filter(id => car.links[id].role is :contact(_))
-    if contacts.any(contact => working_positions(car, links, contact).is_empty()) { continue }
+    if contacts.any(contact => not has_position(car, links, contact)) { continue }
 
     for i, id in links {
       if car.links[id].role is :coil | :load(_) {
@@ -184,23 +246,29 @@ fn can_all_close(car: Wiring, links: [Int]) -> Bool {
   })
 }
 
-// Tries this contact's switch or relay in each position, and names those in which the current runs
-// along the whole path.
-pub fn working_positions(car: Wiring, path: [Int], contact: Int) -> List<Text> {
-  part = car.nodes[car.links[contact].a].part
-  own = car.links_where(link => link.role is :contact(_) and car.nodes[link.a].part == part)
-  loads = path.filter(id => car.links[id].role is :coil | :load(_))
-  var working = List<Text>()
-  for position, name in car.parts[part].positions {
-    closed = own.filter(id => car.links[id].role is :contact(each) and each.closed_in.has(position))
-    is_unbroken = own.all(id => closed.has(id) or not path.has(id))
-    conducting = path + closed.map(id => Int(id))
-    if is_unbroken and not loads.any(load => has_way_around(car, load, conducting)) {
-      working.push(name)
-    }
+fn has_position(car: Wiring, path: [Int], contact: Int) -> Bool {
+  part = owner(car, contact)
+  positions_of(car, part).any(position => runs(car, path, Map.of_pairs([(part, position)])))
+}
+
+fn owner(car: Wiring, link: Int) -> Int { car.nodes[car.links[link].a].part }
+
+fn positions_of(car: Wiring, part: Int) -> List<Int> {
+  List.filled_by(car.parts[part].positions.size, position => position)
+}
+
+// Whether these parts, in these positions, neither break the path nor bypass a load or a coil on
+// it.
+fn runs(car: Wiring, path: [Int], positions: Map<Int, Int>) -> Bool {
+  var conducting = copy path
+  for id, link in car.links {
+    :contact(contact) = link.role else continue
+    position = positions.get(owner(car, id)) else continue
+    if contact.closed_in.has(position) { conducting.push(id) } else if path.has(id) { return false }
   }
 
-  working
+  loads = path.filter(id => car.links[id].role is :coil | :load(_))
+  not loads.any(load => has_way_around(car, load, conducting))
 }
 
 // Whether the load's ends are still joined if it's taken out, by these links and the fixed wiring.
@@ -213,6 +281,101 @@ fn has_way_around(car: Wiring, load: Int, conducting: [Int]) -> Bool {
   }
 
   joined.find(car.links[load].a) == joined.find(car.links[load].b)
+}
+
+// For each relay that can pull in, the links of each wired path of its coil.
+pub type ModelRelays = Map<Int, List<List<Int>>>
+
+// A relay can pull in if its coil has a path that works with those that are known to already.
+pub fn model_relays(car: Wiring) -> ModelRelays {
+  coil_paths = wired_paths(car)
+    .filter(path => car.links[path.load].role is :coil)
+    .group_by(path => owner(car, path.load))
+  var relays: ModelRelays = Map()
+  for _ in 0..coil_paths.size {
+    for relay, paths in coil_paths {
+      if not relays.has(relay) and paths.any(path => works(car, relays, path.links())) {
+        relays[relay] = paths.map(path => path.links())
+      }
+    }
+  }
+
+  relays
+}
+
+// Every working path of every load and coil.
+pub fn model_paths(car: Wiring) -> List<ModelPath> {
+  relays = model_relays(car)
+  wired_paths(car).filter(path => works(car, relays, path.links()))
+}
+
+fn works(car: Wiring, relays: ModelRelays, path: [Int]) -> Bool {
+  needs_fit(car, relays, [copy path], Map(), Map())
+}
+
+// The positions of this contact's switch or relay with which the path can work.
+pub fn working_positions(
+  car: Wiring,
+  relays: ModelRelays,
+  path: [Int],
+  contact: Int,
+) -> List<Text> {
+  part = owner(car, contact)
+  positions_of(car, part)
+    .filter(
+      position => needs_fit(car, relays, [copy path], Map(), Map.of_pairs([(part, position)]))
+    )
+    .map(position => car.parts[part].positions[position])
+}
+
+// Tries every position of each part that the paths need, and every path for the coil of each relay
+// that's then on. On the first path, the parts in `pinned` have to be in those positions.
+fn needs_fit(
+  car: Wiring,
+  relays: ModelRelays,
+  paths: [List<Int>],
+  positions: Map<Int, Int>,
+  pinned: Map<Int, Int>,
+) -> Bool {
+  needed = paths.flat_map(path => {
+    contacts = path.filter(id => car.links[id].role is :contact(_))
+    contacts.map(id => owner(car, id)).filter(part => part != worked_relay(car, path))
+  })
+
+  if needed.first_where(part => not positions.has(part)) is some(part) {
+    return positions_of(car, part).any(position => {
+      more = with_position(positions, part, position)
+      if car.parts[part].kind == :switch or car.parts[part].positions[position] == "off" {
+        return needs_fit(car, relays, paths, more, pinned)
+      }
+
+      coil_paths = relays.get(part) else return false
+      coil_paths.any(coil_path => needs_fit(car, relays, paths + [coil_path], more, pinned))
+    })
+  }
+
+  as_seen_by(car, paths[0], positions).any(seen => {
+    pinned.all((part, position) => seen[part] == position) and runs(car, paths[0], seen)
+  }) and paths[1..].all(path => as_seen_by(car, path, positions).any(seen => runs(car, path, seen)))
+}
+
+// On a coil's path, its own relay may be in either position.
+fn as_seen_by(car: Wiring, path: [Int], positions: Map<Int, Int>) -> List<Map<Int, Int>> {
+  relay = worked_relay(car, path) else return [positions]
+  has_own_contact = path.any(id => car.links[id].role is :contact(_) and owner(car, id) == relay)
+  if not has_own_contact and not positions.has(relay) { return [positions] }
+
+  positions_of(car, relay).map(position => with_position(positions, relay, position))
+}
+
+fn worked_relay(car: Wiring, path: [Int]) -> Int? {
+  owner(car, try path.first_where(id => car.links[id].role is :coil))
+}
+
+fn with_position(take positions: Map<Int, Int>, part: Int, position: Int) -> Map<Int, Int> {
+  var changed = positions
+  changed[part] = position
+  changed
 }
 
 const trainer_list: Str = embed "../examples/trainer.txt"

@@ -1,7 +1,8 @@
 // These tests compare the notes on the finished SVG with a search of every path, and with the
 // diagram above them.
 import ./helpers {
-  ModelPath, link_of, model_paths, random_circuit, random_ganged_list, read_car, working_positions,
+  ModelPath, ModelRelays, link_of, model_paths, model_relays, random_circuit, random_ganged_list,
+  random_relay_list, read_car, working_positions,
 }
 import ./page { Lesson, Page, lesson, random_lesson, trainer_lessons }
 
@@ -11,19 +12,19 @@ fn full_name(car: Wiring, link: Int) -> Text {
   "{part.id} {part.name} {suffix}".words().list().join(" ")
 }
 
-fn expected_conditions(car: Wiring, links: [Int]) -> Text {
+fn expected_conditions(car: Wiring, relays: ModelRelays, links: [Int]) -> Text {
   contacts = links.filter(link => car.links[link].role is :contact(_))
   if contacts.is_empty() { return "always" }
 
   settings = contacts.group_by(link => car.part_of(link).id).map((id, own) => {
-    "{id} is {working_positions(car, links, own[0]).join(" or ")}"
+    "{id} is {working_positions(car, relays, links, own[0]).join(" or ")}"
   })
 
   "when {settings.join(" and ")}"
 }
 
 // What the note on this path ought to say, by walking along it from the battery.
-fn expected_note(car: Wiring, path: ModelPath) -> Text {
+fn expected_note(car: Wiring, relays: ModelRelays, path: ModelPath) -> Text {
   var at = 0, worked = path.load, stops = "battery +"
   for id in path.links() {
     link = car.links[id]
@@ -38,7 +39,7 @@ fn expected_note(car: Wiring, path: ModelPath) -> Text {
     at = next
   }
 
-  "{full_name(car, worked)}, {expected_conditions(car, path.links())}: {stops} → ground"
+  "{full_name(car, worked)}, {expected_conditions(car, relays, path.links())}: {stops} → ground"
 }
 
 // A mark is a column such as 4, or a range such as 2–3.
@@ -88,7 +89,8 @@ fn has_path_for_each(
 
 fn check_paths(lesson: Lesson) {
   Lesson { car, page, .. } = lesson
-  working = model_paths(car).group_by(path => expected_note(car, path))
+  relays = model_relays(car)
+  working = model_paths(car).group_by(path => expected_note(car, relays, path))
   marks = page.marks_under("Follow the current")
   expect marks.map(mark => page.note(mark)).filter(note => not working.has(note)) == []
   expect marks.flat_map(mark => columns_of(mark))
@@ -109,6 +111,11 @@ test "each of a random vehicle's notes follows the working path that's in its co
 
 test "so does each note where switches close several contacts at once" (seed: u64) {
   car = read_car(random_ganged_list(seed))
+  check_paths(lesson(car, (random_circuit(car, false) else return).equipment))
+}
+
+test "so does each note where relays work each other and bypass loads" (seed: u64) {
+  car = read_car(random_relay_list(seed))
   check_paths(lesson(car, (random_circuit(car, false) else return).equipment))
 }
 
@@ -210,6 +217,11 @@ test "a random vehicle's notes name just what shares each fuse and ground point"
   is_single: Bool,
 ) {
   check_sharing(random_lesson(seed, is_single) else return)
+}
+
+test "they do so where relays work each other and bypass loads" (seed: u64) {
+  car = read_car(random_relay_list(seed))
+  check_sharing(lesson(car, (random_circuit(car, true) else return).equipment))
 }
 
 test "many random vehicles have a sharer with another way, of each kind" {

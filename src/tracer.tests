@@ -1,4 +1,7 @@
-import ./helpers { ModelPath, is_shorted, model_paths, random_ganged_list, random_list, read_car }
+import ./helpers {
+  ModelPath, is_shorted, model_paths, random_ganged_list, random_list, random_relay_list, read_car,
+  wired_paths,
+}
 
 fn as_model(path: Path) -> ModelPath {
   ModelPath {
@@ -47,6 +50,10 @@ test "the tracer matches a search of every path" (seed: u64) {
 
 test "it does so where switches close several contacts at once" (seed: u64) {
   check_against_model(read_car(random_ganged_list(seed)))
+}
+
+test "it does so where relays work each other and bypass loads" (seed: u64) {
+  check_against_model(read_car(random_relay_list(seed)))
 }
 
 // The paths of the first load in the list, each as the parts that it runs through.
@@ -240,4 +247,22 @@ test "many random vehicles have a series load before what it serves, and many ha
   }
 
   expect before > 15 and after > 15
+}
+
+test "many random relay lists lose a path to its needs, and many keep one through a relay that's on" {
+  var lost = 0, kept = 0
+  for seed in 0..100 {
+    car = read_car(random_relay_list(u64(seed)))
+    working = model_paths(car)
+    if not working.is_empty() and working.size < wired_paths(car).size { lost += 1 }
+
+    links = working.flat_map(path => path.links()).map(link => car.links[link])
+    if links.any(
+      link => link.coil() is not none and link.role is :contact(on) and on.closed_in == [1]
+    ) {
+      kept += 1
+    }
+  }
+
+  expect lost > 15 and kept > 30
 }
