@@ -1,6 +1,6 @@
 // What a working path is. The search in tracer.stet proposes paths, and `is_working` judges them.
 import ./routes { Route }
-import ./wiring { Link, LinkId, NodeId, PartId, Wiring, chassis, positive }
+import ./wiring { Link, LinkId, NetGroups, NodeId, PartId, Wiring, chassis, positive }
 
 // One way for current to flow: from the battery to a load or a coil, and from there to the chassis.
 // If that's a series load, either half may run through the load or coil that the path works.
@@ -64,9 +64,9 @@ spec fn closes_all(car: Wiring, links: [LinkId], part: Int, position: Int) -> Bo
   }
 }
 
-// Two nodes have the same group if the part's contacts join them in this position.
-spec fn group_of(car: Wiring, part: PartId, position: Int, node: Int) -> NodeId? {
-  (try car.groups.get((part, position))).get(try car.nets.get(node))
+// Two nodes have the same group if the closed contacts join them.
+spec fn group_of(car: Wiring, groups: NetGroups, node: Int) -> NodeId? {
+  groups.get(try car.nets.get(node))
 }
 
 spec fn has_load_between(car: Wiring, links: [LinkId], from: Int, to: Int) -> Bool {
@@ -75,18 +75,17 @@ spec fn has_load_between(car: Wiring, links: [LinkId], from: Int, to: Int) -> Bo
   }
 }
 
-// Whether the position joins no two of the path's nodes that have a coil or a load between them.
-spec fn bypasses_no_load(
+// Whether no group has two of the path's nodes that have a coil or a load between them.
+pub spec fn bypasses_no_load(
   car: Wiring,
   nodes: [NodeId],
   links: [LinkId],
-  part: PartId,
-  position: Int,
+  groups: NetGroups,
 ) -> Bool {
   every to in 0..nodes.size {
     every from in 0..to {
-      if group_of(car, part, position, nodes[from]) is some(group)
-          and group_of(car, part, position, nodes[to]) == group {
+      if group_of(car, groups, nodes[from]) is some(group)
+          and group_of(car, groups, nodes[to]) == group {
         not has_load_between(car, links, from, to)
       }
     }
@@ -98,7 +97,8 @@ spec fn has_a_position_for_each_part(car: Wiring, nodes: [NodeId], links: [LinkI
     if contact_owner(car, link) is some(part) {
       any position: Int {
         closes_all(car, links, part, position)
-          and bypasses_no_load(car, nodes, links, part, position)
+          and car.groups.get((part, position)) is some(groups)
+          and bypasses_no_load(car, nodes, links, groups)
       }
     }
   }
@@ -171,14 +171,13 @@ pub fn Path.closing_positions(self, car: Wiring) -> Map<PartId, List<Int>> {
   positions
 }
 
-// The links of a stretch that has a coil or a load in it, and whose ends the part joins in this
-// position. The current would go around that stretch, and not through it.
-pub fn Path.bypassed(self, car: Wiring, part: PartId, position: Int) -> List<LinkId>? {
+// The links of a stretch that has a coil or a load in it, and whose ends are in the same group.
+// The current would go around that stretch, and not through it.
+pub fn Path.bypassed(self, car: Wiring, groups: NetGroups) -> List<LinkId>? {
   claim if result is none {
-    bypasses_no_load(car, @supply.nodes + @ground.nodes, all_links(self), part, position)
+    bypasses_no_load(car, @supply.nodes + @ground.nodes, all_links(self), groups)
   }
 
-  groups = try car.groups.get((part, position))
   nodes = @nodes()
   links = @links()
   var first_met = Map<NodeId, Int>(), last_load = -1
@@ -186,12 +185,12 @@ pub fn Path.bypassed(self, car: Wiring, part: PartId, position: Int) -> List<Lin
     invariant every _, first in first_met { first < i }
     invariant not has_load_between(car, links, last_load + 1, i - 1)
     invariant every j in 0..i {
-      if group_of(car, part, position, nodes[j]) is some(group) {
+      if group_of(car, groups, nodes[j]) is some(group) {
         first_met.get(group) is some(first) and first <= j
       }
     }
 
-    invariant bypasses_no_load(car, nodes[..i], links, part, position)
+    invariant bypasses_no_load(car, nodes[..i], links, groups)
 
     if i > 0 and car.links[links[i - 1]].is_equipment() { last_load = i - 1 }
 
@@ -207,7 +206,8 @@ pub fn Path.bypassed(self, car: Wiring, part: PartId, position: Int) -> List<Lin
 pub fn Path.positions(self, car: Wiring) -> Map<PartId, List<Int>> {
   var positions = Map<PartId, List<Int>>()
   for part, closing in @closing_positions(car) {
-    positions[part] = closing.filter(position => @bypassed(car, part, position) is none)
+    positions[part] =
+      closing.filter(position => @bypassed(car, car.groups[(part, position)]) is none)
   }
 
   positions

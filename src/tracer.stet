@@ -29,6 +29,12 @@ type Way { entry: NodeId, exit: NodeId, supply: List<LinkId>, ground: List<LinkI
 // What a path has to do, as well as work.
 pub type Demand = anything | fed_through(LinkId) | grounded_through(LinkId) | avoiding(LinkId)
 
+// A search that can go on after it has found a path. The last way in `left` is tried next.
+pub type Search { load: LinkId, demand: Demand, left: List<Way>, tried: Set<Way> = Set() }
+
+// A path that a search has found, and the way that it's in.
+pub type Candidate { pub readonly path: Path, way: Way }
+
 pub fn Tracer.new(car: Wiring) -> Tracer {
   solid = car.links_where(link => link.is_solid())
   if routes.shortest(car, solid, positive, chassis) is some(route) { fail Short { route } }
@@ -149,16 +155,13 @@ pub fn Region.find(self, car: Wiring, demand: Demand) -> Path? {
     carries_current(car, path) and path.load == @load and meets(path, demand)
   }
 
-  for way in @ways {
-    path = search(car, @load, way, demand) else continue
-    if not (is_working(car, path) and path.load == @load and meets(path, demand)) {
-      panic("the search found a path that doesn't work")
-    }
-
-    return path
+  var search = @search(demand)
+  path = (try search.next(car)).path
+  if not (is_working(car, path) and path.load == @load and meets(path, demand)) {
+    panic("the search found a path that doesn't work")
   }
 
-  none
+  path
 }
 
 pub fn meets(path: Path, demand: Demand) -> Bool {
@@ -192,11 +195,23 @@ pub fn Region.covering_paths(self, car: Wiring) -> List<Path> {
   found
 }
 
-fn search(car: Wiring, load: LinkId, way: Way, demand: Demand) -> Path? {
-  path = try propose(car, load, way, demand)
-  narrower_ways = settlements(car, way, path) else return path
-  for narrower in narrower_ways {
-    if search(car, load, narrower, demand) is some(found) { return found }
+pub fn Region.search(self, demand: Demand) -> Search {
+  ways = @ways.filter(way => match demand {
+    :fed_through(link) => way.supply.has(link)
+    :grounded_through(link) => way.ground.has(link)
+    :anything | :avoiding(_) => true
+  })
+
+  Search { load: @load, demand, left: ways.reversed() }
+}
+
+pub fn Search.next(edit self, car: Wiring) -> Candidate? {
+  while @left.pop() is some(way) {
+    if not @tried.add(way) { continue }
+
+    path = propose(car, @load, way, @demand) else continue
+    narrower = settlements(car, way, path) else return Candidate { path, way }
+    @left.append(narrower.reversed())
   }
 
   none
@@ -268,7 +283,8 @@ fn bypass_settlements(car: Wiring, way: Way, path: Path) -> List<Way>? {
     })
 
     stretches = path.closing_positions(car)[part].flat_map(position => {
-      path.bypassed(car, part, position) else panic("only a bypass rules such a position out")
+      path.bypassed(car, car.groups[(part, position)])
+        else panic("only a bypass rules such a position out")
     })
 
     suspects = Set.of(contacts + stretches)
