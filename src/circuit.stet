@@ -1,11 +1,13 @@
 // Cuts one circuit out of the wiring: the paths of the picked equipment, those of the coils that
 // work its relays, those of the coils that work the relays in these, and so on.
-import ./paths { Path, carries_current }
+import ./needs { can_work }
+import ./paths { Path }
 import ./tracer { Tracer }
 import ./wiring { LinkId, Wiring, is_contact_of }
 
-// A load or a coil that belongs on the sheet has no working path.
-pub data DeadEquipment { link: LinkId }
+// A load or a coil that belongs on the sheet has no working path. If it `is_wired`, it has paths,
+// but their needs can't be met.
+pub data DeadEquipment { link: LinkId, is_wired: Bool }
 
 pub spec fn has_path_for(paths: [Path], equipment: Int) -> Bool {
   any path in paths { path.load == equipment }
@@ -49,15 +51,15 @@ pub fn extract(car: Wiring, tracer: Tracer, picked: [LinkId]) -> Circuit {
   }
 
   claim if succeeds {
-    every path in result.paths {
-      carries_current(car, path) and result.equipment.has(path.load)
-    }
+    every path in result.paths { can_work(car, path) and result.equipment.has(path.load) }
   }
 
   // Nothing else is there but the circuits that work its relays.
   claim if succeeds {
     every link in result.equipment { picked.has(link) or works_a_contact(car, link, result.paths) }
   }
+
+  refuse_dead(car, tracer, picked)
 
   var equipment = in_drawing_order(tracer, picked), paths = List<Path>(), done = 0
   while done < equipment.size {
@@ -66,7 +68,9 @@ pub fn extract(car: Wiring, tracer: Tracer, picked: [LinkId]) -> Circuit {
     invariant every i in 0..done { has_path_for(paths, equipment[i]) }
 
     found = tracer.region(car, equipment[done]).covering_paths(car)
-    if found.is_empty() { fail DeadEquipment { link: equipment[done] } }
+    if found.is_empty() {
+      panic("all that a working path can bring in was found to work")
+    }
 
     add_coils(car, found, edit equipment)
     paths.extend(found)
@@ -75,6 +79,28 @@ pub fn extract(car: Wiring, tracer: Tracer, picked: [LinkId]) -> Circuit {
   }
 
   Circuit { equipment, paths }
+}
+
+// No working path needs a relay whose coil can't work, so going by those alone would leave it off
+// the sheet without a word. This follows the wired paths instead.
+fn refuse_dead(car: Wiring, tracer: Tracer, picked: [LinkId]) {
+  var equipment = in_drawing_order(tracer, picked), done = 0
+  while done < equipment.size {
+    wired = tracer.region(car, equipment[done]).wired_paths(car)
+    if wired.is_empty() {
+      fail DeadEquipment { link: equipment[done], is_wired: false }
+    }
+
+    add_coils(car, wired, edit equipment)
+    done += 1
+  }
+
+  // A coil comes after what it works, so this names the cause and not its effect.
+  for link in equipment.reversed() {
+    if tracer.region(car, link).find(car, :anything) is none {
+      fail DeadEquipment { link, is_wired: true }
+    }
+  }
 }
 
 // A series load that's picked with something that it serves goes last, so that a motor is drawn the

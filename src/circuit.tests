@@ -32,7 +32,7 @@ test "a relay that holds itself in is traced once" {
 
 test "a circuit is refused if one of its coils can't work" {
   car = read_car(relay_and_lamp)
-  expect equipment_in(car, "E") fails DeadEquipment { link: 0 }
+  expect equipment_in(car, "E") fails DeadEquipment { link: 0, is_wired: false }
 }
 
 test "nothing is said to have no working path when one runs through it" (seed: u64) {

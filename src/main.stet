@@ -10,7 +10,7 @@ import ./pick
 import ./reader
 import ./sheet
 import ./tracer { Short }
-import ./wiring { LinkId, Wiring }
+import ./wiring { Wiring }
 
 // Draws one circuit from a vehicle's wiring list as an SVG lesson sheet.
 data Options {
@@ -48,15 +48,21 @@ fn draw(car: Wiring, words: [Text]) -> Text {
         points = short.route.nodes.map(node => car.node_name(node))
         "the battery is shorted: {points.join(" to ")}"
       }
-      DeadEquipment(dead) => why_dead(car, dead.link)
+      DeadEquipment(dead) => why_dead(car, dead)
     })
   }
 }
 
-fn why_dead(car: Wiring, link: LinkId) -> Text {
-  title = car.part_of(link).title()
-  what = if car.links[link].role is :coil { "the coil of {title}" } else { title }
-  "{what} has no working path from the battery to ground: look for a missing wire, a contact that closes across it, or a load in its way that should be marked series"
+fn why_dead(car: Wiring, dead: DeadEquipment) -> Text {
+  title = car.part_of(dead.link).title()
+  what = if car.links[dead.link].role is :coil { "the coil of {title}" } else { title }
+  causes = if dead.is_wired {
+    "a relay that can't be on while its path is closed, or contacts that together close across it or across a coil that it needs"
+  } else {
+    "a missing wire, a contact that closes across it, or a load in its way that should be marked series"
+  }
+
+  "{what} has no working path from the battery to ground: look for {causes}"
 }
 
 // Standard input has no name to compare, and may be a pipe, so that list is known by its bytes.

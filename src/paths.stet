@@ -1,4 +1,6 @@
-// What a working path is. The search in tracer.stet proposes paths, and `is_working` judges them.
+// What it takes for a path to be wired, which is to say that it would work if relays could be set
+// by hand and only one part could bypass a load. The search in tracer.stet proposes paths, and
+// `is_wired` judges them. needs.stet has the rest of what it takes to work.
 import ./routes { Route }
 import ./wiring { Link, LinkId, NetGroups, NodeId, PartId, Wiring, chassis, positive }
 
@@ -9,7 +11,7 @@ pub data Path { supply: Route, load: LinkId, ground: Route }
 pub fn Path.nodes(self) -> List<NodeId> { @supply.nodes + @ground.nodes }
 pub fn Path.links(self) -> List<LinkId> { @supply.links + [@load] + @ground.links }
 
-// The rules for a path, as claims state them. These share no code with `is_working`.
+// The rules for a path, as claims state them. These share no code with `is_wired`.
 pub spec fn carries_current(car: Wiring, path: Path) -> Bool {
   nodes = path.supply.nodes + path.ground.nodes
   links = all_links(path)
@@ -49,7 +51,7 @@ spec fn uses_up_voltage(car: Wiring, link: Int) -> Bool {
 }
 
 // The switch or relay that this link is a contact of.
-spec fn contact_owner(car: Wiring, link: Int) -> PartId? {
+pub spec fn contact_owner(car: Wiring, link: Int) -> PartId? {
   found = try car.links.get(link)
   if found.role is :contact(_) { car.nodes.get(found.a)?.part } else { none }
 }
@@ -58,7 +60,7 @@ spec fn is_closed_in(car: Wiring, link: Int, position: Int) -> Bool {
   car.links.get(link)?.role is some(:contact(contact)) and contact.closed_in.has(position)
 }
 
-spec fn closes_all(car: Wiring, links: [LinkId], part: Int, position: Int) -> Bool {
+pub spec fn closes_all(car: Wiring, links: [LinkId], part: Int, position: Int) -> Bool {
   every link in links {
     if contact_owner(car, link) == part { is_closed_in(car, link, position) }
   }
@@ -137,6 +139,18 @@ pub fn Path.worked(self, car: Wiring) -> LinkId {
   @links().first_where(link => not conducts(car.links[link])) else @load
 }
 
+// The relay whose coil the current works, if it works one.
+pub fn Path.relay(self, car: Wiring) -> PartId? {
+  coil = try @links().first_where(link => car.links[link].role is :coil)
+  car.nodes[car.links[coil].a].part
+}
+
+pub fn Path.contacts_of(self, car: Wiring, part: PartId) -> List<LinkId> {
+  @links().filter(link => {
+    car.links[link].role is :contact(_) and car.nodes[car.links[link].a].part == part
+  })
+}
+
 // For each switch and relay on the path, the positions that close all the contacts that it uses.
 pub fn Path.closing_positions(self, car: Wiring) -> Map<PartId, List<Int>> {
   claim every link in all_links(self) {
@@ -202,7 +216,8 @@ pub fn Path.bypassed(self, car: Wiring, groups: NetGroups) -> List<LinkId>? {
   none
 }
 
-// For each switch and relay on the path, the positions in which the current runs along all of it.
+// For each switch and relay on the path, the positions that close it and don't by themselves
+// bypass a load on it.
 pub fn Path.positions(self, car: Wiring) -> Map<PartId, List<Int>> {
   var positions = Map<PartId, List<Int>>()
   for part, closing in @closing_positions(car) {
@@ -246,7 +261,7 @@ pub fn Path.detour(self, car: Wiring) -> Detour? {
   none
 }
 
-pub fn is_working(car: Wiring, path: Path) -> Bool {
+pub fn is_wired(car: Wiring, path: Path) -> Bool {
   claim if result { carries_current(car, path) }
 
   nodes = path.nodes()

@@ -4,6 +4,7 @@ import ./columns { Columns }
 import ./grid { Grid, has_drop }
 import ./labels { Label, is_true_label }
 import ./layout
+import ./needs { can_work }
 import ./notes { Section, are_true_letters, are_true_notes }
 import ./paths { Path, all_links, carries_current, is_on_a_path, joins }
 import ./references { has_coil_of }
@@ -77,7 +78,7 @@ pub fn work_out(car: Wiring, picked: [LinkId]) -> Plan {
   // Each path that a note follows is a working one, and all of it is drawn.
   claim if succeeds {
     every numbered in result.columns.paths {
-      carries_current(car, numbered.path) and result.circuit.paths.has(numbered.path)
+      can_work(car, numbered.path) and result.circuit.paths.has(numbered.path)
     }
   }
 

@@ -1,6 +1,7 @@
 // Finds the equipment off the sheet that shares a fuse or a ground point with it.
 import ./circuit { Circuit }
-import ./paths { Path, all_links, carries_current, is_on_a_path }
+import ./needs { can_work }
+import ./paths { Path, all_links, is_on_a_path }
 import ./tracer { Demand, Tracer }
 import ./wiring { LinkId, Wiring }
 
@@ -16,14 +17,12 @@ pub spec fn is_true_share(car: Wiring, share: Share) -> Bool {
     else => false
   }
 
-  is_through_point and carries_current(car, share.path) and has_true_other_way(car, share)
+  is_through_point and can_work(car, share.path) and has_true_other_way(car, share)
 }
 
 spec fn has_true_other_way(car: Wiring, share: Share) -> Bool {
   other = share.other_way else return true
-  carries_current(car, other)
-    and other.load == share.path.load
-    and not all_links(other).has(share.point)
+  can_work(car, other) and other.load == share.path.load and not all_links(other).has(share.point)
 }
 
 pub fn shares(car: Wiring, tracer: Tracer, circuit: Circuit) -> List<Share> {

@@ -1,10 +1,13 @@
 // Finds the working paths of loads and relay coils.
 //
 // The search first takes every contact to be closed. If the path that it then finds can't work, it
-// tries again without some of the links, once for each way of settling the problem.
-import ./paths { Detour, Path, carries_current, conducts, is_working }
+// tries again without some of the links, once for each way of settling the problem. That goes for
+// a path whose needs trial.stet can't meet, too.
+import ./needs { can_work }
+import ./paths { Detour, Path, conducts }
 import ./routes { Reach, Route }
-import ./wiring { Link, LinkId, NodeId, Wiring, chassis, positive }
+import ./trial
+import ./wiring { Link, LinkId, NodeId, PartId, Wiring, chassis, positive }
 
 // The battery is joined to the chassis by wires and fuses alone.
 pub data Short { route: Route }
@@ -13,6 +16,7 @@ pub type Tracer {
   merged: Wiring,                     // The links, from net to net.
   own_ways: Map<LinkId, List<Way>>,   // For each load and coil, over the links that conduct.
   served: Map<LinkId, List<LinkId>>,  // See `may_serve`.
+  coils: Map<PartId, LinkId>,         // For each relay.
 }
 
 type Sides { supply: Side, ground: Side }
@@ -21,7 +25,7 @@ type Sides { supply: Side, ground: Side }
 type Side { root: NodeId, by_node: Reach, by_net: Reach }
 
 // The links that might carry a load's current, for each way that it might be fed.
-pub type Region { pub readonly load: LinkId, ways: List<Way> }
+pub type Region { pub readonly load: LinkId, ways: List<Way>, tracer: read Tracer }
 
 // Current enters the load at `entry`, and leaves at `exit`.
 type Way { entry: NodeId, exit: NodeId, supply: List<LinkId>, ground: List<LinkId> }
@@ -53,7 +57,11 @@ pub fn Tracer.new(car: Wiring) -> Tracer {
     }
   }
 
-  Tracer { merged, own_ways, served }
+  coils = Map.of(
+    car.links_where(link => link.role is :coil),
+    coil => (car.nodes[car.links[coil].a].part, coil),
+  )
+  Tracer { merged, own_ways, served, coils }
 }
 
 // Every coil and ordinary load whose current can run through this series load, and perhaps others.
@@ -112,7 +120,11 @@ pub fn Tracer.region(self, car: Wiring, load: LinkId) -> Region {
     }
   }
 
-  Region { load, ways }
+  Region { load, ways, tracer: self }
+}
+
+pub fn Tracer.coil_search(self, car: Wiring, relay: PartId) -> Search {
+  @region(car, @coils[relay]).search(:anything)
 }
 
 // Leaves out each terminal that current could enter but not leave, such as the middle of a
@@ -152,16 +164,25 @@ fn any_two_close_together(car: Wiring, meeting: [LinkId]) -> Bool {
 // A working path for the load that meets the demand, or none if there's no such path.
 pub fn Region.find(self, car: Wiring, demand: Demand) -> Path? {
   claim if result is some(path) {
-    carries_current(car, path) and path.load == @load and meets(path, demand)
+    can_work(car, path) and path.load == @load and meets(path, demand)
   }
 
   var search = @search(demand)
-  path = (try search.next(car)).path
-  if not (is_working(car, path) and path.load == @load and meets(path, demand)) {
-    panic("the search found a path that doesn't work")
+  while search.next(car) is some(candidate) {
+    path = candidate.path
+    match trial.meet_needs(car, @tracer, path) {
+      :blocked(suspects) => search.rule_out(car, candidate, suspects)
+      :met(needs) => {
+        if not (needs.are_met(car, path) and path.load == @load and meets(path, demand)) {
+          panic("the search found a path that doesn't work")
+        }
+
+        return path
+      }
+    }
   }
 
-  path
+  none
 }
 
 pub fn meets(path: Path, demand: Demand) -> Bool {
@@ -175,9 +196,21 @@ pub fn meets(path: Path, demand: Demand) -> Bool {
 
 // Working paths that between them have every link of every working path. Each adds at least one.
 pub fn Region.covering_paths(self, car: Wiring) -> List<Path> {
-  claim every path in result { carries_current(car, path) and path.load == @load }
+  claim every path in result { can_work(car, path) and path.load == @load }
 
-  first = @find(car, :anything) else return []
+  @cover(demand => @find(car, demand))
+}
+
+// The same for the paths that are wired, whether or not their needs can be met.
+pub fn Region.wired_paths(self, car: Wiring) -> List<Path> {
+  @cover(demand => {
+    var search = @search(demand)
+    search.next(car)?.path
+  })
+}
+
+fn Region.cover(self, find: fn(Demand) -> Path?) -> List<Path> {
+  first = find(:anything) else return []
   var covered = Set.of(first.links()), found: List<Path> = [first]
   demands = @ways.flat_map(way => {
     way.supply.map(link => (link, Demand.fed_through(link)))
@@ -187,7 +220,7 @@ pub fn Region.covering_paths(self, car: Wiring) -> List<Path> {
   for (link, demand) in Set.of(demands) {
     if covered.has(link) { continue }
 
-    path = @find(car, demand) else continue
+    path = find(demand) else continue
     covered.extend(path.links())
     found.push(path)
   }
@@ -195,7 +228,7 @@ pub fn Region.covering_paths(self, car: Wiring) -> List<Path> {
   found
 }
 
-pub fn Region.search(self, demand: Demand) -> Search {
+fn Region.search(self, demand: Demand) -> Search {
   ways = @ways.filter(way => match demand {
     :fed_through(link) => way.supply.has(link)
     :grounded_through(link) => way.ground.has(link)
@@ -205,6 +238,7 @@ pub fn Region.search(self, demand: Demand) -> Search {
   Search { load: @load, demand, left: ways.reversed() }
 }
 
+// The next wired path. A search goes on to others in the same way only after `rule_out`.
 pub fn Search.next(edit self, car: Wiring) -> Candidate? {
   while @left.pop() is some(way) {
     if not @tried.add(way) { continue }
@@ -215,6 +249,23 @@ pub fn Search.next(edit self, car: Wiring) -> Candidate? {
   }
 
   none
+}
+
+// Goes on with the paths in the candidate's way that lack at least one of these links.
+pub fn Search.rule_out(edit self, car: Wiring, candidate: Candidate, suspects: [LinkId]) {
+  Candidate { path, way } = candidate
+
+  // A series load's way may also have paths through a coil. That relay's contacts are free on
+  // those, so the links that block this path needn't block them.
+  has_other_coil =
+    path.relay(car) is none and (way.supply + way.ground).any(link => car.links[link].role is :coil)
+  links = if has_other_coil { path.links() } else { copy suspects }
+  @left.append(way.without_each(car, avoidable(car, path, links)).reversed())
+}
+
+// A search can't leave out its own load, and going by another wire or fuse would settle nothing.
+fn avoidable(car: Wiring, path: Path, links: [LinkId]) -> List<LinkId> {
+  Set.of(links).keys().filter(link => link != path.load and not car.links[link].is_solid())
 }
 
 // The shortest supply and the shortest ground path, each found without regard to the other.
@@ -239,8 +290,8 @@ fn propose(car: Wiring, load: LinkId, way: Way, demand: Demand) -> Path? {
   }
 }
 
-// Returns none if the path works. Otherwise it returns ways that each rule this path out, and
-// between them allow every working path that `way` does.
+// Returns none if the path is wired. Otherwise it returns ways that each rule this path out, and
+// between them allow every wired path that `way` does.
 fn settlements(car: Wiring, way: Way, path: Path) -> List<Way>? {
   for part, allowed in path.closing_positions(car) {
     if allowed.is_empty() {
@@ -272,26 +323,18 @@ fn settlements(car: Wiring, way: Way, path: Path) -> List<Way>? {
   ways
 }
 
-// Each position that closes a part's contacts may also bypass a stretch of the path. Then a working
+// Each position that closes a part's contacts may also bypass a stretch of the path. Then a wired
 // path has to do without one of those contacts, or without a link of one of those stretches.
 fn bypass_settlements(car: Wiring, way: Way, path: Path) -> List<Way>? {
   for part, allowed in path.positions(car) {
     if not allowed.is_empty() { continue }
-
-    contacts = path.links().filter(link => {
-      car.links[link].role is :contact(_) and car.nodes[car.links[link].a].part == part
-    })
 
     stretches = path.closing_positions(car)[part].flat_map(position => {
       path.bypassed(car, car.groups[(part, position)])
         else panic("only a bypass rules such a position out")
     })
 
-    suspects = Set.of(contacts + stretches)
-      .keys()
-      .filter(link => link != path.load and not car.links[link].is_solid())
-
-    return way.without_each(car, suspects)
+    return way.without_each(car, avoidable(car, path, path.contacts_of(car, part) + stretches))
   }
 
   none

@@ -2,6 +2,7 @@ import ./helpers {
   ModelPath, is_shorted, model_paths, random_ganged_list, random_list, random_relay_list, read_car,
   wired_paths,
 }
+import ./paths { is_wired }
 
 fn as_model(path: Path) -> ModelPath {
   ModelPath {
@@ -180,9 +181,9 @@ test "the check refuses a path that's broken, backward, or through two throws or
     ground: Route { nodes: [3, 1], links: [5] },
   }
 
-  expect is_working(car, good)
-  expect not is_working(car, Path { ..good, supply: good.ground, ground: good.supply })
-  expect not is_working(car, Path { ..good, load: 3 })
+  expect is_wired(car, good)
+  expect not is_wired(car, Path { ..good, supply: good.ground, ground: good.supply })
+  expect not is_wired(car, Path { ..good, load: 3 })
   for supply in [
     Route { nodes: [2], links: [] },
     Route { nodes: [0, 2], links: [6] },
@@ -190,7 +191,7 @@ test "the check refuses a path that's broken, backward, or through two throws or
     Route { nodes: [0, 5, 4, 6, 2], links: [6, 1, 2, 7] },
     Route { nodes: [0, 7, 8, 2], links: [8, 3, 9] },
   ] {
-    expect not is_working(car, Path { ..good, supply })
+    expect not is_wired(car, Path { ..good, supply })
   }
 }
 
@@ -203,8 +204,8 @@ test "the check lets a series load's path work one other load, and not two" {
     ground: Route { nodes: [5, 6, 7, 1], links: [5, 2, 6] },
   }
 
-  expect is_working(read_car("{list}\nload F series"), path)
-  expect not is_working(read_car("{list}\nload F"), path)
+  expect is_wired(read_car("{list}\nload F series"), path)
+  expect not is_wired(read_car("{list}\nload F"), path)
 }
 
 test "the check refuses a path whose switch always bypasses one of its loads" {
@@ -217,8 +218,8 @@ test "the check refuses a path whose switch always bypasses one of its loads" {
     ground: Route { nodes: [3, 1], links: [7] },
   }
 
-  expect is_working(read_car("{list} slow: 1-2\n{wires}"), path)
-  expect not is_working(read_car("{list}\n{wires}"), path)
+  expect is_wired(read_car("{list} slow: 1-2\n{wires}"), path)
+  expect not is_wired(read_car("{list}\n{wires}"), path)
 }
 
 test "most random vehicles have working paths, and many have a load with several" {

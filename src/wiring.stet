@@ -11,6 +11,10 @@ pub type LinkId = Size
 pub const positive: NodeId = 0
 pub const chassis: NodeId = 1
 
+// These are a relay's two positions.
+pub const off = 0
+pub const on = 1
+
 pub type Kind = battery | fuse | switch | relay | load | splice | ground
 pub type Symbol = box | lamp | motor | horn | resistor
 
