@@ -337,26 +337,31 @@ fn needs_fit(
   positions: Map<Int, Int>,
   pinned: Map<Int, Int>,
 ) -> Bool {
+  // More needs only close more contacts, so they can't mend a misfit.
+  for i, path in paths {
+    fits = as_seen_by(car, path, positions).any(seen => {
+      runs(car, path, seen)
+        and (i > 0 or pinned.all((part, position) => not seen.has(part) or seen[part] == position))
+    })
+
+    if not fits { return false }
+  }
+
   needed = paths.flat_map(path => {
     contacts = path.filter(id => car.links[id].role is :contact(_))
     contacts.map(id => owner(car, id)).filter(part => part != worked_relay(car, path))
   })
 
-  if needed.first_where(part => not positions.has(part)) is some(part) {
-    return positions_of(car, part).any(position => {
-      more = with_position(positions, part, position)
-      if car.parts[part].kind == :switch or car.parts[part].positions[position] == "off" {
-        return needs_fit(car, relays, paths, more, pinned)
-      }
+  part = needed.first_where(part => not positions.has(part)) else return true
+  positions_of(car, part).any(position => {
+    more = with_position(positions, part, position)
+    if car.parts[part].kind == :switch or car.parts[part].positions[position] == "off" {
+      return needs_fit(car, relays, paths, more, pinned)
+    }
 
-      coil_paths = relays.get(part) else return false
-      coil_paths.any(coil_path => needs_fit(car, relays, paths + [coil_path], more, pinned))
-    })
-  }
-
-  as_seen_by(car, paths[0], positions).any(seen => {
-    pinned.all((part, position) => seen[part] == position) and runs(car, paths[0], seen)
-  }) and paths[1..].all(path => as_seen_by(car, path, positions).any(seen => runs(car, path, seen)))
+    coil_paths = relays.get(part) else return false
+    coil_paths.any(coil_path => needs_fit(car, relays, paths + [coil_path], more, pinned))
+  })
 }
 
 // On a coil's path, its own relay may be in either position.

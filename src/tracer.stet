@@ -3,6 +3,7 @@
 // The search first takes every contact to be closed. If the path that it then finds can't work, it
 // tries again without some of the links, once for each way of settling the problem. That goes for
 // a path whose needs trial.stet can't meet, too.
+import graph
 import ./needs { can_work }
 import ./paths { Detour, Path, conducts }
 import ./routes { Reach, Route }
@@ -17,6 +18,7 @@ pub type Tracer {
   own_ways: Map<LinkId, List<Way>>,   // For each load and coil, over the links that conduct.
   served: Map<LinkId, List<LinkId>>,  // See `may_serve`.
   coils: Map<PartId, LinkId>,         // For each relay.
+  stuck: Set<PartId> = Set(),         // See `find_stuck`.
 }
 
 type Sides { supply: Side, ground: Side }
@@ -61,7 +63,35 @@ pub fn Tracer.new(car: Wiring) -> Tracer {
     car.links_where(link => link.role is :coil),
     coil => (car.nodes[car.links[coil].a].part, coil),
   )
-  Tracer { merged, own_ways, served, coils }
+  var tracer = Tracer { merged, own_ways, served, coils }
+  tracer.find_stuck(car)
+  tracer
+}
+
+// Relays in a ring can hold each other on, but only if they can pull in to begin with. So each is
+// taken to be stuck at rest until its coil has a path that works without those that still are.
+fn Tracer.find_stuck(edit self, car: Wiring) {
+  var may_need = List<(PartId, PartId)>()
+  for relay, coil in @coils {
+    for link in @own_ways[coil].flat_map(way => way.supply + way.ground) {
+      if car.links[link].coil() is not none {
+        may_need.push((relay, car.nodes[car.links[link].a].part))
+      }
+    }
+  }
+
+  for ring in graph.strongly_connected_components(@coils.keys(), may_need) {
+    if ring.size > 1 { @stuck.extend(ring) }
+  }
+
+  loop {
+    before = @stuck.size
+    for relay in @stuck.keys() {
+      if @region(car, @coils[relay]).find(car, :anything) is not none { @stuck.swap_remove(relay) }
+    }
+
+    if @stuck.size == before { return }
+  }
 }
 
 // Every coil and ordinary load whose current can run through this series load, and perhaps others.
@@ -123,7 +153,10 @@ pub fn Tracer.region(self, car: Wiring, load: LinkId) -> Region {
   Region { load, ways, tracer: self }
 }
 
-pub fn Tracer.coil_search(self, car: Wiring, relay: PartId) -> Search {
+// A search for the paths of the relay's coil, or none if the relay is stuck at rest.
+pub fn Tracer.coil_search(self, car: Wiring, relay: PartId) -> Search? {
+  if @stuck.has(relay) { return none }
+
   @region(car, @coils[relay]).search(:anything)
 }
 

@@ -78,7 +78,8 @@ fn Trial.choose_coil_path(
   at: Int,
   relay: PartId,
 ) -> Blame? {
-  var blame = Set.of([Choice.position(relay)]), search = tracer.coil_search(car, relay)
+  var blame = Set.of([Choice.position(relay)])
+  var search = tracer.coil_search(car, relay) else return blame
   leg = @legs.size
   while search.next(car) is some(candidate) {
     @legs.push(Leg(car, candidate.path))
