@@ -5,6 +5,8 @@ import ./labels
 import ./paths { Path }
 import ./sharing { Share }
 import ./svg { Line, Piece, is_ordinary }
+import ./tracer { Tracer }
+import ./trial
 import ./wiring { LinkId, NodeId, Part, Wiring }
 
 // Its mark is written to the left of it, as a column's number or a letter.
@@ -145,7 +147,7 @@ fn equipment_name(car: Wiring, link: LinkId) -> Text {
   if car.links[link].role is :coil { "{title} (coil)" } else { title }
 }
 
-pub fn on_paths(car: Wiring, paths: [NumberedPath]) -> Section {
+pub fn on_paths(car: Wiring, tracer: Tracer, paths: [NumberedPath]) -> Section {
   notes = paths.map(NumberedPath { path, first_column, last_column } => {
     mark = if first_column == last_column {
       "{first_column}"
@@ -155,15 +157,15 @@ pub fn on_paths(car: Wiring, paths: [NumberedPath]) -> Section {
 
     Note {
       mark: Line { text: mark, style: :reference },
-      text: "{equipment_name(car, path.worked(car))}, {conditions(car, path)}:\n{stops(car, path).join(" → ")}",
+      text: "{equipment_name(car, path.worked(car))}, {conditions(car, tracer, path)}:\n{stops(car, path).join(" → ")}",
     }
   })
 
   Section { heading: "Follow the current", notes }
 }
 
-fn conditions(car: Wiring, path: Path) -> Text {
-  settings = path.positions(car).map((id, allowed) => {
+fn conditions(car: Wiring, tracer: Tracer, path: Path) -> Text {
+  settings = trial.working_positions(car, tracer, path).map((id, allowed) => {
     part = car.parts[id]
     "{part.id} is {labels.position_names(part, allowed).join(" or ")}"
   })

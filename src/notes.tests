@@ -149,6 +149,23 @@ test "a note leaves out a position that also closes a contact around a load on t
     == "M, when S is slow: battery + → S C–L → R → M → ground"
 }
 
+test "a note leaves out a position in which a relay on the path can't be on" {
+  car = read_car("""
+    battery B
+    load E
+    relay K
+    switch S off: side: 30-58 head: 30-58 30-56
+    wire B.+ S.30
+    wire S.58 K.30
+    wire K.87 E.1
+    wire E.2 B.-
+    wire S.56 K.86
+    wire K.85 B.-
+    """)
+  expect lesson(car, [link_of(car, "E")]).page.note("1")
+    == "E, when S is head and K is on: battery + → S 30–58 → K 30–87 → E → ground"
+}
+
 // What the note on this fuse or ground point ought to say, or none if nothing shares it.
 fn expected_sharing(car: Wiring, off_sheet: [ModelPath], point: Int) -> Text? {
   is_ground = car.links[point].role is :ground

@@ -19,6 +19,7 @@ pub data Plan {
   shares: List<Share>,
   letters: Map<LinkId, Text>,
   drop_labels: List<Label>,  // There's one for each of the grid's drops.
+  path_notes: Section,
   sharing_notes: Section,
 }
 
@@ -110,6 +111,7 @@ pub fn work_out(car: Wiring, picked: [LinkId]) -> Plan {
     shares,
     letters,
     drop_labels: grid.drops.map(drop => labels.of_drop(car, grid, drop, letters.get(drop.link))),
+    path_notes: notes.on_paths(car, tracer, numbered.paths),
     sharing_notes: notes.on_sharing(car, shares, letters),
   }
 }

@@ -50,7 +50,7 @@ fn compose(car: Wiring, planned: Plan, title: Str) -> Sheet {
   pieces.push(svg.text(key, :quiet, margin, bottom))
 
   notes_width = (picture.right - margin).clamp(least_notes_width, most_notes_width)
-  for section in [notes.on_paths(car, planned.columns.paths), planned.sharing_notes] {
+  for section in [planned.path_notes, planned.sharing_notes] {
     (section_right, section_bottom) = notes.draw(section, edit pieces, margin, bottom, notes_width)
     right = max(right, section_right)
     bottom = section_bottom

@@ -35,6 +35,22 @@ pub fn meet_needs(car: Wiring, tracer: Tracer, path: Path) -> Outcome {
   :met(Needs { positions: trial.positions, coil_paths })
 }
 
+// For each switch and relay on a working path, the positions with which its needs can be met.
+pub fn working_positions(car: Wiring, tracer: Tracer, path: Path) -> Map<PartId, List<Int>> {
+  var positions = path.closing_positions(car)
+  for part in positions.keys() {
+    if positions[part].size == 1 { continue }  // The path works, so it works with that one.
+
+    positions[part].retain(position => {
+      var trial = Trial { legs: [Leg(car, path)] }
+      trial.legs[0].closing[part] = [position]
+      trial.fit(car, tracer, 0) is none
+    })
+  }
+
+  positions
+}
+
 // Meets the needs of the legs from this one on, and returns none. If it can't, it leaves the trial
 // as it was. So do the two methods below.
 fn Trial.fit(edit self, car: Wiring, tracer: Tracer, from: Int) -> Blame? {
