@@ -170,6 +170,33 @@ test "a lamp is refused if its relay needs another position of the same switch" 
   })
 }
 
+test "a coil whose own needs clash is named, whether or not its lamp has a second feed"
+    with scenarios {
+  list = """
+    battery B
+    switch S dip: 56-56b main: 56-56a
+    relay K1
+    relay K2
+    load E
+    wire B.+ S.56
+    wire S.56a K2.86
+    wire K2.85 B.-
+    wire S.56b K2.30
+    wire K2.87 K1.86
+    wire K1.85 B.-
+    wire B.+ K1.30
+    wire K1.87 E.1
+    wire E.2 B.-
+    """
+  second_feed = each("", "switch T\nwire B.+ T.1\nwire T.2 E.1")
+  with_tool(() => {
+    expect run_command("- E", input: "{list}\n{second_feed}") == failed(
+      1,
+      "the coil of K1 has no working path from the battery to ground: look for a relay that can't be on while its path is closed, or contacts that together close across it or across a coil that it needs",
+    )
+  })
+}
+
 const trainer: Str = embed "../examples/trainer.txt"
 
 test "a list with a damaged byte or a lost line is drawn or refused" (position: u16, new_byte: u8?)

@@ -35,3 +35,18 @@ test "$(grep -ow 'R[0-9][0-9]*' one.svg | sort -u | wc -l)" -eq 1000
 "$PROGRAM" series Shunt > all.svg
 test "$(grep -c '>coil: column ' all.svg)" = 1000
 grep -q '>2000<' all.svg
+
+# In 20,000 lines, every lamp and every other coil needs one main relay to be on.
+awk 'BEGIN {
+  print "battery B\nground G\nfuse Main\nswitch Key\nrelay Power\nwire B.+ Main.1"
+  print "wire Main.2 Key.1\nwire Key.2 Power.86\nwire Power.85 G\nwire Main.2 Power.30"
+  for (i = 0; i < 1820; i++) {
+    print "fuse F" i "\nrelay K" i "\nswitch S" i "\nload E" i " lamp"
+    print "wire Power.87 F" i ".1\nwire F" i ".2 K" i ".30\nwire K" i ".87 E" i ".1\nwire E" i ".2 G"
+    print "wire Power.87 S" i ".1\nwire S" i ".2 K" i ".86\nwire K" i ".85 G"
+  }
+}' > relays
+
+"$PROGRAM" relays E500 > one.svg
+test "$(grep -c '>coil: column ' one.svg)" = 2
+test "$(grep -ow 'E[0-9][0-9]*' one.svg | sort -u | wc -l)" -eq 1820
