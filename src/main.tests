@@ -197,6 +197,30 @@ test "a coil whose own needs clash is named, whether or not its lamp has a secon
   })
 }
 
+test "a master switch in the negative lead is refused, whatever is picked" with scenarios {
+  list = """
+    battery B
+    switch S0 "Battery master switch"
+    ground G0 "Chassis rail"
+    ground G1 "Cab"
+    fuse F1 "Marker" 5A
+    load E1 "Marker lamp" lamp
+    wire B.- S0.1 BK 50
+    wire S0.2 G0 BK 50
+    wire B.+ F1.1
+    wire F1.2 E1.1
+    wire E1.2 G1
+    """
+  pick = each("E1", "marker", "radio", "")
+  with_tool(() => {
+    expect run_command("- {pick} -o sheet.svg", input: list) == failed(
+      1,
+      "-: the battery's negative is wired to S0 Battery master switch, and not to a ground point: parts in that lead aren't drawn, so wire B.- to a ground point",
+    )
+    expect read_file("sheet.svg") is none
+  })
+}
+
 const trainer: Str = embed "../examples/trainer.txt"
 
 test "a list with a damaged byte or a lost line is drawn or refused" (position: u16, new_byte: u8?)
