@@ -1,3 +1,4 @@
+import random
 import ./helpers { random_list, solidly_joined }
 import ./wiring { positive }
 
@@ -131,4 +132,58 @@ test "a contact has its own relay's coil, and a net is just what's solidly joine
     joined = solidly_joined(car, node)
     for other, other_net in car.nets { expect (net == other_net) == joined.has(other) }
   }
+}
+
+// The ends that a wire in the negative lead may have. X and Y are splices.
+const lead_ends: List<Text> = [
+  "B.-", "X", "Y", "G0", "G1", "S.1", "S.2", "F.1", "F.2", "K.30", "K.87", "Shunt.1", "Shunt.2",
+  "E.2",
+]
+
+// Wires that mostly follow on from the negative, or from each other.
+fn random_lead(seed: u64) -> List<(Text, Text)> {
+  var rng = random.new(seed), met: List<Text> = ["B.-"], wires = List<(Text, Text)>()
+  for _ in 0..rng.below(6) {
+    starts = if rng.below(4) == 0 { lead_ends[..] } else { met[..] }
+    from = starts[rng.below(starts.size)]
+    to = lead_ends[rng.below(lead_ends.size)]
+    if from == to { continue }
+
+    wires.push((from, to))
+    met.push(to)
+  }
+
+  wires
+}
+
+test "a list is read just if it takes no part to join a wired negative to a ground point" (
+  seed: u64,
+) {
+  wires = random_lead(seed)
+  has_grounds = each(true, false)
+  point = if has_grounds { "ground" } else { "splice" }
+  list = "battery B\nsplice X\nsplice Y\nswitch S\nfuse F\nrelay K\nload Shunt series\nload E\n"
+    + "{point} G0\n{point} G1\n"
+    + wires.map(((from, to)) => "wire {from} {to}\n").join("")
+
+  var on_negative = Set<Text>()
+  on_negative.add("B.-")
+  for _ in wires {
+    for (from, to) in wires {
+      if on_negative.has(from) or on_negative.has(to) { on_negative.extend([from, to]) }
+    }
+  }
+
+  is_sound =
+    not has_grounds or on_negative.size == 1 or on_negative.has("G0") or on_negative.has("G1")
+  _ = read_wiring(list) catch e {
+    // It names a splice only if nothing else is there.
+    ends = on_negative.keys()[1..]
+    terminals = ends.filter(end => end.has('.'))
+    names = if terminals.is_empty() { ends[..] } else { terminals[..] }
+    expect not is_sound and names.any(end => e.message.contains("wired to {end.cut('.').0},"))
+    return
+  }
+
+  expect is_sound
 }
