@@ -1,4 +1,5 @@
 // Reads a wiring list, whose format README.md describes.
+import graph
 import unicode { name_key }
 import ./statements { Mistake, Statement }
 import ./wiring {
@@ -48,9 +49,32 @@ pub fn read_wiring(text: Str) -> Wiring {
     if statement.keyword == "wire" { reader.add_wire(statement) }
   }
 
+  check_negative_lead(reader.wiring)
   reader.wiring.nets = reader.wiring.find_nets()
   reader.wiring.groups = reader.wiring.find_groups()
   reader.wiring
+}
+
+// Every ground point is taken to be joined straight to the battery's negative, so a part that's
+// really between the two would be left off each sheet.
+fn check_negative_lead(car: Wiring) {
+  has_ground = car.parts.any(part => part.kind == :ground)
+  if not has_ground or not car.battery_grounds.is_empty() { return }
+
+  wires = car.links_by_node(car.links_where(link => link.role is :wire(_)))
+  lead = graph.reachable([chassis], node => {
+    (wires.get(node) else []).map(wire => car.links[wire].other_end(node))
+  })
+
+  parts = lead.keys().filter(node => node != chassis).map(node => car.parts[car.nodes[node].part])
+  if parts.any(part => part.kind == :ground) { return }
+
+  // A load may only be returning its own current there, so a switch or a fuse is named before it.
+  culprit = parts.min_by(part => (part.kind == :splice, part.kind == :load)) else return
+  fail Mistake {
+    line: none,
+    message: "the battery's negative is wired to {culprit.title()}, and not to a ground point: parts in that lead aren't drawn, so wire {car.node_name(chassis)} to a ground point",
+  }
 }
 
 fn Reader.name_vehicle(edit self, statement: Statement) {

@@ -187,3 +187,9 @@ test "a list is read just if it takes no part to join a wired negative to a grou
 
   expect is_sound
 }
+
+test "a master switch is named before a lamp that's also wired to the negative" {
+  expect mistake_in(
+    "ground G\nload E\nsplice X\nswitch S\nwire B.- E.2\nwire B.- X\nwire X S.1\nwire S.2 G"
+  ).starts_with("0: the battery's negative is wired to S,")
+}
