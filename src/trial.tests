@@ -64,14 +64,16 @@ test "a series load's path through a coil works where the one beside it is block
     relay K1
     relay K2
     switch S
+    switch T
     wire B.+ K1.30
     wire K1.87a K2.86
     wire K2.85 B.-
     wire K1.87 K2.30
     wire K2.87 R.1
     wire R.2 Beside1.1
-    wire R.2 Beside2.1
-    wire Beside1.1 K1.86
+    wire R.2 T.1
+    wire T.2 K1.86
+    wire T.2 Beside2.1
     wire Beside1.2 S.1
     wire Beside2.2 S.1
     wire K1.85 S.1
