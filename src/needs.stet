@@ -3,6 +3,7 @@
 import graph
 import ./paths {
   Path, all_links, bypasses_no_load, carries_current, closes_all, contact_owner, is_wired,
+  works_coil_of,
 }
 import ./wiring { NetGroups, NodeId, PartId, Wiring, off, on }
 
@@ -22,24 +23,16 @@ spec fn is_powered_by(car: Wiring, path: Path, needs: Needs) -> Bool {
     if car.parts.get(part)?.kind == :relay and position != off {
       needs.coil_paths.get(part) is some(coil_path)
         and carries_current(car, coil_path)
-        and has_coil_of(car, coil_path, part)
+        and works_coil_of(car, coil_path, part)
         and fits(car, coil_path, needs.positions)
     }
-  }
-}
-
-spec fn has_coil_of(car: Wiring, path: Path, relay: PartId) -> Bool {
-  any link in all_links(path) {
-    car.links.get(link) is some(found)
-      and found.role is :coil
-      and car.nodes.get(found.a)?.part == relay
   }
 }
 
 // On a coil's path, that relay may be in either position.
 spec fn fits(car: Wiring, path: Path, positions: Positions) -> Bool {
   runs_with(car, path, positions) or any relay: PartId {
-    has_coil_of(car, path, relay) and any seen: Positions {
+    works_coil_of(car, path, relay) and any seen: Positions {
       differs_only_in(relay, seen, positions) and runs_with(car, path, seen)
     }
   }
@@ -76,6 +69,7 @@ spec fn joins_all_closed(car: Wiring, positions: Positions, joined: NetGroups) -
 }
 
 pub fn Needs.are_met(self, car: Wiring, path: Path) -> Bool {
+  claim if result { is_powered_by(car, path, self) }
   claim if result { can_work(car, path) }
 
   joined = joined_by(car, @positions)
@@ -90,6 +84,10 @@ pub fn Needs.are_met(self, car: Wiring, path: Path) -> Bool {
 }
 
 fn works_with(car: Wiring, path: Path, positions: Positions, joined: NetGroups) -> Bool {
+  claim if result and joins_all_closed(car, positions, joined) {
+    carries_current(car, path) and fits(car, path, positions)
+  }
+
   if not is_wired(car, path) { return false }
   if runs(car, path, positions, joined) { return true }
 
@@ -102,6 +100,8 @@ fn works_with(car: Wiring, path: Path, positions: Positions, joined: NetGroups) 
 }
 
 fn runs(car: Wiring, path: Path, positions: Positions, joined: NetGroups) -> Bool {
+  claim if result and joins_all_closed(car, positions, joined) { runs_with(car, path, positions) }
+
   path.closing_positions(car).all((part, closing) => {
     positions.get(part) is some(position) and closing.has(position)
   }) and path.bypassed(car, joined) is none

@@ -32,6 +32,14 @@ pub spec fn is_on_a_path(paths: [Path], link: LinkId) -> Bool {
   any path in paths { all_links(path).has(link) }
 }
 
+pub spec fn works_coil_of(car: Wiring, path: Path, relay: PartId) -> Bool {
+  any link in all_links(path) {
+    car.links.get(link) is some(found)
+      and found.role is :coil
+      and car.nodes.get(found.a)?.part == relay
+  }
+}
+
 // Whether the link's ends are these two nodes, either way round.
 pub spec fn joins(car: Wiring, link: Int, from: Int, to: Int) -> Bool {
   car.links.get(link) is some(found)
@@ -141,6 +149,8 @@ pub fn Path.worked(self, car: Wiring) -> LinkId {
 
 // The relay whose coil the current works, if it works one.
 pub fn Path.relay(self, car: Wiring) -> PartId? {
+  claim if result is some(relay) { works_coil_of(car, self, relay) }
+
   coil = try @links().first_where(link => car.links[link].role is :coil)
   car.nodes[car.links[coil].a].part
 }
