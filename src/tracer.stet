@@ -234,9 +234,14 @@ pub fn Region.covering_paths(self, car: Wiring) -> List<Path> {
   @cover(demand => @find(car, demand))
 }
 
-// The same for the paths that are wired, whether or not their needs can be met.
+// Wired paths that between them have every relay contact of every wired path, whether or not their
+// needs can be met. It's empty only if there's no wired path.
 pub fn Region.wired_paths(self, car: Wiring) -> List<Path> {
+  has_relays =
+    @ways.any(way => (way.supply + way.ground).any(link => car.links[link].coil() is not none))
   @cover(demand => {
+    if not has_relays and demand != :anything { return none }
+
     var search = @search(demand)
     search.next(car)?.path
   })
