@@ -38,7 +38,7 @@ a whole car, and this is a whole list:
 | Line | Terminals | |
 |-|-|-|
 | `vehicle "Name"` | | Goes under the title. |
-| `battery ID` | `ID.+` `ID.-` | There's one, and its negative is the chassis. |
+| `battery ID` | `ID.+` `ID.-` | There's one, and its negative is the chassis. See the limit below. |
 | `fuse ID 15A` | `ID.1` `ID.2` | The rating is optional. |
 | `switch ID` | `ID.1` `ID.2` | Open until it's switched on. |
 | `switch ID off: run: 30-15 start: 30-15 30-50` | as named | Each position, and the terminals that it joins. It rests in the first. |
@@ -50,6 +50,24 @@ a whole car, and this is a whole list:
 
 Any part can have a `"Name"` after its id. Ids and terminals match in upper or lower case. The name
 of a terminal or a position can't have a comma, a semicolon or a colon in it.
+
+Parts in the battery's negative lead, such as a master switch, aren't drawn. So if a list has a
+ground point and any wire on the negative, wires and splices alone have to join the negative to a
+ground point, or the list is refused.
+
+## Working paths
+
+Sheets, sharing notes and refusals go by the paths that can work.
+- A path needs a position for each switch and relay on it. If a relay has to be on, the path also
+  needs one working path of that relay's coil, with all that this needs in turn.
+- Those needs have to fit together: one position for each switch and relay, and with all of those
+  contacts closed at once, no load or coil bypassed on any of these paths.
+- On a coil's path, that relay's own contacts may be in either position, so holding relays and
+  buzzers work.
+
+This isn't a simulation of the whole vehicle. A relay at rest needs nothing, even if its coil would
+be live, and switches and relays that a path doesn't need count as open. So a note can give "run or
+start" for a ballast resistor that a starter relay bypasses in start.
 
 ## How sure it is
 
@@ -74,24 +92,25 @@ The proofs about references and dots rest on the check of the layout below.
 
 **Checked on every run,** and the program stops rather than draw a sheet that fails
 - Each path is unbroken from battery to ground, never comes back to wiring that it has left, and has
-  at most one coil or load that isn't marked `series`. Each switch and relay on it has a position
-  that closes its contacts there, and doesn't by itself bypass a load or a coil on the path.
+  at most one coil or load that isn't marked `series`.
+- Each path's needs fit together, as "Working paths" says. Each relay that has to be on has such a
+  path through its coil, with the same positions.
 - Equipment is named as sharing a fuse only if one such path reaches it through that fuse, and as
   sharing a ground point only if one leaves it through that point. It's marked "another way" only if
   it also has such a path without that fuse or point.
 - In the layout, nothing is placed twice, no two lines run together, and each wire and part ends on
   its own connections.
 
-Those rules take any relay to be on or off, whatever its coil is doing, and miss a bypass that needs
-a second switch or relay. [NOTES.md](NOTES.md) has the cases where that names too many sharers.
-
-It's proved that the check of a path enforces the rules above, which `carries_current` in
-[src/paths.stet](src/paths.stet) states without using its code. It's also proved that no path
+It's proved that the check of a path enforces the rules above, which `can_work` in
+[src/needs.stet](src/needs.stet) states without using its code. It's also proved that no path
 behind a column or a note skips the check.
 
 **Only tested**
 - Reading the list and picking from it. That includes which coil a contact belongs to, which
   terminals are joined by wires and fuses alone, and which are joined in each position of a switch.
+  It also includes refusing a part in the negative lead.
+- That relays which feed only each other's coils stay at rest, and that a sheet is refused for a coil
+  that can't work even where its load has another feed.
 - That no path, no sharing equipment and no "another way" is missed, and that a circuit is refused
   only when it should be. So is the rule that no load is said to have no working path when one runs
   through it. Random vehicles are compared with a search of every path.
@@ -106,4 +125,7 @@ behind a column or a note skips the check.
   goes by Arial's widths for ASCII and a few other characters. Other fonts and scripts aren't tested.
 
 One circuit from a list of 20,000 lines takes well under a second. The search is slower where many
-switches or series loads form loops with each other, and no limit is set on its time.
+switches or series loads form loops with each other, and no limit is set on its time. Eight window
+motors that are all marked `series`, each with two reversing switches, take over a second, and each
+one more takes four times as long. A chain of relays that each work the next takes half a second for
+300, and 5 seconds for 1,000.
