@@ -1,14 +1,11 @@
 # Notes
 
 ## Open questions about the spec
-- **Can a relay pull in if its coil is fed only through its own "on" contact?** We say yes, since on
-  a coil's path the relay's own contacts may be in either position. So a holding relay whose start
-  wire is missing from the list is still drawn, and what it switches is still named as sharing.
-- **Can relays that feed each other's coils hold each other on?** We say yes, but only if each can
-  pull in without being on already. They may pull in with the switches in other positions.
-- **Should a part be refused if both its ends are already on the chassis?** We say no. A master switch
-  between two ground points, or beside a strap from the negative to one, is bypassed as the list
-  stands, so it carries no current and is on no sheet.
+- **Does the negative lead go on past the first ground point?** We say no. With the negative strapped
+  to G0 and a wire from G0 to G1, that wire and G1 can be faulted, since the battery keeps its strap.
+- **Is a relay stuck if its own resting contact closes across its coil?** We say no, unless the coil's
+  path runs through that relay's contacts, since a relay that a path doesn't need counts as open. So
+  its sheet is drawn, and its readings show that it stays off.
 
 ## Rules that must always hold
 1. Every relay contact on a sheet has its coil drawn too.
@@ -25,9 +22,19 @@
 7. No load is said to have no working path when a working path runs through it.
 8. A note in "Follow the current" gives a working path's parts in the order that the current meets
    them, and just the positions with which that path can work.
-9. A contact is drawn as it rests, and each wire and part has its own label, clear of all else.
+9. A contact is drawn as it rests, or with `--set` or `--fault` as it now stands, and a faulty
+   switch's as if sound. Each wire and part has its own label, and that and each reading are clear of
+   all else.
 10. No part in the battery's negative lead is left off a sheet without a word.
 11. A coil that can't work is never dropped from a sheet silently.
+12. Points joined by sound wires, fuses and closed contacts read the same, and a relay's contacts are
+    on exactly when its coil is.
+13. The sheet and the text show the same readings and states.
+14. A sheet never says where a fault is. Two faults that give the same readings, states and symptoms
+    give the same sheet.
+15. `--set` and `--fault` change none of a sheet's parts, columns, references or notes.
+16. No readings are given for a fault in the negative lead, or for a vehicle that has a dead short in
+    any round or relays that never settle, with or without its faults.
 
 ## Other rules that a user would notice
 - Equipment with two feeds shares the fuse in each of them, and the note marks it "also fed another
@@ -41,6 +48,11 @@
   is a supply.
 - A sheet is refused for a coil that can't work if that relay would be on it were relays set by hand,
   even where the load has another feed. The refusal names that coil, and not the load behind it.
+- A relay can't pull in if its coil's every path needs its own contacts on. Relays that feed each
+  other's coils hold each other on only if each can pull in without being on already, perhaps with
+  the switches in other positions. Otherwise they're stuck at rest, and their coils can't work.
+- A part with both its ends on the chassis isn't refused. A master switch between two ground points,
+  or beside a strap from the negative to one, carries no current and is on no sheet.
 - There are no diodes, so every part conducts both ways.
 - Nothing is drawn twice. A path's column has only what no column to its left has, and joins those
   sideways for the rest. A path that would add nothing gets no column, and one that reverses a motor
@@ -69,3 +81,10 @@
 - A splice is labelled with its id alone.
 - `--out` is refused if it's the wiring list itself, or has the same bytes as a list on standard
   input.
+- A fault that's given twice counts once, and so does one that breaks several wires or contacts.
+- A wire from a load to the battery's negative can be faulted, unless it's also on the way to a ground
+  point.
+- An id may have a comma in it, so `--fault A,B` means the part of that name if there is one.
+- `--readings` is refused wherever the sheet would be, and by itself it reads the vehicle at rest.
+- The battery's terminals show their readings on the sheet. The ground point that's only named beside
+  the battery has no reading and no line of text, and nor has a part whose terminal only joins wires.
