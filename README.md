@@ -63,7 +63,7 @@ Sheets, sharing notes and refusals go by the paths that can work.
 - Those needs have to fit together: one position for each switch and relay, and with all of those
   contacts closed at once, no load or coil bypassed on any of these paths.
 - On a coil's path, that relay's own contacts may be in either position, so holding relays and
-  buzzers work.
+  buzzers work. But a relay can't pull in if its coil's every path needs its own contacts on.
 
 This isn't a simulation of the whole vehicle. A relay at rest needs nothing, even if its coil would
 be live, and switches and relays that a path doesn't need count as open. So a note can give "run or
@@ -109,8 +109,8 @@ behind a column or a note skips the check.
 - Reading the list and picking from it. That includes which coil a contact belongs to, which
   terminals are joined by wires and fuses alone, and which are joined in each position of a switch.
   It also includes refusing a part in the negative lead.
-- That relays which feed only each other's coils stay at rest, and that a sheet is refused for a coil
-  that can't work even where its load has another feed.
+- That relays which feed only their own or each other's coils stay at rest, and that a sheet is
+  refused for a coil that can't work even where its load has another feed.
 - That no path, no sharing equipment and no "another way" is missed, and that a circuit is refused
   only when it should be. So is the rule that no load is said to have no working path when one runs
   through it. Random vehicles are compared with a search of every path.

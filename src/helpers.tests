@@ -286,7 +286,8 @@ fn has_way_around(car: Wiring, load: Int, conducting: [Int]) -> Bool {
 // For each relay that can pull in, the links of each wired path of its coil.
 pub type ModelRelays = Map<Int, List<List<Int>>>
 
-// A relay can pull in if its coil has a path that works with those that are known to already.
+// A relay can pull in if its coil has a path that works with those that are known to already, and
+// so without its own contacts on.
 pub fn model_relays(car: Wiring) -> ModelRelays {
   coil_paths = wired_paths(car)
     .filter(path => car.links[path.load].role is :coil)
@@ -339,7 +340,7 @@ fn needs_fit(
 ) -> Bool {
   // More needs only close more contacts, so they can't mend a misfit.
   for i, path in paths {
-    fits = as_seen_by(car, path, positions).any(seen => {
+    fits = as_seen_by(car, relays, path, positions).any(seen => {
       runs(car, path, seen)
         and (i > 0 or pinned.all((part, position) => not seen.has(part) or seen[part] == position))
     })
@@ -349,7 +350,7 @@ fn needs_fit(
 
   needed = paths.flat_map(path => {
     contacts = path.filter(id => car.links[id].role is :contact(_))
-    contacts.map(id => owner(car, id)).filter(part => part != worked_relay(car, path))
+    contacts.map(id => owner(car, id)).filter(part => part != worked_relay(car, relays, path))
   })
 
   part = needed.first_where(part => not positions.has(part)) else return true
@@ -364,17 +365,23 @@ fn needs_fit(
   })
 }
 
-// On a coil's path, its own relay may be in either position.
-fn as_seen_by(car: Wiring, path: [Int], positions: Map<Int, Int>) -> List<Map<Int, Int>> {
-  relay = worked_relay(car, path) else return [positions]
+// On a coil's path, its own relay may be in either position, so long as it can pull in.
+fn as_seen_by(
+  car: Wiring,
+  relays: ModelRelays,
+  path: [Int],
+  positions: Map<Int, Int>,
+) -> List<Map<Int, Int>> {
+  relay = worked_relay(car, relays, path) else return [positions]
   has_own_contact = path.any(id => car.links[id].role is :contact(_) and owner(car, id) == relay)
   if not has_own_contact and not positions.has(relay) { return [positions] }
 
   positions_of(car, relay).map(position => with_position(positions, relay, position))
 }
 
-fn worked_relay(car: Wiring, path: [Int]) -> Int? {
-  owner(car, try path.first_where(id => car.links[id].role is :coil))
+fn worked_relay(car: Wiring, relays: ModelRelays, path: [Int]) -> Int? {
+  relay = owner(car, try path.first_where(id => car.links[id].role is :coil))
+  if relays.has(relay) { relay } else { none }
 }
 
 fn with_position(take positions: Map<Int, Int>, part: Int, position: Int) -> Map<Int, Int> {

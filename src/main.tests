@@ -197,6 +197,31 @@ test "a coil whose own needs clash is named, whether or not its lamp has a secon
   })
 }
 
+test "a relay that's fed only through its own contact is refused, and shares nothing"
+    with scenarios {
+  list = """
+    battery B
+    ground G1
+    fuse F1
+    relay K1
+    load E1 lamp
+    wire B.+ F1.1
+    wire F1.2 K1.30
+    wire K1.87 K1.86
+    wire K1.85 G1
+    wire K1.87 E1.1
+    wire E1.2 G1
+    """
+  with_tool(() => {
+    ended = run_command("- {each("E1", "K1")} -o sheet.svg", input: list)
+    expect ended.exit_code == 1 and ended.stdout == "" and read_file("sheet.svg") is none
+    expect ended.stderr.starts_with("circuit-sheet: the coil of K1 has no working path")
+
+    horn = run_command("- H1", input: "{list}\nload H1\nwire F1.2 H1.1\nwire H1.2 G1")
+    expect horn.stdout.contains(">No other equipment is fed through these fuses")
+  })
+}
+
 test "a master switch in the negative lead is refused, whatever is picked" with scenarios {
   list = """
     battery B

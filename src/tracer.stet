@@ -68,8 +68,9 @@ pub fn Tracer.new(car: Wiring) -> Tracer {
   tracer
 }
 
-// Relays in a ring can hold each other on, but only if they can pull in to begin with. So each is
-// taken to be stuck at rest until its coil has a path that works without those that still are.
+// Relays in a ring can hold each other on, and one can hold itself on, but only if they can pull in
+// to begin with. So each is taken to be stuck at rest until its coil has a path that works without
+// those that still are.
 fn Tracer.find_stuck(edit self, car: Wiring) {
   var may_need = List<(PartId, PartId)>()
   for relay, coil in @coils {
@@ -80,8 +81,9 @@ fn Tracer.find_stuck(edit self, car: Wiring) {
     }
   }
 
+  self_fed = Set.of(may_need.filter(((relay, needed)) => relay == needed).map(pair => pair.0))
   for ring in graph.strongly_connected_components(@coils.keys(), may_need) {
-    if ring.size > 1 { @stuck.extend(ring) }
+    if ring.size > 1 or self_fed.has(ring[0]) { @stuck.extend(ring) }
   }
 
   loop {
@@ -153,9 +155,11 @@ pub fn Tracer.region(self, car: Wiring, load: LinkId) -> Region {
   Region { load, ways, tracer: self }
 }
 
+pub fn Tracer.is_stuck(self, relay: PartId) -> Bool { @stuck.has(relay) }
+
 // A search for the paths of the relay's coil, or none if the relay is stuck at rest.
 pub fn Tracer.coil_search(self, car: Wiring, relay: PartId) -> Search? {
-  if @stuck.has(relay) { return none }
+  if @is_stuck(relay) { return none }
 
   @region(car, @coils[relay]).search(:anything)
 }

@@ -23,12 +23,14 @@ type Choice = position(PartId) | link(Int, LinkId)
 // Choices that can't all be kept.
 type Blame = Set<Choice>
 
-fn Leg.new(car: Wiring, path: Path) -> Leg {
-  Leg { path, relay: path.relay(car), closing: path.closing_positions(car) }
+// A stuck relay has to stay at rest even on its own coil's path, so that leg is like a load's.
+fn Leg.new(car: Wiring, tracer: Tracer, path: Path) -> Leg {
+  relay = if path.relay(car) is some(own) and not tracer.is_stuck(own) { some(own) } else { none }
+  Leg { path, relay, closing: path.closing_positions(car) }
 }
 
 pub fn meet_needs(car: Wiring, tracer: Tracer, path: Path) -> Outcome {
-  var trial = Trial { legs: [Leg(car, path)] }
+  var trial = Trial { legs: [Leg(car, tracer, path)] }
   if trial.fit(car, tracer, 0) is some(blame) { return :blocked(links_of(blame, 0)) }
 
   coil_paths = Map.of(trial.legs[1..], leg => (leg.relay else panic("it's a coil's"), leg.path))
@@ -42,7 +44,7 @@ pub fn working_positions(car: Wiring, tracer: Tracer, path: Path) -> Map<PartId,
     if positions[part].size == 1 { continue }  // The path works, so it works with that one.
 
     positions[part].retain(position => {
-      var trial = Trial { legs: [Leg(car, path)] }
+      var trial = Trial { legs: [Leg(car, tracer, path)] }
       trial.legs[0].closing[part] = [position]
       trial.fit(car, tracer, 0) is none
     })
@@ -98,7 +100,7 @@ fn Trial.choose_coil_path(
   var search = tracer.coil_search(car, relay) else return blame
   leg = @legs.size
   while search.next(car) is some(candidate) {
-    @legs.push(Leg(car, candidate.path))
+    @legs.push(Leg(car, tracer, candidate.path))
     var why = try @fit(car, tracer, at)
     @legs.truncate(leg)
 

@@ -28,6 +28,27 @@ test "two relays hold each other on only if one of them can pull in first" {
   expect traced("{ring}\nwire S.A {each("K1", "K2")}.86") == ["S K1 E"]
 }
 
+test "a relay holds itself on only if it can pull in first" {
+  holding = """
+    switch S arm: C-A work: C-W
+    relay K coil: 86-85 on: 30-87 13-14
+    wire B.+ S.C
+    wire S.W K.30
+    wire K.87 E.1
+    wire B.+ K.13
+    wire K.14 K.86
+    wire K.85 B.-
+    """
+  expect traced(holding) == [] and traced("{holding}\nwire S.A K.86") == ["S K E"]
+
+  // This feed is wired, but it needs both of S's positions at once.
+  expect traced("{holding}\nrelay L\nwire S.A L.86\nwire L.85 B.-\nwire S.W L.30\nwire L.87 K.86")
+    == []
+
+  // A contact that's closed at rest too needn't be on.
+  expect traced("{holding.replace("on:", "off: 13-14 on:")}") == ["S K E"]
+}
+
 test "two switches that bypass a lamp only together leave it no path through both" {
   list = """
     switch S off: on: 1-2 1-3
@@ -55,7 +76,8 @@ test "a relay whose own contact shorts its coil still buzzes" {
 }
 
 test "a series load's path through a coil works where the one beside it is blocked" {
-  // K2 is on only while K1 is off, and only K1's own coil can have it both ways.
+  // K2 is on only while K1 is off, and only K1's own coil can have it both ways. Start is
+  // what lets K1 pull in.
   car = read_car("""
     battery B
     load R series
@@ -65,6 +87,9 @@ test "a series load's path through a coil works where the one beside it is block
     relay K2
     switch S
     switch T
+    switch Start
+    wire B.+ Start.1
+    wire Start.2 K1.86
     wire B.+ K1.30
     wire K1.87a K2.86
     wire K2.85 B.-
