@@ -6,12 +6,7 @@ import ./wiring {
   Contact, Kind, Link, LinkId, Load, Node, NodeId, Part, PartId, Role, Symbol, Wiring, chassis,
 }
 
-// Ids and terminals are matched in any case, so these maps go by their `name_key`.
-type Reader {
-  wiring: Wiring = Wiring {},
-  parts: Map<Text, PartId> = Map(),
-  terminals: Map<(PartId, Text), NodeId> = Map(),
-}
+type Reader { wiring: Wiring = Wiring {} }
 
 // A position's name, and the pairs of terminals that it joins.
 type Position { name: Text, pairs: List<Text> }
@@ -91,7 +86,7 @@ fn Reader.add_part(edit self, statement: Statement, kind: Kind) {
     fail statement.mistake("an id can't have a dot in it, as {id} does")
   }
 
-  if @parts.has(name_key(id)) { fail statement.mistake("{id} is listed twice") }
+  if @wiring.ids.has(name_key(id)) { fail statement.mistake("{id} is listed twice") }
 
   details = statement.words[1..]
   if kind is :battery | :splice | :ground and details.first() is some(extra) {
@@ -99,7 +94,7 @@ fn Reader.add_part(edit self, statement: Statement, kind: Kind) {
   }
 
   part = @wiring.parts.size
-  @parts[name_key(id)] = part
+  @wiring.ids[name_key(id)] = part
   @wiring.parts.push(Part { id, name: statement.name else "", kind })
   match kind {
     :battery => for terminal in ["+", "-"] { _ = @node(part, terminal) }
@@ -221,7 +216,7 @@ fn Reader.add_contacts(
 
 // Returns a terminal's node, which is added if it's new.
 fn Reader.node(edit self, part: PartId, terminal: Str) -> NodeId {
-  node = @terminals.get_or_insert((part, name_key(terminal)), @wiring.nodes.size)
+  node = @wiring.terminals.get_or_insert((part, name_key(terminal)), @wiring.nodes.size)
   if node == @wiring.nodes.size { @wiring.nodes.push(Node { part, terminal }) }
   node
 }
@@ -245,7 +240,7 @@ fn Reader.add_wire(edit self, statement: Statement) {
 
   // Taking a third end for a colour would quietly leave a connection out. A number is a size.
   details = statement.words[2..]
-  if details.first_where(word => word.to_float() is none and @find_node(word) is not none)
+  if details.first_where(word => word.to_float() is none and @wiring.find_node(word) is not none)
       is some(third) {
     fail statement.mistake("a wire has only two ends, so {third} needs a wire of its own")
   }
@@ -259,18 +254,11 @@ fn Reader.add_wire(edit self, statement: Statement) {
   }
 }
 
-// Looks up an end such as K1.87 or G101.
-fn Reader.find_node(self, end: Str) -> NodeId? {
-  (id, terminal) = end.cut('.')
-  part = try @parts.get(name_key(id))
-  @terminals.get((part, name_key(terminal else "")))
-}
-
 fn Reader.wire_end(self, statement: Statement, end: Str) -> NodeId {
-  if @find_node(end) is some(node) { return node }
+  if @wiring.find_node(end) is some(node) { return node }
 
   (id, _) = end.cut('.')
-  part = @parts.get(name_key(id)) else fail statement.mistake("{end} isn't on any listed part")
+  part = @wiring.find_part(id) else fail statement.mistake("{end} isn't on any listed part")
   choices = @wiring.nodes.filter(node => node.part == part).map(node => {
     if node.terminal.is_empty() { "{id}" } else { "{id}.{node.terminal}" }
   })

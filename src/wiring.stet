@@ -1,6 +1,7 @@
 // A vehicle's wiring as a graph. Its nodes are terminals, splices and ground points, and its links
 // are whatever current can flow through between two of them.
 import graph
+import unicode { name_key }
 
 // These are positions in a Wiring's lists.
 pub type PartId = Size
@@ -54,6 +55,10 @@ pub data Wiring {
   battery_grounds: List<PartId> = [],  // The ground points that the battery is strapped to.
   nets: List<NodeId> = [],  // For each node, the one that stands for its net.
   groups: Map<(PartId, Int), NetGroups> = Map(),  // For each position that closes a contact.
+
+  // Ids and terminals are matched in any case, so these maps go by their `name_key`.
+  ids: Map<Text, PartId> = Map(),
+  terminals: Map<(PartId, Text), NodeId> = Map(),
 }
 
 // For each net that a position's contacts touch, the one that stands for all that they join it to.
@@ -111,6 +116,14 @@ pub fn Wiring.links_where(self, is_wanted: fn(Link) -> Bool) -> List<LinkId> {
 
 // All the loads and relay coils, in the order that they were listed.
 pub fn Wiring.equipment(self) -> List<LinkId> { @links_where(link => link.is_equipment()) }
+
+pub fn Wiring.find_part(self, id: Str) -> PartId? { @ids.get(name_key(id)) }
+
+// Looks up an end such as K1.87 or G101.
+pub fn Wiring.find_node(self, end: Str) -> NodeId? {
+  (id, terminal) = end.cut('.')
+  @terminals.get((try @find_part(id), name_key(terminal else "")))
+}
 
 // The name that the wiring list gives a node, such as K1.87 or G101.
 pub fn Wiring.node_name(self, node: NodeId) -> Text {
