@@ -1,5 +1,6 @@
 // A slow model of states and readings, written from the rules in README.md. It shares no code with
 // currents.stet or simulation.stet.
+import random
 import ./wiring { Load, Wiring }
 
 // For each node, the nodes that these links join to it.
@@ -85,4 +86,91 @@ fn closed_paths(car: Wiring, whole: [Int], joined: [Set<Int>]) -> List<List<Int>
   }
 
   found
+}
+
+// `restless` has the coil of each relay that keeps moving.
+pub type ModelEnd = settled(ModelMoment) | shorted | restless(Set<Int>)
+
+// Each setting is a switch and its position, and `opened` has the faulty links.
+pub fn model_run(car: Wiring, settings: [(Int, Int)], opened: [Int]) -> ModelEnd {
+  var pulled = Set<Int>(), done = 0, history = List<Set<Int>>()
+  loop {
+    whole = List.filled_by(car.links.size, id => id).filter(id => {
+      not opened.has(id) and not stands_open(car, id, settings[..done], pulled)
+    })
+
+    moment = model_moment(car, whole) else return :shorted
+    next = Set.of(moment.states.keys()
+      .filter(id => { car.links[id].role is :coil and moment.states[id] == "on" }))
+
+    if next == pulled {
+      if done == settings.size { return :settled(moment) }
+
+      done += 1
+      history.clear()
+    } else if history.find(next) is some(start) {
+      cycle = history[start..]
+      moving = car.equipment()
+        .map(id => Int(id))
+        .filter(id => { cycle.any(round => round.has(id) != next.has(id)) })
+
+      return :restless(Set.of(moving))
+    } else {
+      history.push(next)
+      pulled = next
+    }
+  }
+}
+
+// Whether the link is a contact that's open after these settings, with these coils on.
+pub fn stands_open(car: Wiring, id: Int, settings: [(Int, Int)], pulled: Set<Int>) -> Bool {
+  :contact(contact) = car.links[id].role else return false
+  part = car.nodes[car.links[id].a].part
+  position = if contact.coil is some(coil) {
+    if pulled.has(coil) { 1 } else { 0 }
+  } else {
+    settings.last_where(setting => setting.0 == part)?.1 else 0
+  }
+
+  not contact.closed_in.has(position)
+}
+
+// A few of the vehicle's switches in random positions, as they'd be typed.
+pub fn random_settings(edit rng: random.Rng, car: Wiring) -> List<Text> {
+  switches = car.parts.filter(part => part.kind == :switch)
+  var settings = List<Text>()
+  for _ in 0..rng.below(6) {
+    part = rng.choice(switches) else break
+    settings.push("{part.id}={part.positions[rng.below(part.positions.size)]}")
+  }
+
+  settings
+}
+
+// Each fault that could be typed for a vehicle that has no negative lead, with what it opens.
+pub fn possible_faults(car: Wiring) -> Map<Text, List<Int>> {
+  var faults = Map<Text, List<Int>>()
+  for id, link in car.links {
+    part = car.part_of(id)
+    name: Text = match link.role {
+      :wire(_) => [link.a, link.b].map(node => car.node_name(node)).sorted().join(",")
+      :contact(_) if part.kind == :relay => continue
+      else => part.id
+    }
+
+    faults.get_or_insert(name, []).push(id)
+  }
+
+  faults
+}
+
+pub fn random_faults(edit rng: random.Rng, car: Wiring) -> Map<Text, List<Int>> {
+  all = possible_faults(car)
+  var chosen = Map<Text, List<Int>>()
+  for _ in 0..rng.below(4) {
+    name = all.key_at(rng.below(all.size))
+    chosen[name] = all[name]
+  }
+
+  chosen
 }
