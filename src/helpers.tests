@@ -423,6 +423,95 @@ pub const blower_and_gauge = """
   wire B1.2 G2
   """
 
+// K1 goes around the ballast, but it's on only in start, when the key feeds the wipers directly.
+pub const starter_relay_ignition = """
+  battery B
+  ground G1 "Engine"
+  ground G2 "Bulkhead"
+  fuse F2 "Wipers" 15A
+  fuse F3 "Start bypass" 10A
+  switch S1 "Ignition switch" off: run: 30-15 start: 30-15 30-50
+  relay K1 "Starter relay"
+  load R1 "Ballast resistor" resistor series
+  load T1 "Ignition coil"
+  switch S2 "Wiper switch"
+  load M1 "Wiper motor" motor
+  wire B.+ S1.30
+  wire S1.15 R1.1
+  wire R1.2 T1.1
+  wire T1.2 G1
+  wire S1.50 K1.86
+  wire K1.85 G1
+  wire B.+ F3.1
+  wire F3.2 K1.30
+  wire K1.87 T1.1
+  wire S1.15 F2.1
+  wire F2.2 S2.1
+  wire S2.2 M1.1
+  wire M1.2 G2
+  """
+
+pub const winch = """
+  battery B
+  ground G1
+  switch S1 "Selector" off: arm: C-A work: C-W
+  switch S2 "Stop button" released: 1-2 pressed:
+  relay K1 "Holding relay" coil: 86-85 on: 30-87 13-14
+  load M1 "Winch motor" motor
+  wire B.- G1
+  wire B.+ S1.C
+  wire S1.A K1.86
+  wire B.+ K1.13
+  wire K1.14 K1.86
+  wire K1.85 S2.1
+  wire S2.2 G1
+  wire S1.W K1.30
+  wire K1.87 M1.1
+  wire M1.2 B.-
+  """
+
+pub const buzzer = """
+  battery B
+  ground G1
+  switch S1 "Warning switch"
+  relay K1 "Interrupter"
+  load E1 "Warning lamp" lamp
+  wire B.+ S1.1
+  wire S1.2 K1.30
+  wire K1.87a K1.86
+  wire K1.85 G1
+  wire K1.87 E1.1
+  wire E1.2 G1
+  """
+
+pub const horn_and_fog = """
+  battery B
+  ground G0 "Battery tray"
+  ground G1 "Left wing"
+  ground G2 "Dash"
+  fuse F1 "Horn and fog lamp" 20A
+  fuse F2 "Controls" 7.5A
+  switch S1 "Ignition switch" off: run: 30-15 start: 30-15 30-50
+  switch S2 "Horn button" released: pressed: 1-2
+  relay K1 "Horn relay"
+  load H1 "Horn" horn
+  switch S3 "Fog switch"
+  load E1 "Fog lamp" lamp
+  wire B.- G0
+  wire B.+ F1.1
+  wire F1.2 K1.30
+  wire K1.87 H1.1
+  wire H1.2 G1
+  wire B.+ S1.30
+  wire S1.15 F2.1
+  wire F2.2 K1.86
+  wire K1.85 S2.1
+  wire S2.2 G2
+  wire F1.2 S3.1
+  wire S3.2 E1.1
+  wire E1.2 G1
+  """
+
 // The load, coil, fuse or ground link of the part with this id.
 pub fn link_of(car: Wiring, id: Str) -> Size {
   inside_parts = car.links_where(link => link.role is not :wire(_) | :contact(_))

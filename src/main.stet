@@ -1,4 +1,4 @@
-// circuit-sheet LIST [PICK...] [-o FILE]
+// circuit-sheet LIST [PICK...] [--set ID=POSITION]... [--fault ID]... [--readings] [-o FILE]
 //
 // Reads a vehicle's wiring list, and draws the picked circuit as an SVG lesson sheet.
 import cli
@@ -6,9 +6,14 @@ import io
 import printf
 import system
 import ./circuit { DeadEquipment }
+import ./exercise
+import ./findings
 import ./pick
+import ./plan
 import ./reader
 import ./sheet
+import ./routes { Route }
+import ./simulation { Trouble }
 import ./tracer { Short }
 import ./wiring { Wiring }
 
@@ -17,9 +22,22 @@ data Options {
   list: cli.FileOrDash,  // the wiring list, or - for standard input
   pick: List<Text>,      // ids, or words from a name; with none, it lists what can be picked
   out: cli.File?,        // save to this file, and don't print
+  set: List<Text>,       // move a switch, as in S1=run; may be repeated
+  // open a part, or the wires between two ends, as in F1 or H1.2,G1; may be repeated
+  fault: List<Text>,
+  readings: Bool,  // give what a meter reads as text, in place of the SVG
 }
+  where set.all(setting => setting.has('=')), "--set takes a switch and a position, as in S1=run",
+    pick.size > 0 or (set.is_empty() and fault.is_empty() and not readings),
+    "--set, --fault and --readings need a circuit to be picked"
 
-Options is cli.Cli { list as "LIST", pick as "PICK", out as "-o --out FILE" }
+Options is cli.Cli {
+  list as "LIST",
+  pick as "PICK",
+  out as "-o --out FILE",
+  set as "--set ID=POSITION",
+  fault as "--fault ID"
+}
 
 // The ways that a run can fail. Each one holds the message for the user.
 type Failure = refused(Text) | cannot_start(Text) | write_failed(Text)
@@ -38,19 +56,43 @@ fn menu(car: Wiring) -> Text {
     .join("")
 }
 
-fn draw(car: Wiring, words: [Text]) -> Text {
-  picked = pick.pick(car, words) else fail Failure.refused(
-    "no load or relay matches \"{words.join(" ")}\": leave that out to see what can be picked"
+fn draw(car: Wiring, options: Options) -> Text {
+  picked = pick.pick(car, options.pick) else fail Failure.refused(
+    "no load or relay matches \"{options.pick.join(" ")}\": leave that out to see what can be picked"
   )
-  sheet.make(car, picked) catch e {
+  asked = exercise.read_options(car, options.set, options.fault) catch e {
+    fail Failure.refused(e.message)
+  }
+
+  {
+    if options.readings {
+      findings.measure(car, plan.work_out(car, picked.equipment).grid, asked).text(car)
+    } else {
+      sheet.make(car, picked)
+    }
+  } catch e {
     fail Failure.refused(match e {
-      Short(short) => {
-        points = short.route.nodes.map(node => car.node_name(node))
-        "the battery is shorted: {points.join(" to ")}"
-      }
+      Short(short) => why_shorted(car, short.route)
       DeadEquipment(dead) => why_dead(car, dead)
+      Trouble(trouble) => why_unsettled(car, trouble)
     })
   }
+}
+
+fn why_shorted(car: Wiring, route: Route) -> Text {
+  "the battery is shorted: {route.nodes.map(node => car.node_name(node)).join(" to ")}"
+}
+
+fn why_unsettled(car: Wiring, trouble: Trouble) -> Text {
+  moment =
+    trouble.after.map(setting => "after {setting.text(car)}") else "with the switches at rest"
+  faults = if trouble.has_faults { " and with the faults in place" } else { "" }
+  cause = match trouble.cause {
+    :short(route) => why_shorted(car, route)
+    :restless(coil) => "the relays never settle: {car.part_of(coil).title()} keeps moving"
+  }
+
+  "{moment}{faults}, {cause}"
 }
 
 fn why_dead(car: Wiring, dead: DeadEquipment) -> Text {
@@ -84,7 +126,7 @@ fn run(options: Options) {
     }
   }
 
-  output = if options.pick.is_empty() { menu(car) } else { draw(car, options.pick) }
+  output = if options.pick.is_empty() { menu(car) } else { draw(car, options) }
   io.save_or_print(options.out?.path(), add => add(output)) catch e {
     fail Failure.write_failed("couldn't write the output: {e}")
   }

@@ -1,6 +1,6 @@
 // These tests run the real main on a simulated machine.
 import server/scenarios { CommandResult, read_file, run_command, write_file }
-import ./helpers { blower_and_gauge }
+import ./helpers { blower_and_gauge, buzzer, horn_and_fog, starter_relay_ignition, winch }
 
 const van = """
   battery B
@@ -264,5 +264,174 @@ test "a list with a damaged byte or a lost line is drawn or refused" (position: 
     is_refused =
       ended.exit_code == 1 and ended.stdout == "" and ended.stderr.starts_with("circuit-sheet: ")
     expect is_drawn or is_refused
+  })
+}
+
+fn check_readings(list: Str, options: Str, lines: [Text]) {
+  with_tool(() => {
+    expect run_command("- {options} --readings", input: list)
+      == CommandResult { stdout: lines.join("\n") + "\n" }
+  })
+}
+
+test "a blown fuse stops the horn, and the fog lamp off the sheet" with scenarios {
+  check_readings(horn_and_fog, "H1 --set S1=run --set S2=pressed --set S3=on --fault F1", [
+    "G1: 0V",
+    "G2: 0V",
+    "F1: 1=B+ 2=0V",
+    "F2: 1=B+ 2=B+",
+    "S1 run: 15=B+ 30=B+",
+    "S2 pressed: 1=0V 2=0V",
+    "K1 on: 30=0V 85=0V 86=B+ 87=0V",
+    "H1 off: 1=0V 2=0V",
+    "also E1: off, should be on",
+  ])
+}
+
+test "a broken wire leaves both ends of a coil live" with scenarios {
+  check_readings(horn_and_fog, "H1 --set s1=RUN --set S2=pressed --fault s2.1,K1.85", [
+    "G1: 0V",
+    "G2: 0V",
+    "F1: 1=B+ 2=B+",
+    "F2: 1=B+ 2=B+",
+    "S1 run: 15=B+ 30=B+",
+    "S2 pressed: 1=0V 2=0V",
+    "K1 off: 30=B+ 85=B+ 86=B+ 87=0V",
+    "H1 off: 1=0V 2=0V",
+  ])
+}
+
+test "a lifted ground point makes three lamps glow" with scenarios {
+  list = """
+    battery B
+    ground G1 "Front"
+    ground G3 "Rear"
+    fuse F1 "Brake lamp" 10A
+    fuse F2 "Side lamps" 5A
+    switch S1 "Brake switch"
+    switch S2 "Light switch"
+    splice X58
+    load E1 "Brake lamp" lamp
+    load E2 "Tail lamp" lamp
+    load E3 "Front side lamp" lamp
+    wire B.+ F1.1
+    wire F1.2 S1.1
+    wire S1.2 E1.1
+    wire E1.2 G3
+    wire B.+ F2.1
+    wire F2.2 S2.1
+    wire S2.2 X58
+    wire X58 E2.1
+    wire E2.2 G3
+    wire X58 E3.1
+    wire E3.2 G1
+    """
+  check_readings(list, "E1 E2 --set S1=on --fault G3", [
+    "G3: between",
+    "F1: 1=B+ 2=B+",
+    "F2: 1=B+ 2=B+",
+    "S1 on: 1=B+ 2=B+",
+    "S2 off: 1=B+ 2=between",
+    "X58: between",
+    "E1 weak: 1=B+ 2=between",
+    "E2 weak: 1=between 2=between",
+    "also E3: weak, should be off",
+  ])
+}
+
+test "a ballast that a relay bypasses is off" with scenarios {
+  check_readings(starter_relay_ignition, "T1 --set S1=start", [
+    "G1: 0V",
+    "F3: 1=B+ 2=B+",
+    "S1 start: 15=B+ 30=B+ 50=B+",
+    "K1 on: 30=B+ 85=0V 86=B+ 87=B+",
+    "R1 off: 1=B+ 2=B+",
+    "T1 on: 1=B+ 2=0V",
+  ])
+}
+
+test "a relay holds from one setting to the next" with scenarios {
+  check_readings(winch, "M1 --set S1=arm --set S1=work", [
+    "G1: 0V",
+    "S1 work: A=B+ C=B+ W=B+",
+    "S2 released: 1=0V 2=0V",
+    "K1 on: 13=B+ 14=B+ 30=B+ 85=0V 86=B+ 87=B+",
+    "M1 on: 1=B+ 2=0V",
+  ])
+}
+
+test "terminals are sorted by character code, and a part that only joins wires has no line"
+    with scenarios {
+  list = """
+    load E\u{1b}
+    battery B
+    switch S on: b-15 15-B+ B+-1 1-Z spare: b-9
+    load Other
+    wire B.+ Other.1
+    wire Other.1 S.b
+    wire S.Z E\u{1b}.2
+    wire E\u{1b}.1 B.-
+    """
+  check_readings(list, "E\u{1b} --fault S", [
+    "E\u{fffd} off: 1=0V 2=0V",
+    "S on: 1=floating 15=floating B+=floating Z=0V b=B+",
+  ])
+}
+
+test "a coil off the sheet has an also line, as does what it works" with scenarios {
+  with_tool(() => {
+    ended =
+      run_command("- E1 --set S1=run --set S2=pressed --fault F2 --readings", input: horn_and_fog)
+    expect ended.stdout.ends_with("2=0V\nalso K1: off, should be on\nalso H1: off, should be on\n")
+  })
+}
+
+test "the readings are of the vehicle at rest if nothing is set, and can be saved" with scenarios {
+  with_tool(() => {
+    expect run_command("van horn --readings -o readings.txt") == CommandResult {}
+    expect read_file("readings.txt") == "H1 on: 1=B+ 2=0V\nK1 on: 30=B+ 85=0V 86=B+ 87=B+\n"
+  })
+}
+
+test "a buzzer is refused, even if a fault would stop it" with scenarios {
+  with_tool(() => {
+    expect run_command("- E1 --set S1=on {each("", "--fault K1")} --readings", input: buzzer)
+      == failed(1, "after S1=on, the relays never settle: K1 Interrupter keeps moving")
+  })
+}
+
+test "a dead short is refused, whether a setting or a fault makes it" with scenarios {
+  list = "{van}\nswitch S\nwire K1.87a S.1\nwire S.2 B.-"
+  with_tool(() => {
+    expect run_command("- horn --set S=on --readings", input: list).exit_code == 0
+    expect run_command("- horn --set S=on --set S=off --fault K1 --readings", input: list)
+      == failed(
+        1,
+        "after S=on and with the faults in place, the battery is shorted: B.+ to K1.30 to K1.87a to S.1 to S.2 to B.-",
+      )
+    expect run_command("- horn --readings", input: "{van}\nwire K1.87a B.-") == failed(
+      1,
+      "with the switches at rest, the battery is shorted: B.+ to K1.30 to K1.87a to B.-",
+    )
+  })
+}
+
+test "a fault in the negative lead is refused" with scenarios {
+  with_tool(() => {
+    expect run_command("- H1 --set S1=run --fault G0 --readings", input: horn_and_fog)
+      == failed(1, "--fault G0: that's in the battery's negative lead, which can't have a fault")
+  })
+}
+
+test "an exercise needs a pick, and a setting needs its equals sign" with scenarios {
+  (options, why) = each(
+    ("--readings", "need a circuit to be picked"),
+    ("--set S1=on", "need a circuit to be picked"),
+    ("--fault K1", "need a circuit to be picked"),
+    ("horn --set S1=on --set S1", "takes a switch and a position"),
+  )
+  with_tool(() => {
+    ended = run_command("{each("van", "-")} {options}", input: "")
+    expect ended.exit_code == 2 and ended.stdout == "" and ended.stderr.contains(why)
   })
 }

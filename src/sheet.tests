@@ -1,6 +1,8 @@
 // These tests compare what the finished SVG says with the wiring list.
 import graph
-import ./helpers { blower_and_gauge, link_of, read_car, trainer }
+import ./helpers {
+  blower_and_gauge, buzzer, link_of, read_car, starter_relay_ignition, trainer, winch,
+}
 import ./page { Lesson, Page, random_lesson, read_page, trainer_lessons }
 import ./pick
 
@@ -205,34 +207,6 @@ fn Page.shares_nothing(self) -> Bool {
     == ["No other equipment is fed through these fuses or grounded at these points."]
 }
 
-// K1 goes around the ballast, but it's on only in start, when the key feeds the wipers directly.
-const starter_relay_ignition = """
-  battery B
-  ground G1 "Engine"
-  ground G2 "Bulkhead"
-  fuse F2 "Wipers" 15A
-  fuse F3 "Start bypass" 10A
-  switch S1 "Ignition switch" off: run: 30-15 start: 30-15 30-50
-  relay K1 "Starter relay"
-  load R1 "Ballast resistor" resistor series
-  load T1 "Ignition coil"
-  switch S2 "Wiper switch"
-  load M1 "Wiper motor" motor
-  wire B.+ S1.30
-  wire S1.15 R1.1
-  wire R1.2 T1.1
-  wire T1.2 G1
-  wire S1.50 K1.86
-  wire K1.85 G1
-  wire B.+ F3.1
-  wire F3.2 K1.30
-  wire K1.87 T1.1
-  wire S1.15 F2.1
-  wire F2.2 S2.1
-  wire S2.2 M1.1
-  wire M1.2 G2
-  """
-
 test "the wipers aren't fed backward through the starter relay" {
   wipers = read_page(sheet_for(read_car(starter_relay_ignition), "wiper"))
   expect wipers.parts_by_column() == ["1: S1, F2 15A, S2, M1, G2"]
@@ -272,24 +246,7 @@ test "a fuse doesn't feed a lamp whose relay can never pull in" {
 }
 
 test "a holding relay stays on after the selector has left the position that pulls it in" {
-  car = read_car("""
-    battery B
-    ground G1
-    switch S1 "Selector" off: arm: C-A work: C-W
-    switch S2 "Stop button" released: 1-2 pressed:
-    relay K1 "Holding relay" coil: 86-85 on: 30-87 13-14
-    load M1 "Winch motor" motor
-    wire B.- G1
-    wire B.+ S1.C
-    wire S1.A K1.86
-    wire B.+ K1.13
-    wire K1.14 K1.86
-    wire K1.85 S2.1
-    wire S2.2 G1
-    wire S1.W K1.30
-    wire K1.87 M1.1
-    wire M1.2 B.-
-    """)
+  car = read_car(winch)
   expect read_page(sheet_for(car, "winch")).notes_under("Follow the current") == [
     "M1 Winch motor, when S1 is work and K1 is on: battery + → S1 C–W → K1 30–87 → M1 → ground",
     "K1 Holding relay (coil), when S1 is arm and S2 is released: "
@@ -300,19 +257,7 @@ test "a holding relay stays on after the selector has left the position that pul
 }
 
 test "a buzzer's coil is fed through its own resting contact" {
-  car = read_car("""
-    battery B
-    ground G1
-    switch S1 "Warning switch"
-    relay K1 "Interrupter"
-    load E1 "Warning lamp" lamp
-    wire B.+ S1.1
-    wire S1.2 K1.30
-    wire K1.87a K1.86
-    wire K1.85 G1
-    wire K1.87 E1.1
-    wire E1.2 G1
-    """)
+  car = read_car(buzzer)
   expect read_page(sheet_for(car, "E1")).notes_under("Follow the current") == [
     "E1 Warning lamp, when S1 is on and K1 is on: battery + → S1 1–2 → K1 30–87 → E1 → G1 → ground",
     "K1 Interrupter (coil), when S1 is on and K1 is off: "

@@ -1,0 +1,86 @@
+// All that an exercise tells the apprentice, which both the sheet and the text are made from.
+import printf
+import ./currents { Reading, State }
+import ./exercise { Exercise, Setting }
+import ./grid { Grid }
+import ./simulation
+import ./wiring { LinkId, NodeId, PartId, Wiring, chassis, positive }
+
+// A load or coil off the sheet whose state the faults change.
+pub data Symptom { link: LinkId, state: State, should_be: State }
+
+// This mustn't say where the faults are, so that the sheet can't.
+pub data Findings {
+  settings: List<Setting>,
+  fault_count: Int,
+  switches: List<Int>,             // For each part, which is its position if it's a switch.
+  readings: Map<NodeId, Reading>,  // For each symbol's terminals and each splice on the sheet.
+  states: Map<LinkId, State>,      // For each load and coil on the sheet.
+  symptoms: List<Symptom>,
+}
+
+pub fn measure(car: Wiring, grid: Grid, asked: Exercise) -> Findings {
+  opened = Set.of(asked.faults.keys().flat_map(fault => fault))
+  sound = simulation.run(car, asked.settings, Set())
+  faulty = if opened.is_empty() { sound } else { simulation.run(car, asked.settings, opened) }
+
+  drawn = Set.of(grid.drops.map(drop => drop.link))
+  symptoms = car.equipment().filter_map(link => {
+    (state, should_be) = (faulty.states[link], sound.states[link])
+    if drawn.has(link) or state == should_be { return none }
+
+    Symptom { link, state, should_be }
+  })
+
+  Findings {
+    settings: asked.settings,
+    fault_count: asked.faults.size,
+    switches: faulty.switches,
+    readings: Map.of(test_points(car, grid), node => (node, faulty.readings[node])),
+    states: faulty.states.filter((link, _) => drawn.has(link)),
+    symptoms,
+  }
+}
+
+fn test_points(car: Wiring, grid: Grid) -> List<NodeId> {
+  symbols = grid.drops.filter(drop => car.links[drop.link].role is not :wire(_))
+  splices = grid.buses.filter(bus => car.parts[car.nodes[bus.node].part].kind == :splice)
+  [positive, chassis]
+    + symbols.flat_map(drop => [drop.top.node, drop.bottom.node])
+    + splices.map(bus => bus.node)
+}
+
+// Such as "off, should be on".
+pub fn Symptom.text(self) -> Text { "{@state.name}, should be {@should_be.name}" }
+
+// A line for each part on the sheet but the battery, and then one for each symptom.
+pub fn Findings.text(self, car: Wiring) -> Text {
+  by_part = @readings.keys().group_by(node => car.nodes[node].part)
+  states = Map.of(@states.keys(), link => (car.nodes[car.links[link].a].part, @states[link]))
+  var lines = List<Text>()
+  for id, part in car.parts {
+    if part.kind == :battery { continue }
+
+    nodes = by_part.get(id) else continue
+    var heading = part.id
+    if part.kind == :switch { heading.add(" {part.positions[@switches[id]]}") }
+    if states.get(id) is some(state) { heading.add(" {state.name}") }
+
+    readings = nodes.sorted_by(node => car.nodes[node].terminal).map(node => {
+      terminal = car.nodes[node].terminal
+      if terminal.is_empty() {
+        "{@readings[node].text}"
+      } else {
+        "{terminal}={@readings[node].text}"
+      }
+    })
+
+    lines.push("{heading}: {readings.join(" ")}")
+  }
+
+  for symptom in @symptoms {
+    lines.push("also {car.part_of(symptom.link).id}: {symptom.text()}")
+  }
+
+  lines.map(line => printf.replace_control_chars(line) + "\n").join("")
+}
