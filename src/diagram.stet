@@ -1,6 +1,7 @@
 // Draws a Grid, with columns and rows that are wide enough for its labels.
 import markup
 import ./colours
+import ./findings { Findings }
 import ./grid { Bus, Drop, Grid }
 import ./junctions
 import ./labels { Label }
@@ -8,13 +9,14 @@ import ./picture_rules {
   belongs, has_room, is_along_bus, is_along_drop, is_number, is_picture_of, keeps_apart, shows_bus,
   shows_upright, shows_dots, shows_drop, shows_number, shows_part,
 }
+import ./readouts
 import ./svg { Piece, Point, is_ordinary }
 import ./symbols
 import ./wiring { Wiring, chassis, positive }
 
 pub data Picture { pieces: List<Piece>, scale: Scale, right: Int, bottom: Int }
 
-const gap = 8  // between a line and the text beside it
+pub const gap = 8  // between a line and the text beside it
 pub const label_offset = symbols.half_width + gap
 const empty_band = 14
 const wire_band = 38
@@ -24,18 +26,27 @@ const number_band = 44  // above and below the rails, for the columns' numbers
 // Where the grid's columns and rows are. A column's stripe begins `indent` to the left of its line.
 pub data Scale { xs: List<Int>, ys: List<Int>, indent: Int, pitch: Int }
 
-pub fn draw(car: Wiring, grid: Grid, drop_labels: [Label], left: Int, top: Int) -> Picture {
+// With what an exercise has `found`, it draws the contacts as they stand, and leaves room for the
+// readouts.
+pub fn draw(
+  car: Wiring,
+  grid: Grid,
+  drop_labels: [Label],
+  found: Findings?,
+  left: Int,
+  top: Int,
+) -> Picture {
   proved require drop_labels.size == grid.drops.size
   claim is_picture_of(car, grid, drop_labels, result.scale, result.pieces)
 
   battery = labels.of_battery(car)
-  scale = measure(car, grid, drop_labels, battery, left, top)
+  scale = measure(car, grid, drop_labels, battery, found is not none, left, top)
   (top_rail, bottom_rail) = (scale.ys[0], scale.ys[scale.ys.size - 1])
   bottom = bottom_rail + number_band
   middle = (top_rail + bottom_rail) / 2
   pieces = draw_stripes(scale, top, bottom)
     + draw_part(symbols.battery(), battery, scale.xs[0], top_rail, middle, bottom_rail)
-    + draw_links(car, grid, scale, drop_labels)
+    + draw_links(car, grid, scale, drop_labels, found)
     + draw_dots(grid, scale)
   right = scale.xs[scale.xs.size - 1] - scale.indent + scale.pitch
   Picture { pieces, scale, right, bottom }
@@ -46,13 +57,16 @@ fn measure(
   grid: Grid,
   drop_labels: [Label],
   battery: Label,
+  has_readouts: Bool,
   left: Int,
   top: Int,
 ) -> Scale {
   claim keeps_apart(result.xs) and keeps_apart(result.ys)
   claim every drop in grid.drops { has_room(result, drop) }
 
-  var indent = symbols.half_width + 2 * gap, label_width = 90
+  readout_width = if has_readouts { readouts.width() } else { 0 }
+  part_band = if has_readouts { readouts.band } else { symbol_band }
+  var indent = max(symbols.half_width + 2 * gap, readout_width + gap), label_width = 90
   for label in drop_labels {
     label_width = max(label_width, svg.widest(label.lines))
     for terminal in [label.top_terminal, label.bottom_terminal] {
@@ -62,7 +76,10 @@ fn measure(
 
   var last_row = 0, last_column = 0
   for bus in grid.buses {
-    if splice_id(car, bus) is some(id) { indent = max(indent, svg.width(id, :quiet) + 2 * gap) }
+    if splice_id(car, bus) is some(id) {
+      indent = max(indent, readout_width + svg.width(id, :quiet) + 2 * gap)
+    }
+
     last_row = max(last_row, bus.row)
     last_column = max(last_column, bus.right)
   }
@@ -84,7 +101,7 @@ fn measure(
       0 <= earlier.band < bands.size and bands[earlier.band] >= wire_band
     }
 
-    least = if car.links[drop.link].role is :wire(_) { wire_band } else { symbol_band }
+    least = if car.links[drop.link].role is :wire(_) { wire_band } else { part_band }
     bands[drop.band] = max(bands[drop.band], max(least, height(drop_labels[i])))
   }
 
@@ -102,7 +119,7 @@ fn measure(
 
 fn height(label: Label) -> Int { label.lines.size * svg.line_height + 2 * gap }
 
-fn splice_id(car: Wiring, bus: Bus) -> Text? {
+pub fn splice_id(car: Wiring, bus: Bus) -> Text? {
   part = car.parts[car.nodes[bus.node].part]
   if part.kind == :splice { part.id } else { none }
 }
@@ -143,7 +160,13 @@ fn draw_dots(grid: Grid, scale: Scale) -> List<Piece> {
     .map(dot => Piece.dot(Point { x: scale.xs[dot.column], y: scale.ys[dot.row] }))
 }
 
-fn draw_links(car: Wiring, grid: Grid, scale: Scale, drop_labels: [Label]) -> List<Piece> {
+fn draw_links(
+  car: Wiring,
+  grid: Grid,
+  scale: Scale,
+  drop_labels: [Label],
+  found: Findings?,
+) -> List<Piece> {
   proved require drop_labels.size == grid.drops.size
   proved require keeps_apart(scale.ys) and every drop in grid.drops { has_room(scale, drop) }
   claim every piece in result { belongs(grid, scale, piece) }
@@ -156,7 +179,7 @@ fn draw_links(car: Wiring, grid: Grid, scale: Scale, drop_labels: [Label]) -> Li
       shows_drop(car, scale, grid.drops[j], drop_labels[j].lines, pieces)
     }
 
-    pieces.append(draw_drop(car, scale, drop, drop_labels[i]))
+    pieces.append(draw_drop(car, scale, drop, drop_labels[i], found))
   }
 
   pieces + grid.buses.flat_map(bus => draw_bus(car, scale, bus))
@@ -186,7 +209,7 @@ fn draw_bus(car: Wiring, scale: Scale, bus: Bus) -> List<Piece> {
   pieces
 }
 
-fn draw_drop(car: Wiring, scale: Scale, drop: Drop, label: Label) -> List<Piece> {
+fn draw_drop(car: Wiring, scale: Scale, drop: Drop, label: Label, found: Findings?) -> List<Piece> {
   proved require keeps_apart(scale.ys) and has_room(scale, drop)
   claim every piece in result {
     is_ordinary(piece) or (piece is :line(_, from, to) and is_along_drop(scale, drop, from, to))
@@ -196,9 +219,10 @@ fn draw_drop(car: Wiring, scale: Scale, drop: Drop, label: Label) -> List<Piece>
 
   (x, top, bottom) = (scale.xs[drop.column], scale.ys[drop.top.row], scale.ys[drop.bottom.row])
   middle = (scale.ys[drop.band] + scale.ys[drop.band + 1]) / 2
-  role = car.links[drop.link].role
-  :wire(details) = role else {
-    shape = symbols.of_role(role) else panic("all but a wire has a symbol")
+  link = car.links[drop.link]
+  :wire(details) = link.role else {
+    is_closed = found?.is_closed(car, link) else link.is_closed_at_rest()
+    shape = symbols.of_role(link.role, is_closed) else panic("all but a wire has a symbol")
     return draw_part(shape, label, x, top, middle, bottom)
   }
 

@@ -1,6 +1,9 @@
 // These tests compare each wire and part on the finished SVG with the wiring list.
-import ./helpers { insulations, read_car }
-import ./page { Lesson, Page, Segment, lesson, random_lesson, strokes, trainer_lessons }
+import ./helpers { insulations, random_list, random_relay_list, read_car }
+import ./meter_model { stands_open }
+import ./page {
+  Lesson, Page, Segment, lesson, random_lesson, random_worksheet, strokes, trainer_lessons,
+}
 
 // The sleeve's colour, and then that of the stripe that's painted on it.
 fn Page.colours_of(self, wire: Segment) -> Text {
@@ -164,4 +167,20 @@ test "a contact is drawn as it rests, and a switch's says when it's closed" {
     "S.1 S.2 | closed switch | S Selector closed: rest, half",
     "S.1 S.3 | open switch | S Selector closed: half, full",
   ]
+}
+
+test "in an exercise, each contact is drawn as it stands, and as if it were sound" (seed: u64) {
+  list = if each(true, false) { random_list(seed) } else { random_relay_list(seed) }
+  worksheet = random_worksheet(list, seed, false) else return
+  (car, page) = (worksheet.car, worksheet.page)
+  pulled = Set.of(worksheet.faulty.states.filter((_, state) => state == "on").keys())
+  for symbol in page.symbols.filter(at => page.drawings[at].contains("linkage")) {
+    stands = recognise(page.drawings[symbol]).cut(' ').0
+    ends = Set.of(page.look_at(symbol).terminals.map(((name, _)) => name))
+    [contact] = car.links_where(link => {
+      link.role is :contact(_) and ends == Set.of([car.node_name(link.a), car.node_name(link.b)])
+    }) else panic("one contact has those terminals")
+
+    expect (stands == "open") == stands_open(car, contact, worksheet.moves(), pulled)
+  }
 }

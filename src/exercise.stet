@@ -23,6 +23,8 @@ pub fn read_options(car: Wiring, settings: [Text], faults: [Text]) -> Exercise {
     exercise.settings.push(setting)
   }
 
+  if faults.is_empty() { return exercise }
+
   lead = negative_lead(car)
   for text in faults {
     fault = read_fault(car, text) catch e {

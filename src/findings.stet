@@ -4,7 +4,7 @@ import ./currents { Reading, State }
 import ./exercise { Exercise, Setting }
 import ./grid { Grid }
 import ./simulation
-import ./wiring { LinkId, NodeId, PartId, Wiring, chassis, positive }
+import ./wiring { Link, LinkId, NodeId, PartId, Wiring, chassis, positive }
 
 // A load or coil off the sheet whose state the faults change.
 pub data Symptom { link: LinkId, state: State, should_be: State }
@@ -48,6 +48,11 @@ fn test_points(car: Wiring, grid: Grid) -> List<NodeId> {
   [positive, chassis]
     + symbols.flat_map(drop => [drop.top.node, drop.bottom.node])
     + splices.map(bus => bus.node)
+}
+
+// Whether this is a contact that now stands closed, or would if it were sound.
+pub fn Findings.is_closed(self, car: Wiring, link: Link) -> Bool {
+  simulation.is_closed(car, link, @switches, coil => @states[coil] == :on)
 }
 
 // Such as "off, should be on".

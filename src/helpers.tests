@@ -512,6 +512,32 @@ pub const horn_and_fog = """
   wire E1.2 G1
   """
 
+// If G3 is lifted, one lamp's current finds its way to ground through the others.
+pub const rear_lamps = """
+  battery B
+  ground G1 "Front"
+  ground G3 "Rear"
+  fuse F1 "Brake lamp" 10A
+  fuse F2 "Side lamps" 5A
+  switch S1 "Brake switch"
+  switch S2 "Light switch"
+  splice X58
+  load E1 "Brake lamp" lamp
+  load E2 "Tail lamp" lamp
+  load E3 "Front side lamp" lamp
+  wire B.+ F1.1
+  wire F1.2 S1.1
+  wire S1.2 E1.1
+  wire E1.2 G3
+  wire B.+ F2.1
+  wire F2.2 S2.1
+  wire S2.2 X58
+  wire X58 E2.1
+  wire E2.2 G3
+  wire X58 E3.1
+  wire E3.2 G1
+  """
+
 // The load, coil, fuse or ground link of the part with this id.
 pub fn link_of(car: Wiring, id: Str) -> Size {
   inside_parts = car.links_where(link => link.role is not :wire(_) | :contact(_))

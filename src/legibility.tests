@@ -1,7 +1,7 @@
 // No text on a sheet may run into other text, a line or a symbol, or off the paper.
 import random
-import ./helpers { link_of, random_circuit, random_list, read_car }
-import ./page { Page, Point, Rect, Words, lesson, read_page, trainer_lessons }
+import ./helpers { link_of, random_circuit, random_list, random_relay_list, read_car }
+import ./page { Page, Point, Rect, Words, lesson, random_worksheet, read_page, trainer_lessons }
 import ./pick { Pick }
 import ./sheet
 import ./svg { Style }
@@ -93,6 +93,15 @@ fn check_legible(page: Page) {
   }
 
   expect ink.all(piece => paper.encloses(piece))
+
+  // A reading's or a state's box has just that in it, and touches nothing else.
+  boxes = page.rects.filter(rect => rect.class.ends_with("-box"))
+  for i, box in boxes {
+    expect paper.encloses(box)
+    expect texts.filter(text => text.overlaps(box)) is [text] and box.encloses(text)
+    expect (ink + boxes[..i]).filter(other => other.overlaps(box)) == []
+    expect frames.filter(frame => frame.overlaps(box) and not frame.encloses(box)) == []
+  }
 }
 
 test "the trainer's sheets are legible" {
@@ -143,6 +152,13 @@ test "a sheet is legible, however long its names are" (seed: u64, is_single: Boo
   circuit = random_circuit(car, is_single) else return
   picked = Pick { title: odd_phrase(edit rng), equipment: circuit.equipment }
   check_legible(read_page(sheet.make(car, picked)))
+}
+
+test "so is an exercise's sheet" (seed: u64, is_single: Bool) {
+  var rng = random.new(seed)
+  for list in [wordy_list(edit rng, seed), random_relay_list(seed)] {
+    check_legible((random_worksheet(list, seed, is_single) else continue).page)
+  }
 }
 
 test "no character is wider than its estimate" {

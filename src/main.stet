@@ -67,8 +67,10 @@ fn draw(car: Wiring, options: Options) -> Text {
   {
     if options.readings {
       findings.measure(car, plan.work_out(car, picked.equipment).grid, asked).text(car)
-    } else {
+    } else if options.set.is_empty() and options.fault.is_empty() {
       sheet.make(car, picked)
+    } else {
+      sheet.make(car, picked, asked)
     }
   } catch e {
     fail Failure.refused(match e {

@@ -1,6 +1,8 @@
 // These tests run the real main on a simulated machine.
 import server/scenarios { CommandResult, read_file, run_command, write_file }
-import ./helpers { blower_and_gauge, buzzer, horn_and_fog, starter_relay_ignition, winch }
+import ./helpers {
+  blower_and_gauge, buzzer, horn_and_fog, rear_lamps, starter_relay_ignition, winch,
+}
 
 const van = """
   battery B
@@ -302,31 +304,7 @@ test "a broken wire leaves both ends of a coil live" with scenarios {
 }
 
 test "a lifted ground point makes three lamps glow" with scenarios {
-  list = """
-    battery B
-    ground G1 "Front"
-    ground G3 "Rear"
-    fuse F1 "Brake lamp" 10A
-    fuse F2 "Side lamps" 5A
-    switch S1 "Brake switch"
-    switch S2 "Light switch"
-    splice X58
-    load E1 "Brake lamp" lamp
-    load E2 "Tail lamp" lamp
-    load E3 "Front side lamp" lamp
-    wire B.+ F1.1
-    wire F1.2 S1.1
-    wire S1.2 E1.1
-    wire E1.2 G3
-    wire B.+ F2.1
-    wire F2.2 S2.1
-    wire S2.2 X58
-    wire X58 E2.1
-    wire E2.2 G3
-    wire X58 E3.1
-    wire E3.2 G1
-    """
-  check_readings(list, "E1 E2 --set S1=on --fault G3", [
+  check_readings(rear_lamps, "E1 E2 --set S1=on --fault G3", [
     "G3: between",
     "F1: 1=B+ 2=B+",
     "F2: 1=B+ 2=B+",

@@ -172,5 +172,11 @@ pub fn random_faults(edit rng: random.Rng, car: Wiring) -> Map<Text, List<Int>> 
     chosen[name] = all[name]
   }
 
+  // A lifted ground point is the likeliest way to make something weak.
+  if rng.below(2) == 0
+      and rng.choice(car.parts.filter(part => part.kind == :ground)) is some(point) {
+    chosen[point.id] = all[point.id]
+  }
+
   chosen
 }

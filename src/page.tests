@@ -1,5 +1,8 @@
 // Reads a finished SVG as an apprentice would, by its lines, dots and words alone.
+import random
+import ./exercise { Exercise }
 import ./helpers { model_paths, random_circuit, random_list, read_car, trainer }
+import ./meter_model { ModelMoment, model_run, random_faults, random_settings }
 import ./pick { Pick }
 import ./sheet
 import ./wiring { Wiring }
@@ -230,4 +233,44 @@ fn expected_links(car: Wiring, picked: [Size]) -> List<Int> {
   }
 
   links.keys()
+}
+
+// An exercise's sheet, with how the slow model says that it ends, with its faults and without.
+pub data Worksheet {
+  car: Wiring,
+  picked: Pick,
+  asked: Exercise,
+  page: Page,
+  faulty: ModelMoment,
+  sound: ModelMoment,
+}
+
+pub fn Worksheet.moves(self) -> List<(Int, Int)> { moves_of(@asked) }
+
+fn moves_of(asked: Exercise) -> List<(Int, Int)> {
+  asked.settings.map(setting => (Int(setting.switch), setting.position))
+}
+
+// It's none if nothing can be drawn, or the exercise is refused, as it has to be just if the model
+// doesn't settle.
+pub fn random_worksheet(list: Str, seed: u64, is_single: Bool) -> Worksheet? {
+  var rng = random.new(seed)
+  car = read_car(list)
+  picked = Pick { title: "Test", equipment: (try random_circuit(car, is_single)).equipment }
+  (settings, faults) = (random_settings(edit rng, car), random_faults(edit rng, car))
+  asked = exercise.read_options(car, settings, faults.keys()) catch e {
+    expect e.message.contains("negative lead") and not car.battery_grounds.is_empty()
+    return none
+  }
+
+  ends = [faults.values().flat_map(links => links), []].map(
+    opened => model_run(car, moves_of(asked), opened)
+  )
+  picture = sheet.make(car, picked, asked) catch _ {
+    expect ends.any(end => end is not :settled(_))
+    return none
+  }
+
+  [:settled(faulty), :settled(sound)] = ends else panic("it should have been refused")
+  Worksheet { car, picked, asked, page: read_page(picture), faulty, sound }
 }

@@ -1,5 +1,7 @@
 // Puts a whole lesson sheet together.
 import ./diagram { Scale }
+import ./exercise { Exercise }
+import ./findings { Findings }
 import ./notes
 import ./pick { Pick }
 import ./picture_rules {
@@ -7,6 +9,7 @@ import ./picture_rules {
   references_follow,
 }
 import ./plan { Plan, has_true_labels, shows_just }
+import ./readouts
 import ./svg { Piece, is_ordinary }
 import ./wiring { Wiring }
 
@@ -15,17 +18,20 @@ const header_height = 88
 const least_notes_width = 620
 const most_notes_width = 1000  // Longer lines would be hard to read.
 
-const key =
-  "Switches and relays are drawn at rest. Wires that cross are joined only where there's a dot."
+const at_rest = "Switches and relays are drawn at rest."
+const as_set = "Switches and relays are drawn as they now stand."
+const crossings = "Wires that cross are joined only where there's a dot."
 
 data Sheet { pieces: List<Piece>, scale: Scale, width: Int, height: Int }
 
-pub fn make(car: Wiring, picked: Pick) -> Text {
-  sheet = compose(car, plan.work_out(car, picked.equipment), picked.title)
+pub fn make(car: Wiring, picked: Pick, asked: Exercise? = none) -> Text {
+  planned = plan.work_out(car, picked.equipment)
+  found = if asked is some(given) { some(findings.measure(car, planned.grid, given)) } else { none }
+  sheet = compose(car, planned, found, picked.title)
   svg.document(picked.title, sheet.width, sheet.height, sheet.pieces)
 }
 
-fn compose(car: Wiring, planned: Plan, title: Str) -> Sheet {
+fn compose(car: Wiring, planned: Plan, found: Findings?, title: Str) -> Sheet {
   proved require shows_just(car, planned.grid, planned.circuit.paths)
     and has_true_labels(car, planned)
   claim is_picture_of(car, planned.grid, planned.drop_labels, result.scale, result.pieces)
@@ -37,7 +43,7 @@ fn compose(car: Wiring, planned: Plan, title: Str) -> Sheet {
     dots_follow(planned.grid, result.scale, result.pieces)
   }
 
-  picture = diagram.draw(car, planned.grid, planned.drop_labels, margin, header_height)
+  picture = diagram.draw(car, planned.grid, planned.drop_labels, found, margin, header_height)
 
   subtitle = if car.vehicle.is_empty() { "Lesson sheet" } else { "{car.vehicle} · lesson sheet" }
   var pieces: List<Piece> = [
@@ -47,7 +53,13 @@ fn compose(car: Wiring, planned: Plan, title: Str) -> Sheet {
   var right = margin + max(svg.width(title, :title), svg.width(subtitle, :plain))
   var bottom = picture.bottom + 16
   pieces.extend(picture.pieces)
-  pieces.push(svg.text(key, :quiet, margin, bottom))
+  if found is some(shown) {
+    pieces.append(readouts.draw(car, planned.grid, picture.scale, shown))
+  }
+
+  pieces.push(
+    svg.text("{if found is none { at_rest } else { as_set }} {crossings}", :quiet, margin, bottom)
+  )
 
   notes_width = (picture.right - margin).clamp(least_notes_width, most_notes_width)
   for section in [planned.path_notes, planned.sharing_notes] {

@@ -3,7 +3,7 @@ import markup
 import unicode
 import unicode/wrapping
 
-// Each of these is a class in style.html, which has to give it the same size.
+// Each of these is a class in style.html or readouts.html, which has to give it the same size.
 pub table Style | size: Int | is_bold: Bool {
   title         | 24        | true
   heading       | 14        | true
@@ -12,6 +12,8 @@ pub table Style | size: Int | is_bold: Bool {
   quiet         | 11        | false
   reference     | 12        | true
   share         | 12        | true
+  reading       | 11        | true
+  state         | 11        | true
 }
 
 pub data Line { text: Text, style: Style }
@@ -30,14 +32,17 @@ pub type Piece =
 pub const line_height = 15
 
 const style_sheet: Html = embed "style.html"
+const readout_styles: Html = embed "readouts.html"
 
 pub fn document(title: Str, width: Int, height: Int, pieces: [Piece]) -> Text {
+  has_readouts = pieces.any(piece => piece is :text(Line { style: :reading, .. }, _, _))
+  styles: Html = if has_readouts { "{style_sheet}{readout_styles}" } else { style_sheet }
   paper = element(rect("paper", 0, 0, width, height))
   body = pieces.map(piece => element(piece))
   picture: Html = """
     <svg xmlns="http://www.w3.org/2000/svg" width="{width}" height="{height}" viewBox="0 0 {width} {height}">
     <title>{title}</title>
-    {style_sheet}{paper}{body}</svg>
+    {styles}{paper}{body}</svg>
 
     """
   picture.xml()
@@ -128,7 +133,8 @@ test "text is escaped, and a character that XML forbids is replaced" {
 
 test "each style has its size in the style sheet" {
   style = each(Style.all)
-  expect style_sheet.text().contains(".{style.name} \{ font-size: {style.size}px;")
+  expect document("", 0, 0, [text("", :reading, 0, 0)])
+    .contains(".{style.name} \{ font-size: {style.size}px;")
 }
 
 expect wrap("Horn, high tone", :plain, 70).map(row => row.text) == ["Horn, high", "tone"]

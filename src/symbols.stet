@@ -10,13 +10,13 @@ pub fn battery() -> Html {
   "<path d='M0 -18V-11M-16 -11H16M-16 4H16M0 11V18'/><path stroke-width='4' d='M-7 -4H7M-7 11H7'/>"
 }
 
-// A wire has no symbol.
-pub fn of_role(role: Role) -> Html? {
+// A wire has no symbol. `is_closed` matters only to a contact.
+pub fn of_role(role: Role, is_closed: Bool) -> Html? {
   match role {
     :wire(_) => none
     :fuse(_) =>
       some("<rect class='body' x='-7' y='-16' width='14' height='32'/><path d='M0 -18V18'/>")
-    :contact(details) => contact(details)
+    :contact(details) => contact(details, is_closed)
     :coil => some(
       "<path d='M0 -18V-10M0 10V18'/><rect class='relay' x='-18' y='-10' width='36' height='20'/><path class='relay' d='M-7 10L7 -10'/>"
     )
@@ -27,9 +27,9 @@ pub fn of_role(role: Role) -> Html? {
   }
 }
 
-// A contact is drawn as it rests, and with what moves it: a relay's coil, or a hand.
-fn contact(details: Contact) -> Html {
-  blade: Html = if details.closed_in.has(0) {
+// A contact is drawn with what moves it: a relay's coil, or a hand.
+fn contact(details: Contact, is_closed: Bool) -> Html {
+  blade: Html = if is_closed {
     "<path d='M0 -18V-10H11M0 18V12L9 -14'/><path class='linkage' d='M4 0H-15'/>"
   } else {
     "<path d='M0 -18V-11M0 18V12L-12 -9'/><path class='linkage' d='M-6 0H-15'/>"

@@ -150,6 +150,10 @@ pub fn Wiring.links_by_node(self, links: [LinkId]) -> Map<NodeId, List<LinkId>> 
   by_node
 }
 
+pub fn Link.is_closed_at_rest(self) -> Bool {
+  @role is :contact(contact) and contact.closed_in.has(0)
+}
+
 // The coil that works this link, if it's a relay's contact.
 pub fn Link.coil(self) -> LinkId? {
   :contact(contact) = @role else return none
