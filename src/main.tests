@@ -371,6 +371,15 @@ test "the readings are of the vehicle at rest if nothing is set, and can be save
   })
 }
 
+test "either a setting or a fault makes the sheet an exercise" with scenarios {
+  (options, count) = each(("--set S3=on", "0 faults"), ("--fault F1", "1 fault"))
+  with_tool(() => {
+    expect run_command("- H1 {options}", input: horn_and_fog).stdout.contains(">{count} to find.<")
+    expect run_command("- E1 --set S1=on -o sheet.svg", input: buzzer).exit_code == 1
+    expect read_file("sheet.svg") is none
+  })
+}
+
 test "a buzzer is refused, even if a fault would stop it" with scenarios {
   with_tool(() => {
     expect run_command("- E1 --set S1=on {each("", "--fault K1")} --readings", input: buzzer)

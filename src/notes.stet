@@ -1,5 +1,8 @@
-// The notes below the diagram: each path in words, and what else shares a fuse or a ground point.
+// The notes below the diagram: any exercise, each path in words, and what else shares a fuse or a
+// ground point.
 import ./columns { NumberedPath }
+import ./currents { Reading, State }
+import ./findings { Findings }
 import ./grid { Grid }
 import ./labels
 import ./paths { Path }
@@ -188,6 +191,60 @@ fn stops(car: Wiring, path: Path) -> List<Text> {
   }
 
   names + ["ground"]
+}
+
+pub fn on_exercise(car: Wiring, found: Findings) -> List<Section> {
+  settings = found.settings.map(setting => {
+    name = car.parts[setting.switch].name
+    if name.is_empty() { setting.text(car) } else { "{setting.text(car)} ({name})" }
+  })
+
+  switches: Text = if settings.is_empty() {
+    "Every switch is at rest."
+  } else {
+    "Set in this order: {settings.join("; ")}. Any other switch is at rest."
+  }
+
+  symptoms = found.symptoms.map(symptom => "{equipment_name(car, symptom.link)}: {symptom.text()}.")
+  [
+    unmarked("Exercise", [switches, "{found.fault_count.with_noun("fault")} to find."]),
+    unmarked("Other symptoms", if symptoms.is_empty() { ["None."] } else { symptoms }),
+    key(),
+  ]
+}
+
+fn unmarked(heading: Str, texts: [Text]) -> Section {
+  Section {
+    heading,
+    notes: texts.map(text => Note { mark: Line { text: "", style: :plain }, text }),
+  }
+}
+
+fn key() -> Section {
+  readings = Reading.all.map(reading => Note {
+    mark: Line { text: reading.text, style: :reading },
+    text: meaning_of_reading(reading),
+  })
+
+  states = State.all.map(state => Note {
+    mark: Line { text: state.name, style: :state },
+    text: meaning_of_state(state),
+  })
+
+  Section { heading: "Key to the readings (green) and states (purple)", notes: readings + states }
+}
+
+table meaning_of_reading(reading: Reading) -> Str {
+  :live     => "Battery voltage, measured against the chassis. Readings ignore resistances."
+  :grounded => "No voltage, and there's a way to the chassis."
+  :between  => "Part of the battery's voltage, with a load or a coil on each side."
+  :floating => "There's no way to the battery or to the chassis."
+}
+
+table meaning_of_state(state: State) -> Str {
+  :on   => "It's working."
+  :weak => "Its current has to pass through more equipment than it should. A weak coil doesn't pull in or hold."
+  :off  => "No current flows through it."
 }
 
 // Draws the section from `top` down, and returns its right edge and its bottom.

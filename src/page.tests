@@ -197,6 +197,17 @@ pub fn Page.marks_under(self, heading: Str) -> List<Text> {
   rest[..rest.find_where(words => words.class == "heading") else rest.size].map(words => words.text)
 }
 
+// All that's written under this heading, with its lines joined.
+pub fn Page.text_under(self, heading: Str) -> Text {
+  start = @words.find_where(words => words.class == "heading" and words.text.starts_with(heading))
+    else panic("there's no heading {heading}")
+  rest = @words[start + 1..]
+  rest[..rest.find_where(words => words.class == "heading") else rest.size]
+    .filter(words => not words.text.is_empty())
+    .map(words => words.text)
+    .join(" ")
+}
+
 // A sheet, with the list that it's from and the links that it ought to show.
 pub data Lesson { car: Wiring, page: Page, links: List<Int> }
 

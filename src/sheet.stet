@@ -19,7 +19,7 @@ const least_notes_width = 620
 const most_notes_width = 1000  // Longer lines would be hard to read.
 
 const at_rest = "Switches and relays are drawn at rest."
-const as_set = "Switches and relays are drawn as they now stand."
+const as_set = "Contacts are drawn as they now stand, as if all were sound."
 const crossings = "Wires that cross are joined only where there's a dot."
 
 data Sheet { pieces: List<Piece>, scale: Scale, width: Int, height: Int }
@@ -62,7 +62,8 @@ fn compose(car: Wiring, planned: Plan, found: Findings?, title: Str) -> Sheet {
   )
 
   notes_width = (picture.right - margin).clamp(least_notes_width, most_notes_width)
-  for section in [planned.path_notes, planned.sharing_notes] {
+  exercise_notes = found.map(shown => notes.on_exercise(car, shown)) else []
+  for section in exercise_notes + [planned.path_notes, planned.sharing_notes] {
     (section_right, section_bottom) = notes.draw(section, edit pieces, margin, bottom, notes_width)
     right = max(right, section_right)
     bottom = section_bottom

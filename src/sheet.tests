@@ -1,9 +1,13 @@
 // These tests compare what the finished SVG says with the wiring list.
 import graph
 import ./helpers {
-  blower_and_gauge, buzzer, link_of, read_car, starter_relay_ignition, trainer, winch,
+  blower_and_gauge, buzzer, horn_and_fog, link_of, random_list, random_relay_list, read_car,
+  starter_relay_ignition, trainer, winch,
 }
-import ./page { Lesson, Page, random_lesson, read_page, trainer_lessons }
+import ./meter_model { possible_faults }
+import ./page {
+  Lesson, Page, Worksheet, random_lesson, random_worksheet, read_page, trainer_lessons,
+}
 import ./pick
 
 // Lines are joined at a dot, or where one's end touches another.
@@ -263,4 +267,100 @@ test "a buzzer's coil is fed through its own resting contact" {
     "K1 Interrupter (coil), when S1 is on and K1 is off: "
       + "battery + → S1 1–2 → K1 30–87a → K1 coil → G1 → ground",
   ]
+}
+
+fn horn_exercise(settings: [Text], faults: [Text]) -> Text {
+  car = read_car(horn_and_fog)
+  picked = Pick { title: "Horn", equipment: [link_of(car, "H1")] }
+  make(car, picked, exercise.read_options(car, settings, faults))
+}
+
+test "an exercise's sheet gives its settings, its count of faults, the other symptoms and a key" {
+  page = read_page(horn_exercise(["s3=ON", "S1=run"], ["F1", "f1", "S2"]))
+  expect page.text_under("Exercise")
+    == "Set in this order: S3=on (Fog switch); S1=run (Ignition switch). "
+      + "Any other switch is at rest. 2 faults to find."
+  expect page.text_under("Other symptoms") == "E1 Fog lamp: off, should be on."
+  expect page.marks_under("Key to the readings (green) and states (purple)")
+    == ["B+", "0V", "between", "floating", "on", "weak", "off"]
+  expect not page.words.any(words => words.text.contains("drawn at rest"))
+
+  at_rest = read_page(horn_exercise([], ["F1"]))
+  expect at_rest.text_under("Exercise") == "Every switch is at rest. 1 fault to find."
+  expect at_rest.text_under("Other symptoms") == "None."
+  expect read_page(horn_exercise(["S1=run"], []))
+    .text_under("Exercise")
+    .ends_with(" 0 faults to find.")
+}
+
+test "a sheet with no exercise has nothing of one, even in its styles" {
+  picture = sheet_for(trainer(), "horn")
+  expect picture.contains(">Switches and relays are drawn at rest. Wires that cross are joined")
+  expect ["reading", "state", "fault", "symptoms"].all(word => not picture.contains(word))
+}
+
+fn worksheet_for(seed: u64, has_relays: Bool, is_single: Bool) -> Worksheet? {
+  list = if has_relays { random_relay_list(seed) } else { random_list(seed) }
+  random_worksheet(list, seed, is_single)
+}
+
+test "an exercise changes no part, column, connection, reference or note" (
+  seed: u64,
+  has_relays: Bool,
+  is_single: Bool,
+) {
+  Worksheet { car, picked, page, .. } = worksheet_for(seed, has_relays, is_single) else return
+  both = [page, read_page(make(car, picked))].map(
+    each_page => (
+      each_page.symbols
+        .map(symbol => each_page.look_at(symbol))
+        .map(seen => (seen.column, seen.label)),
+      each_page.wires().map(wire => (each_page.number_over(wire.from.x), each_page.label_of(wire))),
+      each_page.joined_terminals(),
+      each_page.text_under("Follow the current"),
+      each_page.text_under("Shared with other equipment"),
+    )
+  )
+
+  expect both[0] == both[1]
+}
+
+test "the other symptoms are just what the faults change off the sheet" (
+  seed: u64,
+  has_relays: Bool,
+) {
+  Worksheet { car, picked, asked, page, faulty, sound } =
+    worksheet_for(seed, has_relays, true) else return
+  drawn = page.symbols.map(symbol => page.look_at(symbol).id)
+  var named = List<Text>(), listed = List<Text>()
+  for link, state in faulty.states {
+    part = car.part_of(link)
+    if drawn.has(part.id) or state == sound.states[link] { continue }
+
+    change = "{state}, should be {sound.states[link]}"
+    named.push("{part.title()}{if part.kind == :relay { " (coil)" } else { "" }}: {change}.")
+    listed.push("also {part.id}: {change}")
+  }
+
+  expect page.text_under("Other symptoms")
+    == if named.is_empty() { "None." } else { named.join(" ") }
+
+  text = findings.measure(car, plan.work_out(car, picked.equipment).grid, asked).text(car)
+  expect text.lines().filter(line => line.starts_with("also ")).join("\n") == listed.join("\n")
+}
+
+test "an open switch and a broken wire that read alike give the very same sheet" {
+  expect horn_exercise(["S3=on"], ["S3"]) == horn_exercise(["S3=on"], ["S3.2,E1.1"])
+}
+
+test "any two faults that give the same text give the same sheet" (seed: u64, has_relays: Bool) {
+  Worksheet { car, picked, asked, .. } = worksheet_for(seed, has_relays, true) else return
+  grid = plan.work_out(car, picked.equipment).grid
+  var sheets = Map<Text, Text>()
+  for fault in possible_faults(car).keys() {
+    planted = Exercise { ..asked, faults: exercise.read_options(car, [], [fault]).faults }
+    text = findings.measure(car, grid, planted).text(car) catch _ { continue }
+    picture = make(car, picked, planted)
+    expect sheets.get_or_insert(text, picture) == picture
+  }
 }
