@@ -20,7 +20,10 @@ pub type Currents { pub readonly points: List<NodeId>, through_series: Gates }
 
 // For each point that some loads join to the battery, its gate. That's the point nearest to the
 // battery that all its routes to either terminal pass through, which may be the point itself.
-type Gates { by_point: Map<NodeId, Size> }
+//
+// Only the points at the ends of those loads are numbered, from 1. The rest have 0, as does the
+// inside of the battery, and a gate of 0 means that there's no route.
+type Gates { numbers: List<Size>, by_number: List<Size> }
 
 // `series` has the series loads that are sound.
 pub fn Currents.new(car: Wiring, take points: List<NodeId>, series: [LinkId]) -> Currents {
@@ -31,54 +34,57 @@ pub fn Currents.new(car: Wiring, take points: List<NodeId>, series: [LinkId]) ->
 }
 
 fn Gates.new(car: Wiring, points: [NodeId], loads: [LinkId]) -> Gates {
-  // The points are numbered as they're met, so that the time doesn't grow with the vehicle. They
-  // start from 1, and 0 is the inside of the battery.
-  var numbers = Map.of_pairs([(points[positive], 1), (points[chassis], 2)])
+  var numbers = List.filled(points.size, Size(0)), count: Size = 3
+  numbers[points[positive]] = 1
+  numbers[points[chassis]] = 2
   var edges: List<(Int, Int)> = [(0, 1), (0, 2)]
   for load in loads {
-    a = numbers.get_or_insert(points[car.links[load].a], numbers.size + 1)
-    b = numbers.get_or_insert(points[car.links[load].b], numbers.size + 1)
-    edges.extend([(a, b), (b, a)])
+    (a, b) = (points[car.links[load].a], points[car.links[load].b])
+    for end in [a, b] {
+      if numbers[end] == 0 {
+        numbers[end] = count
+        count += 1
+      }
+    }
+
+    edges.extend([(numbers[a], numbers[b]), (numbers[b], numbers[a])])
   }
 
-  whole = graph.Graph.from_edges(numbers.size + 1, edges)
-    else panic("the wiring list has over a billion parts")
+  whole =
+    graph.Graph.from_edges(count, edges) else panic("the wiring list has over a billion parts")
   tree = whole.dominators(0).tree
-  var by_point = Map<NodeId, Size>()
+  var by_number = List.filled(count, Size(0))
   for parent in tree.reachable([0]) {
     for child in tree.successors(parent) {
-      gate: Size = if parent == 0 { child } else { by_point[numbers.key_at(parent - 1)] }
-      by_point[numbers.key_at(child - 1)] = gate
+      by_number[child] = if parent == 0 { Size(child) } else { by_number[parent] }
     }
   }
 
-  Gates { by_point }
+  Gates { numbers, by_number }
 }
 
-// Whether those loads lead from one end of the link to the positive and from the other to the
-// chassis, with no point in common. They do unless one point cuts off both ends (Menger's theorem).
-fn Gates.carries(self, points: [NodeId], link: Link) -> Bool {
-  @by_point.get(points[link.a]) is some(a) and @by_point.get(points[link.b]) is some(b) and a != b
+// Whether those loads lead from one of these points to the positive and from the other to the
+// chassis, with no point in common. They do unless one point cuts off both (Menger's theorem).
+fn Gates.carries(self, a: NodeId, b: NodeId) -> Bool {
+  (first, second) = (@by_number[@numbers[a]], @by_number[@numbers[b]])
+  first != 0 and second != 0 and first != second
 }
 
-// Whether this load or coil, which is sound, has a path on which all others are series loads.
-pub fn Currents.works(self, link: Link) -> Bool { @through_series.carries(@points, link) }
+// Whether a sound load or coil between these nodes has a path on which all others are series loads.
+pub fn Currents.works(self, a: NodeId, b: NodeId) -> Bool {
+  @through_series.carries(@points[a], @points[b])
+}
 
 // The state of each of the loads and coils that are `sound`.
 pub fn Currents.states(self, car: Wiring, sound: [LinkId]) -> Map<LinkId, State> {
   // A series load is also on if it's on the path of something that works.
-  in_use = sound.filter(id => conducts(car.links[id]) or @works(car.links[id]))
+  in_use = sound.filter(id => conducts(car.links[id]) or @works(car.links[id].a, car.links[id].b))
   (through_in_use, through_any) = (Gates(car, @points, in_use), Gates(car, @points, sound))
   Map.of(sound, id => {
     link = car.links[id]
-    is_on = if conducts(link) { through_in_use.carries(@points, link) } else { @works(link) }
-    state: State = if is_on {
-      :on
-    } else if through_any.carries(@points, link) {
-      :weak
-    } else {
-      :off
-    }
+    (a, b) = (@points[link.a], @points[link.b])
+    is_on = if conducts(link) { through_in_use.carries(a, b) } else { @works(link.a, link.b) }
+    state: State = if is_on { :on } else if through_any.carries(a, b) { :weak } else { :off }
 
     (id, state)
   })

@@ -52,7 +52,7 @@ fn test_points(car: Wiring, grid: Grid) -> List<NodeId> {
 
 // Whether this is a contact that now stands closed, or would if it were sound.
 pub fn Findings.is_closed(self, car: Wiring, link: Link) -> Bool {
-  simulation.is_closed(car, link, @switches, coil => @states[coil] == :on)
+  simulation.is_closed(car, link, @switches, @states)
 }
 
 // Such as "off, should be on".

@@ -91,7 +91,7 @@ fn why_unsettled(car: Wiring, trouble: Trouble) -> Text {
   faults = if trouble.has_faults { " and with the faults in place" } else { "" }
   cause = match trouble.cause {
     :short(route) => why_shorted(car, route)
-    :restless(coil) => "the relays never settle: {car.part_of(coil).title()} keeps moving"
+    :restless(relay) => "the relays never settle: {car.parts[relay].title()} keeps moving"
   }
 
   "{moment}{faults}, {cause}"

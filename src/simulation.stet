@@ -14,115 +14,126 @@ pub data Settled {
 
 // The vehicle can't be worked out. `after` is the latest setting, if there has been one.
 pub data Trouble { cause: Cause, after: Setting?, has_faults: Bool }
-pub type Cause = short(Route) | restless(coil: LinkId)
+pub type Cause = short(Route) | restless(relay: PartId)
 
-// A vehicle's sound links. Those that always conduct are joined in `nets`.
+// A vehicle's sound links. There may be thousands of rounds, so these are kept small and in a row.
 type Vehicle {
-  nets: graph.UnionFind,
   solid: List<LinkId>,
-  contacts: List<LinkId>,
-  coils: List<LinkId>,
+  nets: List<NodeId>,  // For each node, its net's number. They're numbered in order, with no gaps.
+  net_count: Size,
+  merged: Wiring,  // All the links, from net to net.
+  throws: List<Throw>,
+  coils: List<Coil>,
   series: List<LinkId>,
 }
 
-// `pulled` says, for each link, whether it's the coil of a relay that's on.
-type Positions { switches: List<Int>, pulled: List<Bool> }
+// A contact that joins two nets when its part is in this position.
+type Throw { link: LinkId, a: NodeId, b: NodeId, part: PartId, position: Int }
+
+type Coil { relay: PartId, a: NodeId, b: NodeId }
 
 // Whether this is a contact that's closed, or would be if it were sound.
-pub fn is_closed(car: Wiring, link: Link, switches: [Int], is_pulled: fn(LinkId) -> Bool) -> Bool {
+pub fn is_closed(car: Wiring, link: Link, switches: [Int], states: Map<LinkId, State>) -> Bool {
   :contact(contact) = link.role else return false
   coil = contact.coil else return contact.closed_in.has(switches[car.nodes[link.a].part])
-  contact.closed_in.has(if is_pulled(coil) { on } else { off })
+  contact.closed_in.has(if states[coil] == :on { on } else { off })
 }
 
 pub fn run(car: Wiring, settings: [Setting], opened: Set<LinkId>) -> Settled {
   vehicle = Vehicle(car, opened)
   has_faults = not opened.is_empty()
-  var positions = Positions {
-    switches: List.filled(car.parts.size, 0),
-    pulled: List.filled(car.links.size, false),
-  }
-
+  var positions = List.filled(car.parts.size, 0)
   var now = vehicle.settle(car, edit positions) catch cause {
     fail Trouble { cause, after: none, has_faults }
   }
 
   for setting in settings {
-    positions.switches[setting.switch] = setting.position
+    positions[setting.switch] = setting.position
     now = vehicle.settle(car, edit positions) catch cause {
       fail Trouble { cause, after: setting, has_faults }
     }
   }
 
   sound = car.equipment().filter(link => not opened.has(link))
-  var states = now.states(car, sound)
+  var states = now.states(vehicle.merged, sound)
   for link in car.equipment() {
     if opened.has(link) { states[link] = :off }
   }
 
-  Settled { switches: positions.switches, states, readings: now.readings(car, sound) }
+  by_net = now.readings(vehicle.merged, sound)
+  Settled { switches: positions, states, readings: vehicle.nets.map(net => by_net[net]) }
 }
 
 fn Vehicle.new(car: Wiring, opened: Set<LinkId>) -> Vehicle {
-  var vehicle = Vehicle {
-    nets: graph.UnionFind.new(),
-    solid: [],
-    contacts: [],
-    coils: [],
-    series: [],
+  sound = car.links_where(_ => true).filter(link => not opened.has(link))
+  solid = sound.filter(link => car.links[link].is_solid())
+  var joined = graph.UnionFind.new(), numbers = Map<NodeId, NodeId>()
+  for link in solid { _ = joined.union(car.links[link].a, car.links[link].b) }
+
+  nets = joined.labels(car.nodes.size).map(net => numbers.get_or_insert(net, numbers.size))
+  merged = Wiring {
+    links: car.links.map(link => Link { ..link, a: nets[link.a], b: nets[link.b] }),
   }
 
-  for id, link in car.links {
-    if opened.has(id) { continue }
-
-    match link.role {
-      :wire(_) | :fuse(_) | :ground => {
-        vehicle.solid.push(id)
-        _ = vehicle.nets.union(link.a, link.b)
+  var throws = List<Throw>(), coils = List<Coil>(), series = List<LinkId>()
+  for link in sound {
+    Link { a, b, role } = merged.links[link]
+    part = car.nodes[car.links[link].a].part
+    match role {
+      :contact(contact) => for position in contact.closed_in {
+        throws.push(Throw { link, a, b, part, position })
       }
-      :contact(_) => vehicle.contacts.push(id)
-      :coil => vehicle.coils.push(id)
-      :load(load) => if load.is_series { vehicle.series.push(id) }
+      :coil => coils.push(Coil { relay: part, a, b })
+      :load(load) => if load.is_series { series.push(link) }
+      :wire(_) | :fuse(_) | :ground => {}
     }
   }
 
-  vehicle
+  Vehicle { solid, nets, net_count: numbers.size, merged, throws, coils, series }
 }
 
 // Lets the relays all follow their coils together, round by round, until none moves.
-fn Vehicle.settle(self, car: Wiring, edit positions: Positions) -> Currents {
+fn Vehicle.settle(self, car: Wiring, edit positions: List<Int>) -> Currents {
   // Each round depends only on the one before, so relays that come back to earlier positions never
   // settle. Keeping those of rounds 1, 2, 4, 8 and so on finds that (Brent's method).
-  var earlier = copy positions.pulled, round = 0, next_kept = 1
+  var earlier = copy positions, round = 0, next_kept = 1
   loop {
     now = @currents(car, positions)
-    moving = @coils.filter(coil => now.works(car.links[coil]) != positions.pulled[coil])
-    first = moving.first() else return now
-    for coil in moving { positions.pulled[coil] = not positions.pulled[coil] }
-    if positions.pulled == earlier { fail Cause.restless(first) }
+    var moved: PartId? = none
+    for Coil { relay, a, b } in @coils {
+      position = if now.works(a, b) { on } else { off }
+      if positions[relay] != position {
+        positions[relay] = position
+        moved = moved else relay
+      }
+    }
+
+    first = moved else return now
+    if positions == earlier { fail Cause.restless(first) }
 
     round += 1
     if round == next_kept {
-      earlier = positions.pulled
+      earlier = positions
       next_kept *= 2
     }
   }
 }
 
-fn Vehicle.currents(self, car: Wiring, positions: Positions) -> Currents {
-  closed = @contacts.filter(id => {
-    is_closed(car, car.links[id], positions.switches, coil => positions.pulled[coil])
-  })
+fn Vehicle.currents(self, car: Wiring, positions: [Int]) -> Currents {
+  var joined = graph.UnionFind.new()
+  for throw in @throws {
+    if throw.is_made(positions) { _ = joined.union(throw.a, throw.b) }
+  }
 
-  var joined = copy @nets
-  for id in closed { _ = joined.union(car.links[id].a, car.links[id].b) }
-
-  points = joined.labels(car.nodes.size)
-  if points[positive] == points[chassis] {
+  points = joined.labels(@net_count)
+  if points[@nets[positive]] == points[@nets[chassis]] {
+    closed = @throws.filter(throw => throw.is_made(positions)).map(throw => throw.link)
     route = routes.shortest(car, @solid + closed, positive, chassis)
       else panic("the two are joined by those links")
     fail Cause.short(route)
   }
 
-  Currents(car, points, @series)
+  Currents(@merged, points, @series)
 }
+
+fn Throw.is_made(self, positions: [Int]) -> Bool { positions[@part] == @position }

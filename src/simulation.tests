@@ -15,12 +15,12 @@ fn check_against_model(list: Str, seed: u64) -> Text {
   moves = exercise.read_options(car, settings, []).settings.map(it => (Int(it.switch), it.position))
   expected = model_run(car, moves, faults.values().flat_map(links => links))
   found = worked_out(car, settings, faults.keys()) catch trouble {
-    :restless(coil) = trouble.cause else {
+    :restless(relay) = trouble.cause else {
       expect expected == :shorted
       return "shorted"
     }
 
-    expect expected is :restless(moving) and moving.has(coil)
+    expect expected is :restless(moving) and moving.has(link_of(car, car.parts[relay].id))
     return "restless"
   }
 
@@ -129,7 +129,7 @@ test "the relay that's named keeps moving, however many moved before it" {
 
   car = read_car("{list}relay Z\nwire {feed} Z.30\nwire Z.87a Z.86\nwire Z.85 B.-")
   _ = run(car, [], Set()) catch trouble {
-    expect trouble.cause == :restless(link_of(car, "Z"))
+    expect trouble.cause is :restless(relay) and car.parts[relay].id == "Z"
     return
   }
 

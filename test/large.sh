@@ -50,3 +50,21 @@ awk 'BEGIN {
 "$PROGRAM" relays E500 > one.svg
 test "$(grep -c '>coil: column ' one.svg)" = 2
 test "$(grep -ow 'E[0-9][0-9]*' one.svg | sort -u | wc -l)" -eq 1820
+
+# The same list as an exercise, with every switch set in turn.
+settings=$(awk 'BEGIN { for (i = 0; i < 1820; i++) print "--set S" i "=on" }')
+"$PROGRAM" relays E500 --set Key=on $settings --fault Power > one.svg
+test "$(grep -c ': off, should be on[.]<' one.svg)" = 3638
+
+# Each of 5,000 relays works the next, so they take as many rounds to settle.
+awk 'BEGIN {
+  print "battery B\nground G\nground H\nswitch Key\nload E\nwire B.+ Key.1\nwire B.+ E.1\nwire E.2 H"
+  for (i = 0; i < 5000; i++) {
+    print "relay K" i "\nwire B.+ K" i ".30\nwire K" i ".85 G"
+    print "wire " (i ? "K" (i - 1) ".87" : "Key.2") " K" i ".86"
+  }
+}' > chain
+
+"$PROGRAM" chain E --set Key=on --fault K4000 --readings > readings
+test "$(grep -c '^also K4...: off, should be on$' readings)" = 1000
+test "$(wc -l < readings)" -eq 1002

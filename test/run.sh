@@ -32,6 +32,10 @@ expect_text horn.svg 'Fuse F1 also feeds: E1 Fog lamp, left; E2 Fog lamp, right.
 expect_exit 0 "$PROGRAM" "$trainer" blower
 expect_text out '<title>Blower</title>'
 
+expect_exit 0 "$PROGRAM" "$trainer" H1 --set S1=run --set S2=pressed --fault F1 --readings
+expect_text out 'F1: 1=B+ 2=0V'
+expect_text out 'also H2: off, should be on'
+
 expect_exit 1 "$PROGRAM" "$trainer" radio
 expect_text err 'no load or relay matches'
 
