@@ -14,11 +14,12 @@ import ./wiring { Link, LinkId, NodeId, PartId, Wiring, chassis, positive }
 pub data Short { route: Route }
 
 pub type Tracer {
-  merged: Wiring,                     // The links, from net to net.
-  own_ways: Map<LinkId, List<Way>>,   // For each load and coil, over the links that conduct.
-  served: Map<LinkId, List<LinkId>>,  // See `may_serve`.
-  coils: Map<PartId, LinkId>,         // For each relay.
-  stuck: Set<PartId> = Set(),         // See `find_stuck`.
+  merged: Wiring,                           // The links, from net to net.
+  own_ways: Map<LinkId, List<Way>>,         // For each load and coil, over the links that conduct.
+  served: Map<LinkId, List<LinkId>>,        // See `may_serve`.
+  coils: Map<PartId, LinkId>,               // For each relay.
+  stuck: Set<PartId> = Set(),               // See `find_stuck`.
+  holding: Map<PartId, List<Way>> = Map(),  // Ways to try first, while `find_stuck` runs.
 }
 
 type Sides { supply: Side, ground: Side }
@@ -89,11 +90,20 @@ fn Tracer.find_stuck(edit self, car: Wiring) {
   loop {
     before = @stuck.size
     for relay in @stuck.keys() {
-      if @region(car, @coils[relay]).find(car, :anything) is not none { @stuck.swap_remove(relay) }
+      coil = @coils[relay]
+      if @region(car, coil).find(car, :anything) is none { continue }
+
+      // Whatever needs this relay tries its holding paths first. Otherwise each in a chain of them
+      // would be traced back through all the rest.
+      @stuck.swap_remove(relay)
+      @holding[relay] =
+        @own_ways[coil].map(way => way.keeping(link => (car.links[link].coil() else coil) == coil))
     }
 
-    if @stuck.size == before { return }
+    if @stuck.size == before { break }
   }
+
+  @holding.clear()
 }
 
 // Every coil and ordinary load whose current can run through this series load, and perhaps others.
@@ -161,7 +171,9 @@ pub fn Tracer.is_stuck(self, relay: PartId) -> Bool { @stuck.has(relay) }
 pub fn Tracer.coil_search(self, car: Wiring, relay: PartId) -> Search? {
   if @is_stuck(relay) { return none }
 
-  @region(car, @coils[relay]).search(:anything)
+  var search = @region(car, @coils[relay]).search(:anything)
+  if @holding.get(relay) is some(ways) { search.left.extend(ways) }
+  search
 }
 
 // Leaves out each terminal that current could enter but not leave, such as the middle of a

@@ -68,3 +68,8 @@ awk 'BEGIN {
 "$PROGRAM" chain E --set Key=on --fault K4000 --readings > readings
 test "$(grep -c '^also K4...: off, should be on$' readings)" = 1000
 test "$(wc -l < readings)" -eq 1002
+
+# Now each of them holds itself on too, so each has to be found able to pull in.
+awk '$1 == "relay" { print $0 " coil: 86-85 on: 30-87 30-86"; next } { print }' chain > holding
+"$PROGRAM" holding E --set Key=on --set Key=off --fault K4000 --readings > held
+cmp readings held
