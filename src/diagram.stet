@@ -221,8 +221,9 @@ fn draw_drop(car: Wiring, scale: Scale, drop: Drop, label: Label, found: Finding
   middle = (scale.ys[drop.band] + scale.ys[drop.band + 1]) / 2
   link = car.links[drop.link]
   :wire(details) = link.role else {
-    is_closed = found?.is_closed(car, link) else link.is_closed_at_rest()
-    shape = symbols.of_role(link.role, is_closed) else panic("all but a wire has a symbol")
+    position = if found is some(shown) { shown.positions[car.nodes[link.a].part] } else { 0 }
+    shape = symbols.of_role(link.role, link.is_closed_in(position))
+      else panic("all but a wire has a symbol")
     return draw_part(shape, label, x, top, middle, bottom)
   }
 

@@ -45,6 +45,8 @@ pub fn read_options(car: Wiring, settings: [Text], faults: [Text]) -> Exercise {
   exercise
 }
 
+pub fn Exercise.opened(self) -> Set<LinkId> { Set.of(@faults.keys().flat_map(fault => fault)) }
+
 // Such as "S1=run", in the list's own spelling.
 pub fn Setting.text(self, car: Wiring) -> Text {
   part = car.parts[@switch]

@@ -3,7 +3,7 @@ import printf
 import ./currents { Reading, State }
 import ./exercise { Exercise, Setting }
 import ./grid { Grid }
-import ./simulation
+import ./simulation { Settled, holds_together }
 import ./wiring { Link, LinkId, NodeId, PartId, Wiring, chassis, positive }
 
 // A load or coil off the sheet whose state the faults change.
@@ -13,16 +13,34 @@ pub data Symptom { link: LinkId, state: State, should_be: State }
 pub data Findings {
   settings: List<Setting>,
   fault_count: Int,
-  switches: List<Int>,             // For each part, which is its position if it's a switch.
+  positions: Map<PartId, Int>,     // For each part on the sheet.
   readings: Map<NodeId, Reading>,  // For each symbol's terminals and each splice on the sheet.
   states: Map<LinkId, State>,      // For each load and coil on the sheet.
   symptoms: List<Symptom>,
 }
 
+spec fn is_taken_from(found: Findings, now: Settled) -> Bool {
+  (every part, position in found.positions { now.positions.get(part) == position })
+    and (every node, reading in found.readings { now.readings.get(node) == reading })
+    and every link, state in found.states { now.states.get(link) == state }
+}
+
 pub fn measure(car: Wiring, grid: Grid, asked: Exercise) -> Findings {
-  opened = Set.of(asked.faults.keys().flat_map(fault => fault))
+  claim if succeeds {
+    any now: Settled {
+      holds_together(car, asked.opened(), now) and is_taken_from(result, now)
+    }
+  }
+
+  opened = asked.opened()
   sound = simulation.run(car, asked.settings, Set())
-  faulty = if opened.is_empty() { sound } else { simulation.run(car, asked.settings, opened) }
+  if opened.is_empty() { return compare(car, grid, asked, sound, sound) }
+
+  compare(car, grid, asked, simulation.run(car, asked.settings, opened), sound)
+}
+
+fn compare(car: Wiring, grid: Grid, asked: Exercise, faulty: Settled, sound: Settled) -> Findings {
+  claim is_taken_from(result, faulty)
 
   drawn = Set.of(grid.drops.map(drop => drop.link))
   symptoms = car.equipment().filter_map(link => {
@@ -32,11 +50,13 @@ pub fn measure(car: Wiring, grid: Grid, asked: Exercise) -> Findings {
     Symptom { link, state, should_be }
   })
 
+  nodes = test_points(car, grid)
+  parts = nodes.map(node => car.nodes[node].part)
   Findings {
     settings: asked.settings,
     fault_count: asked.faults.size,
-    switches: faulty.switches,
-    readings: Map.of(test_points(car, grid), node => (node, faulty.readings[node])),
+    positions: Map.of(parts, part => (part, faulty.positions[part])),
+    readings: Map.of(nodes, node => (node, faulty.readings[node])),
     states: faulty.states.filter((link, _) => drawn.has(link)),
     symptoms,
   }
@@ -48,11 +68,6 @@ fn test_points(car: Wiring, grid: Grid) -> List<NodeId> {
   [positive, chassis]
     + symbols.flat_map(drop => [drop.top.node, drop.bottom.node])
     + splices.map(bus => bus.node)
-}
-
-// Whether this is a contact that now stands closed, or would if it were sound.
-pub fn Findings.is_closed(self, car: Wiring, link: Link) -> Bool {
-  simulation.is_closed(car, link, @switches, @states)
 }
 
 // Such as "off, should be on".
@@ -68,7 +83,7 @@ pub fn Findings.text(self, car: Wiring) -> Text {
 
     nodes = by_part.get(id) else continue
     var heading = part.id
-    if part.kind == :switch { heading.add(" {part.positions[@switches[id]]}") }
+    if part.kind == :switch { heading.add(" {part.positions[@positions[id]]}") }
     if states.get(id) is some(state) { heading.add(" {state.name}") }
 
     readings = nodes.sorted_by(node => car.nodes[node].terminal).map(node => {

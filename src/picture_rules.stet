@@ -1,9 +1,11 @@
 // What it means for a sheet's pieces to be a true picture of a Grid. Only claims use this.
 import ./diagram { Scale, label_offset }
+import ./findings { Findings }
 import ./grid { Bus, Drop, End, Grid }
 import ./junctions { Dot, is_true_dot, needs_dot }
 import ./labels { Label, must_refer_to, reference_words }
 import ./plan { Plan, has_true_labels }
+import ./readouts
 import ./svg { Line, Piece, Point, is_in_paragraph, is_ordinary }
 import ./symbols
 import ./wiring { Wiring }
@@ -201,6 +203,49 @@ pub proof fn references_follow(car: Wiring, planned: Plan, scale: Scale, pieces:
   require has_true_labels(car, planned), every drop in planned.grid.drops { drop.column >= 1 }
   require is_picture_of(car, planned.grid, planned.drop_labels, scale, pieces)
   claim references_agree(car, planned.grid, scale, pieces)
+}
+
+// Whether each symbol has the reading of its upper terminal to the left of its line and above it,
+// and that of its lower one below. A load or a coil has its state level with it.
+pub spec fn shows_readouts(
+  car: Wiring,
+  grid: Grid,
+  scale: Scale,
+  found: Findings,
+  pieces: [Piece],
+) -> Bool {
+  every drop in grid.drops { shows_readouts_of(car, scale, found, drop, pieces) }
+}
+
+pub spec fn shows_readouts_of(
+  car: Wiring,
+  scale: Scale,
+  found: Findings,
+  drop: Drop,
+  pieces: [Piece],
+) -> Bool {
+  link = car.links.get(drop.link) else return false
+  if link.role is :wire(_) { return true }
+
+  (some(x), some(above), some(below)) = (
+    scale.xs.get(drop.column),
+    scale.ys.get(drop.band),
+    scale.ys.get(drop.band + 1),
+  ) else return false
+  y = (above + below) / 2
+  (found.readings.get(drop.top.node) is some(upper)
+      and shows_readout(upper.text, x, y - readouts.rise, pieces))
+    and (link.role is :ground
+      or (found.readings.get(drop.bottom.node) is some(lower)
+        and shows_readout(lower.text, x, y + readouts.rise, pieces)))
+    and (link.role is not :coil | :load(_)
+      or (found.states.get(drop.link) is some(state) and shows_readout(state.name, x, y, pieces)))
+}
+
+pub spec fn shows_readout(words: [u8], x: Int, y: Int, pieces: [Piece]) -> Bool {
+  any piece in pieces {
+    piece is :text(line, at, :end) and line.text == words and x - 40 < at.x < x and at.y == y
+  }
 }
 
 // The title and the notes can't spoil the picture.

@@ -3,7 +3,8 @@ import ./currents { Reading }
 import ./diagram { Scale, gap, splice_id }
 import ./findings { Findings }
 import ./grid { Bus, Drop, Grid }
-import ./svg { Line, Piece }
+import ./picture_rules { shows_readouts, shows_readouts_of }
+import ./svg { Line, Piece, is_ordinary }
 import ./symbols
 import ./wiring { NodeId, Wiring, chassis, positive }
 
@@ -11,7 +12,7 @@ const box_height = 13
 const padding = 4
 
 // From a symbol's middle to a terminal's reading, which is beyond the terminal's number.
-const rise = symbols.reach + 21
+pub const rise = symbols.reach + 21
 
 // The height of a symbol with its readings.
 pub const band = 2 * (rise + box_height + 2)
@@ -24,13 +25,15 @@ pub fn width() -> Int {
 
 fn box_width(line: Line) -> Int { svg.width(line.text, line.style) + 2 * padding }
 
-// Only a column's number may be centred text. This comes close, since a width errs on the wide
-// side.
 fn boxed(line: Line, right: Int, y: Int) -> List<Piece> {
-  wide = box_width(line)
+  claim every piece in result { is_ordinary(piece) }
+
+  // Only a column's number may be centred text, so this is set in from the right. A long word's
+  // width errs further on the wide side.
+  (wide, inset) = (box_width(line), if line.text.size > 4 { 9 } else { 6 })
   [
     svg.rect("{line.style.name}-box", right - wide, y - box_height / 2, wide, box_height),
-    svg.text(line.text, line.style, right - padding - wide / 12, y, :end),
+    svg.text(line.text, line.style, right - inset, y, :end),
   ]
 }
 
@@ -39,6 +42,9 @@ fn reading_at(found: Findings, node: NodeId, right: Int, y: Int) -> List<Piece> 
 }
 
 pub fn draw(car: Wiring, grid: Grid, scale: Scale, found: Findings) -> List<Piece> {
+  claim every piece in result { is_ordinary(piece) }
+  claim shows_readouts(car, grid, scale, found, result)
+
   (x, middle) = (scale.xs[0], (scale.ys[0] + scale.ys[scale.ys.size - 1]) / 2)
   reading_at(found, positive, x - gap, middle - rise)
     + reading_at(found, chassis, x - gap, middle + rise)
@@ -47,6 +53,9 @@ pub fn draw(car: Wiring, grid: Grid, scale: Scale, found: Findings) -> List<Piec
 }
 
 fn at_symbol(car: Wiring, scale: Scale, found: Findings, drop: Drop) -> List<Piece> {
+  claim every piece in result { is_ordinary(piece) }
+  claim shows_readouts_of(car, scale, found, drop, result)
+
   link = car.links[drop.link]
   if link.role is :wire(_) { return [] }
 

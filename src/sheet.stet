@@ -6,7 +6,7 @@ import ./notes
 import ./pick { Pick }
 import ./picture_rules {
   dots_follow, dots_join_only_their_own, is_picture_of, ordinary_pieces_keep_it, references_agree,
-  references_follow,
+  references_follow, shows_readouts,
 }
 import ./plan { Plan, has_true_labels, shows_just }
 import ./readouts
@@ -35,6 +35,10 @@ fn compose(car: Wiring, planned: Plan, found: Findings?, title: Str) -> Sheet {
   proved require shows_just(car, planned.grid, planned.circuit.paths)
     and has_true_labels(car, planned)
   claim is_picture_of(car, planned.grid, planned.drop_labels, result.scale, result.pieces)
+  claim if found is some(shown) {
+    shows_readouts(car, planned.grid, result.scale, shown, result.pieces)
+  }
+
   claim references_agree(car, planned.grid, result.scale, result.pieces) by {
     references_follow(car, planned, result.scale, result.pieces)
   }

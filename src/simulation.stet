@@ -3,11 +3,11 @@ import graph
 import ./currents { Currents, Reading, State }
 import ./exercise { Setting }
 import ./routes { Route }
-import ./wiring { Link, LinkId, NodeId, PartId, Wiring, chassis, off, on, positive }
+import ./wiring { Contact, Link, LinkId, NodeId, PartId, Wiring, chassis, off, on, positive }
 
 // The vehicle when nothing moves any more.
 pub data Settled {
-  switches: List<Int>,         // For each part, which is its position if it's a switch.
+  positions: List<Int>,        // For each part. It's 0 for any but a switch or a relay.
   states: Map<LinkId, State>,  // For each load and coil.
   readings: List<Reading>,     // For each node.
 }
@@ -32,14 +32,52 @@ type Throw { link: LinkId, a: NodeId, b: NodeId, part: PartId, position: Int }
 
 type Coil { relay: PartId, a: NodeId, b: NodeId }
 
-// Whether this is a contact that's closed, or would be if it were sound.
-pub fn is_closed(car: Wiring, link: Link, switches: [Int], states: Map<LinkId, State>) -> Bool {
-  :contact(contact) = link.role else return false
-  coil = contact.coil else return contact.closed_in.has(switches[car.nodes[link.a].part])
-  contact.closed_in.has(if states[coil] == :on { on } else { off })
+// The rules that readings must keep, as claims state them. These share no code with
+// `is_consistent`.
+pub spec fn holds_together(car: Wiring, opened: Set<LinkId>, now: Settled) -> Bool {
+  every id, link in car.links {
+    (opened.has(id) or reads_alike_if_joined(car, now, link)) and follows_its_coil(car, now, link)
+  }
+}
+
+spec fn position_at(car: Wiring, now: Settled, node: NodeId) -> Int? {
+  now.positions.get((try car.nodes.get(node)).part)
+}
+
+spec fn reads_alike_if_joined(car: Wiring, now: Settled, link: Link) -> Bool {
+  joins = match link.role {
+    :wire(_) | :fuse(_) | :ground => true
+    :contact(contact) =>
+      position_at(car, now, link.a) is some(position) and contact.closed_in.has(position)
+    :coil | :load(_) => false
+  }
+
+  not joins or now.readings.get(link.a) == now.readings.get(link.b)
+}
+
+spec fn follows_its_coil(car: Wiring, now: Settled, link: Link) -> Bool {
+  :contact(Contact { coil: some(coil), .. }) = link.role else return true
+  position_at(car, now, link.a) == if now.states.get(coil) is some(:on) { on } else { off }
+}
+
+fn Settled.is_consistent(self, car: Wiring, opened: Set<LinkId>) -> Bool {
+  claim if result { holds_together(car, opened, self) }
+
+  for id, link in car.links {
+    position = @positions[car.nodes[link.a].part]
+    is_joined = not opened.has(id) and (link.is_solid() or link.is_closed_in(position))
+    if is_joined and @readings[link.a] != @readings[link.b] { return false }
+
+    coil = link.coil() else continue
+    if position != if @states[coil] == :on { on } else { off } { return false }
+  }
+
+  true
 }
 
 pub fn run(car: Wiring, settings: [Setting], opened: Set<LinkId>) -> Settled {
+  claim if succeeds { holds_together(car, opened, result) }
+
   vehicle = Vehicle(car, opened)
   has_faults = not opened.is_empty()
   var positions = List.filled(car.parts.size, 0)
@@ -61,7 +99,10 @@ pub fn run(car: Wiring, settings: [Setting], opened: Set<LinkId>) -> Settled {
   }
 
   by_net = now.readings(vehicle.merged, sound)
-  Settled { switches: positions, states, readings: vehicle.nets.map(net => by_net[net]) }
+  settled = Settled { positions, states, readings: vehicle.nets.map(net => by_net[net]) }
+  if not settled.is_consistent(car, opened) { panic("the readings don't agree with the contacts") }
+
+  settled
 }
 
 fn Vehicle.new(car: Wiring, opened: Set<LinkId>) -> Vehicle {

@@ -4,7 +4,7 @@ import ./meter_model { ModelMoment, model_run, random_faults, random_settings }
 
 fn worked_out(car: Wiring, settings: [Text], faults: [Text]) -> Settled {
   asked = exercise.read_options(car, settings, faults) catch e { panic("{e.message}") }
-  run(car, asked.settings, Set.of(asked.faults.keys().flat_map(fault => fault)))
+  run(car, asked.settings, asked.opened())
 }
 
 // Returns how the run ended.
@@ -134,4 +134,19 @@ test "the relay that's named keeps moving, however many moved before it" {
   }
 
   panic("a buzzer never settles")
+}
+
+test "the check refuses readings that differ across a joint, and contacts that don't follow their coil" {
+  car = read_car("battery B\n{holding}")
+  good = worked_out(car, ["S=on"], [])
+  expect good.is_consistent(car, Set())
+
+  var bad = copy good
+  match each(0..3) {
+    0 => bad.readings[car.find_node("S.1") else panic("it's listed")] = :floating
+    1 => bad.states[link_of(car, "K")] = :weak
+    else => bad.positions[car.find_part("K") else panic("it's listed")] = off
+  }
+
+  expect not bad.is_consistent(car, Set())
 }

@@ -150,8 +150,8 @@ pub fn Wiring.links_by_node(self, links: [LinkId]) -> Map<NodeId, List<LinkId>> 
   by_node
 }
 
-pub fn Link.is_closed_at_rest(self) -> Bool {
-  @role is :contact(contact) and contact.closed_in.has(0)
+pub fn Link.is_closed_in(self, position: Int) -> Bool {
+  @role is :contact(contact) and contact.closed_in.has(position)
 }
 
 // The coil that works this link, if it's a relay's contact.
