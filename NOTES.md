@@ -85,6 +85,6 @@
 - A wire from a load to the battery's negative can be faulted, unless it's also on the way to a ground
   point.
 - An id may have a comma in it, so `--fault A,B` means the part of that name if there is one.
-- `--readings` is refused wherever the sheet would be, and by itself it reads the vehicle at rest.
+- `--readings` is refused wherever the exercise's sheet would be, and by itself it reads the vehicle at rest.
 - The battery's terminals show their readings on the sheet. The ground point that's only named beside
   the battery has no reading and no line of text, and nor has a part whose terminal only joins wires.

@@ -3,7 +3,8 @@
 `circuit-sheet` cuts one working circuit out of a vehicle's wiring list, along with the circuits
 that work its relays, and draws it as an SVG in numbered columns from battery to ground. Relay coils
 and contacts name each other's columns. Notes below follow each path in words, and name the other
-equipment that shares a fuse or a ground point.
+equipment that shares a fuse or a ground point. It can also set the switches, plant faults and show
+what a meter reads.
 
     stet release -o out/circuit-sheet                            # builds it
 
@@ -12,8 +13,8 @@ equipment that shares a fuse or a ground point.
     out/circuit-sheet examples/trainer.txt main beam > beam.svg  # a name has to have all the words
     out/circuit-sheet examples/trainer.txt M1 M3 -o motors.svg   # by their ids
 
-It exits with 1 if the list or the pick is refused, 2 for a wrong command line or a list that can't
-be read, and 3 if the output can't be written.
+It exits with 1 if the list, the pick or the exercise is refused, 2 for a wrong command line or a
+list that can't be read, and 3 if the output can't be written.
 
 ## The wiring list
 
@@ -65,9 +66,61 @@ Sheets, sharing notes and refusals go by the paths that can work.
 - On a coil's path, that relay's own contacts may be in either position, so holding relays and
   buzzers work. But a relay can't pull in if its coil's every path needs its own contacts on.
 
-This isn't a simulation of the whole vehicle. A relay at rest needs nothing, even if its coil would
-be live, and switches and relays that a path doesn't need count as open. So a note can give "run or
-start" for a ballast resistor that a starter relay bypasses in start.
+Unlike an exercise's readings, this isn't a simulation of the whole vehicle. A relay at rest needs
+nothing, even if its coil would be live, and switches and relays that a path doesn't need count as
+open. So a note can give "run or start" for a ballast resistor that a starter relay bypasses in start.
+
+## Fault-finding exercises
+
+This turns the key, presses the horn button and blows the fuse F1, and saves the apprentice's sheet:
+
+    out/circuit-sheet examples/trainer.txt H1 --set S1=run --set S2=pressed --fault F1 -o task.svg
+
+It's the usual sheet, with a reading at each terminal, splice and ground point, and a state beside
+each load and coil. Contacts are drawn as they now stand, a faulty switch's as if it were sound. The
+sheet gives the settings, a key, the "Other symptoms" off the sheet and how many faults there are,
+but never where. With `--readings` in place of `-o task.svg`, it prints the same as text:
+
+    G101: 0V
+    G201: 0V
+    F0: 1=B+ 2=B+
+    X1: B+
+    S1 run: 15=B+ 30=B+
+    X15: B+
+    F1: 1=B+ 2=0V
+    F2: 1=B+ 2=B+
+    K1 on: 30=0V 85=0V 86=B+ 87=0V
+    S2 pressed: 1=0V 2=0V
+    H1 off: 1=0V 2=0V
+    also H2: off, should be on
+
+| Option | |
+|-|-|
+| `--set S1=run` | Moves a switch. The others rest. |
+| `--fault F1` | Opens a fuse, a load, a relay's coil or all of a switch's contacts, or lifts a ground point off the chassis with its wires still joined. |
+| `--fault H1.2,G101` | Breaks every wire between those ends, in either order. |
+| `--readings` | Gives text in place of the SVG. |
+
+They all need a pick. The first three may be repeated, ignore case, and may name things off the
+sheet. The whole vehicle is worked out, with the faults there from the start:
+- A load or coil is `on` if a closed path from battery to ground runs through it, with nothing on it
+  bypassed and at most one load or coil that isn't `series`. It's `weak` if all its paths have more.
+  Otherwise it's `off`.
+- Relays begin at rest. At first, and after each setting in order, they all follow their coils
+  together, round by round, until none moves. Only an `on` coil pulls in or holds.
+- A point reads `B+` or `0V` if wires, fuses and closed contacts join it to the positive or the
+  chassis. Any other goes by which of those two it reaches through loads and coils, stopping at
+  either: `B+`, `0V`, `between` for both, or `floating` for neither.
+
+**Readings ignore resistances.** `between` could be any part of the battery's voltage, and a real
+coil that's `weak` behind a large lamp might still pull in.
+
+An exercise is refused for:
+- an unknown part, position or wire, a setting of anything but a switch, or a fault on a splice or
+  the battery
+- a fault in the negative lead, which is any wire on a way from the negative to the first ground point
+  that it meets, or that point
+- a dead short in any round, or relays that never settle, with the faults or without them
 
 ## How sure it is
 
@@ -87,6 +140,8 @@ and stop at the list of lines, dots, symbols and text that's then written out as
   wording of that letter's note names that point and just the equipment that was found for it, none
   of which is on the sheet. It says "another way" for just those where a second path was found. That
   the note is then printed, and printed whole, is only tested.
+- In an exercise, each symbol but the battery's has the readings that were found for its terminals
+  beside it, and each load and coil has the state that was found. Finding them is only tested.
 
 The proofs about references and dots rest on the check of the layout below.
 
@@ -100,6 +155,9 @@ The proofs about references and dots rest on the check of the layout below.
   it also has such a path without that fuse or point.
 - In the layout, nothing is placed twice, no two lines run together, and each wire and part ends on
   its own connections.
+- In an exercise, points that are joined by sound wires, fuses and closed contacts read the same, and
+  a relay's contacts are on exactly when its coil is. It's proved that the check enforces this, and
+  that the readings, states and positions for the sheet and the text come from what passed it.
 
 It's proved that the check of a path enforces the rules above, which `can_work` in
 [src/needs.stet](src/needs.stet) states without using its code. It's also proved that no path
@@ -114,18 +172,29 @@ behind a column or a note skips the check.
 - That no path, no sharing equipment and no "another way" is missed, and that a circuit is refused
   only when it should be. So is the rule that no load is said to have no working path when one runs
   through it. Random vehicles are compared with a search of every path.
+- An exercise's readings, states, symptoms and refusals. Random vehicles with random settings and
+  faults are compared with a slow model that tries every path.
+- That an exercise's text and sheet show the same readings and states, that the sheet has the same
+  parts, columns, references and notes as without, and that two faults which give the same text give
+  the same sheet.
 - The finished SVG. The tests read it back for the trainer and for random vehicles, and compare it
   with the list:
   - its connections, dots and column references
   - each wire's ends, label and colours
-  - each part's symbol and label, a contact's state at rest, and a switch's "closed:" positions
+  - each part's symbol and label, whether a contact is open or closed, and a switch's "closed:" positions
   - each "Follow the current" note's order of parts, switch positions and columns
   - each sharing note's letter and words
-- That no text overlaps other text, a line or a symbol, or runs off its column or the paper. This
-  goes by Arial's widths for ASCII and a few other characters. Other fonts and scripts aren't tested.
+- That no text or reading's box overlaps other text, a line or a symbol, or runs off its column or
+  the paper. This goes by Arial's widths for ASCII and a few other characters. Other fonts and scripts
+  aren't tested.
 
 One circuit from a list of 20,000 lines takes well under a second. The search is slower where many
 switches or series loads form loops with each other, and no limit is set on its time. Eight window
 motors that are all marked `series`, each with two reversing switches, take over a second, and each
 one more takes four times as long. A chain of relays that each work the next takes half a second for
 300, and 5 seconds for 1,000.
+
+An exercise adds little to that. Each round works out the whole vehicle, so in 20,000 lines, 1,500
+settings or a chain of 5,000 relays off the sheet add up to half a second. Relays are known never to
+settle only once they're all back in earlier positions, and that has no time limit either. Rings of
+relays that each flash at their own rate take as many rounds as the product of their lengths.

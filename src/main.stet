@@ -22,10 +22,9 @@ data Options {
   list: cli.FileOrDash,  // the wiring list, or - for standard input
   pick: List<Text>,      // ids, or words from a name; with none, it lists what can be picked
   out: cli.File?,        // save to this file, and don't print
-  set: List<Text>,       // move a switch, as in S1=run; may be repeated
-  // open a part, or the wires between two ends, as in F1 or H1.2,G1; may be repeated
-  fault: List<Text>,
-  readings: Bool,  // give what a meter reads as text, in place of the SVG
+  set: List<Text>,       // move a switch, as in S1=run
+  fault: List<Text>,     // open a part or a wire, as in F1 or H1.2,G1
+  readings: Bool,        // give what a meter reads as text, in place of the SVG
 }
   where set.all(setting => setting.has('=')), "--set takes a switch and a position, as in S1=run",
     pick.size > 0 or (set.is_empty() and fault.is_empty() and not readings),
