@@ -3,9 +3,9 @@
 ## Open questions about the spec
 - **Does the negative lead go on past the first ground point?** We say no. With the negative strapped
   to G0 and a wire from G0 to G1, that wire and G1 can be faulted, since the battery keeps its strap.
-- **Is a relay stuck if its own resting contact closes across its coil?** We say no, unless the coil's
-  path runs through that relay's contacts, since a relay that a path doesn't need counts as open. So
-  its sheet is drawn, and its readings show that it stays off.
+- **Is a relay stuck if its own resting contact closes across its coil?** We say no, unless the
+  coil's path runs through that relay's contacts, since a relay that a path doesn't need counts as
+  open. So its sheet is drawn, and its readings show that it stays off.
 
 ## Rules that must always hold
 1. Every relay contact on a sheet has its coil drawn too.
@@ -82,9 +82,10 @@
 - `--out` is refused if it's the wiring list itself, or has the same bytes as a list on standard
   input.
 - A fault that's given twice counts once, and so does one that breaks several wires or contacts.
-- A wire from a load to the battery's negative can be faulted, unless it's also on the way to a ground
-  point.
+- A wire from a load to the battery's negative can be faulted, unless it's also on the way to a
+  ground point.
 - An id may have a comma in it, so `--fault A,B` means the part of that name if there is one.
-- `--readings` is refused wherever the exercise's sheet would be, and by itself it reads the vehicle at rest.
+- `--readings` is refused wherever the exercise's sheet would be, and by itself it reads the vehicle
+  at rest.
 - The battery's terminals show their readings on the sheet. The ground point that's only named beside
   the battery has no reading and no line of text, and nor has a part whose terminal only joins wires.

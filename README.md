@@ -68,7 +68,8 @@ Sheets, sharing notes and refusals go by the paths that can work.
 
 Unlike an exercise's readings, this isn't a simulation of the whole vehicle. A relay at rest needs
 nothing, even if its coil would be live, and switches and relays that a path doesn't need count as
-open. So a note can give "run or start" for a ballast resistor that a starter relay bypasses in start.
+open. So a note can give "run or start" for a ballast resistor that a starter relay bypasses in
+start.
 
 ## Fault-finding exercises
 
@@ -118,8 +119,8 @@ coil that's `weak` behind a large lamp might still pull in.
 An exercise is refused for:
 - an unknown part, position or wire, a setting of anything but a switch, or a fault on a splice or
   the battery
-- a fault in the negative lead, which is any wire on a way from the negative to the first ground point
-  that it meets, or that point
+- a fault in the negative lead, which is any wire on a way from the negative to the first ground
+  point that it meets, or that point
 - a dead short in any round, or relays that never settle, with the faults or without them
 
 ## How sure it is
@@ -141,7 +142,8 @@ and stop at the list of lines, dots, symbols and text that's then written out as
   of which is on the sheet. It says "another way" for just those where a second path was found. That
   the note is then printed, and printed whole, is only tested.
 - In an exercise, each symbol but the battery's has the readings that were found for its terminals
-  beside it, and each load and coil has the state that was found. Finding them is only tested.
+  beside it, and each load and coil has the state that was found. Finding them is only tested, and
+  so is showing a splice's reading.
 
 The proofs about references and dots rest on the check of the layout below.
 
@@ -185,8 +187,8 @@ behind a column or a note skips the check.
   - each "Follow the current" note's order of parts, switch positions and columns
   - each sharing note's letter and words
 - That no text or reading's box overlaps other text, a line or a symbol, or runs off its column or
-  the paper. This goes by Arial's widths for ASCII and a few other characters. Other fonts and scripts
-  aren't tested.
+  the paper. This goes by Arial's widths for ASCII and a few other characters. Other fonts and
+  scripts aren't tested.
 
 One circuit from a list of 20,000 lines takes well under a second. The search is slower where many
 switches or series loads form loops with each other, and no limit is set on its time. Eight window

@@ -4,7 +4,7 @@ import ./currents { Reading, State }
 import ./exercise { Exercise, Setting }
 import ./grid { Grid }
 import ./simulation { Settled, holds_together }
-import ./wiring { Link, LinkId, NodeId, PartId, Wiring, chassis, positive }
+import ./wiring { LinkId, NodeId, PartId, Wiring, chassis, positive }
 
 // A load or coil off the sheet whose state the faults change.
 pub data Symptom { link: LinkId, state: State, should_be: State }

@@ -19,7 +19,10 @@ pub type Cause = short(Route) | restless(relay: PartId)
 // A vehicle's sound links. There may be thousands of rounds, so these are kept small and in a row.
 type Vehicle {
   solid: List<LinkId>,
-  nets: List<NodeId>,  // For each node, its net's number. They're numbered in order, with no gaps.
+
+  // For each node, its net's number. They're numbered in order, so unless the battery is shorted,
+  // its terminals are `positive` and `chassis` in `merged` too.
+  nets: List<NodeId>,
   net_count: Size,
   merged: Wiring,  // All the links, from net to net.
   throws: List<Throw>,
