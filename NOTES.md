@@ -1,11 +1,11 @@
 # Notes
 
 ## Open questions about the spec
-- **Does the negative lead go on past the first ground point?** We say no. With the negative strapped
-  to G0 and a wire from G0 to G1, that wire and G1 can be faulted, since the battery keeps its strap.
-- **Is a relay stuck if its own resting contact closes across its coil?** We say no, unless the
-  coil's path runs through that relay's contacts, since a relay that a path doesn't need counts as
-  open. So its sheet is drawn, and its readings show that it stays off.
+- **What if `--omit` leaves a relay's contact, but no path for its coil?** We refuse the sheet, and
+  name that coil, as for the horn without its button. The ticket keeps the contact's path and takes
+  all of the coil's, which would break rule 1. Omitting the relay too draws any other feeds.
+- **May `--omit` leave a holding relay with only its holding path?** We say yes. The vehicle still
+  has the switch that pulls it in, so that path still works, and the sheet names the omitted switch.
 
 ## Rules that must always hold
 1. Every relay contact on a sheet has its coil drawn too.
@@ -16,7 +16,8 @@
    fuse, and as sharing a ground point only when its current really returns through it, with each
    relay that it needs able to pull in.
 5. A sheet shows every wire and part that can carry the picked circuit's current, once, and
-   nothing else but the circuits that work its relays.
+   nothing else but the circuits that work its relays. With `--omit`, that goes for just the paths
+   that run through no omitted part.
 6. A path works only if all its needs fit together, as README.md says under "Working paths". That
    decides what's drawn, what's refused, who shares, and "another way".
 7. No load is said to have no working path when a working path runs through it.
@@ -35,6 +36,8 @@
 15. `--set` and `--fault` change none of a sheet's parts, columns, references or notes.
 16. No readings are given for a fault in the negative lead, or for a vehicle that has a dead short in
     any round or relays that never settle, with or without its faults.
+17. An omitted part has no symbol on the sheet.
+18. Omitting changes no reading and no state.
 
 ## Other rules that a user would notice
 - Equipment with two feeds shares the fuse in each of them, and the note marks it "also fed another
@@ -51,6 +54,8 @@
 - A relay can't pull in if its coil's every path needs its own contacts on. Relays that feed each
   other's coils hold each other on only if each can pull in without being on already, perhaps with
   the switches in other positions. Otherwise they're stuck at rest, and their coils can't work.
+- A relay whose own resting contact closes across its coil isn't stuck, unless the coil's path runs
+  through that relay's contacts. Its sheet is drawn, and its readings show that it stays off.
 - A part with both its ends on the chassis isn't refused. A master switch between two ground points,
   or beside a strap from the negative to one, carries no current and is on no sheet.
 - There are no diodes, so every part conducts both ways.
@@ -82,6 +87,8 @@
 - `--out` is refused if it's the wiring list itself, or has the same bytes as a list on standard
   input.
 - A fault that's given twice counts once, and so does one that breaks several wires or contacts.
+- The negative lead stops at the first ground point. With the negative strapped to G0 and a wire from
+  G0 to G1, that wire and G1 can be faulted.
 - A wire from a load to the battery's negative can be faulted, unless it's also on the way to a
   ground point.
 - An id may have a comma in it, so `--fault A,B` means the part of that name if there is one.
@@ -89,3 +96,11 @@
   at rest.
 - The battery's terminals show their readings on the sheet. The ground point that's only named beside
   the battery has no reading and no line of text, and nor has a part whose terminal only joins wires.
+- `--omit` never adds a path. Which paths work, and with which positions, goes by the whole vehicle.
+- A sheet's title goes by what's left of the pick. Words pick the same things with `--omit` as
+  without, so they don't fall back on a relay when all the loads that they match are omitted.
+- An omitted part is named under the drawing if it would have a symbol with no `--omit` at all. If
+  that sheet would be refused, it's named if it was picked or would be there were relays set by hand.
+- Equipment that can't work is no reason to refuse a sheet if it's omitted, or if it's a coil whose
+  contacts were only in omitted paths.
+- The line of omitted parts is never wrapped, so a long one widens the sheet.
