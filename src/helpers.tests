@@ -197,6 +197,22 @@ pub data ModelPath { supply: List<Int>, load: Int, ground: List<Int> }
 
 pub fn ModelPath.links(self) -> List<Int> { @supply + [@load] + @ground }
 
+// Whether current goes in at one of a part's terminals and out at another, for any of these parts.
+pub fn ModelPath.runs_through(self, car: Wiring, parts: Set<Size>) -> Bool {
+  @links().any(id => {
+    car.links[id].role is :fuse(_) | :contact(_) | :coil | :load(_) and parts.has(owner(car, id))
+  })
+}
+
+// One to three fuses, switches, relays or loads.
+pub fn random_parts(car: Wiring, seed: u64) -> Set<Size> {
+  var rng = random.new(~seed)
+  var parts =
+    car.ids.values().filter(part => car.parts[part].kind is :fuse | :switch | :relay | :load)
+  rng.shuffle(edit parts)
+  Set.of(parts.first_items(1 + rng.below(3)))
+}
+
 // Every path that would work if relays could be set by hand, and each part were judged by itself.
 // It tries every way from the battery to the chassis, and lists a path once for each load or coil
 // that it runs through.

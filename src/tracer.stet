@@ -165,6 +165,21 @@ pub fn Tracer.region(self, car: Wiring, load: LinkId) -> Region {
   Region { load, ways, tracer: self }
 }
 
+// Leaves out the paths that run through these parts. The vehicle still has them, so the other paths
+// are judged as before, and may need them to work a relay.
+pub fn Region.without(self, car: Wiring, parts: Set<PartId>) -> Region {
+  claim result.load == @load
+
+  if car.is_inside(@load, parts) { return Region { ..self, ways: [] } }
+
+  ways = @ways.filter_map(way => {
+    rest = way.keeping(link => not car.is_inside(link, parts))
+    if rest == way { some(rest) } else { rest.trimmed(car) }
+  })
+
+  Region { ..self, ways }
+}
+
 pub fn Tracer.is_stuck(self, relay: PartId) -> Bool { @stuck.has(relay) }
 
 // A search for the paths of the relay's coil, or none if the relay is stuck at rest.
@@ -414,11 +429,18 @@ fn Way.keeping(self, is_kept: fn(LinkId) -> Bool) -> Way {
 fn Way.without_each(self, car: Wiring, links: [LinkId]) -> List<Way> {
   var ways = List<Way>()
   for left_out in links {
-    rest = @keeping(link => link != left_out)
-    supply = without_dead_ends(car, rest.supply, positive, @entry) else continue
-    ground = without_dead_ends(car, rest.ground, chassis, @exit) else continue
-    _ = ways.push_unique(Way { ..self, supply, ground })
+    rest = @keeping(link => link != left_out).trimmed(car) else continue
+    _ = ways.push_unique(rest)
   }
 
   ways
+}
+
+// The way without its dead ends, or none if it no longer reaches the battery or the chassis.
+fn Way.trimmed(self, car: Wiring) -> Way? {
+  Way {
+    ..self,
+    supply: try without_dead_ends(car, @supply, positive, @entry),
+    ground: try without_dead_ends(car, @ground, chassis, @exit),
+  }
 }

@@ -1,6 +1,6 @@
 import ./helpers {
-  ModelPath, is_shorted, model_paths, random_ganged_list, random_list, random_relay_list, read_car,
-  wired_paths,
+  ModelPath, is_shorted, model_paths, random_ganged_list, random_list, random_parts,
+  random_relay_list, read_car, wired_paths,
 }
 import ./paths { is_wired }
 
@@ -55,6 +55,21 @@ test "it does so where switches close several contacts at once" (seed: u64) {
 
 test "it does so where relays work each other and bypass loads" (seed: u64) {
   check_against_model(read_car(random_relay_list(seed)))
+}
+
+test "a region without some parts has just the paths that run through none of them" (seed: u64) {
+  car = read_car(each(random_list(seed), random_ganged_list(seed), random_relay_list(seed)))
+  if is_shorted(car) { return }
+
+  (tracer, parts) = (Tracer(car), random_parts(car, seed))
+  left = model_paths(car).filter(path => not path.runs_through(car, parts))
+  for load in car.equipment() {
+    own = left.filter(path => path.load == load)
+    covering = tracer.region(car, load).without(car, parts).covering_paths(car).map(as_model)
+    expect covering.all(path => own.has(path))
+    expect Set.of(covering.flat_map(path => path.links()))
+      == Set.of(own.flat_map(path => path.links()))
+  }
 }
 
 // The paths of the first load in the list, each as the parts that it runs through.

@@ -105,6 +105,11 @@ pub fn Wiring.touches_net(self, link: Link, net: NodeId) -> Bool {
 // The part that a link is inside. A wire isn't inside any, so don't ask about one.
 pub fn Wiring.part_of(self, link: LinkId) -> read Part { @parts[@nodes[@links[link].a].part] }
 
+// Whether the link is inside one of these parts. A wire that ends at a part's terminal isn't.
+pub fn Wiring.is_inside(self, link: LinkId, parts: Set<PartId>) -> Bool {
+  @links[link].role is not :wire(_) and parts.has(@nodes[@links[link].a].part)
+}
+
 pub fn Wiring.links_where(self, is_wanted: fn(Link) -> Bool) -> List<LinkId> {
   var found = List<LinkId>()
   for id, link in @links {
