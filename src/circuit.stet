@@ -1,13 +1,25 @@
 // Cuts one circuit out of the wiring: the paths of the picked equipment, those of the coils that
-// work its relays, those of the coils that work the relays in these, and so on.
+// work its relays, those of the coils that work the relays in these, and so on. Any path that runs
+// through an omitted part is left out.
 import ./needs { can_work }
-import ./paths { Path }
+import ./paths { Path, all_links }
 import ./tracer { Tracer }
-import ./wiring { LinkId, Wiring, is_contact_of }
+import ./wiring { LinkId, PartId, Wiring, is_contact_of }
 
 // A load or a coil that belongs on the sheet has no working path. If it `is_wired`, it has paths,
 // but their needs can't be met.
 pub data DeadEquipment { link: LinkId, is_wired: Bool }
+
+// A load or a coil that belongs on the sheet has working paths, but each runs through an omitted
+// part. Unless it was picked, it's a coil, and `needed_by` has a path through one of its contacts.
+pub data NoPathLeft { link: LinkId, needed_by: LinkId? }
+
+// Whether the link is one that's drawn as a symbol, and belongs to an omitted part.
+pub spec fn is_omitted(car: Wiring, omitted: Set<PartId>, link: Int) -> Bool {
+  found = car.links.get(link) else return false
+  node = car.nodes.get(found.a) else return false
+  found.role is not :wire(_) and omitted.has(node.part)
+}
 
 pub spec fn has_path_for(paths: [Path], equipment: Int) -> Bool {
   any path in paths { path.load == equipment }
@@ -37,9 +49,20 @@ spec fn works_a_contact(car: Wiring, coil: LinkId, paths: [Path]) -> Bool {
 // `equipment` is what was picked, and then the coils. Each has at least one of the paths.
 pub data Circuit { equipment: List<LinkId>, paths: List<Path> }
 
-pub fn extract(car: Wiring, tracer: Tracer, picked: [LinkId]) -> Circuit {
+pub fn extract(
+  car: Wiring,
+  tracer: Tracer,
+  picked: [LinkId],
+  omitted: Set<PartId> = Set(),
+) -> Circuit {
   claim if succeeds {
-    every link in picked { result.equipment.has(link) }
+    every link in picked { is_omitted(car, omitted, link) or result.equipment.has(link) }
+  }
+
+  claim if succeeds {
+    every path in result.paths {
+      every link in all_links(path) { not is_omitted(car, omitted, link) }
+    }
   }
 
   claim if succeeds {
@@ -59,17 +82,26 @@ pub fn extract(car: Wiring, tracer: Tracer, picked: [LinkId]) -> Circuit {
     every link in result.equipment { picked.has(link) or works_a_contact(car, link, result.paths) }
   }
 
-  refuse_dead(car, tracer, picked)
+  kept = picked.filter(link => not car.is_inside(link, omitted))
+  refuse_dead(car, tracer, kept, omitted)
 
-  var equipment = in_drawing_order(tracer, picked), paths = List<Path>(), done = 0
+  var equipment = in_drawing_order(tracer, kept), paths = List<Path>(), done = 0
   while done < equipment.size {
     // The list grows as coils are met, so the loop ends only when each of those has been traced
     // too.
     invariant every i in 0..done { has_path_for(paths, equipment[i]) }
 
-    found = tracer.region(car, equipment[done]).covering_paths(car)
+    found = tracer.region(car, equipment[done]).without(car, omitted).covering_paths(car)
     if found.is_empty() {
-      panic("all that a working path can bring in was found to work")
+      if omitted.is_empty() {
+        panic("all that a working path can bring in was found to work")
+      }
+
+      fail no_path_left(car, equipment[done], kept, paths)
+    }
+
+    if found.any(path => path.links().any(link => car.is_inside(link, omitted))) {
+      panic("the search found a path through an omitted part")
     }
 
     add_coils(car, found, edit equipment)
@@ -81,13 +113,22 @@ pub fn extract(car: Wiring, tracer: Tracer, picked: [LinkId]) -> Circuit {
   Circuit { equipment, paths }
 }
 
+fn no_path_left(car: Wiring, link: LinkId, picked: [LinkId], paths: [Path]) -> NoPathLeft {
+  if picked.has(link) { return NoPathLeft { link, needed_by: none } }
+
+  needing = paths.first_where(path => path.links().any(other => car.links[other].coil() == link))
+    else panic("only a contact brings in a coil that wasn't picked")
+  NoPathLeft { link, needed_by: needing.load }
+}
+
 // No working path needs a relay whose coil can't work, so going by those alone would leave it off
 // the sheet without a word. This follows the wired paths instead.
-fn refuse_dead(car: Wiring, tracer: Tracer, picked: [LinkId]) {
+fn refuse_dead(car: Wiring, tracer: Tracer, picked: [LinkId], omitted: Set<PartId>) {
   var equipment = in_drawing_order(tracer, picked), done = 0
   while done < equipment.size {
-    wired = tracer.region(car, equipment[done]).wired_paths(car)
-    if wired.is_empty() {
+    region = tracer.region(car, equipment[done])
+    wired = region.without(car, omitted).wired_paths(car)
+    if wired.is_empty() and region.wired_paths(car).is_empty() {
       fail DeadEquipment { link: equipment[done], is_wired: false }
     }
 

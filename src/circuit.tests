@@ -1,6 +1,6 @@
-import graph
 import ./helpers {
-  is_shorted, link_of, model_paths, random_list, random_relay_list, read_car, trainer, wired_paths,
+  beam_and_fan, involved_in, is_shorted, link_of, model_paths, parts_named, random_list,
+  random_parts, random_relay_list, read_car, trainer, winch, wired_paths,
 }
 
 fn equipment_in(car: Wiring, id: Str) -> Text {
@@ -42,7 +42,7 @@ test "nothing is said to have no working path when one runs through it" (seed: u
   tracer = Tracer(car)
   carrying_current = Set.of(model_paths(car).flat_map(path => path.links()))
   for picked in car.equipment() {
-    _ = extract(car, tracer, [picked]) catch dead {
+    _ = extract(car, tracer, [picked]) catch DeadEquipment(dead) {
       expect not carrying_current.has(dead.link)
       continue
     }
@@ -58,16 +58,84 @@ test "a pick is refused just if it, or a coil that it's wired through, can't wor
   (tracer, wired) = (Tracer(car), wired_paths(car))
   working = Set.of(model_paths(car).map(path => path.load))
   for picked in car.equipment() {
-    involved = graph.reachable([Int(picked)], load => {
-      links = wired.filter(path => path.load == load).flat_map(path => path.links())
-      links.filter_map(link => car.links[link].coil()).map(coil => Int(coil))
-    })
-
-    _ = extract(car, tracer, [picked]) catch dead {
+    involved = involved_in(car, wired, [picked])
+    _ = extract(car, tracer, [picked]) catch DeadEquipment(dead) {
       expect involved.has(dead.link) and not working.has(dead.link)
       continue
     }
 
     expect working.has_all(involved)
+  }
+}
+
+// The parts that each path runs through.
+fn narrowed(car: Wiring, ids: Str, omitted: Str) -> List<Text> {
+  picked = ids.words().map(id => link_of(car, id))
+  extract(car, Tracer(car), picked, parts_named(car, omitted)).paths.map(path => {
+    inside_parts = path.links().filter(link => car.links[link].role is not :wire(_))
+    inside_parts.map(link => car.part_of(link).id).join(" ")
+  })
+}
+
+test "a relay's circuit goes with its last contact, unless the relay was picked" {
+  expect narrowed(read_car(beam_and_fan), "M1", "K1") == ["F3 S5 R1 M1 G1"]
+  expect narrowed(trainer(), "H1 E3", "F1 H1") == ["F0 F3 S4 S5 E3 G101"]
+  expect narrowed(trainer(), "H1 K1", "H1") == ["F0 S1 F2 K1 S2 G201"]
+}
+
+test "a path that only meets a wire at an omitted part's terminal stays" {
+  expect narrowed(read_car(beam_and_fan), "K1", "S3") == ["F3 K1 S4 G2"]
+}
+
+test "a contact is never left without its coil, even where its load has another feed" {
+  car = read_car(beam_and_fan)
+  (coil, motor) = (link_of(car, "K1"), link_of(car, "M1"))
+  _ = narrowed(car, "M1", "S3 S4") catch NoPathLeft(cut_off) {
+    expect cut_off == NoPathLeft { link: coil, needed_by: motor }
+    expect narrowed(car, "M1", "S3 S4 K1") == ["F3 S5 R1 M1 G1"]
+    return
+  }
+
+  panic("it should have been refused")
+}
+
+test "a holding relay keeps its holding path if the switch that pulls it in is omitted" {
+  expect narrowed(read_car(winch), "K1", "S1") == ["K1 K1 S2 G1"]
+}
+
+test "a coil that can't work is refused only while one of its contacts is left" {
+  car = read_car("{relay_and_lamp}\nswitch S\nwire B.+ S.1\nwire S.2 E.1")
+  expect narrowed(car, "E", "S") fails DeadEquipment { link: 0, is_wired: false }
+  expect narrowed(car, each("E", "E K"), "K") == ["S E"]
+}
+
+test "omitting leaves the other paths, and is refused just if something that's needed has none" (
+  seed: u64,
+) {
+  car = read_car(if each(true, false) { random_list(seed) } else { random_relay_list(seed) })
+  if is_shorted(car) { return }
+
+  (tracer, omitted, all) = (Tracer(car), random_parts(car, seed), model_paths(car))
+  working = Set.of(all.map(path => path.load))
+  left = all.filter(path => not path.runs_through(car, omitted))
+  wired_left = wired_paths(car).filter(path => not path.runs_through(car, omitted))
+  for picked in car.equipment() {
+    if omitted.has(car.nodes[car.links[picked].a].part) { continue }
+
+    needed = involved_in(car, left, [picked])
+    dead = involved_in(car, wired_left, [picked]).difference(working)
+    cut_off = needed.difference(Set.of(left.map(path => path.load)))
+    circuit = extract(car, tracer, [picked], omitted) catch e {
+      expect match e {
+        DeadEquipment(refused) => dead.has(refused.link)
+        NoPathLeft(refused) => dead.is_empty() and cut_off.has(refused.link)
+      }
+
+      continue
+    }
+
+    expect dead.is_empty() and cut_off.is_empty()
+    expect Set.of(circuit.paths.flat_map(path => path.links()).map(link => Int(link)))
+      == Set.of(left.filter(path => needed.has(path.load)).flat_map(path => path.links()))
   }
 }

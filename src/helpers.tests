@@ -326,6 +326,14 @@ pub fn model_paths(car: Wiring) -> List<ModelPath> {
   wired_paths(car).filter(path => works(car, relays, path.links()))
 }
 
+// The picked equipment, the coils of the contacts in its paths, those in theirs, and so on.
+pub fn involved_in(car: Wiring, paths: [ModelPath], picked: [Size]) -> Set<Int> {
+  graph.reachable(picked.map(link => Int(link)), load => {
+    links = paths.filter(path => path.load == load).flat_map(path => path.links())
+    links.filter_map(link => car.links[link].coil()).map(coil => Int(coil))
+  })
+}
+
 fn works(car: Wiring, relays: ModelRelays, path: [Int]) -> Bool {
   needs_fit(car, relays, [copy path], Map(), Map())
 }
@@ -553,6 +561,48 @@ pub const rear_lamps = """
   wire X58 E3.1
   wire E3.2 G1
   """
+
+// The main beam and the fan each have two feeds, and the fan's relay has two switches.
+pub const beam_and_fan = """
+  battery B
+  ground G1 "Left wing"
+  ground G2 "Dash"
+  fuse F1 "Lighting" 20A
+  fuse F2 "Flasher" 10A
+  switch S1 "Light switch"
+  switch S2 "Flasher" released: pulled: 1-2
+  load E1 "Main beam" lamp
+  fuse F3 "Fan" 30A
+  relay K1 "Fan relay"
+  switch S3 "Thermostat"
+  switch S4 "Air conditioning switch"
+  switch S5 "Slow speed switch"
+  load R1 "Fan resistor" resistor series
+  load M1 "Fan motor" motor
+  wire B.+ F1.1
+  wire F1.2 S1.1
+  wire S1.2 E1.1
+  wire B.+ F2.1
+  wire F2.2 S2.1
+  wire S2.2 E1.1
+  wire E1.2 G1
+  wire B.+ F3.1
+  wire F3.2 K1.30
+  wire K1.87 M1.1
+  wire F3.2 S5.1
+  wire S5.2 R1.1
+  wire R1.2 M1.1
+  wire M1.2 G1
+  wire F3.2 K1.86
+  wire K1.85 S3.1
+  wire S3.1 S4.1
+  wire S3.2 G2
+  wire S4.2 G2
+  """
+
+pub fn parts_named(car: Wiring, ids: Str) -> Set<Size> {
+  Set.of(ids.words().map(id => car.find_part(id) else panic("no such part")))
+}
 
 // The load, coil, fuse or ground link of the part with this id.
 pub fn link_of(car: Wiring, id: Str) -> Size {

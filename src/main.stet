@@ -5,7 +5,7 @@ import cli
 import io
 import printf
 import system
-import ./circuit { DeadEquipment }
+import ./circuit { DeadEquipment, NoPathLeft }
 import ./exercise
 import ./findings
 import ./pick
@@ -15,7 +15,7 @@ import ./sheet
 import ./routes { Route }
 import ./simulation { Trouble }
 import ./tracer { Short }
-import ./wiring { Wiring }
+import ./wiring { LinkId, Wiring }
 
 // Draws one circuit from a vehicle's wiring list as an SVG lesson sheet.
 data Options {
@@ -75,6 +75,7 @@ fn draw(car: Wiring, options: Options) -> Text {
     fail Failure.refused(match e {
       Short(short) => why_shorted(car, short.route)
       DeadEquipment(dead) => why_dead(car, dead)
+      NoPathLeft(cut_off) => why_cut_off(car, cut_off)
       Trouble(trouble) => why_unsettled(car, trouble)
     })
   }
@@ -96,16 +97,25 @@ fn why_unsettled(car: Wiring, trouble: Trouble) -> Text {
   "{moment}{faults}, {cause}"
 }
 
+fn load_or_coil(car: Wiring, link: LinkId) -> Text {
+  title = car.part_of(link).title()
+  if car.links[link].role is :coil { "the coil of {title}" } else { title }
+}
+
 fn why_dead(car: Wiring, dead: DeadEquipment) -> Text {
-  title = car.part_of(dead.link).title()
-  what = if car.links[dead.link].role is :coil { "the coil of {title}" } else { title }
   causes = if dead.is_wired {
     "a relay that can't be on while its path is closed, or contacts that together close across it or across a coil that it needs"
   } else {
     "a missing wire, a contact that closes across it, or a load in its way that should be marked series"
   }
 
-  "{what} has no working path from the battery to ground: look for {causes}"
+  "{load_or_coil(car, dead.link)} has no working path from the battery to ground: look for {causes}"
+}
+
+fn why_cut_off(car: Wiring, cut_off: NoPathLeft) -> Text {
+  problem = "{load_or_coil(car, cut_off.link)} has no path left"
+  user = cut_off.needed_by else return "{problem}: each one runs through an omitted part"
+  "{problem}, but {load_or_coil(car, user)} still has one through that relay: omit less, or omit the relay too"
 }
 
 // Standard input has no name to compare, and may be a pipe, so that list is known by its bytes.
