@@ -1,4 +1,5 @@
-// circuit-sheet LIST [PICK...] [--set ID=POSITION]... [--fault ID]... [--readings] [-o FILE]
+// circuit-sheet LIST [PICK...] [--omit ID]... [--set ID=POSITION]... [--fault ID]... [--readings]
+//   [-o FILE]
 //
 // Reads a vehicle's wiring list, and draws the picked circuit as an SVG lesson sheet.
 import cli
@@ -8,7 +9,8 @@ import system
 import ./circuit { DeadEquipment, NoPathLeft }
 import ./exercise
 import ./findings
-import ./pick
+import ./omissions
+import ./pick { Pick }
 import ./plan
 import ./reader
 import ./sheet
@@ -22,18 +24,20 @@ data Options {
   list: cli.FileOrDash,  // the wiring list, or - for standard input
   pick: List<Text>,      // ids, or words from a name; with none, it lists what can be picked
   out: cli.File?,        // save to this file, and don't print
+  omit: List<Text>,      // leave off every path through a fuse, a switch, a relay or a load
   set: List<Text>,       // move a switch, as in S1=run
   fault: List<Text>,     // open a part or a wire, as in F1 or H1.2,G1
   readings: Bool,        // give what a meter reads as text, in place of the SVG
 }
   where set.all(setting => setting.has('=')), "--set takes a switch and a position, as in S1=run",
-    pick.size > 0 or (set.is_empty() and fault.is_empty() and not readings),
-    "--set, --fault and --readings need a circuit to be picked"
+    pick.size > 0 or (omit.is_empty() and set.is_empty() and fault.is_empty() and not readings),
+    "--omit, --set, --fault and --readings need a circuit to be picked"
 
 Options is cli.Cli {
   list as "LIST",
   pick as "PICK",
   out as "-o --out FILE",
+  omit as "--omit ID",
   set as "--set ID=POSITION",
   fault as "--fault ID"
 }
@@ -55,17 +59,29 @@ fn menu(car: Wiring) -> Text {
     .join("")
 }
 
-fn draw(car: Wiring, options: Options) -> Text {
-  picked = pick.pick(car, options.pick) else fail Failure.refused(
+fn read_pick(car: Wiring, options: Options) -> Pick {
+  omitted = omissions.read_options(car, options.omit) catch e { fail Failure.refused(e.message) }
+  picked = pick.pick(car, options.pick, omitted) else fail Failure.refused(
     "no load or relay matches \"{options.pick.join(" ")}\": leave that out to see what can be picked"
   )
+  if picked.equipment.all(link => car.is_inside(link, omitted)) {
+    titles = picked.equipment.map(link => car.part_of(link).title())
+    fail Failure.refused("all that was picked is omitted: {titles.join("; ")}")
+  }
+
+  picked
+}
+
+fn draw(car: Wiring, options: Options) -> Text {
+  picked = read_pick(car, options)
   asked = exercise.read_options(car, options.set, options.fault) catch e {
     fail Failure.refused(e.message)
   }
 
   {
     if options.readings {
-      findings.measure(car, plan.work_out(car, picked.equipment).grid, asked).text(car)
+      grid = plan.work_out(car, picked.equipment, picked.omitted).grid
+      findings.measure(car, grid, asked).text(car)
     } else if options.set.is_empty() and options.fault.is_empty() {
       sheet.make(car, picked)
     } else {

@@ -1,7 +1,7 @@
 // These tests run the real main on a simulated machine.
 import server/scenarios { CommandResult, read_file, run_command, write_file }
 import ./helpers {
-  blower_and_gauge, buzzer, horn_and_fog, rear_lamps, starter_relay_ignition, winch,
+  beam_and_fan, blower_and_gauge, buzzer, horn_and_fog, rear_lamps, starter_relay_ignition, winch,
 }
 
 const van = """
@@ -420,5 +420,91 @@ test "an exercise needs a pick, and a setting needs its equals sign" with scenar
   with_tool(() => {
     ended = run_command("{each("van", "-")} {options}", input: "")
     expect ended.exit_code == 2 and ended.stdout == "" and ended.stderr.contains(why)
+  })
+}
+
+test "the readings leave out an omitted branch, and ignore a part that's off the sheet"
+    with scenarios {
+  check_readings(beam_and_fan, "E1 --omit S2 --omit S5 --set S1=on", [
+    "G1: 0V",
+    "F1: 1=B+ 2=B+",
+    "S1 on: 1=B+ 2=B+",
+    "E1 on: 1=B+ 2=0V",
+  ])
+}
+
+test "a switch in an omitted branch still lights the lamp" with scenarios {
+  check_readings(beam_and_fan, "E1 --omit f2 --set S2=pulled", [
+    "G1: 0V",
+    "F1: 1=B+ 2=B+",
+    "S1 off: 1=B+ 2=B+",
+    "E1 on: 1=B+ 2=0V",
+  ])
+}
+
+test "an omitted relay's coil has a symptom, like other equipment" with scenarios {
+  check_readings(beam_and_fan, "M1 --omit K1 --set S3=on --set S5=on --fault F3", [
+    "G1: 0V",
+    "F3: 1=B+ 2=0V",
+    "S5 on: 1=0V 2=0V",
+    "R1 off: 1=0V 2=0V",
+    "M1 off: 1=0V 2=0V",
+    "also K1: off, should be on",
+  ])
+}
+
+test "an omitted load isn't picked, and wires may still meet at an omitted switch" with scenarios {
+  check_readings(beam_and_fan, "fan --omit R1 --omit S3 --set S4=on", [
+    "G1: 0V",
+    "G2: 0V",
+    "F3: 1=B+ 2=B+",
+    "K1 on: 30=B+ 85=0V 86=B+ 87=B+",
+    "S4 on: 1=0V 2=0V",
+    "M1 on: 1=B+ 2=0V",
+  ])
+}
+
+test "an omitted part can be faulted" with scenarios {
+  check_readings(beam_and_fan, "E1 --omit S2 --set S2=pulled --fault S2", [
+    "G1: 0V",
+    "F1: 1=B+ 2=B+",
+    "S1 off: 1=B+ 2=0V",
+    "E1 off: 1=0V 2=0V",
+  ])
+}
+
+test "omitting is refused for the wrong kind of part, or if it leaves too little" with scenarios {
+  none_left = "has no path left: each one runs through an omitted part"
+  only = "and only a fuse, a switch, a relay or a load can be omitted"
+  (options, why): (Text, Text) = each(
+    ("E1 --omit S1 --omit S2", "E1 Main beam {none_left}"),
+    ("E1 R1 --omit M1", "R1 Fan resistor {none_left}"),
+    ("M1 K1 --omit S3 --omit S4", "the coil of K1 Fan relay {none_left}"),
+    (
+      "M1 --omit S3 --omit S4",
+      "the coil of K1 Fan relay has no path left, but M1 Fan motor still has one through that relay: omit less, or omit the relay too",
+    ),
+    ("fan --omit m1 --omit R1", "all that was picked is omitted: R1 Fan resistor; M1 Fan motor"),
+    ("K1 --omit K1", "all that was picked is omitted: K1 Fan relay"),
+    ("E1 --omit S9", "--omit S9: the list has no part S9"),
+    ("E1 --omit S2.1", "--omit S2.1: the list has no part S2.1"),
+    ("E1 --omit G1", "--omit G1: G1 is a ground, {only}"),
+    ("E1 --omit x1", "--omit x1: X1 is a splice, {only}"),
+    ("E1 --omit B", "--omit B: B is a battery, {only}"),
+  )
+  with_tool(() => {
+    command = "- {options} {each("", "--readings", "-o sheet.svg")}"
+    expect run_command(command, input: "{beam_and_fan}\nsplice X1") == failed(1, why)
+    expect read_file("sheet.svg") is none
+  })
+}
+
+test "omitting needs a pick" with scenarios {
+  with_tool(() => {
+    ended = run_command("- --omit S2", input: beam_and_fan)
+    expect ended.exit_code == 2 and ended.stdout == ""
+    expect ended.stderr.contains(
+      "--omit, --set, --fault and --readings need a circuit to be picked"
+    )
   })
 }

@@ -1,16 +1,17 @@
 // Works out which equipment the master's words stand for.
 import unicode
-import ./wiring { LinkId, Wiring }
+import ./wiring { LinkId, PartId, Wiring }
 
-pub data Pick { title: Text, equipment: List<LinkId> }
+// `equipment` has all that the words match, even if it's omitted.
+pub data Pick { title: Text, equipment: List<LinkId>, omitted: Set<PartId> = Set() }
 
 // The words are either all ids, or else words that a name has to have. Relays are only matched by
 // name if no load is, so that "horn" means the horns, and "horn relay" means just the relay's coil.
-pub fn pick(car: Wiring, words: [Text]) -> Pick? {
+pub fn pick(car: Wiring, words: [Text], omitted: Set<PartId> = Set()) -> Pick? {
   equipment = car.equipment()
   with_id = Map.of(equipment, link => (unicode.name_key(car.part_of(link).id), link))
   by_id = words.filter_map(word => with_id.get(unicode.name_key(word)))
-  if by_id.size == words.size { return titled_by_names(car, Set.of(by_id).keys()) }
+  if by_id.size == words.size { return titled_by_names(car, Set.of(by_id).keys(), omitted) }
 
   phrase = words.join(" ")
   wanted = words_in(phrase)
@@ -19,22 +20,22 @@ pub fn pick(car: Wiring, words: [Text]) -> Pick? {
   named = equipment.filter(link => words_in(car.part_of(link).name).has_all(wanted))
   loads = named.filter(link => car.links[link].role is :load(_))
   found = if loads.is_empty() { named } else { loads }
-  if found.size > 1 {
-    Pick { title: capitalized(phrase), equipment: found }
+  if found.count(link => not car.is_inside(link, omitted)) > 1 {
+    Pick { title: capitalized(phrase), equipment: found, omitted }
   } else {
-    titled_by_names(car, found)
+    titled_by_names(car, found, omitted)
   }
 }
 
-fn titled_by_names(car: Wiring, equipment: [LinkId]) -> Pick? {
+fn titled_by_names(car: Wiring, equipment: [LinkId], omitted: Set<PartId>) -> Pick? {
   if equipment.is_empty() { return none }
 
-  names = equipment.map(link => {
+  names = equipment.filter(link => not car.is_inside(link, omitted)).map(link => {
     part = car.part_of(link)
     if part.name.is_empty() { part.id } else { part.name }
   })
 
-  Pick { title: names.join(" + "), equipment }
+  Pick { title: names.join(" + "), equipment, omitted }
 }
 
 fn words_in(text: Str) -> Set<Text> {

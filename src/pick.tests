@@ -1,4 +1,4 @@
-import ./helpers { read_car }
+import ./helpers { parts_named, read_car }
 
 const list = """
   battery B
@@ -24,3 +24,11 @@ expect picked("horn relay") == "Horn relay: K1"
 expect picked("e3 h1 E3") == "E3 + Horn, high tone: E3 H1"
 expect picked(each("F1", "H1 H9", "hor", ",", "")) == "nothing"
 expect picked("ö1") == "Oil lamp: Ö1"
+
+test "the title goes by what's left of the pick" {
+  car = read_car(list)
+  expect pick(car, ["horn"], parts_named(car, "H2"))?.title == "Horn, high tone"
+  expect pick(car, ["horn"], parts_named(car, "F1 K1"))?.title == "Horn"
+  expect pick(car, ["E1", "K1", "H1"], parts_named(car, "K1"))?.title
+    == "Low beam + Horn, high tone"
+}

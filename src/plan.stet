@@ -1,5 +1,5 @@
 // Works out all that a sheet says. Each step has its own claims, and those here join them up.
-import ./circuit { Circuit, has_coils, has_path_for }
+import ./circuit { Circuit, has_coils, has_path_for, is_omitted }
 import ./columns { Columns }
 import ./grid { Grid, has_drop }
 import ./labels { Label, is_true_label }
@@ -10,7 +10,7 @@ import ./paths { Path, all_links, carries_current, is_on_a_path, joins }
 import ./references { has_coil_of }
 import ./sharing { Share, is_true_share }
 import ./tracer { Tracer }
-import ./wiring { LinkId, Wiring }
+import ./wiring { LinkId, PartId, Wiring }
 
 pub data Plan {
   circuit: Circuit,
@@ -66,10 +66,16 @@ proof fn coils_are_drawn(car: Wiring, extracted: Circuit, grid: Grid) {
   }
 }
 
-pub fn work_out(car: Wiring, picked: [LinkId]) -> Plan {
+pub fn work_out(car: Wiring, picked: [LinkId], omitted: Set<PartId> = Set()) -> Plan {
   claim if succeeds { shows_just(car, result.grid, result.circuit.paths) }
   claim if succeeds {
-    every link in picked { has_drop(result.grid, link) }
+    every link in picked {
+      is_omitted(car, omitted, link) or has_drop(result.grid, link)
+    }
+  }
+
+  claim if succeeds {
+    every drop in result.grid.drops { not is_omitted(car, omitted, drop.link) }
   }
 
   claim if succeeds {
@@ -99,7 +105,7 @@ pub fn work_out(car: Wiring, picked: [LinkId]) -> Plan {
   }
 
   tracer = Tracer(car)
-  extracted = circuit.extract(car, tracer, picked)
+  extracted = circuit.extract(car, tracer, picked, omitted)
   (numbered, grid) = place(car, extracted.paths)
   proof coils_are_drawn(car, extracted, grid)
   shares = sharing.shares(car, tracer, extracted)

@@ -25,7 +25,7 @@ const crossings = "Wires that cross are joined only where there's a dot."
 data Sheet { pieces: List<Piece>, scale: Scale, width: Int, height: Int }
 
 pub fn make(car: Wiring, picked: Pick, asked: Exercise? = none) -> Text {
-  planned = plan.work_out(car, picked.equipment)
+  planned = plan.work_out(car, picked.equipment, picked.omitted)
   found = if asked is some(given) { some(findings.measure(car, planned.grid, given)) } else { none }
   sheet = compose(car, planned, found, picked.title)
   svg.document(picked.title, sheet.width, sheet.height, sheet.pieces)
