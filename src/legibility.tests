@@ -1,6 +1,9 @@
 // No text on a sheet may run into other text, a line or a symbol, or off the paper.
 import random
-import ./helpers { link_of, random_circuit, random_list, random_relay_list, read_car }
+import ./exercise
+import ./helpers {
+  beam_and_fan, link_of, parts_named, random_circuit, random_list, random_relay_list, read_car,
+}
 import ./page { Page, Point, Rect, Words, lesson, random_worksheet, read_page, trainer_lessons }
 import ./pick { Pick }
 import ./sheet
@@ -183,4 +186,16 @@ test "the sheet grows for a battery's long name, and for a long word in a note" 
     wire Other.2 B.-
     """)
   check_legible(lesson(car, [link_of(car, "E")]).page)
+}
+
+test "the sheet grows for a long line of omitted parts" {
+  car = read_car(beam_and_fan.replace("Flasher", "Wide ".repeat(each(1, 60))))
+  picked = Pick {
+    title: "Beam",
+    equipment: [link_of(car, "E1")],
+    omitted: parts_named(car, "F2 S2"),
+  }
+
+  check_legible(read_page(sheet.make(car, picked)))
+  check_legible(read_page(sheet.make(car, picked, exercise.read_options(car, [], ["F2"]))))
 }

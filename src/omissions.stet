@@ -1,6 +1,8 @@
 // The parts that the master leaves off a sheet.
+import ./circuit
 import ./exercise { BadOption }
-import ./wiring { PartId, Wiring }
+import ./tracer { Tracer }
+import ./wiring { LinkId, PartId, Wiring }
 
 pub fn read_options(car: Wiring, ids: [Text]) -> Set<PartId> {
   var omitted = Set<PartId>()
@@ -18,4 +20,36 @@ pub fn read_options(car: Wiring, ids: [Text]) -> Set<PartId> {
   }
 
   omitted
+}
+
+// The omitted parts that would otherwise have had a symbol, in the list's order.
+pub fn left_off(
+  car: Wiring,
+  tracer: Tracer,
+  picked: [LinkId],
+  omitted: Set<PartId>,
+) -> List<PartId> {
+  if omitted.is_empty() { return [] }
+
+  // If the whole sheet would be refused, omitting has taken away something that can't work, and
+  // that mustn't go without a word.
+  links = circuit.extract(car, tracer, picked).paths.flat_map(path => path.links()) catch _ {
+    links_if_set_by_hand(car, tracer, picked)
+  }
+
+  inside = links.filter(link => car.is_inside(link, omitted))
+  Set.of(inside.map(link => car.nodes[car.links[link].a].part)).keys().sorted()
+}
+
+// What was picked, and all that would be drawn with it if relays could be set by hand.
+fn links_if_set_by_hand(car: Wiring, tracer: Tracer, picked: [LinkId]) -> List<LinkId> {
+  var equipment = Set.of(picked), links = copy picked, done = 0
+  while done < equipment.size {
+    wired = tracer.region(car, equipment.key_at(done)).wired_links(car)
+    equipment.extend(wired.filter_map(link => car.links[link].coil()))
+    links.extend(wired)
+    done += 1
+  }
+
+  links
 }

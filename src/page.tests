@@ -188,6 +188,17 @@ pub fn Page.note(self, mark: Str) -> Text {
     .join(" ")
 }
 
+// What the line of omitted parts gives, if there is one. It's below the columns and above the
+// notes.
+pub fn Page.omitted(self) -> Text? {
+  opening = "Omitted from this sheet: "
+  lines = @words.filter(words => words.text.starts_with(opening))
+  line = try lines.first()
+  expect lines.size == 1 and @rects.all(rect => rect.class == "paper" or rect.to.y < line.at.y)
+  expect @words.all(words => words.class != "heading" or words.at.y > line.at.y)
+  line.text.trim_prefix(opening).trim_suffix(".")
+}
+
 // The marks of the notes under this heading, from the top down.
 pub fn Page.marks_under(self, heading: Str) -> List<Text> {
   at_edge = @words.filter(words => words.at.x == left_edge)

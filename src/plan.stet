@@ -6,6 +6,7 @@ import ./labels { Label, is_true_label }
 import ./layout
 import ./needs { can_work }
 import ./notes { Section, are_true_letters, are_true_notes }
+import ./omissions
 import ./paths { Path, all_links, carries_current, is_on_a_path, joins }
 import ./references { has_coil_of }
 import ./sharing { Share, is_true_share }
@@ -21,6 +22,7 @@ pub data Plan {
   drop_labels: List<Label>,  // There's one for each of the grid's drops.
   path_notes: Section,
   sharing_notes: Section,
+  left_off: List<PartId>,  // The omitted parts that the sheet names.
 }
 
 pub spec fn has_true_labels(car: Wiring, plan: Plan) -> Bool {
@@ -119,5 +121,6 @@ pub fn work_out(car: Wiring, picked: [LinkId], omitted: Set<PartId> = Set()) -> 
     drop_labels: grid.drops.map(drop => labels.of_drop(car, grid, drop, letters.get(drop.link))),
     path_notes: notes.on_paths(car, tracer, numbered.paths),
     sharing_notes: notes.on_sharing(car, shares, letters),
+    left_off: omissions.left_off(car, tracer, picked, omitted),
   }
 }

@@ -65,6 +65,14 @@ fn compose(car: Wiring, planned: Plan, found: Findings?, title: Str) -> Sheet {
     svg.text("{if found is none { at_rest } else { as_set }} {crossings}", :quiet, margin, bottom)
   )
 
+  if not planned.left_off.is_empty() {
+    titles = planned.left_off.map(part => car.parts[part].title())
+    line = "Omitted from this sheet: {titles.join("; ")}."
+    bottom += svg.line_height + 5
+    right = max(right, margin + svg.width(line, :plain))
+    pieces.push(svg.text(line, :plain, margin, bottom))
+  }
+
   notes_width = (picture.right - margin).clamp(least_notes_width, most_notes_width)
   exercise_notes = found.map(shown => notes.on_exercise(car, shown)) else []
   for section in exercise_notes + [planned.path_notes, planned.sharing_notes] {

@@ -1,14 +1,15 @@
 // These tests compare what the finished SVG says with the wiring list.
 import graph
 import ./helpers {
-  blower_and_gauge, buzzer, horn_and_fog, link_of, random_list, random_relay_list, read_car,
-  starter_relay_ignition, trainer, winch,
+  beam_and_fan, blower_and_gauge, buzzer, horn_and_fog, link_of, parts_named, random_list,
+  random_relay_list, read_car, starter_relay_ignition, trainer, winch,
 }
 import ./meter_model { possible_faults }
 import ./page {
   Lesson, Page, Worksheet, random_lesson, random_worksheet, read_page, trainer_lessons,
 }
 import ./pick
+import ./circuit
 
 // Lines are joined at a dot, or where one's end touches another.
 fn Page.joined_terminals(self) -> List<List<Text>> {
@@ -267,6 +268,44 @@ test "a buzzer's coil is fed through its own resting contact" {
     "K1 Interrupter (coil), when S1 is on and K1 is off: "
       + "battery + → S1 1–2 → K1 30–87a → K1 coil → G1 → ground",
   ]
+}
+
+fn narrowed_sheet(car: Wiring, words: Str, omitted: Str) -> Text {
+  picked = pick.pick(car, words.words().map(word => "{word}"), parts_named(car, omitted))
+  make(car, picked else panic("nothing matches {words}"))
+}
+
+test "the hatchback's main beam can be drawn without its flasher" {
+  page = read_page(narrowed_sheet(trainer(), "main beam", "S6"))
+  expect page.parts_by_column() == ["1: F0 80A, F3 20A, S4, S5, E4, G101"]
+  expect page.omitted() == "S6 Flasher"
+}
+
+test "the omitted parts that would have been drawn are named, in the list's order" {
+  car = read_car(beam_and_fan)
+  expect read_page(narrowed_sheet(car, "E1", "S2 S5 f2 s2")).omitted() == "F2 Flasher; S2 Flasher"
+  expect read_page(narrowed_sheet(car, "M1", "S3 K1")).omitted() == "K1 Fan relay; S3 Thermostat"
+  expect read_page(narrowed_sheet(car, "M1 E1", "E1 F1")).omitted() == "F1 Lighting; E1 Main beam"
+}
+
+test "a part that wouldn't have been drawn changes nothing, even if wires meet at its terminal" {
+  car = read_car(beam_and_fan.replace("wire S3.2 G2", ""))
+  expect narrowed_sheet(car, "M1", each("S3", "E1", "F1 S2")) == sheet_for(car, "M1")
+  expect read_page(sheet_for(car, "M1")).omitted() is none
+}
+
+test "what has left the sheet is other equipment in the sharing notes" {
+  expect read_page(narrowed_sheet(read_car(beam_and_fan), "fan", "K1")).note("A")
+    == "Fuse F3 also feeds: K1 Fan relay (coil)."
+  expect read_page(narrowed_sheet(read_car(beam_and_fan), "fan motor", "S5")).note("A")
+    == "Fuse F3 also feeds: R1 Fan resistor."
+}
+
+test "a branch that can't work may be omitted, and is then named" {
+  car = read_car(beam_and_fan.replace("wire F3.2 K1.86", "").replace("wire E1.2 G1", ""))
+  expect narrowed_sheet(car, "M1", "S1") fails circuit.DeadEquipment { .. }
+  expect read_page(narrowed_sheet(car, "M1", "S1 K1")).omitted() == "K1 Fan relay"
+  expect read_page(narrowed_sheet(car, "R1 E1", "E1")).omitted() == "E1 Main beam"
 }
 
 fn horn_exercise(settings: [Text], faults: [Text]) -> Text {

@@ -270,12 +270,17 @@ pub fn Region.covering_paths(self, car: Wiring) -> List<Path> {
 pub fn Region.wired_paths(self, car: Wiring) -> List<Path> {
   has_relays =
     @ways.any(way => (way.supply + way.ground).any(link => car.links[link].coil() is not none))
-  @cover(demand => {
-    if not has_relays and demand != :anything { return none }
+  @cover(demand => if has_relays or demand == :anything { @find_wired(car, demand) } else { none })
+}
 
-    var search = @search(demand)
-    search.next(car)?.path
-  })
+// Every link of every wired path.
+pub fn Region.wired_links(self, car: Wiring) -> List<LinkId> {
+  @cover(demand => @find_wired(car, demand)).flat_map(path => path.links())
+}
+
+fn Region.find_wired(self, car: Wiring, demand: Demand) -> Path? {
+  var search = @search(demand)
+  search.next(car)?.path
 }
 
 fn Region.cover(self, find: fn(Demand) -> Path?) -> List<Path> {
