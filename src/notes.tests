@@ -2,9 +2,9 @@
 // diagram above them.
 import ./helpers {
   ModelPath, ModelRelays, link_of, model_paths, model_relays, random_circuit, random_ganged_list,
-  random_relay_list, read_car, working_positions,
+  random_list, random_relay_list, read_car, working_positions,
 }
-import ./page { Lesson, Page, lesson, random_lesson, trainer_lessons }
+import ./page { Lesson, Page, lesson, random_lesson, random_narrowed_pick, trainer_lessons }
 
 fn full_name(car: Wiring, link: Int) -> Text {
   part = car.part_of(link)
@@ -239,6 +239,14 @@ test "a random vehicle's notes name just what shares each fuse and ground point"
 test "they do so where relays work each other and bypass loads" (seed: u64) {
   car = read_car(random_relay_list(seed))
   check_sharing(lesson(car, (random_circuit(car, true) else return).equipment))
+}
+
+test "with parts omitted, the notes still go by the whole vehicle" (seed: u64, is_single: Bool) {
+  car = read_car(each(random_list(seed), random_relay_list(seed)))
+  picked = random_narrowed_pick(car, seed, is_single) else return
+  narrowed = lesson(car, picked.equipment, picked.omitted)
+  check_paths(narrowed)
+  check_sharing(narrowed)
 }
 
 test "many random vehicles have a sharer with another way, of each kind" {

@@ -1,10 +1,12 @@
 // Reads a finished SVG as an apprentice would, by its lines, dots and words alone.
 import random
+import ./circuit
 import ./exercise { Exercise }
-import ./helpers { model_paths, random_circuit, random_list, read_car, trainer }
+import ./helpers { model_paths, random_circuit, random_list, random_parts, read_car, trainer }
 import ./meter_model { ModelMoment, model_run, random_faults, random_settings }
 import ./pick { Pick }
 import ./sheet
+import ./tracer { Tracer }
 import ./wiring { Wiring }
 
 const left_edge = 28  // of the title, the headings and the notes' marks
@@ -222,12 +224,12 @@ pub fn Page.text_under(self, heading: Str) -> Text {
 // A sheet, with the list that it's from and the links that it ought to show.
 pub data Lesson { car: Wiring, page: Page, links: List<Int> }
 
-pub fn lesson(car: Wiring, picked: [Size]) -> Lesson {
-  picture = sheet.make(car, Pick { title: "Test", equipment: picked }) catch _ {
+pub fn lesson(car: Wiring, picked: [Size], omitted: Set<Size> = Set()) -> Lesson {
+  picture = sheet.make(car, Pick { title: "Test", equipment: picked, omitted }) catch _ {
     panic("the pick can be drawn")
   }
 
-  Lesson { car, page: read_page(picture), links: expected_links(car, picked) }
+  Lesson { car, page: read_page(picture), links: expected_links(car, picked, omitted) }
 }
 
 // One for each load and coil.
@@ -241,9 +243,24 @@ pub fn random_lesson(seed: u64, is_single: Bool) -> Lesson? {
   lesson(car, (try random_circuit(car, is_single)).equipment)
 }
 
-// The links of every path of the picked equipment, and of every coil that those need.
-fn expected_links(car: Wiring, picked: [Size]) -> List<Int> {
-  all = model_paths(car)
+// The loads that can be drawn, with some parts omitted. It's none if no try leaves a sheet.
+pub fn random_narrowed_pick(car: Wiring, seed: u64, is_single: Bool) -> Pick? {
+  drawable = (try random_circuit(car, is_single)).equipment
+  equipment = drawable.filter(link => car.links[link].role is :load(_))
+  tracer = Tracer(car) catch _ { panic("the wiring has no short") }
+  for attempt in 0..5 {
+    omitted = random_parts(car, seed +% u64(attempt))
+    left = circuit.extract(car, tracer, equipment, omitted) catch _ { continue }
+    if not left.paths.is_empty() { return Pick { title: "Test", equipment, omitted } }
+  }
+
+  none
+}
+
+// The links of every path of the picked equipment, and of every coil that those need, apart from
+// paths that run through an omitted part.
+pub fn expected_links(car: Wiring, picked: [Size], omitted: Set<Size> = Set()) -> List<Int> {
+  all = model_paths(car).filter(path => not path.runs_through(car, omitted))
   var wanted = Set.of(picked.map(link => Int(link))), links = Set<Int>()
   for _ in car.equipment() {
     links.extend(all.filter(path => wanted.has(path.load)).flat_map(path => path.links()))
@@ -275,10 +292,20 @@ fn moves_of(asked: Exercise) -> List<(Int, Int)> {
 
 // It's none if nothing can be drawn, or the exercise is refused, as it has to be just if the model
 // doesn't settle.
-pub fn random_worksheet(list: Str, seed: u64, is_single: Bool) -> Worksheet? {
+pub fn random_worksheet(
+  list: Str,
+  seed: u64,
+  is_single: Bool,
+  is_narrowed: Bool = false,
+) -> Worksheet? {
   var rng = random.new(seed)
   car = read_car(list)
-  picked = Pick { title: "Test", equipment: (try random_circuit(car, is_single)).equipment }
+  picked = if is_narrowed {
+    try random_narrowed_pick(car, seed, is_single)
+  } else {
+    Pick { title: "Test", equipment: (try random_circuit(car, is_single)).equipment }
+  }
+
   (settings, faults) = (random_settings(edit rng, car), random_faults(edit rng, car))
   asked = exercise.read_options(car, settings, faults.keys()) catch e {
     expect e.message.contains("negative lead") and not car.battery_grounds.is_empty()

@@ -1,11 +1,13 @@
 // These tests read an exercise's finished SVG, and compare it with the slow model and the text.
 import ./helpers { random_list, random_relay_list, rear_lamps }
-import ./page { Page, Point, Worksheet, random_worksheet }
+import ./page { Page, Point, Worksheet, random_worksheet, read_page }
+import ./pick { Pick }
 import ./plan
+import ./sheet
 
-fn random_worksheets(seed: u64, is_single: Bool) -> List<Worksheet> {
+fn random_worksheets(seed: u64, is_single: Bool, is_narrowed: Bool = false) -> List<Worksheet> {
   [random_list(seed), random_relay_list(seed), "{rear_lamps}"].filter_map(
-    list => random_worksheet(list, seed, is_single)
+    list => random_worksheet(list, seed, is_single, is_narrowed)
   )
 }
 
@@ -60,7 +62,7 @@ test "each terminal, splice, ground point, load and coil shows what the model sa
   seed: u64,
   is_single: Bool,
 ) {
-  for Worksheet { car, page, faulty, .. } in random_worksheets(seed, is_single) {
+  for Worksheet { car, page, faulty, .. } in random_worksheets(seed, is_single, each(false, true)) {
     shown = read_off(car, page)
     for node, reading in faulty.readings {
       if shown.readings.get(car.node_name(node)) is some(found) { expect found == reading }
@@ -73,8 +75,13 @@ test "each terminal, splice, ground point, load and coil shows what the model sa
 }
 
 test "the text has the sheet's readings and states, and no others" (seed: u64, is_single: Bool) {
-  for Worksheet { car, picked, asked, page, .. } in random_worksheets(seed, is_single) {
-    text = findings.measure(car, plan.work_out(car, picked.equipment).grid, asked).text(car)
+  for Worksheet { car, picked, asked, page, .. } in random_worksheets(
+    seed,
+    is_single,
+    each(false, true),
+  ) {
+    text = findings.measure(car, plan.work_out(car, picked.equipment, picked.omitted).grid, asked)
+      .text(car)
     var listed = Shown { readings: Map.of_pairs([("B.+", "B+"), ("B.-", "0V")]), states: Map() }
     for line in text.lines().filter(line => not line.starts_with("also ")) {
       (heading, some(readings)) = line.cut(':') else panic("each line has a colon")
@@ -91,6 +98,15 @@ test "the text has the sheet's readings and states, and no others" (seed: u64, i
     }
 
     expect listed == read_off(car, page)
+  }
+}
+
+test "omitting changes no reading and no state" (seed: u64, is_single: Bool) {
+  for Worksheet { car, picked, asked, page, .. } in random_worksheets(seed, is_single, true) {
+    whole = read_off(car, read_page(sheet.make(car, Pick { ..picked, omitted: Set() }, asked)))
+    narrowed = read_off(car, page)
+    expect narrowed.readings.all((name, reading) => whole.readings.get(name) == reading)
+    expect narrowed.states.all((id, state) => whole.states.get(id) == state)
   }
 }
 

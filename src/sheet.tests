@@ -6,7 +6,8 @@ import ./helpers {
 }
 import ./meter_model { possible_faults }
 import ./page {
-  Lesson, Page, Worksheet, random_lesson, random_worksheet, read_page, trainer_lessons,
+  Lesson, Page, Worksheet, expected_links, lesson, random_lesson, random_narrowed_pick,
+  random_worksheet, read_page, trainer_lessons,
 }
 import ./pick
 import ./circuit
@@ -71,14 +72,14 @@ fn check_references(car: Wiring, page: Page) {
   }
 }
 
-fn check_sheet(lesson: Lesson) {
-  Lesson { car, page, links } = lesson
+fn check_sheet(drawn: Lesson) {
+  Lesson { car, page, links } = drawn
   check_connections(car, page, links)
   check_references(car, page)
 }
 
 test "each of the trainer's sheets says what its wiring list does" {
-  for lesson in trainer_lessons() { check_sheet(lesson) }
+  for each_lesson in trainer_lessons() { check_sheet(each_lesson) }
 }
 
 test "a random vehicle's sheet says what its wiring list does" (seed: u64, is_single: Bool) {
@@ -308,6 +309,47 @@ test "a branch that can't work may be omitted, and is then named" {
   expect read_page(narrowed_sheet(car, "R1 E1", "E1")).omitted() == "E1 Main beam"
 }
 
+fn Page.ids(self) -> List<Text> { @symbols.map(symbol => @look_at(symbol).id) }
+
+test "a random sheet has no symbol for an omitted part, and names those that it would have had" (
+  seed: u64,
+  is_single: Bool,
+) {
+  car = read_car(each(random_list(seed), random_relay_list(seed)))
+  Pick { equipment, omitted, .. } = random_narrowed_pick(car, seed, is_single) else return
+  (whole, narrowed) = (lesson(car, equipment).page, lesson(car, equipment, omitted))
+  check_sheet(narrowed)
+
+  parts = omitted.keys().sorted().map(part => car.parts[part])
+  expect parts.all(part => not narrowed.page.ids().has(part.id))
+
+  named = parts.filter(part => whole.ids().has(part.id)).map(part => part.title())
+  if named.is_empty() {
+    expect narrowed.page == whole
+  } else {
+    expect narrowed.page.omitted() == named.join("; ")
+  }
+
+  numbers = narrowed.page.words.filter(words => words.anchor == "middle").map(words => words.text)
+  expect numbers == List.filled_by(numbers.size, i => "{i / 2 + 1}")
+}
+
+test "many random omissions take a branch from a sheet, and many take a relay that isn't omitted" {
+  var branches = 0, relays = 0
+  for seed in 0..100 {
+    car = read_car(random_relay_list(u64(seed)))
+    Pick { equipment, omitted, .. } = random_narrowed_pick(car, u64(seed), false) else continue
+    left = expected_links(car, equipment, omitted)
+    gone = expected_links(car, equipment).filter(link => not left.has(link))
+    if not gone.is_empty() { branches += 1 }
+    if gone.any(link => car.links[link].role is :coil and not car.is_inside(link, omitted)) {
+      relays += 1
+    }
+  }
+
+  expect branches > 30 and relays > 5
+}
+
 fn horn_exercise(settings: [Text], faults: [Text]) -> Text {
   car = read_car(horn_and_fog)
   picked = Pick { title: "Horn", equipment: [link_of(car, "H1")] }
@@ -338,9 +380,14 @@ test "a sheet with no exercise has nothing of one, even in its styles" {
   expect ["reading", "state", "fault", "symptoms"].all(word => not picture.contains(word))
 }
 
-fn worksheet_for(seed: u64, has_relays: Bool, is_single: Bool) -> Worksheet? {
+fn worksheet_for(
+  seed: u64,
+  has_relays: Bool,
+  is_single: Bool,
+  is_narrowed: Bool = false,
+) -> Worksheet? {
   list = if has_relays { random_relay_list(seed) } else { random_list(seed) }
-  random_worksheet(list, seed, is_single)
+  random_worksheet(list, seed, is_single, is_narrowed)
 }
 
 test "an exercise changes no part, column, connection, reference or note" (
@@ -348,7 +395,8 @@ test "an exercise changes no part, column, connection, reference or note" (
   has_relays: Bool,
   is_single: Bool,
 ) {
-  Worksheet { car, picked, page, .. } = worksheet_for(seed, has_relays, is_single) else return
+  Worksheet { car, picked, page, .. } =
+    worksheet_for(seed, has_relays, is_single, each(false, true)) else return
   both = [page, read_page(make(car, picked))].map(
     each_page => (
       each_page.symbols
@@ -369,7 +417,7 @@ test "the other symptoms are just what the faults change off the sheet" (
   has_relays: Bool,
 ) {
   Worksheet { car, picked, asked, page, faulty, sound } =
-    worksheet_for(seed, has_relays, true) else return
+    worksheet_for(seed, has_relays, true, each(false, true)) else return
   drawn = page.symbols.map(symbol => page.look_at(symbol).id)
   var named = List<Text>(), listed = List<Text>()
   for link, state in faulty.states {
@@ -384,7 +432,8 @@ test "the other symptoms are just what the faults change off the sheet" (
   expect page.text_under("Other symptoms")
     == if named.is_empty() { "None." } else { named.join(" ") }
 
-  text = findings.measure(car, plan.work_out(car, picked.equipment).grid, asked).text(car)
+  text = findings.measure(car, plan.work_out(car, picked.equipment, picked.omitted).grid, asked)
+    .text(car)
   expect text.lines().filter(line => line.starts_with("also ")).join("\n") == listed.join("\n")
 }
 
