@@ -22,6 +22,12 @@ test "$(grep -c '>coil: column ' all.svg)" = 1000
 test "$(grep -c '>30–87: column ' all.svg)" = 1000
 grep -q '>2000<' all.svg
 
+# Every other lamp is omitted, and its relay goes with it.
+omissions=$(awk 'BEGIN { for (i = 0; i < 1000; i += 2) print "--omit E" i }')
+"$PROGRAM" list lamp $omissions > half.svg
+test "$(grep -c '>coil: column ' half.svg)" = 500
+test "$(grep '>Omitted from this sheet: ' half.svg | grep -o Lamp | wc -l)" -eq 500
+
 # Now each lamp has a resistor of its own, and one shunt carries the current of the whole vehicle.
 awk '
   $2 == "B.+" { print "load Shunt series\nwire B.+ Shunt.1\nwire Shunt.2 " $3; next }
@@ -35,6 +41,11 @@ test "$(grep -ow 'R[0-9][0-9]*' one.svg | sort -u | wc -l)" -eq 1000
 "$PROGRAM" series Shunt > all.svg
 test "$(grep -c '>coil: column ' all.svg)" = 1000
 grep -q '>2000<' all.svg
+
+# Each coil's path is one of the shunt's own, so it stays when its contact goes.
+"$PROGRAM" series Shunt $omissions > half.svg
+test "$(grep -c '>coil: column ' half.svg)" = 500
+test "$(grep -c '>no contacts on this sheet<' half.svg)" = 500
 
 # In 20,000 lines, every lamp and every other coil needs one main relay to be on.
 awk 'BEGIN {
