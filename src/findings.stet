@@ -104,3 +104,19 @@ pub fn Findings.text(self, car: Wiring) -> Text {
 
   lines.map(line => printf.replace_control_chars(line) + "\n").join("")
 }
+
+// Two sheets of one exercise agree wherever both have a reading or a state, whatever each omits.
+pub proof fn sheets_read_alike(car: Wiring, asked: Exercise, one: Grid, other: Grid) {
+  claim if measure(car, one, asked) succeeds and measure(car, other, asked) succeeds {
+    agree(measure(car, one, asked), measure(car, other, asked))
+  }
+}
+
+spec fn agree(one: Findings, other: Findings) -> Bool {
+  (every node, reading in one.readings {
+    if other.readings.get(node) is some(found) { found == reading }
+  })
+    and every link, state in one.states {
+      if other.states.get(link) is some(found) { found == state }
+    }
+}
