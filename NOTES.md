@@ -76,7 +76,7 @@
   the sheet, it shares a fuse that comes before it on one of those paths, and a ground point that
   comes after it, and "another way" is judged by the same paths.
 - If a picked `series` load feeds a relay's coil, that coil's other feeds aren't drawn, unless one of
-  the relay's contacts is on the sheet.
+  the relay's contacts is on the sheet. Its own path through the coil stays if `--omit` takes those.
 - A path's note is headed by the load or coil that it works, even if a `series` load was picked.
 - A `series` load that's picked with something that it may serve is drawn after the rest of the pick.
 - Equipment with no working path is refused if it's picked, and isn't named in the sharing notes.

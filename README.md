@@ -3,8 +3,8 @@
 `circuit-sheet` cuts one working circuit out of a vehicle's wiring list, along with the circuits
 that work its relays, and draws it as an SVG in numbered columns from battery to ground. Relay coils
 and contacts name each other's columns. Notes below follow each path in words, and name the other
-equipment that shares a fuse or a ground point. It can also set the switches, plant faults and show
-what a meter reads.
+equipment that shares a fuse or a ground point. It can also leave off a side branch, set the
+switches, plant faults and show what a meter reads.
 
     stet release -o out/circuit-sheet                            # builds it
 
@@ -13,8 +13,8 @@ what a meter reads.
     out/circuit-sheet examples/trainer.txt main beam > beam.svg  # a name has to have all the words
     out/circuit-sheet examples/trainer.txt M1 M3 -o motors.svg   # by their ids
 
-It exits with 1 if the list, the pick or the exercise is refused, 2 for a wrong command line or a
-list that can't be read, and 3 if the output can't be written.
+It exits with 1 if the list, the pick, an omission or the exercise is refused, 2 for a wrong command
+line or a list that can't be read, and 3 if the output can't be written.
 
 ## The wiring list
 
@@ -70,6 +70,37 @@ Unlike an exercise's readings, this isn't a simulation of the whole vehicle. A r
 nothing, even if its coil would be live, and switches and relays that a path doesn't need count as
 open. So a note can give "run or start" for a ballast resistor that a starter relay bypasses in
 start.
+
+## Leaving off a side branch
+
+This draws the hatchback's main beam without its flasher:
+
+    out/circuit-sheet examples/trainer.txt main beam --omit S6 -o beam.svg
+
+The flasher's fuse F4 and its wires go too, which leaves one column. Under the drawing, it says:
+
+    Omitted from this sheet: S6 Flasher.
+    Follow the current
+    1  E4 Headlamp, main beam, when S4 is head and S5 is main:
+       battery + → F0 → F3 → S4 30–56 → S5 56–56a → E4 → G101 → ground
+
+`--omit ID` leaves off every path that runs through that fuse, switch, relay or load. It needs a
+pick, may be repeated, ignores case and works with the other options.
+- Wires and parts that were there only for those paths go too, and so does the circuit of a relay
+  that wasn't picked and has no contact left.
+- A path that only meets another wire at the part's terminal doesn't run through it.
+- An omitted load or relay counts as not picked.
+- One line names the omitted parts, in the list's order. A part that wouldn't have been on the sheet
+  is accepted, and isn't named.
+- The vehicle still has the part, so it can be set or faulted. Readings, symptoms and sharing notes
+  go by the whole vehicle, and a load or coil that has left the sheet is other equipment.
+  `--readings` has lines for the parts that remain.
+
+It's refused for:
+- an unknown id, a splice, a ground point or the battery
+- a picked load or relay with no path left, or a pick that's all omitted
+- a relay that has a contact left but no path for its coil, as with `horn --omit S2`, since a contact
+  is never drawn without its coil
 
 ## Fault-finding exercises
 
@@ -127,8 +158,9 @@ An exercise is refused for:
 
 **Proved,** for any sheet that's drawn. These proofs start from the parts and wires as they were read,
 and stop at the list of lines, dots, symbols and text that's then written out as SVG.
-- The sheet has all that was picked, and the coil of each relay contact on it. It has every wire and
-  part of the paths that were found for those, each between its own two ends, and no others.
+- The sheet has all that was picked and not omitted, and the coil of each relay contact on it. It has
+  every wire and part of the paths that were found for those, each between its own two ends, and no
+  others.
 - Each column has a number over it, and no second one that differs. A contact's label names the
   number over its coil's column, and a coil's label names the number over each of its contacts, with
   that contact's terminals. Neither has any other column reference.
@@ -144,6 +176,8 @@ and stop at the list of lines, dots, symbols and text that's then written out as
 - In an exercise, each symbol but the battery's has the readings that were found for its terminals
   beside it, and each load and coil has the state that was found. Finding them is only tested, and
   so is showing a splice's reading.
+- Omitting changes no reading and no state: those that are found for two sheets of one exercise are
+  the same wherever both have one.
 
 The proofs about references and dots rest on the check of the layout below.
 
@@ -152,6 +186,8 @@ The proofs about references and dots rest on the check of the layout below.
   at most one coil or load that isn't marked `series`.
 - Each path's needs fit together, as "Working paths" says. Each relay that has to be on has such a
   path through its coil, with the same positions.
+- No path on the sheet runs through an omitted part. It's proved that no such part then gets a place
+  in the layout. That the finished SVG has no symbol for it is only tested.
 - Equipment is named as sharing a fuse only if one such path reaches it through that fuse, and as
   sharing a ground point only if one leaves it through that point. It's marked "another way" only if
   it also has such a path without that fuse or point.
@@ -174,6 +210,9 @@ behind a column or a note skips the check.
 - That no path, no sharing equipment and no "another way" is missed, and that a circuit is refused
   only when it should be. So is the rule that no load is said to have no working path when one runs
   through it. Random vehicles are compared with a search of every path.
+- That `--omit` keeps every other path, is refused only when it should be, and names just the right
+  parts under the drawing. Random vehicles with random parts omitted are compared with the same
+  search, and with their whole sheets.
 - An exercise's readings, states, symptoms and refusals. Random vehicles with random settings and
   faults are compared with a slow model that tries every path.
 - That an exercise's text and sheet show the same readings and states, that the sheet has the same
@@ -194,7 +233,8 @@ One circuit from a list of 20,000 lines takes well under a second. The search is
 switches or series loads form loops with each other, and no limit is set on its time. Eight window
 motors that are all marked `series`, each with two reversing switches, take over a second, and each
 one more takes four times as long. A chain of relays that each work the next takes half a second for
-300, and 5 seconds for 1,000.
+300, and 5 seconds for 1,000. With `--omit`, the whole circuit is traced as well, to find which parts
+to name, so omitting doesn't make a slow circuit quick.
 
 An exercise adds little to that. Each round works out the whole vehicle, so in 20,000 lines, 1,500
 settings or a chain of 5,000 relays off the sheet add up to half a second. Relays are known never to
