@@ -17,7 +17,7 @@
 README.md or NOTES.md allows each of these, but they could hurt a user. Each was seen.
 1. **`--omit` can leave a circuit that can't work as drawn.** With this list, `M1 --omit S2` draws M1
    "when S1 is run and K1 is on", and K1's coil only "when S1 is start". It names S2 as omitted, but
-   doesn't say that the motor can't run without it. Omitting S6 from the main beam reads the same.
+   doesn't say that the motor can't run without it.
 
        battery B
        ground G
