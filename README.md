@@ -157,35 +157,38 @@ An exercise is refused for:
 ## How sure it is
 
 **Proved,** for any sheet that's drawn. These proofs start from the parts and wires as they were read,
-and stop at the list of lines, dots, symbols and text that's then written out as SVG.
-- The sheet has all that was picked and not omitted, and the coil of each relay contact on it. It has
-  every wire and part of the paths that were found for those, each between its own two ends, and no
-  others.
-- Each column has a number over it, and no second one that differs. A contact's label names the
-  number over its coil's column, and a coil's label names the number over each of its contacts, with
-  that contact's terminals. Neither has any other column reference.
-- Each of those wires and parts is drawn in its own column, with lines that reach the connections
-  at its two ends. A part has a symbol there, with its label beside it.
+and stop at the list of lines, dots, symbols and text that's then written out as SVG. They say where
+a part's symbol and label go. That it's the right symbol, with the right id and name, and that there's
+no stray one, is only tested.
+- The sheet has all that was picked and not omitted, and the coil of each relay contact on it. Its
+  layout has every wire and part of the paths that were found for those, and no others.
+- Each of those wires and parts is drawn in a column, with lines that reach the connections at its
+  own two ends. A part has a symbol there, with its label beside it.
+- Each column is numbered. A contact's label names the number over its coil's column, and a coil's
+  label names the number over each of its contacts, with that contact's terminals. Neither has any
+  other column reference.
 - A junction dot goes wherever three or four lines of one connection meet and nowhere else, and no
   other connection's line touches it. Each line is the battery's, or lies where the layout put a
   wire, a part or a connection.
-- A fuse or ground point that was found to be shared points to a letter that no other has. The
-  wording of that letter's note names that point and just the equipment that was found for it, none
-  of which is on the sheet. It says "another way" for just those where a second path was found. That
-  the note is then printed, and printed whole, is only tested.
+- Each fuse or ground point that was found to be shared has its own lettered note. The note names
+  just the equipment that was found to share it, none of which is on the sheet, and says "another
+  way" just where a second path was found. That the note is printed, and printed whole, is only
+  tested.
 - In an exercise, each symbol but the battery's has the readings that were found for its terminals
   beside it, and each load and coil has the state that was found. Finding them is only tested, and
   so is showing a splice's reading.
-- Omitting changes no reading and no state: those that are found for two sheets of one exercise are
-  the same wherever both have one.
+- Omitting changes no reading and no state: two sheets of one exercise are given the same ones for
+  the parts that both have.
 
-The proofs about references and dots rest on the check of the layout below.
+The proofs about lines, references and dots rest on the check of the layout below.
 
 **Checked on every run,** and the program stops rather than draw a sheet that fails
 - Each path is unbroken from battery to ground, never comes back to wiring that it has left, and has
   at most one coil or load that isn't marked `series`.
-- Each path's needs fit together, as "Working paths" says. Each relay that has to be on has such a
-  path through its coil, with the same positions.
+- Each path's needs fit together: each relay that has to be on has such a path through its coil, with
+  the same positions, and no load or coil on any of them is bypassed. This goes by the whole vehicle,
+  so with `--omit`, the coil's path that fits may be one that's left off the sheet. That a relay can
+  pull in to begin with is only tested.
 - No path on the sheet runs through an omitted part. It's proved that no such part then gets a place
   in the layout. That the finished SVG has no symbol for it is only tested.
 - Equipment is named as sharing a fuse only if one such path reaches it through that fuse, and as
@@ -194,12 +197,12 @@ The proofs about references and dots rest on the check of the layout below.
 - In the layout, nothing is placed twice, no two lines run together, and each wire and part ends on
   its own connections.
 - In an exercise, points that are joined by sound wires, fuses and closed contacts read the same, and
-  a relay's contacts are on exactly when its coil is. It's proved that the check enforces this, and
-  that the readings, states and positions for the sheet and the text come from what passed it.
+  a relay's contacts are on exactly when its coil is. It's proved that the readings, states and
+  positions that are handed to the sheet and the text keep this rule. Printing them as text, and
+  drawing a contact open or closed, are only tested.
 
-It's proved that the check of a path enforces the rules above, which `can_work` in
-[src/needs.stet](src/needs.stet) states without using its code. It's also proved that no path
-behind a column or a note skips the check.
+It's proved that every path behind a column or a note keeps the first two of these rules, which
+`can_work` in [src/needs.stet](src/needs.stet) states without using the check's code.
 
 **Only tested**
 - Reading the list and picking from it. That includes which coil a contact belongs to, which
