@@ -600,6 +600,25 @@ pub const beam_and_fan = """
   wire S4.2 G2
   """
 
+// F9 keeps the clock alive while the isolator is off.
+pub const isolator = """
+  battery B
+  ground G
+  switch S0 "Battery isolator"
+  fuse F9 "Keep-alive" 3A
+  switch S1 "Starter button"
+  load M1 "Starter motor" motor
+  load A1 "Clock"
+  wire B.+ S0.1
+  wire B.+ F9.1
+  wire F9.2 S0.2
+  wire S0.2 S1.1
+  wire S1.2 M1.1
+  wire M1.2 G
+  wire S0.2 A1.1
+  wire A1.2 G
+  """
+
 pub fn parts_named(car: Wiring, ids: Str) -> Set<Size> {
   Set.of(ids.words().map(id => car.find_part(id) else panic("no such part")))
 }

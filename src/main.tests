@@ -1,7 +1,8 @@
 // These tests run the real main on a simulated machine.
 import server/scenarios { CommandResult, read_file, run_command, write_file }
 import ./helpers {
-  beam_and_fan, blower_and_gauge, buzzer, horn_and_fog, rear_lamps, starter_relay_ignition, winch,
+  beam_and_fan, blower_and_gauge, buzzer, horn_and_fog, isolator, rear_lamps,
+  starter_relay_ignition, winch,
 }
 
 const van = """
@@ -506,5 +507,71 @@ test "omitting needs a pick" with scenarios {
     expect ended.stderr.contains(
       "--omit, --set, --fault and --readings need a circuit to be picked"
     )
+  })
+}
+
+test "an isolator with a fuse across it is read along with that fuse" with scenarios {
+  check_readings(isolator, "M1 --set S0=on --set S1=on", [
+    "G: 0V",
+    "S0 on: 1=B+ 2=B+",
+    "F9: 1=B+ 2=B+",
+    "S1 on: 1=B+ 2=B+",
+    "M1 on: 1=B+ 2=0V",
+  ])
+}
+
+test "omitting the keep-alive fuse leaves the path through the isolator" with scenarios {
+  check_readings(isolator, "M1 --omit F9 --set S0=on", [
+    "G: 0V",
+    "S0 on: 1=B+ 2=B+",
+    "S1 off: 1=B+ 2=0V",
+    "M1 off: 1=0V 2=0V",
+  ])
+}
+
+// K1 has F9 across it. S1 and S2 together lead from F1 back into the wiring that F9 keeps live.
+const main_relay = """
+  battery B
+  ground G
+  relay K1 "Main relay"
+  switch S0 "Key"
+  fuse F9 "Keep-alive" 3A
+  load A1 "Radio"
+  fuse F1 "Side lamps" 5A
+  switch S1 "Light switch"
+  switch S2 "Parking switch"
+  load E1 "Side lamp" lamp
+  wire B.+ K1.30
+  wire B.+ F9.1
+  wire K1.87 F9.2
+  wire F9.2 A1.1
+  wire A1.2 G
+  wire B.+ S0.1
+  wire S0.2 K1.86
+  wire K1.85 G
+  wire B.+ F1.1
+  wire F1.2 S1.1
+  wire S1.2 E1.1
+  wire F9.2 S2.1
+  wire S2.2 E1.1
+  wire E1.2 G
+  """
+
+test "a relay with a fuse across it is a feed, and a back feed through two switches isn't"
+    with scenarios {
+  check_readings(main_relay, "A1 --set S0=on", [
+    "G: 0V",
+    "K1 on: 30=B+ 85=0V 86=B+ 87=B+",
+    "S0 on: 1=B+ 2=B+",
+    "F9: 1=B+ 2=B+",
+    "A1 on: 1=B+ 2=0V",
+  ])
+}
+
+test "a coil that can't work is refused, though its contact has a fuse across it" with scenarios {
+  with_tool(() => {
+    ended = run_command("- A1", input: main_relay.replace("wire K1.85 G", ""))
+    expect ended.exit_code == 1
+    expect ended.stderr.starts_with("circuit-sheet: the coil of K1 Main relay has no working path")
   })
 }

@@ -1,7 +1,7 @@
 // These tests compare what the finished SVG says with the wiring list.
 import graph
 import ./helpers {
-  beam_and_fan, blower_and_gauge, buzzer, horn_and_fog, link_of, parts_named, random_list,
+  beam_and_fan, blower_and_gauge, buzzer, horn_and_fog, isolator, link_of, parts_named, random_list,
   random_relay_list, read_car, starter_relay_ignition, trainer, winch,
 }
 import ./meter_model { possible_faults }
@@ -269,6 +269,15 @@ test "a buzzer's coil is fed through its own resting contact" {
     "K1 Interrupter (coil), when S1 is on and K1 is off: "
       + "battery + → S1 1–2 → K1 30–87a → K1 coil → G1 → ground",
   ]
+}
+
+test "the starter's sheet has the isolator and its fuse, and the clock is fed another way" {
+  starter = read_page(sheet_for(read_car(isolator), "M1"))
+  expect starter.notes_under("Follow the current") == [
+    "M1 Starter motor, when S0 is on and S1 is on: battery + → S0 1–2 → S1 1–2 → M1 → G → ground",
+    "M1 Starter motor, when S1 is on: battery + → F9 → S1 1–2 → M1 → G → ground",
+  ]
+  expect starter.note("A") == "Fuse F9 also feeds: A1 Clock (also fed another way)."
 }
 
 fn narrowed_sheet(car: Wiring, words: Str, omitted: Str) -> Text {
