@@ -4,7 +4,7 @@ import random
 import ./circuit { Circuit }
 import ./reader
 import ./tracer { Tracer }
-import ./wiring { Load, Wiring }
+import ./wiring { Link, Load, Wiring }
 
 pub fn read_car(text: Str) -> Wiring {
   reader.read_wiring(text) catch e { panic("line {e.line else 0}: {e.message}") }
@@ -176,18 +176,51 @@ pub fn random_relay_list(seed: u64) -> Text {
   text
 }
 
+// The lines that add a fuse across a contact. The other parts' links keep their numbers.
+pub fn fuse_across(car: Wiring, contact: Int) -> Text {
+  (id, link) = ("Across{contact}", car.links[contact])
+  "fuse {id}\nwire {id}.1 {car.node_name(link.a)} RD 1.{contact}\n"
+    + "wire {id}.2 {car.node_name(link.b)} RD 2.{contact}\n"
+}
+
+// A list of any kind above, with a fuse across each of up to two contacts.
+pub fn random_keep_alive_list(seed: u64) -> Text {
+  var rng = random.new(~seed)
+  list = [random_list(seed), random_ganged_list(seed), random_relay_list(seed)][rng.below(3)]
+  car = read_car(list)
+  var contacts = car.links_where(link => link.role is :contact(_))
+  rng.shuffle(edit contacts)
+  list + contacts.first_items(1 + rng.below(2)).map(contact => fuse_across(car, contact)).join("")
+}
+
 // The nodes that wires, fuses and ground points alone join to `start`.
 pub fn solidly_joined(car: Wiring, start: Int) -> List<Int> {
+  joined_by(car, start, link => link.role is :wire(_) | :fuse(_) | :ground)
+}
+
+// The nodes that wires and the chassis alone join to `start`.
+pub fn joined_without_fuses(car: Wiring, start: Int) -> List<Int> {
+  joined_by(car, start, link => link.role is :wire(_) | :ground)
+}
+
+fn joined_by(car: Wiring, start: Int, joins: fn(Link) -> Bool) -> List<Int> {
   var joined: List<Int> = [start]
   for _ in car.nodes {
     for link in car.links {
-      if link.role is :wire(_) | :fuse(_) | :ground and (joined.has(link.a) or joined.has(link.b)) {
+      if joins(link) and (joined.has(link.a) or joined.has(link.b)) {
         for node in [link.a, link.b] { _ = joined.push_unique(node) }
       }
     }
   }
 
   joined
+}
+
+// Whether it's a contact whose ends are also joined by wires and fuses, but not without a fuse.
+pub fn is_fused_contact(car: Wiring, link: Link) -> Bool {
+  link.role is :contact(_)
+    and solidly_joined(car, link.a).has(link.b)
+    and not joined_without_fuses(car, link.a).has(link.b)
 }
 
 pub fn is_shorted(car: Wiring) -> Bool { solidly_joined(car, 0).has(1) }
@@ -218,15 +251,19 @@ pub fn random_parts(car: Wiring, seed: u64) -> Set<Size> {
 // that it runs through.
 pub fn wired_paths(car: Wiring) -> List<ModelPath> {
   joined = List.filled_by(car.nodes.size, node => solidly_joined(car, node))
+  fused = car.links_where(link => is_fused_contact(car, link))
   var found = List<ModelPath>(), walks: List<(List<Int>, List<Int>)> = [([0], [])]
   while walks.pop() is some((nodes, links)) {
     blockers =
       links.filter(id => car.links[id].role is :coil | :load(Load { is_series: false, .. }))
     if blockers.size > 1 or not can_all_close(car, links) { continue }
 
-    // A path mustn't come back to wiring that it has left.
+    // A path mustn't come back to wiring that it has left, except by one contact beside a fuse.
     at = nodes[nodes.size - 1]
-    last_part = links.find_last_where(id => car.links[id].role is :contact(_) | :coil | :load(_))
+    last_part = links.find_last_where(id => {
+      car.links[id].role is :contact(_) | :coil | :load(_) and not fused.has(id)
+    })
+
     if last_part is some(i) and nodes[..i + 1].any(node => joined[at].has(node)) { continue }
 
     if at != 1 {

@@ -2,7 +2,7 @@
 // diagram above them.
 import ./helpers {
   ModelPath, ModelRelays, link_of, model_paths, model_relays, random_circuit, random_ganged_list,
-  random_list, random_relay_list, read_car, working_positions,
+  random_keep_alive_list, random_list, random_relay_list, read_car, working_positions,
 }
 import ./page { Lesson, Page, lesson, random_lesson, random_narrowed_pick, trainer_lessons }
 
@@ -239,6 +239,16 @@ test "a random vehicle's notes name just what shares each fuse and ground point"
 test "they do so where relays work each other and bypass loads" (seed: u64) {
   car = read_car(random_relay_list(seed))
   check_sharing(lesson(car, (random_circuit(car, true) else return).equipment))
+}
+
+test "both kinds of note are right where contacts have fuses across them" (
+  seed: u64,
+  is_single: Bool,
+) {
+  car = read_car(random_keep_alive_list(seed))
+  drawn = lesson(car, (random_circuit(car, is_single) else return).equipment)
+  check_paths(drawn)
+  check_sharing(drawn)
 }
 
 test "with parts omitted, the notes still go by the whole vehicle" (seed: u64, is_single: Bool) {

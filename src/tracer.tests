@@ -1,6 +1,6 @@
 import ./helpers {
-  ModelPath, is_shorted, model_paths, random_ganged_list, random_list, random_parts,
-  random_relay_list, read_car, wired_paths,
+  ModelPath, fuse_across, is_fused_contact, is_shorted, model_paths, random_ganged_list,
+  random_keep_alive_list, random_list, random_parts, random_relay_list, read_car, wired_paths,
 }
 import ./paths { is_wired }
 
@@ -57,8 +57,36 @@ test "it does so where relays work each other and bypass loads" (seed: u64) {
   check_against_model(read_car(random_relay_list(seed)))
 }
 
+test "it does so where contacts have fuses across them" (seed: u64) {
+  check_against_model(read_car(random_keep_alive_list(seed)))
+}
+
+// This asks the slow model nothing, so it can't share a mistake with it.
+test "adding a fuse across a contact never takes that contact off a load's paths" (seed: u64) {
+  list = each(random_list(seed), random_ganged_list(seed), random_relay_list(seed))
+  car = read_car(list)
+  if is_shorted(car) { return }
+
+  tracer = Tracer(car)
+  for load in car.equipment() {
+    for link in Set.of(tracer.region(car, load).wired_links(car)) {
+      if car.links[link].role is not :contact(_) { continue }
+
+      fused = read_car(list + fuse_across(car, link))
+      expect Tracer(fused).region(fused, load).wired_links(fused).has(link)
+    }
+  }
+}
+
 test "a region without some parts has just the paths that run through none of them" (seed: u64) {
-  car = read_car(each(random_list(seed), random_ganged_list(seed), random_relay_list(seed)))
+  car = read_car(
+    each(
+      random_list(seed),
+      random_ganged_list(seed),
+      random_relay_list(seed),
+      random_keep_alive_list(seed),
+    )
+  )
   if is_shorted(car) { return }
 
   (tracer, parts) = (Tracer(car), random_parts(car, seed))
@@ -281,4 +309,18 @@ test "many random relay lists lose a path to its needs, and many keep one throug
   }
 
   expect lost > 15 and kept > 30
+}
+
+test "many random vehicles have a contact beside a fuse before a load, and many have one after" {
+  var before = 0, after = 0
+  for seed in 0..100 {
+    car = read_car(random_keep_alive_list(u64(seed)))
+    if is_shorted(car) { continue }
+
+    (all, fused) = (model_paths(car), car.links_where(link => is_fused_contact(car, link)))
+    if all.any(path => fused.any(link => path.supply.has(link))) { before += 1 }
+    if all.any(path => fused.any(link => path.ground.has(link))) { after += 1 }
+  }
+
+  expect before > 30 and after > 10
 }
