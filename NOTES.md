@@ -38,6 +38,7 @@
     any round or relays that never settle, with or without its faults.
 17. An omitted part has no symbol on the sheet.
 18. Omitting changes no reading and no state.
+19. A contact with a fuse across it is on the sheet of whatever its current works.
 
 ## Other rules that a user would notice
 - Equipment with two feeds shares the fuse in each of them, and the note marks it "also fed another
@@ -48,7 +49,9 @@
 - A path runs through a second load only if the master marks that load `series`.
 - A back feed isn't a supply if it leads into wiring that the path has already made live, as from one
   fuse through two switches to the output of another. One into wiring that would otherwise be dead
-  is a supply.
+  is a supply, and so is one through a single contact, as from one fuse's output to another's.
+- A contact with a fuse across it conducts like a second fuse. So a path may run through several such
+  contacts, or out through the fuse and back through the contact, if no terminal is met twice.
 - A sheet is refused for a coil that can't work if that relay would be on it were relays set by hand,
   even where the load has another feed. The refusal names that coil, and not the load behind it.
 - A relay can't pull in if its coil's every path needs its own contacts on. Relays that feed each

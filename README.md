@@ -65,6 +65,14 @@ Sheets, sharing notes and refusals go by the paths that can work.
   contacts closed at once, no load or coil bypassed on any of these paths.
 - On a coil's path, that relay's own contacts may be in either position, so holding relays and
   buzzers work. But a relay can't pull in if its coil's every path needs its own contacts on.
+- A single contact carries current even where wires and one or more fuses also join its ends, before
+  or after the load. So a battery isolator is drawn along with its keep-alive fuse.
+
+Otherwise a path never comes back to wiring that it has left, so these stay off the sheet:
+- a contact whose ends are joined by wires or the chassis alone, such as a master switch between two
+  ground points
+- a back feed into live wiring through two or more contacts, as from one fuse through a light switch
+  and a parking switch to the output of another fuse
 
 Unlike an exercise's readings, this isn't a simulation of the whole vehicle. A relay at rest needs
 nothing, even if its coil would be live, and switches and relays that a path doesn't need count as
@@ -183,8 +191,8 @@ no stray one, is only tested.
 The proofs about lines, references and dots rest on the check of the layout below.
 
 **Checked on every run,** and the program stops rather than draw a sheet that fails
-- Each path is unbroken from battery to ground, never comes back to wiring that it has left, and has
-  at most one coil or load that isn't marked `series`.
+- Each path is unbroken from battery to ground, never comes back to wiring that it has left except
+  by one contact with a fuse across it, and has at most one coil or load that isn't marked `series`.
 - Each path's needs fit together: each relay that has to be on has such a path through its coil, with
   the same positions, and no load or coil on any of them is bypassed. This goes by the whole vehicle,
   so with `--omit`, the coil's path that fits may be one that's left off the sheet. That a relay can
@@ -206,8 +214,10 @@ It's proved that every path behind a column or a note keeps the first two of the
 
 **Only tested**
 - Reading the list and picking from it. That includes which coil a contact belongs to, which
-  terminals are joined by wires and fuses alone, and which are joined in each position of a switch.
-  It also includes refusing a part in the negative lead.
+  terminals are joined by wires alone or by wires and fuses, and which are joined in each position of
+  a switch. It also includes refusing a part in the negative lead.
+- That a contact with a fuse across it is drawn. A fuse is put across each contact of each path in
+  random vehicles, and the contact has to stay.
 - That relays which feed only their own or each other's coils stay at rest, and that a sheet is
   refused for a coil that can't work even where its load has another feed.
 - That no path, no sharing equipment and no "another way" is missed, and that a circuit is refused

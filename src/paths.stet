@@ -114,10 +114,18 @@ spec fn has_a_position_for_each_part(car: Wiring, nodes: [NodeId], links: [LinkI
   }
 }
 
-// The net that the path's link number `i` leads into, if that's a contact, a coil or a load.
+// Whether the link's ends are also joined by wires and fuses, but not without a fuse.
+spec fn has_fuse_across(car: Wiring, link: Link) -> Bool {
+  car.nets.get(link.a) == car.nets.get(link.b)
+    and car.unfused_nets.get(link.a) != car.unfused_nets.get(link.b)
+}
+
+// The net that the path's link number `i` leads into, if that's a coil, a load or a contact with no
+// fuse across it.
 spec fn net_entered(car: Wiring, nodes: [NodeId], links: [LinkId], i: Int) -> NodeId? {
   found = try car.links.get(try links.get(i))
-  if found.role is :contact(_) | :coil | :load(_) {
+  if found.role is :coil | :load(_)
+      or (found.role is :contact(_) and not has_fuse_across(car, found)) {
     car.nets.get(try nodes.get(i + 1))
   } else {
     none
@@ -195,8 +203,8 @@ pub fn Path.closing_positions(self, car: Wiring) -> Map<PartId, List<Int>> {
   positions
 }
 
-// The links of a stretch that has a coil or a load in it, and whose ends are in the same group.
-// The current would go around that stretch, and not through it.
+// A stretch that has a coil or a load in it, and whose ends are in the same group, as its links
+// from net to net. The current would go around that stretch, however it ran within those nets.
 pub fn Path.bypassed(self, car: Wiring, groups: NetGroups) -> List<LinkId>? {
   claim if result is none {
     bypasses_no_load(car, @supply.nodes + @ground.nodes, all_links(self), groups)
@@ -220,7 +228,9 @@ pub fn Path.bypassed(self, car: Wiring, groups: NetGroups) -> List<LinkId>? {
 
     group = groups.get(car.nets[node]) else continue
     start = first_met.get_or_insert(group, i)
-    if start <= last_load { return links[start..i] }
+    if start <= last_load {
+      return links[start..i].filter(link => not car.stays_in_net(car.links[link]))
+    }
   }
 
   none
@@ -238,7 +248,7 @@ pub fn Path.positions(self, car: Wiring) -> Map<PartId, List<Int>> {
   positions
 }
 
-// A stretch of a path that leaves a net and comes back to it, as its links that aren't solid.
+// A stretch of a path that leaves a net and comes back to it, as its links from net to net.
 pub data Detour { net: NodeId, links: List<LinkId> }
 
 // A detour carries no current, since both its ends are at the same voltage. One in the supply is a
@@ -259,7 +269,7 @@ pub fn Path.detour(self, car: Wiring) -> Detour? {
 
     invariant every j in 0..i { enters_a_new_net(car, nodes, links, j) }
 
-    if car.links[link].is_solid() { continue }
+    if car.stays_in_net(car.links[link]) { continue }
 
     crossed.push(link)
     net = car.nets[nodes[i + 1]]

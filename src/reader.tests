@@ -1,5 +1,5 @@
 import random
-import ./helpers { random_list, solidly_joined }
+import ./helpers { joined_without_fuses, random_list, solidly_joined }
 import ./wiring { positive }
 
 fn mistake_in(lines: Str) -> Text {
@@ -131,6 +131,11 @@ test "a contact has its own relay's coil, and a net is just what's solidly joine
   for node, net in car.nets {
     joined = solidly_joined(car, node)
     for other, other_net in car.nets { expect (net == other_net) == joined.has(other) }
+  }
+
+  for node, net in car.unfused_nets {
+    joined = joined_without_fuses(car, node)
+    for other, other_net in car.unfused_nets { expect (net == other_net) == joined.has(other) }
   }
 }
 

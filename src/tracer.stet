@@ -131,7 +131,7 @@ fn Side.new(
 fn Side.links_to(self, car: Wiring, load: LinkId, terminal: NodeId) -> List<LinkId>? {
   between_nets = Set.of(try @by_net.links_to(car.nets[terminal]))
   links = (try @by_node.links_to(terminal)).filter(link => {
-    link != load and (car.links[link].is_solid() or between_nets.has(link))
+    link != load and (car.stays_in_net(car.links[link]) or between_nets.has(link))
   })
 
   without_dead_ends(car, links, @root, terminal)

@@ -160,6 +160,22 @@ test "a lamp with a wire across it has no path" {
   expect traced(lamp) == ["S E T G"] and traced("{lamp}\nwire E.1 E.2") == []
 }
 
+test "one contact carries current beside fuses, before or after the load" {
+  parts = "load E\nswitch S\nfuse F1\nfuse F2\nwire S.1 F1.1\nwire F1.2 F2.1\nwire F2.2 S.2"
+  expect traced("{parts}\nwire B.+ S.1\nwire S.2 E.1\nwire E.2 G") == ["S E G", "F1 F2 E G"]
+  expect traced("{parts}\nwire B.+ E.1\nwire E.2 S.1\nwire S.2 G") == ["E S G", "E F1 F2 G"]
+}
+
+test "a contact carries none beside a wire or the chassis, and nor do two beside one fuse" {
+  parts = "load E\nswitch S\nfuse F\nwire B.+ F.1\nwire F.2 E.1\nwire E.2 G"
+  beside = each(
+    "wire F.2 S.1\nwire S.2 E.1",
+    "ground G2\nwire G S.1\nwire S.2 G2",
+    "switch T\nwire F.1 S.1\nwire S.2 T.1\nwire T.2 F.2",
+  )
+  expect traced("{parts}\n{beside}") == ["F E G"]
+}
+
 test "a lamp has no path if its switch always shorts it" {
   lamp = "load E\nwire B.+ S.1\nwire S.2 E.1\nwire E.2 G\nwire S.3 G\nswitch S off: on: 1-2 2-3"
   expect traced(lamp) == [] and traced("{lamp} safe: 1-2") == ["S E G"]
@@ -174,6 +190,18 @@ test "forty resistors that one position bypasses aren't back feeds, and don't sl
   }
 
   text.add("switch S off: run: 30-15 start: 30-15{bypasses}\n")
+  expect traced(text) == ["S E G"]
+}
+
+test "forty isolators with their fuses don't slow the search of a stretch that's bypassed" {
+  var text = "load E\nswitch S off: on: 1-2 1-3\nload R series\nwire B.+ S.1\nwire S.2 R.1\n"
+  var end: Text = "R.2"
+  for i in 0..40 {
+    text.add("switch T{i}\nfuse F{i}\nwire {end} T{i}.1\nwire T{i}.1 F{i}.1\nwire F{i}.2 T{i}.2\n")
+    end = "T{i}.2"
+  }
+
+  text.add("load Last series\nwire {end} Last.1\nwire Last.2 E.1\nwire S.3 E.1\nwire E.2 G")
   expect traced(text) == ["S E G"]
 }
 

@@ -54,6 +54,7 @@ pub data Wiring {
   links: List<Link> = [],
   battery_grounds: List<PartId> = [],  // The ground points that the battery is strapped to.
   nets: List<NodeId> = [],  // For each node, the one that stands for its net.
+  unfused_nets: List<NodeId> = [],  // The same, were all the fuses pulled out.
   groups: Map<(PartId, Int), NetGroups> = Map(),  // For each position that closes a contact.
 
   // Ids and terminals are matched in any case, so these maps go by their `name_key`.
@@ -71,10 +72,19 @@ pub fn Link.is_equipment(self) -> Bool { @role is :coil | :load(_) }
 // net.
 pub fn Link.is_solid(self) -> Bool { @role is :wire(_) | :fuse(_) | :ground }
 
-pub fn Wiring.find_nets(self) -> List<NodeId> {
+// Whether a path that takes this link stays in the same net. A contact with a fuse across it does,
+// and carries current beside that fuse. One with only wires or the chassis across it carries none.
+pub fn Wiring.stays_in_net(self, link: Link) -> Bool {
+  link.is_solid()
+    or (link.role is :contact(_)
+      and @nets[link.a] == @nets[link.b]
+      and @unfused_nets[link.a] != @unfused_nets[link.b])
+}
+
+pub fn Wiring.find_nets(self, joins: fn(Link) -> Bool) -> List<NodeId> {
   var nets = graph.UnionFind.new()
   for link in @links {
-    if link.is_solid() { _ = nets.union(link.a, link.b) }
+    if joins(link) { _ = nets.union(link.a, link.b) }
   }
 
   List.filled_by(@nodes.size, node => nets.find(node))
