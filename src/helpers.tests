@@ -656,6 +656,21 @@ pub const isolator = """
   wire A1.2 G
   """
 
+// The radio returns to the battery's clamp, and only the lamp through the body.
+pub const negative_clamp = """
+  battery B
+  splice XN "Negative clamp"
+  ground G1 "Body"
+  load E1 "Lamp" lamp
+  load A1 "Radio"
+  wire B.- XN
+  wire XN G1
+  wire B.+ E1.1
+  wire E1.2 G1
+  wire B.+ A1.1
+  wire A1.2 XN
+  """
+
 pub fn parts_named(car: Wiring, ids: Str) -> Set<Size> {
   Set.of(ids.words().map(id => car.find_part(id) else panic("no such part")))
 }

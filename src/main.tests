@@ -1,7 +1,7 @@
 // These tests run the real main on a simulated machine.
 import server/scenarios { CommandResult, read_file, run_command, write_file }
 import ./helpers {
-  beam_and_fan, blower_and_gauge, buzzer, horn_and_fog, isolator, rear_lamps,
+  beam_and_fan, blower_and_gauge, buzzer, horn_and_fog, isolator, negative_clamp, rear_lamps,
   starter_relay_ignition, winch,
 }
 
@@ -574,4 +574,13 @@ test "a coil that can't work is refused, though its contact has a fuse across it
     expect ended.exit_code == 1
     expect ended.stderr.starts_with("circuit-sheet: the coil of K1 Main relay has no working path")
   })
+}
+
+test "a radio on the negative clamp has no reading at the body's ground point" with scenarios {
+  check_readings(negative_clamp, "A1", ["XN: 0V", "A1 on: 1=B+ 2=0V"])
+}
+
+test "a lamp's readings end at its ground point, however many straps the clamp has" with scenarios {
+  list = "{negative_clamp}\n{each("", "ground G2 \"Engine\"\nwire XN G2")}"
+  check_readings(list, "E1", ["G1: 0V", "E1 on: 1=B+ 2=0V"])
 }

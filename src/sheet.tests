@@ -1,8 +1,8 @@
 // These tests compare what the finished SVG says with the wiring list.
 import graph
 import ./helpers {
-  beam_and_fan, blower_and_gauge, buzzer, horn_and_fog, isolator, link_of, parts_named, random_list,
-  random_relay_list, read_car, starter_relay_ignition, trainer, winch,
+  beam_and_fan, blower_and_gauge, buzzer, horn_and_fog, isolator, link_of, negative_clamp,
+  parts_named, random_list, random_relay_list, read_car, starter_relay_ignition, trainer, winch,
 }
 import ./meter_model { possible_faults }
 import ./page {
@@ -167,8 +167,7 @@ test "a sheet is headed by the pick and the vehicle, and names the battery's gro
   page = read_page(sheet_for(trainer(), "fog"))
   expect page.words[..2].map(words => words.text) == ["Fog", "Trainer hatchback · lesson sheet"]
 
-  battery = page.look_at(page.symbols.min_by(at => at.x) else panic("there's a battery"))
-  expect battery.label == ["BAT", "12 V battery", "grounded at G100"]
+  expect page.battery_label() == ["BAT", "12 V battery", "grounded at G100"]
   expect not page.symbols.any(symbol => page.look_at(symbol).id == "G100")
 }
 
@@ -278,6 +277,40 @@ test "the starter's sheet has the isolator and its fuse, and the clock is fed an
     "M1 Starter motor, when S1 is on: battery + → F9 → S1 1–2 → M1 → G → ground",
   ]
   expect starter.note("A") == "Fuse F9 also feeds: A1 Clock (also fed another way)."
+}
+
+fn Page.battery_label(self) -> List<Text> {
+  @look_at(@symbols.min_by(at => at.x) else panic("there's a battery")).label
+}
+
+test "a radio on the negative clamp and a lamp on the body each have one column, and share nothing" {
+  car = read_car(negative_clamp)
+  (radio, lamp) = (read_page(sheet_for(car, "A1")), read_page(sheet_for(car, "E1")))
+  expect radio.notes_under("Follow the current") == ["A1 Radio, always: battery + → A1 → ground"]
+  expect lamp.notes_under("Follow the current") == ["E1 Lamp, always: battery + → E1 → G1 → ground"]
+  expect radio.wires().size == 3 and lamp.wires().size == 2
+  for page in [radio, lamp] {
+    expect page.shares_nothing() and page.battery_label() == ["B", "grounded at G1"]
+  }
+}
+
+test "both ways are real if another strap avoids the clamp" {
+  radio = read_page(sheet_for(read_car("{negative_clamp}\nground G2\nwire B.- G2"), "A1"))
+  expect radio.parts_by_column() == ["1: A1", "2: G1"]
+  expect radio.note("A")
+    == "Ground point G1 is also the ground for: E1 Lamp (also grounded another way)."
+  expect radio.battery_label() == ["B", "grounded at G2"]
+}
+
+test "a radio on the only ground point that's strapped doesn't share one that's wired to it" {
+  car = read_car(negative_clamp.replace("splice XN", "ground XN"))
+  expect read_page(sheet_for(car, "A1")).parts_by_column() == ["1: A1, XN"]
+
+  lamp = read_page(sheet_for(car, "E1"))
+  expect lamp.notes_under("Shared with other equipment")
+    == ["Ground point XN is also the ground for: A1 Radio."]
+  expect lamp.marks_under("Follow the current").size == 2
+    and lamp.battery_label() == ["B", "grounded at XN"]
 }
 
 fn narrowed_sheet(car: Wiring, words: Str, omitted: Str) -> Text {
