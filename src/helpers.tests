@@ -176,6 +176,32 @@ pub fn random_relay_list(seed: u64) -> Text {
   text
 }
 
+// Three lamps whose returns are tangled with the negative lead, as are a fuse and a switch. The
+// lead runs through up to two splices or terminals to G0, and other wires may go around those.
+pub fn random_lead_list(seed: u64) -> Text {
+  var rng = random.new(seed)
+  var ends: List<Text> = ["X", "Y", "Z", "E0.2", "F.1", "F.2", "S.1", "S.2"]
+  rng.shuffle(edit ends)
+  lead: List<Text> = ["B.-"] + ends.first_items(rng.below(3)) + ["G0"]
+  var wires = List.filled_by(lead.size - 1, i => (lead[i], lead[i + 1]))
+  ends.extend(lead + ["G1", "G2"])
+  var text = "battery B\nsplice X\nsplice Y\nsplice Z\nfuse F\nswitch S\n"
+  for i in 0..3 {
+    text.add("ground G{i}\nload E{i} lamp\n")
+    wires.extend([("B.+", "E{i}.1"), ("E{i}.2", ends[rng.below(ends.size)])])
+  }
+
+  for _ in 0..rng.below(9) {
+    wires.push((ends[rng.below(ends.size)], ends[rng.below(ends.size)]))
+  }
+
+  for (from, to) in wires {
+    if from != to { text.add("wire {from} {to} BN 0.{text.size}\n") }
+  }
+
+  text
+}
+
 // The lines that add a fuse across a contact. The other parts' links keep their numbers.
 pub fn fuse_across(car: Wiring, contact: Int) -> Text {
   (id, link) = ("Across{contact}", car.links[contact])
@@ -223,6 +249,29 @@ pub fn is_fused_contact(car: Wiring, link: Link) -> Bool {
     and not joined_without_fuses(car, link.a).has(link.b)
 }
 
+fn is_ground_point(car: Wiring, node: Int) -> Bool {
+  car.parts[car.nodes[node].part].kind == :ground
+}
+
+// Whether wires lead from the negative to a ground point without this node.
+fn is_grounded_without(car: Wiring, node: Int?) -> Bool {
+  reached = joined_by(car, 1, link => {
+    is_strapped = link.role is :ground and car.battery_grounds.has(car.nodes[link.a].part)
+    (link.role is :wire(_) or is_strapped) and link.a != node and link.b != node
+  })
+
+  reached.any(other => is_ground_point(car, other))
+}
+
+// The nodes that every way by wire from the ground points to the negative passes through.
+pub fn model_bottlenecks(car: Wiring) -> List<Int> {
+  if not is_grounded_without(car, none) { return [] }
+
+  List
+    .filled_by(car.nodes.size, node => node)
+    .filter(node => node != 1 and not is_grounded_without(car, node))
+}
+
 pub fn is_shorted(car: Wiring) -> Bool { solidly_joined(car, 0).has(1) }
 
 // The links before a load, and those after it.
@@ -251,7 +300,8 @@ pub fn random_parts(car: Wiring, seed: u64) -> Set<Size> {
 // that it runs through.
 pub fn wired_paths(car: Wiring) -> List<ModelPath> {
   joined = List.filled_by(car.nodes.size, node => solidly_joined(car, node))
-  fused = car.links_where(link => is_fused_contact(car, link))
+  (fused, bottlenecks) =
+    (car.links_where(link => is_fused_contact(car, link)), model_bottlenecks(car))
   var found = List<ModelPath>(), walks: List<(List<Int>, List<Int>)> = [([0], [])]
   while walks.pop() is some((nodes, links)) {
     blockers =
@@ -265,6 +315,13 @@ pub fn wired_paths(car: Wiring) -> List<ModelPath> {
     })
 
     if last_part is some(i) and nodes[..i + 1].any(node => joined[at].has(node)) { continue }
+
+    // It mustn't go on from a bottleneck to a ground point, or by a strap from one to a bottleneck.
+    if is_ground_point(car, at) {
+      if nodes[..links.size].any(node => bottlenecks.has(node)) { continue }
+    } else if bottlenecks.has(at) and is_ground_point(car, nodes[links.size - 1]) {
+      continue
+    }
 
     if at != 1 {
       for id, link in car.links {

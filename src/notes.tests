@@ -2,7 +2,8 @@
 // diagram above them.
 import ./helpers {
   ModelPath, ModelRelays, link_of, model_paths, model_relays, random_circuit, random_ganged_list,
-  random_keep_alive_list, random_list, random_relay_list, read_car, working_positions,
+  random_keep_alive_list, random_lead_list, random_list, random_relay_list, read_car,
+  working_positions,
 }
 import ./page { Lesson, Page, lesson, random_lesson, random_narrowed_pick, trainer_lessons }
 
@@ -246,6 +247,16 @@ test "both kinds of note are right where contacts have fuses across them" (
   is_single: Bool,
 ) {
   car = read_car(random_keep_alive_list(seed))
+  drawn = lesson(car, (random_circuit(car, is_single) else return).equipment)
+  check_paths(drawn)
+  check_sharing(drawn)
+}
+
+test "both kinds of note are right where loads return to the negative lead" (
+  seed: u64,
+  is_single: Bool,
+) {
+  car = read_car(random_lead_list(seed))
   drawn = lesson(car, (random_circuit(car, is_single) else return).equipment)
   check_paths(drawn)
   check_sharing(drawn)

@@ -1,5 +1,7 @@
 import ./circuit
-import ./helpers { link_of, model_paths, random_circuit, random_list, read_car, trainer }
+import ./helpers {
+  link_of, model_paths, random_circuit, random_lead_list, random_list, read_car, trainer,
+}
 
 // Who shares `point` with the circuit of `id`. A star marks one that has another way.
 fn sharers(car: Wiring, id: Str, point: Str) -> Text {
@@ -104,6 +106,53 @@ test "shares match a search of every path" (seed: u64) {
     found.map(share => (Int(share.point), Int(share.path.load), share.other_way is not none))
   ) == expected
   expect found.size == expected.size
+}
+
+// All that lies on some way from this end to the negative. This goes by the list's own words, and
+// takes the body for a piece of metal that the ground points are bolted to, as it really is.
+fn on_ways_back(list: Str, from: Str) -> Set<Text> {
+  var joints: List<(Text, Text)> = [("F.1", "F.2"), ("S.1", "S.2")]
+  for line in list.lines() {
+    match line.words().list() {
+      ["wire", a, b, ..] => joints.push((a, b))
+      ["ground", point] => joints.push((point, "body"))
+      else => {}
+    }
+  }
+
+  var found = Set<Text>(), walks: List<List<Text>> = [[from]]
+  while walks.pop() is some(walk) {
+    if walk.last() == "B.-" {
+      found.extend(walk)
+      continue
+    }
+
+    for (near, far) in Set.of(joints + joints.map(((a, b)) => (b, a))) {
+      if walk.last() == near and not walk.has(far) { walks.push(walk + [far]) }
+    }
+  }
+
+  found
+}
+
+test "a ground point is drawn for a lamp, or shared by it, only if its current can return that way" (
+  seed: u64,
+) {
+  list = random_lead_list(seed)
+  car = read_car(list)
+  tracer = Tracer(car)
+  for lamp in car.equipment() {
+    drawn = circuit.extract(car, tracer, [lamp]) catch _ {
+      expect on_ways_back(list, "{car.part_of(lamp).id}.2").is_empty()
+      continue
+    }
+
+    for path in drawn.paths + shares(car, tracer, drawn).map(share => share.path) {
+      real = on_ways_back(list, "{car.part_of(path.load).id}.2")
+      points = path.links().filter(link => car.links[link].role is :ground)
+      expect points.all(point => real.has(car.part_of(point).id))
+    }
+  }
 }
 
 test "twenty bypassed ballasts on one switch don't slow the search for sharers" {

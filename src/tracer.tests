@@ -1,6 +1,7 @@
 import ./helpers {
   ModelPath, fuse_across, is_fused_contact, is_shorted, model_paths, random_ganged_list,
-  random_keep_alive_list, random_list, random_parts, random_relay_list, read_car, wired_paths,
+  random_keep_alive_list, random_lead_list, model_bottlenecks, random_list, random_parts,
+  random_relay_list, read_car, wired_paths,
 }
 import ./paths { is_wired }
 
@@ -59,6 +60,10 @@ test "it does so where relays work each other and bypass loads" (seed: u64) {
 
 test "it does so where contacts have fuses across them" (seed: u64) {
   check_against_model(read_car(random_keep_alive_list(seed)))
+}
+
+test "it does so where loads return to the negative lead" (seed: u64) {
+  check_against_model(read_car(random_lead_list(seed)))
 }
 
 // This asks the slow model nothing, so it can't share a mistake with it.
@@ -351,4 +356,13 @@ test "many random vehicles have a contact beside a fuse before a load, and many 
   }
 
   expect before > 30 and after > 10
+}
+
+test "many random negative leads have no bottleneck, and many have one, two or three" {
+  var counts = Map<Int, Int>()
+  for seed in 0..100 {
+    counts.increment(model_bottlenecks(read_car(random_lead_list(u64(seed)))).size)
+  }
+
+  expect [0, 1, 2, 3].all(size => counts[size] >= 10)
 }
