@@ -1,6 +1,11 @@
 # Notes
 
 ## Open questions about the spec
+- **What if the one point that every way to the negative passes through is itself a ground point?**
+  Say that only G0 is strapped, a radio is on G0, and a wire leads on from G0 to G1. The ticket names
+  just splices and terminals, but the radio's current can't return through G1, so rule 4 decides: a
+  path that has reached G0 never goes on to another ground point. The wire isn't a strap, and is
+  still drawn for equipment on G1.
 - **What if `--omit` leaves a relay's contact, but no path for its coil?** We refuse the sheet, and
   name that coil, as for the horn without its button. The ticket keeps the contact's path and takes
   all of the coil's, which would break rule 1. Omitting the relay too draws any other feeds.
@@ -84,7 +89,8 @@
 - A `series` load that's picked with something that it may serve is drawn after the rest of the pick.
 - Equipment with no working path is refused if it's picked, and isn't named in the sharing notes.
 - A fuse in the ground path of other equipment isn't noted as shared with it.
-- A wire from the battery's negative to a ground point is named beside the battery, and not drawn.
+- Only wires decide whether every way to the negative passes through one point. A fuse or a switch
+  that goes around that point doesn't count as another strap.
 - The search has no time limit.
 - A splice is labelled with its id alone.
 - `--out` is refused if it's the wiring list itself, or has the same bytes as a list on standard

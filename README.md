@@ -56,6 +56,16 @@ Parts in the battery's negative lead, such as a master switch, aren't drawn. So 
 ground point and any wire on the negative, wires and splices alone have to join the negative to a
 ground point, or the list is refused.
 
+A wire from the negative to a ground point is a strap, which is named beside the battery and not
+drawn. Where every way by wire from the ground points to the negative passes through one splice or
+terminal, such as a clamp on the battery:
+- A wire from that point to a ground point is a strap too.
+- A path that has reached that point never goes on to a ground point. So a radio on the clamp is
+  drawn with its wire to the battery, and shares no ground point.
+
+The second of these also holds where that one point is itself a ground point. If another strap avoids
+the point, both ways are real, and both are drawn.
+
 ## Working paths
 
 Sheets, sharing notes and refusals go by the paths that can work.
@@ -193,6 +203,7 @@ The proofs about lines, references and dots rest on the check of the layout belo
 **Checked on every run,** and the program stops rather than draw a sheet that fails
 - Each path is unbroken from battery to ground, never comes back to wiring that it has left except
   by one contact with a fuse across it, and has at most one coil or load that isn't marked `series`.
+  It meets no ground point after a point that every way to the negative was found to pass through.
 - Each path's needs fit together: each relay that has to be on has such a path through its coil, with
   the same positions, and no load or coil on any of them is bypassed. This goes by the whole vehicle,
   so with `--omit`, the coil's path that fits may be one that's left off the sheet. That a relay can
@@ -215,7 +226,11 @@ It's proved that every path behind a column or a note keeps the first two of the
 **Only tested**
 - Reading the list and picking from it. That includes which coil a contact belongs to, which
   terminals are joined by wires alone or by wires and fuses, and which are joined in each position of
-  a switch. It also includes refusing a part in the negative lead.
+  a switch. It also includes refusing a part in the negative lead, and finding the points that every
+  way to the negative passes through.
+- That a strap is named and not drawn, and that equipment's current can really return through each
+  ground point that it's drawn with or shares. Random negative leads are compared with a search that
+  keeps the body apart from the negative.
 - That a contact with a fuse across it is drawn. A fuse is put across each contact of each path in
   random vehicles, and the contact has to stay.
 - That relays which feed only their own or each other's coils stay at rest, and that a sheet is

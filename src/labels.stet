@@ -92,7 +92,8 @@ pub fn of_drop(car: Wiring, grid: Grid, drop: Drop, note: Text?) -> Label {
 }
 
 pub fn of_battery(car: Wiring) -> Label {
-  straps = car.battery_grounds.map(ground => car.parts[ground].id)
+  grounds = car.battery_grounds + car.links.filter_map(link => car.strapped_by(link))
+  straps = Set.of(grounds).map(ground => car.parts[ground].id)
   strap = if straps.is_empty() { "" } else { "grounded at {straps.join(", ")}" }
   Label {
     lines: named(car.parts[0]) + svg.wrap(strap, :quiet, max_width),

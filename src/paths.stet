@@ -22,6 +22,7 @@ pub spec fn carries_current(car: Wiring, path: Path) -> Bool {
     and links.count(link => uses_up_voltage(car, link)) <= 1
     and has_a_position_for_each_part(car, nodes, links)
     and enters_no_net_twice(car, nodes, links)
+    and meets_no_ground_point_past_a_bottleneck(car, nodes)
 }
 
 pub spec fn all_links(path: Path) -> [LinkId] {
@@ -139,6 +140,18 @@ spec fn enters_no_net_twice(car: Wiring, nodes: [NodeId], links: [LinkId]) -> Bo
 spec fn enters_a_new_net(car: Wiring, nodes: [NodeId], links: [LinkId], i: Int) -> Bool {
   net = net_entered(car, nodes, links, i) else return true
   car.nets.get(positive) != net and every j in 0..i { net_entered(car, nodes, links, j) != net }
+}
+
+spec fn is_ground_point(car: Wiring, node: NodeId) -> Bool {
+  car.nodes.get(node) is some(found) and car.parts.get(found.part)?.kind == :ground
+}
+
+spec fn meets_no_ground_point_past_a_bottleneck(car: Wiring, nodes: [NodeId]) -> Bool {
+  every later in 0..nodes.size {
+    every earlier in 0..later {
+      not (car.bottlenecks.has(nodes[earlier]) and is_ground_point(car, nodes[later]))
+    }
+  }
 }
 
 // Whether a load's current may run through this link on its way.
@@ -281,6 +294,14 @@ pub fn Path.detour(self, car: Wiring) -> Detour? {
   none
 }
 
+// The place of the first bottleneck among a path's nodes, if a ground point comes after it.
+pub fn turns_back_at(car: Wiring, nodes: [NodeId]) -> Int? {
+  claim if result is none { meets_no_ground_point_past_a_bottleneck(car, nodes) }
+
+  first = try nodes.find_where(node => car.bottlenecks.has(node))
+  if nodes[first + 1..].any(node => car.is_ground_point(node)) { first } else { none }
+}
+
 pub fn is_wired(car: Wiring, path: Path) -> Bool {
   claim if result { carries_current(car, path) }
 
@@ -295,6 +316,7 @@ pub fn is_wired(car: Wiring, path: Path) -> Bool {
     and links.count(link => not conducts(car.links[link])) <= 1
     and can_be_switched_on(car, path)
     and path.detour(car) is none
+    and turns_back_at(car, nodes) is none
 }
 
 fn can_be_switched_on(car: Wiring, path: Path) -> Bool {

@@ -47,6 +47,7 @@ pub fn read_wiring(text: Str) -> Wiring {
   check_negative_lead(reader.wiring)
   reader.wiring.nets = reader.wiring.find_nets(link => link.is_solid())
   reader.wiring.unfused_nets = reader.wiring.find_nets(link => link.role is :wire(_) | :ground)
+  reader.wiring.bottlenecks = reader.wiring.find_bottlenecks()
   reader.wiring.groups = reader.wiring.find_groups()
   reader.wiring
 }

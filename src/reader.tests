@@ -1,5 +1,7 @@
 import random
-import ./helpers { joined_without_fuses, random_list, solidly_joined }
+import ./helpers {
+  joined_without_fuses, model_bottlenecks, random_lead_list, random_list, solidly_joined,
+}
 import ./wiring { positive }
 
 fn mistake_in(lines: Str) -> Text {
@@ -137,6 +139,13 @@ test "a contact has its own relay's coil, and a net is just what's solidly joine
     joined = joined_without_fuses(car, node)
     for other, other_net in car.unfused_nets { expect (net == other_net) == joined.has(other) }
   }
+}
+
+test "the bottlenecks are just what the ground points can't reach the negative without" (
+  seed: u64,
+) {
+  car = read_wiring(each(random_list(seed), random_lead_list(seed)))
+  expect car.bottlenecks.map(node => Int(node)).sorted() == model_bottlenecks(car)
 }
 
 // The ends that a wire in the negative lead may have. X and Y are splices.

@@ -50,7 +50,8 @@ pub fn Tracer.new(car: Wiring) -> Tracer {
     links: car.links.map(link => Link { ..link, a: car.nets[link.a], b: car.nets[link.b] }),
   }
 
-  sides = Sides(car, merged, car.links_where(link => conducts(link)))
+  usable = car.links_where(link => conducts(link) and car.strapped_by(link) is none)
+  sides = Sides(car, merged, usable)
   own_ways = Map.of(car.equipment(), load => (load, sides.ways(car, load)))
   var served = Map<LinkId, List<LinkId>>()
   for worked in car.links_where(link => not conducts(link)) {
@@ -367,6 +368,10 @@ fn propose(car: Wiring, load: LinkId, way: Way, demand: Demand) -> Path? {
 // Returns none if the path is wired. Otherwise it returns ways that each rule this path out, and
 // between them allow every wired path that `way` does.
 fn settlements(car: Wiring, way: Way, path: Path) -> List<Way>? {
+  if paths.turns_back_at(car, path.ground.nodes) is some(at) {
+    return lead_settlements(car, way, path.ground, at)
+  }
+
   for part, allowed in path.closing_positions(car) {
     if allowed.is_empty() {
       return List.filled_by(car.parts[part].positions.size, position => {
@@ -395,6 +400,20 @@ fn settlements(car: Wiring, way: Way, path: Path) -> List<Way>? {
   }
 
   ways
+}
+
+// The route goes on to a ground point from the bottleneck that's at this place in it.
+fn lead_settlements(car: Wiring, way: Way, route: Route, at: Int) -> List<Way> {
+  // It may leave that point by a fuse. A wired path could then run the other way between the two.
+  if car.links[route.links[route.links.size - 1]].role is not :ground {
+    return way.without_each(car, route.links[at..])
+  }
+
+  bottleneck = route.nodes[at]
+  [
+    way.keeping(link => car.links[link].role is not :ground or car.links[link].a == bottleneck),
+    way.keeping(link => car.links[link].a != bottleneck and car.links[link].b != bottleneck),
+  ]
 }
 
 // Each position that closes a part's contacts may also bypass a stretch of the path. Then a wired

@@ -210,6 +210,23 @@ test "forty isolators with their fuses don't slow the search of a stretch that's
   expect traced(text) == ["S E G"]
 }
 
+const clamp = "load E\nsplice X\nwire B.+ E.1\nwire E.2 X\nwire X B.-\n"
+
+test "a path doesn't go on from the clamp to a ground point, even to leave that by a fuse" {
+  lead = "splice Y\nground G2\nwire X G2\nwire X Y\nwire Y G\nfuse F\nwire G F.1\nwire F.2 B.-"
+  expect traced("{clamp}{lead}") == ["E"]
+  expect traced("{clamp.replace("E.2 X", "E.2 G")}{lead}") == ["E G", "E F", "E"]
+}
+
+test "forty ground points in a ring, each with a lead to the clamp, don't slow its search" {
+  var text = copy clamp
+  for i in 0..40 {
+    text.add("ground G{i}\nsplice J{i}\nwire X J{i}\nwire J{i} G{i}\nwire G{i} G{(i + 1) % 40}\n")
+  }
+
+  expect traced(text) == ["E"]
+}
+
 // Each motor is reversed by two changeovers, which all hang on one switched feed.
 fn windows(count: Int) -> Text {
   var text = "switch Key\nwire B.+ Key.1\nground G2\n"
@@ -296,6 +313,19 @@ test "the check refuses a path whose switch always bypasses one of its loads" {
 
   expect is_wired(read_car("{list} slow: 1-2\n{wires}"), path)
   expect not is_wired(read_car("{list}\n{wires}"), path)
+}
+
+test "the check refuses a path that goes on from a bottleneck to a ground point" {
+  // The nodes are B.+, B.-, G, E.1, E.2 and X.
+  list = "battery B\nground G\n{clamp}wire X G"
+  path = Path {
+    supply: Route { nodes: [0, 3], links: [2] },
+    load: 1,
+    ground: Route { nodes: [4, 5, 2, 1], links: [3, 5, 0] },
+  }
+
+  expect is_wired(read_car("{list}\nwire B.- G"), path)
+  expect not is_wired(read_car(list), path)
 }
 
 test "most random vehicles have working paths, and many have a load with several" {
