@@ -49,5 +49,8 @@ cp "$trainer" car.txt
 expect_exit 2 "$PROGRAM" - horn -o car.txt < car.txt
 cmp car.txt "$trainer"
 
+cat car.txt | expect_exit 2 "$PROGRAM" /dev/stdin horn -o car.txt
+cmp car.txt "$trainer"
+
 expect_exit 0 "$PROGRAM" --help
 expect_text out usage
