@@ -19,6 +19,20 @@ import ./simulation { Trouble }
 import ./tracer { Short }
 import ./wiring { LinkId, Wiring }
 
+// However the list is given, a file is saved over only after it was seen not to hold the same
+// bytes.
+claim before io.save_or_print(out, _) {
+  if out is some(path) {
+    any io.Reader.read_all(_, _) returned list {
+      (any io.stat(seen) returned found {
+        seen == path and not (found is some(file) and file.kind == :file and file.size == list.size)
+      }) or any io.read(seen, _) returned held { seen == path and held != list }
+    }
+  }
+}
+
+claim never uses files except [files.read, io.save_or_print]
+
 // Draws one circuit from a vehicle's wiring list as an SVG lesson sheet.
 data Options {
   list: cli.FileOrDash,  // the wiring list, or - for standard input

@@ -71,8 +71,9 @@ test "a sheet is never saved over the list, or when it's refused" with scenarios
 }
 
 test "the list survives, however it arrives and whatever would be saved" with scenarios {
-  command = "{each("van", "./van", "-")} {each("", "horn")} -o {each("van", "./van")}"
+  command = "{each("van", "./van", "-", "copy")} {each("", "horn")} -o {each("van", "./van")}"
   with_tool(() => {
+    write_file("copy", van)
     ended = run_command(command, input: van)
     expect read_file("van") == van
     expect ended == failed(2, "--out would overwrite the wiring list")

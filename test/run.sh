@@ -46,11 +46,13 @@ expect_exit 2 "$PROGRAM" missing
 expect_text err 'no such file or folder'
 
 cp "$trainer" car.txt
-expect_exit 2 "$PROGRAM" - horn -o car.txt < car.txt
-cmp car.txt "$trainer"
-
-cat car.txt | expect_exit 2 "$PROGRAM" /dev/stdin horn -o car.txt
-cmp car.txt "$trainer"
+for list in - /dev/stdin /dev/fd/0 "$trainer"; do
+  expect_exit 2 "$PROGRAM" "$list" horn -o car.txt < car.txt
+  expect_text err 'would overwrite the wiring list'
+  cat car.txt | expect_exit 2 "$PROGRAM" "$list" horn -o car.txt
+  expect_text err 'would overwrite the wiring list'
+  cmp car.txt "$trainer"
+done
 
 expect_exit 0 "$PROGRAM" --help
 expect_text out usage
