@@ -44,6 +44,7 @@
 17. An omitted part has no symbol on the sheet.
 18. Omitting changes no reading and no state.
 19. A contact with a fuse across it is on the sheet of whatever its current works.
+20. `--out` never overwrites the list that was read.
 
 ## Other rules that a user would notice
 - Equipment with two feeds shares the fuse in each of them, and the note marks it "also fed another
@@ -93,8 +94,6 @@
   that goes around that point doesn't count as another strap.
 - The search has no time limit.
 - A splice is labelled with its id alone.
-- `--out` is refused if it's the wiring list itself, or has the same bytes as a list on standard
-  input.
 - A fault that's given twice counts once, and so does one that breaks several wires or contacts.
 - The negative lead stops at the first ground point. With the negative strapped to G0 and a wire from
   G0 to G1, that wire and G1 can be faulted.

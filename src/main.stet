@@ -148,9 +148,10 @@ fn why_cut_off(car: Wiring, cut_off: NoPathLeft) -> Text {
   "{problem}, but {load_or_coil(car, user)} still has one through that relay: omit less, or omit the relay too"
 }
 
-// Standard input has no name to compare, and may be a pipe, so that list is known by its bytes.
+// The list may have come through a pipe, which has no file to compare, so it's known by its bytes
+// too.
 fn is_the_list(out: Path, list: cli.FileOrDash, bytes: [u8]) -> Bool {
-  if list.path() is some(path) { return io.is_same_file(path, out) }
+  if list.path() is some(path) and io.is_same_file(path, out) { return true }
 
   found = io.stat(out) else return false
   found.kind == :file and found.size == bytes.size and io.read(out) == bytes
@@ -159,7 +160,6 @@ fn is_the_list(out: Path, list: cli.FileOrDash, bytes: [u8]) -> Bool {
 fn run(options: Options) {
   list = options.list
   bytes = io.reader_or_stdin(list.path()).read_all() catch e { fail Failure.cannot_start("{e}") }
-  car = read_list(list, bytes)
   if options.out is some(out) {
     is_same = is_the_list(out.path(), list, bytes) catch e { fail Failure.cannot_start("{e}") }
     if is_same {
@@ -167,6 +167,7 @@ fn run(options: Options) {
     }
   }
 
+  car = read_list(list, bytes)
   output = if options.pick.is_empty() { menu(car) } else { draw(car, options) }
   io.save_or_print(options.out?.path(), add => add(output)) catch e {
     fail Failure.write_failed("couldn't write the output: {e}")

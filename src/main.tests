@@ -80,6 +80,13 @@ test "the list survives, however it arrives and whatever would be saved" with sc
   })
 }
 
+test "saving over a list is a wrong command line, even if the list has a mistake" with scenarios {
+  with_tool(() => {
+    write_file("draft", "fuse")
+    expect run_command("draft horn -o draft") == failed(2, "--out would overwrite the wiring list")
+  })
+}
+
 test "any other file is saved over, even one of the list's size" with scenarios {
   list = each("van", "-")
   earlier = each("", "<svg/>", "x".repeat(van.size))
