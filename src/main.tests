@@ -592,3 +592,49 @@ test "a lamp's readings end at its ground point, however many straps the clamp h
   list = "{negative_clamp}\n{each("", "ground G2 \"Engine\"\nwire XN G2")}"
   check_readings(list, "E1", ["G1: 0V", "E1 on: 1=B+ 2=0V"])
 }
+
+fn no_sign(fault: Str, place: Str) -> Text {
+  "circuit-sheet: warning: --fault {fault}: the fault in {place} leaves no sign with these settings\n"
+}
+
+test "a fault that changes no reading gets a warning, and one with a symptom doesn't"
+    with scenarios {
+  with_tool(() => {
+    expect run_command(
+      "- M1 --set S0=on --set S1=on --fault A1 --fault F9 --readings",
+      input: isolator,
+    )
+      == CommandResult {
+        stdout: "G: 0V\nS0 on: 1=B+ 2=B+\nF9: 1=B+ 2=B+\nS1 on: 1=B+ 2=B+\nM1 on: 1=B+ 2=0V\n"
+          + "also A1: off, should be on\n",
+        stderr: no_sign("F9", "F9 Keep-alive"),
+      }
+  })
+}
+
+test "a sheet is still saved, with one warning for each fault that leaves no sign" with scenarios {
+  command = "- H1 --set S1=run --set S2=pressed --fault f5 --fault G101,e1.2 --fault F5 -o task.svg"
+  with_tool(() => {
+    expect run_command(command, input: trainer) == CommandResult {
+      stderr: no_sign("f5", "F5 Blower") + no_sign("G101,e1.2", "the wire from E1.2 to G101"),
+    }
+
+    expect read_file("task.svg") is some(saved) and saved.contains(">2 faults to find.<")
+  })
+}
+
+test "a fault that another one hides gets a warning" with scenarios {
+  with_tool(() => {
+    expect run_command("- H1 --set S3=on --fault F1 --fault S3", input: horn_and_fog).stderr
+      == no_sign("S3", "S3 Fog switch")
+  })
+}
+
+test "a fault without which the exercise would be refused gets no warning" with scenarios {
+  // With K1's coil open, its resting contact shorts the battery, unless S is open too.
+  list = "{van}\nswitch S\nwire K1.87a S.1\nwire S.2 B.-"
+  with_tool(() => {
+    ended = run_command("- horn --set S=on --fault K1 --fault S --readings", input: list)
+    expect ended.exit_code == 0 and ended.stderr == ""
+  })
+}
