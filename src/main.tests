@@ -1,9 +1,11 @@
 // These tests run the real main on a simulated machine.
+import random
 import server/scenarios { CommandResult, read_file, run_command, write_file }
 import ./helpers {
-  beam_and_fan, blower_and_gauge, buzzer, horn_and_fog, isolator, negative_clamp, rear_lamps,
-  starter_relay_ignition, winch,
+  beam_and_fan, blower_and_gauge, buzzer, horn_and_fog, isolator, negative_clamp, random_circuit,
+  random_list, random_relay_list, read_car, rear_lamps, starter_relay_ignition, winch,
 }
+import ./meter_model { random_faults, random_settings }
 
 const van = """
   battery B
@@ -636,5 +638,29 @@ test "a fault without which the exercise would be refused gets no warning" with 
   with_tool(() => {
     ended = run_command("- horn --set S=on --fault K1 --fault S --readings", input: list)
     expect ended.exit_code == 0 and ended.stderr == ""
+  })
+}
+
+test "a fault gets a warning just if the readings would be the same without it" (seed: u64)
+    with scenarios {
+  var rng = random.new(seed)
+  list = each(random_list(seed), random_relay_list(seed))
+  car = read_car(list)
+  load = car.part_of((random_circuit(car, true) else return).equipment[0]).id
+  command = "- {load}" + random_settings(edit rng, car).map(setting => " --set {setting}").join("")
+  faults = random_faults(edit rng, car).keys().map(fault => " --fault {fault}")
+  with_tool(() => {
+    ended = run_command("{command}{faults.join("")} --readings", input: list)
+    if ended.exit_code == 1 { return }
+
+    unseen = faults.filter(fault => {
+      others = faults.filter(other => other != fault).join("")
+      run_command("{command}{others} --readings", input: list).stdout == ended.stdout
+    })
+
+    expect ended.exit_code == 0
+    expect ended.stderr.lines().map(line => "{line.cut_text(": the fault in ").0}")
+      == unseen.map(fault => "circuit-sheet: warning:{fault}")
+    expect run_command("{command}{faults.join("")}", input: list).stderr == ended.stderr
   })
 }
