@@ -95,6 +95,9 @@
 - The search has no time limit.
 - A splice is labelled with its id alone.
 - A fault that's given twice counts once, and so does one that breaks several wires or contacts.
+- A fault gets no warning if the exercise would be refused without it. Two faults that hide each
+  other each get one. Warnings go by the sheet that's left after `--omit`, and come only once the
+  output is written.
 - The negative lead stops at the first ground point. With the negative strapped to G0 and a wire from
   G0 to G1, that wire and G1 can be faulted.
 - A wire from a load to the battery's negative can be faulted, unless it's also on the way to a

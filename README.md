@@ -166,6 +166,12 @@ sheet. The whole vehicle is worked out, with the faults there from the start:
 **Readings ignore resistances.** `between` could be any part of the battery's voltage, and a real
 coil that's `weak` behind a large lamp might still pull in.
 
+A fault that nobody could find gets a warning on standard error, for a sheet too. That's each fault
+without which `--readings` would print just the same, keeping the other faults. The exit code is
+still 0, and the output is unchanged. With `--fault F5` in place of `--fault F1` above, it says:
+
+    circuit-sheet: warning: --fault F5: the fault in F5 Blower leaves no sign with these settings
+
 An exercise is refused for:
 - an unknown part, position or wire, a setting of anything but a switch, or a fault on a splice or
   the battery
@@ -247,6 +253,8 @@ It's proved that every path behind a column or a note keeps the first two of the
   search, and with their whole sheets.
 - An exercise's readings, states, symptoms and refusals. Random vehicles with random settings and
   faults are compared with a slow model that tries every path.
+- That just the faults which leave no sign get a warning. Random exercises are run again without each
+  of their faults.
 - That an exercise's text and sheet show the same readings and states, that the sheet has the same
   parts, columns, references and notes as without, and that two faults which give the same text give
   the same sheet.

@@ -8,13 +8,14 @@ pub data Setting { switch: PartId, position: Int }
 // The links that one fault opens.
 pub type Fault = List<LinkId>
 
-pub data Exercise { settings: List<Setting>, faults: Set<Fault> }
+// With each fault is how it was first written.
+pub data Exercise { settings: List<Setting>, faults: Map<Fault, Text> }
 
 pub data BadOption { message: Text }
 
 // Each setting is such as S1=run, and each fault such as F1 or H1.2,G1.
 pub fn read_options(car: Wiring, settings: [Text], faults: [Text]) -> Exercise {
-  var exercise = Exercise { settings: [], faults: Set() }
+  var exercise = Exercise { settings: [], faults: Map() }
   for text in settings {
     setting = read_setting(car, text) catch e {
       fail BadOption { message: "--set {text}: {e.message}" }
@@ -39,7 +40,7 @@ pub fn read_options(car: Wiring, settings: [Text], faults: [Text]) -> Exercise {
       }
     }
 
-    exercise.faults.add(fault)
+    _ = exercise.faults.get_or_insert(fault, text)
   }
 
   exercise

@@ -1,7 +1,7 @@
 // All that an exercise tells the apprentice, which both the sheet and the text are made from.
 import printf
 import ./currents { Reading, State }
-import ./exercise { Exercise, Setting }
+import ./exercise { Exercise, Fault, Setting }
 import ./grid { Grid }
 import ./simulation { Settled, holds_together }
 import ./wiring { LinkId, NodeId, PartId, Wiring, chassis, positive }
@@ -37,6 +37,25 @@ pub fn measure(car: Wiring, grid: Grid, asked: Exercise) -> Findings {
   if opened.is_empty() { return compare(car, grid, asked, sound, sound) }
 
   compare(car, grid, asked, simulation.run(car, asked.settings, opened), sound)
+}
+
+// The faults without any one of which the text would be just the same. `found` is with them all.
+pub fn unseen_faults(car: Wiring, grid: Grid, asked: Exercise, found: Findings) -> List<Fault> {
+  if asked.faults.is_empty() { return [] }
+
+  (text, sound) = (found.text(car), simulation.run(car, asked.settings, Set()))
+  asked.faults.keys().filter(fault => {
+    rest = asked.opened().difference(Set.of(fault))
+
+    // If the rest would be refused by themselves, this fault does make a difference.
+    now = if rest.is_empty() {
+      sound
+    } else {
+      simulation.run(car, asked.settings, rest) catch _ { return false }
+    }
+
+    compare(car, grid, asked, now, sound).text(car) == text
+  })
 }
 
 fn compare(car: Wiring, grid: Grid, asked: Exercise, faulty: Settled, sound: Settled) -> Findings {

@@ -4,9 +4,10 @@ import ./exercise
 import ./helpers {
   beam_and_fan, link_of, parts_named, random_circuit, random_list, random_relay_list, read_car,
 }
-import ./page { Page, Point, Rect, Words, lesson, random_worksheet, read_page, trainer_lessons }
+import ./page {
+  Page, Point, Rect, Words, lesson, random_worksheet, read_page, sheet_of, trainer_lessons,
+}
 import ./pick { Pick }
-import ./sheet
 import ./svg { Style }
 
 // Arial's widths from ' ' to '~', in thousandths of its size. These come from the font, and not
@@ -154,7 +155,7 @@ test "a sheet is legible, however long its names are" (seed: u64, is_single: Boo
   car = read_car(wordy_list(edit rng, seed))
   circuit = random_circuit(car, is_single) else return
   picked = Pick { title: odd_phrase(edit rng), equipment: circuit.equipment }
-  check_legible(read_page(sheet.make(car, picked)))
+  check_legible(read_page(sheet_of(car, picked)))
 }
 
 test "so is an exercise's sheet" (seed: u64, is_single: Bool) {
@@ -196,6 +197,6 @@ test "the sheet grows for a long line of omitted parts" {
     omitted: parts_named(car, "F2 S2"),
   }
 
-  check_legible(read_page(sheet.make(car, picked)))
-  check_legible(read_page(sheet.make(car, picked, exercise.read_options(car, [], ["F2"]))))
+  check_legible(read_page(sheet_of(car, picked)))
+  check_legible(read_page(sheet_of(car, picked, exercise.read_options(car, [], ["F2"]))))
 }

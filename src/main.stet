@@ -7,7 +7,7 @@ import io
 import printf
 import system
 import ./circuit { DeadEquipment, NoPathLeft }
-import ./exercise
+import ./exercise { Fault }
 import ./findings
 import ./omissions
 import ./pick { Pick }
@@ -59,6 +59,9 @@ Options is cli.Cli {
 // The ways that a run can fail. Each one holds the message for the user.
 type Failure = refused(Text) | cannot_start(Text) | write_failed(Text)
 
+// What's printed or saved, and the warnings that go with it.
+type Output { text: Text, warnings: List<Text> = [] }
+
 fn read_list(list: cli.FileOrDash, bytes: [u8]) -> Wiring {
   text = bytes.utf8() else fail Failure.refused("{list.text()}: the list isn't UTF-8 text")
   reader.read_wiring(text) catch e {
@@ -86,20 +89,27 @@ fn read_pick(car: Wiring, options: Options) -> Pick {
   picked
 }
 
-fn draw(car: Wiring, options: Options) -> Text {
+fn draw(car: Wiring, options: Options) -> Output {
   picked = read_pick(car, options)
   asked = exercise.read_options(car, options.set, options.fault) catch e {
     fail Failure.refused(e.message)
   }
 
   {
-    if options.readings {
-      grid = plan.work_out(car, picked.equipment, picked.omitted).grid
-      findings.measure(car, grid, asked).text(car)
-    } else if options.set.is_empty() and options.fault.is_empty() {
-      sheet.make(car, picked)
-    } else {
-      sheet.make(car, picked, asked)
+    planned = plan.work_out(car, picked.equipment, picked.omitted)
+    if options.set.is_empty() and options.fault.is_empty() and not options.readings {
+      return Output { text: sheet.make(car, planned, none, picked.title) }
+    }
+
+    found = findings.measure(car, planned.grid, asked)
+    unseen = findings.unseen_faults(car, planned.grid, asked, found)
+    Output {
+      text: if options.readings {
+        found.text(car)
+      } else {
+        sheet.make(car, planned, found, picked.title)
+      },
+      warnings: unseen.map(fault => "--fault {asked.faults[fault]}: {why_unseen(car, fault)}"),
     }
   } catch e {
     fail Failure.refused(match e {
@@ -109,6 +119,17 @@ fn draw(car: Wiring, options: Options) -> Text {
       Trouble(trouble) => why_unsettled(car, trouble)
     })
   }
+}
+
+fn why_unseen(car: Wiring, fault: Fault) -> Text {
+  link = car.links[fault[0]]
+  place = if link.role is :wire(_) {
+    "the wire from {car.node_name(link.a)} to {car.node_name(link.b)}"
+  } else {
+    car.part_of(fault[0]).title()
+  }
+
+  "the fault in {place} leaves no sign with these settings"
 }
 
 fn why_shorted(car: Wiring, route: Route) -> Text {
@@ -168,9 +189,13 @@ fn run(options: Options) {
   }
 
   car = read_list(list, bytes)
-  output = if options.pick.is_empty() { menu(car) } else { draw(car, options) }
-  io.save_or_print(options.out?.path(), add => add(output)) catch e {
+  output = if options.pick.is_empty() { Output { text: menu(car) } } else { draw(car, options) }
+  io.save_or_print(options.out?.path(), add => add(output.text)) catch e {
     fail Failure.write_failed("couldn't write the output: {e}")
+  }
+
+  for warning in output.warnings {
+    Log.line("circuit-sheet: warning: {system.unquoted_line(warning)}")
   }
 }
 

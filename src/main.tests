@@ -625,10 +625,10 @@ test "a sheet is still saved, with one warning for each fault that leaves no sig
   })
 }
 
-test "a fault that another one hides gets a warning" with scenarios {
+test "two faults that hide each other each get a warning" with scenarios {
   with_tool(() => {
-    expect run_command("- H1 --set S3=on --fault F1 --fault S3", input: horn_and_fog).stderr
-      == no_sign("S3", "S3 Fog switch")
+    expect run_command("- H1 --set S3=on --fault E1 --fault S3", input: horn_and_fog).stderr
+      == no_sign("E1", "E1 Fog lamp") + no_sign("S3", "S3 Fog switch")
   })
 }
 

@@ -4,7 +4,9 @@ import ./circuit
 import ./exercise { Exercise }
 import ./helpers { model_paths, random_circuit, random_list, random_parts, read_car, trainer }
 import ./meter_model { ModelMoment, model_run, random_faults, random_settings }
+import ./findings
 import ./pick { Pick }
+import ./plan
 import ./sheet
 import ./tracer { Tracer }
 import ./wiring { Wiring }
@@ -221,11 +223,17 @@ pub fn Page.text_under(self, heading: Str) -> Text {
     .join(" ")
 }
 
+pub fn sheet_of(car: Wiring, picked: Pick, asked: Exercise? = none) -> Text {
+  planned = plan.work_out(car, picked.equipment, picked.omitted)
+  found = if asked is some(given) { some(findings.measure(car, planned.grid, given)) } else { none }
+  sheet.make(car, planned, found, picked.title)
+}
+
 // A sheet, with the list that it's from and the links that it ought to show.
 pub data Lesson { car: Wiring, page: Page, links: List<Int> }
 
 pub fn lesson(car: Wiring, picked: [Size], omitted: Set<Size> = Set()) -> Lesson {
-  picture = sheet.make(car, Pick { title: "Test", equipment: picked, omitted }) catch _ {
+  picture = sheet_of(car, Pick { title: "Test", equipment: picked, omitted }) catch _ {
     panic("the pick can be drawn")
   }
 
@@ -315,7 +323,7 @@ pub fn random_worksheet(
   ends = [faults.values().flat_map(links => links), []].map(
     opened => model_run(car, moves_of(asked), opened)
   )
-  picture = sheet.make(car, picked, asked) catch _ {
+  picture = sheet_of(car, picked, asked) catch _ {
     expect ends.any(end => end is not :settled(_))
     return none
   }

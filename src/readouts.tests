@@ -1,9 +1,8 @@
 // These tests read an exercise's finished SVG, and compare it with the slow model and the text.
 import ./helpers { random_list, random_relay_list, rear_lamps }
-import ./page { Page, Point, Worksheet, random_worksheet, read_page }
+import ./page { Page, Point, Worksheet, random_worksheet, read_page, sheet_of }
 import ./pick { Pick }
 import ./plan
-import ./sheet
 
 fn random_worksheets(seed: u64, is_single: Bool, is_narrowed: Bool = false) -> List<Worksheet> {
   [random_list(seed), random_relay_list(seed), "{rear_lamps}"].filter_map(
@@ -103,7 +102,7 @@ test "the text has the sheet's readings and states, and no others" (seed: u64, i
 
 test "omitting changes no reading and no state" (seed: u64, is_single: Bool) {
   for Worksheet { car, picked, asked, page, .. } in random_worksheets(seed, is_single, true) {
-    whole = read_off(car, read_page(sheet.make(car, Pick { ..picked, omitted: Set() }, asked)))
+    whole = read_off(car, read_page(sheet_of(car, Pick { ..picked, omitted: Set() }, asked)))
     narrowed = read_off(car, page)
     expect narrowed.readings.all((name, reading) => whole.readings.get(name) == reading)
     expect narrowed.states.all((id, state) => whole.states.get(id) == state)

@@ -1,9 +1,7 @@
 // Puts a whole lesson sheet together.
 import ./diagram { Scale }
-import ./exercise { Exercise }
 import ./findings { Findings }
 import ./notes
-import ./pick { Pick }
 import ./picture_rules {
   dots_follow, dots_join_only_their_own, is_picture_of, ordinary_pieces_keep_it, references_agree,
   references_follow, shows_readouts,
@@ -24,11 +22,13 @@ const crossings = "Wires that cross are joined only where there's a dot."
 
 data Sheet { pieces: List<Piece>, scale: Scale, width: Int, height: Int }
 
-pub fn make(car: Wiring, picked: Pick, asked: Exercise? = none) -> Text {
-  planned = plan.work_out(car, picked.equipment, picked.omitted)
-  found = if asked is some(given) { some(findings.measure(car, planned.grid, given)) } else { none }
-  sheet = compose(car, planned, found, picked.title)
-  svg.document(picked.title, sheet.width, sheet.height, sheet.pieces)
+// With what an exercise has `found`, the sheet is that exercise's.
+pub fn make(car: Wiring, planned: Plan, found: Findings?, title: Str) -> Text {
+  proved require shows_just(car, planned.grid, planned.circuit.paths)
+    and has_true_labels(car, planned)
+
+  sheet = compose(car, planned, found, title)
+  svg.document(title, sheet.width, sheet.height, sheet.pieces)
 }
 
 fn compose(car: Wiring, planned: Plan, found: Findings?, title: Str) -> Sheet {

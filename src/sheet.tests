@@ -4,12 +4,13 @@ import ./helpers {
   beam_and_fan, blower_and_gauge, buzzer, horn_and_fog, isolator, link_of, negative_clamp,
   parts_named, random_list, random_relay_list, read_car, starter_relay_ignition, trainer, winch,
 }
+import ./exercise { Exercise }
 import ./meter_model { possible_faults }
 import ./page {
   Lesson, Page, Worksheet, expected_links, lesson, random_lesson, random_narrowed_pick,
-  random_worksheet, read_page, trainer_lessons,
+  random_worksheet, read_page, sheet_of, trainer_lessons,
 }
-import ./pick
+import ./pick { Pick }
 import ./circuit
 
 // Lines are joined at a dot, or where one's end touches another.
@@ -88,7 +89,7 @@ test "a random vehicle's sheet says what its wiring list does" (seed: u64, is_si
 
 fn trainer_page(id: Str) -> Page {
   car = trainer()
-  read_page(make(car, Pick { title: id, equipment: [link_of(car, id)] }))
+  read_page(sheet_of(car, Pick { title: id, equipment: [link_of(car, id)] }))
 }
 
 test "the notes follow each path, and say what else is on its fuses and grounds" {
@@ -106,7 +107,7 @@ test "the notes follow each path, and say what else is on its fuses and grounds"
 }
 
 fn sheet_for(car: Wiring, words: Str) -> Text {
-  make(car, pick.pick(car, [words]) else panic("nothing matches {words}"))
+  sheet_of(car, pick.pick(car, [words]) else panic("nothing matches {words}"))
 }
 
 // The parts in each column, from the top down.
@@ -121,7 +122,7 @@ fn Page.parts_by_column(self) -> List<Text> {
 test "a motor that's picked with its resistor is drawn as it is alone" {
   car = if each(true, false) { trainer() } else { read_car(blower_and_gauge) }
   motor = pick.pick(car, ["blower motor"]) else panic("there's a blower motor")
-  expect sheet_for(car, "blower") == make(car, Pick { ..motor, title: "Blower" })
+  expect sheet_for(car, "blower") == sheet_of(car, Pick { ..motor, title: "Blower" })
 }
 
 test "a series load's sheet has just the paths that run through it" {
@@ -315,7 +316,7 @@ test "a radio on the only ground point that's strapped doesn't share one that's 
 
 fn narrowed_sheet(car: Wiring, words: Str, omitted: Str) -> Text {
   picked = pick.pick(car, words.words().map(word => "{word}"), parts_named(car, omitted))
-  make(car, picked else panic("nothing matches {words}"))
+  sheet_of(car, picked else panic("nothing matches {words}"))
 }
 
 test "the hatchback's main beam can be drawn without its flasher" {
@@ -395,7 +396,7 @@ test "many random omissions take a branch from a sheet, and many take a relay th
 fn horn_exercise(settings: [Text], faults: [Text]) -> Text {
   car = read_car(horn_and_fog)
   picked = Pick { title: "Horn", equipment: [link_of(car, "H1")] }
-  make(car, picked, exercise.read_options(car, settings, faults))
+  sheet_of(car, picked, exercise.read_options(car, settings, faults))
 }
 
 test "an exercise's sheet gives its settings, its count of faults, the other symptoms and a key" {
@@ -439,7 +440,7 @@ test "an exercise changes no part, column, connection, reference or note" (
 ) {
   Worksheet { car, picked, page, .. } =
     worksheet_for(seed, has_relays, is_single, each(false, true)) else return
-  both = [page, read_page(make(car, picked))].map(
+  both = [page, read_page(sheet_of(car, picked))].map(
     each_page => (
       each_page.symbols
         .map(symbol => each_page.look_at(symbol))
@@ -490,7 +491,7 @@ test "any two faults that give the same text give the same sheet" (seed: u64, ha
   for fault in possible_faults(car).keys() {
     planted = Exercise { ..asked, faults: exercise.read_options(car, [], [fault]).faults }
     text = findings.measure(car, grid, planted).text(car) catch _ { continue }
-    picture = make(car, picked, planted)
+    picture = sheet_of(car, picked, planted)
     expect sheets.get_or_insert(text, picture) == picture
   }
 }

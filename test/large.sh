@@ -67,6 +67,12 @@ settings=$(awk 'BEGIN { for (i = 0; i < 1820; i++) print "--set S" i "=on" }')
 "$PROGRAM" relays E500 --set Key=on $settings --fault Power > one.svg
 test "$(grep -c ': off, should be on[.]<' one.svg)" = 3638
 
+# Of a hundred blown fuses, only the one for the lamp that's switched on leaves a sign.
+faults=$(awk 'BEGIN { for (i = 0; i < 100; i++) print "--fault F" i }')
+"$PROGRAM" relays E500 --set Key=on --set S7=on $faults > one.svg 2> warnings
+test "$(grep -c 'leaves no sign' warnings)" = 99
+test "$(grep -cw F7 warnings)" = 0
+
 # Each of 5,000 relays works the next, so they take as many rounds to settle.
 awk 'BEGIN {
   print "battery B\nground G\nground H\nswitch Key\nload E\nwire B.+ Key.1\nwire B.+ E.1\nwire E.2 H"

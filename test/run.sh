@@ -36,6 +36,10 @@ expect_exit 0 "$PROGRAM" "$trainer" H1 --set S1=run --set S2=pressed --fault F1 
 expect_text out 'F1: 1=B+ 2=0V'
 expect_text out 'also H2: off, should be on'
 
+expect_exit 0 "$PROGRAM" "$trainer" H1 --set S1=run --set S2=pressed --fault F5
+expect_text out '>1 fault to find.<'
+expect_text err 'F5 Blower leaves no sign with these settings'
+
 expect_exit 0 "$PROGRAM" "$trainer" main beam --omit S6
 expect_text out '>Omitted from this sheet: S6 Flasher.<'
 
