@@ -99,6 +99,17 @@ test "any other file is saved over, even one of the list's size" with scenarios 
   })
 }
 
+test "saving needs a pick, so a sheet isn't replaced by the menu" with scenarios {
+  out = each("horn.svg", "new.svg")
+  with_tool(() => {
+    write_file("horn.svg", "<svg/>")
+    ended = run_command("{each("van", "-", "bus")} {each("-o", "--out")} {out}", input: van)
+    expect read_file("horn.svg") == "<svg/>" and read_file("new.svg") is none
+    expect ended.exit_code == 2 and ended.stdout == ""
+    expect ended.stderr.contains("--out needs a circuit to be picked")
+  })
+}
+
 test "wiring that can't work is refused" with scenarios {
   with_tool(() => {
     expect run_command("- horn", input: "{van}\nwire K1.30 K1.85")
