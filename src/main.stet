@@ -31,6 +31,9 @@ claim before io.save_or_print(out, _) {
   }
 }
 
+// Nothing is saved until a circuit has been drawn or read.
+claim before io.save_or_print(out, _) { out is none or draw returned _ }
+
 claim never uses files except [files.read, io.save_or_print]
 
 // Draws one circuit from a vehicle's wiring list as an SVG lesson sheet.
