@@ -16,6 +16,7 @@ switches, plant faults and show what a meter reads.
 It exits with 1 if the list, the pick, an omission or the exercise is refused, 2 for a wrong command
 line or a list that can't be read, and 3 if the output can't be written. However the list is given,
 it exits with 2 if `--out` names a file with the same bytes, even a copy, and leaves that untouched.
+`--out` with no pick exits with 2 too, and writes nothing.
 
 ## The wiring list
 
@@ -208,7 +209,8 @@ no stray one, is only tested.
 The proofs about lines, references and dots rest on the check of the layout below.
 
 It's also proved that `--out` saves over a file only after seeing that it doesn't hold the bytes that
-were read as the list. Another program could still change that file in between.
+were read as the list, and only once a circuit has been drawn or read. Another program could still
+change that file in between.
 
 **Checked on every run,** and the program stops rather than draw a sheet that fails
 - Each path is unbroken from battery to ground, never comes back to wiring that it has left except

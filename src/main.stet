@@ -40,7 +40,7 @@ claim never uses files except [files.read, io.save_or_print]
 data Options {
   list: cli.FileOrDash,  // the wiring list, or - for standard input
   pick: List<Text>,      // ids, or words from a name; with none, it lists what can be picked
-  out: cli.File?,        // save to this file, and don't print
+  out: cli.File?,        // save the sheet or the readings to this file, and don't print
   omit: List<Text>,      // leave off every path through a fuse, a switch, a relay or a load
   set: List<Text>,       // move a switch, as in S1=run
   fault: List<Text>,     // open a part or a wire, as in F1 or H1.2,G1
@@ -48,7 +48,8 @@ data Options {
 }
   where set.all(setting => setting.has('=')), "--set takes a switch and a position, as in S1=run",
     pick.size > 0 or (omit.is_empty() and set.is_empty() and fault.is_empty() and not readings),
-    "--omit, --set, --fault and --readings need a circuit to be picked"
+    "--omit, --set, --fault and --readings need a circuit to be picked",
+    pick.size > 0 or out is none, "--out needs a circuit to be picked"
 
 Options is cli.Cli {
   list as "LIST",

@@ -73,7 +73,7 @@ test "a sheet is never saved over the list, or when it's refused" with scenarios
 }
 
 test "the list survives, however it arrives and whatever would be saved" with scenarios {
-  command = "{each("van", "./van", "-", "copy")} {each("", "horn")} -o {each("van", "./van")}"
+  command = "{each("van", "./van", "-", "copy")} {each("horn", "horn --readings")} -o {each("van", "./van")}"
   with_tool(() => {
     write_file("copy", van)
     ended = run_command(command, input: van)
@@ -100,11 +100,12 @@ test "any other file is saved over, even one of the list's size" with scenarios 
 }
 
 test "saving needs a pick, so a sheet isn't replaced by the menu" with scenarios {
-  out = each("horn.svg", "new.svg")
+  out = each("horn.svg", "new.svg", "van")
   with_tool(() => {
     write_file("horn.svg", "<svg/>")
     ended = run_command("{each("van", "-", "bus")} {each("-o", "--out")} {out}", input: van)
     expect read_file("horn.svg") == "<svg/>" and read_file("new.svg") is none
+    expect read_file("van") == van
     expect ended.exit_code == 2 and ended.stdout == ""
     expect ended.stderr.contains("--out needs a circuit to be picked")
   })
@@ -260,9 +261,9 @@ test "a master switch in the negative lead is refused, whatever is picked" with 
     wire F1.2 E1.1
     wire E1.2 G1
     """
-  pick = each("E1", "marker", "radio", "")
+  options = each("E1 -o sheet.svg", "marker -o sheet.svg", "radio -o sheet.svg", "")
   with_tool(() => {
-    expect run_command("- {pick} -o sheet.svg", input: list) == failed(
+    expect run_command("- {options}", input: list) == failed(
       1,
       "-: the battery's negative is wired to S0 Battery master switch, and not to a ground point: parts in that lead aren't drawn, so wire B.- to a ground point",
     )
