@@ -6,11 +6,6 @@
   just splices and terminals, but the radio's current can't return through G1, so rule 4 decides: a
   path that has reached G0 never goes on to another ground point. The wire isn't a strap, and is
   still drawn for equipment on G1.
-- **What if `--omit` leaves a relay's contact, but no path for its coil?** We refuse the sheet, and
-  name that coil, as for the horn without its button. The ticket keeps the contact's path and takes
-  all of the coil's, which would break rule 1. Omitting the relay too draws any other feeds.
-- **May `--omit` leave a holding relay with only its holding path?** We say yes. The vehicle still
-  has the switch that pulls it in, so that path still works, and the sheet names the omitted switch.
 
 ## Rules that must always hold
 1. Every relay contact on a sheet has its coil drawn too.
@@ -65,8 +60,8 @@
   the switches in other positions. Otherwise they're stuck at rest, and their coils can't work.
 - A relay whose own resting contact closes across its coil isn't stuck, unless the coil's path runs
   through that relay's contacts. Its sheet is drawn, and its readings show that it stays off.
-- A part with both its ends on the chassis isn't refused. A master switch between two ground points,
-  or beside a strap from the negative to one, carries no current and is on no sheet.
+- A part with both its ends on the chassis isn't refused. A master switch beside a strap from the
+  negative to a ground point carries no current and is on no sheet.
 - There are no diodes, so every part conducts both ways.
 - Nothing is drawn twice. A path's column has only what no column to its left has, and joins those
   sideways for the rest. A path that would add nothing gets no column, and one that reverses a motor
@@ -89,7 +84,6 @@
 - A path's note is headed by the load or coil that it works, even if a `series` load was picked.
 - A `series` load that's picked with something that it may serve is drawn after the rest of the pick.
 - Equipment with no working path is refused if it's picked, and isn't named in the sharing notes.
-- A fuse in the ground path of other equipment isn't noted as shared with it.
 - Only wires decide whether every way to the negative passes through one point. A fuse or a switch
   that goes around that point doesn't count as another strap.
 - The search has no time limit.
@@ -107,6 +101,10 @@
   at rest.
 - The battery's terminals show their readings on the sheet. The ground point that's only named beside
   the battery has no reading and no line of text, and nor has a part whose terminal only joins wires.
+- The owner has settled that a sheet is refused, and the coil named, if `--omit` leaves a relay's
+  contact but no path for its coil. Omitting the relay too draws any other feeds.
+- The owner has settled that `--omit` may leave a holding relay with only its holding path. The
+  vehicle still has the switch that pulls it in, and the sheet names that switch as omitted.
 - `--omit` never adds a path. Which paths work, and with which positions, goes by the whole vehicle.
 - A sheet's title goes by what's left of the pick. Words pick the same things with `--omit` as
   without, so they don't fall back on a relay when all the loads that they match are omitted.

@@ -180,6 +180,27 @@ An exercise is refused for:
   point that it meets, or that point
 - a dead short in any round, or relays that never settle, with the faults or without them
 
+## Limits
+
+Besides those above:
+- **A load that can never work may be drawn as working,** and named as sharing a fuse, since a relay
+  at rest needs nothing. That happens behind a resting contact whose coil is live whenever the contact
+  is fed. `--readings` does show it `off`.
+- **`--omit` can leave a circuit that can't work as drawn.** A motor may be fed in run, with its
+  relay's coil left with only a path in start. The sheet names the omitted part, but doesn't say that
+  the motor needs it.
+- **A slip in the list can thin a sheet without a word.** If a blower's resistor isn't marked `series`,
+  the motor's sheet has only its fast speed. Lamps that have no ground wire aren't named as sharing
+  their fuse.
+- **A shared fuse in the ground path isn't noted,** though it puts out all that returns through it.
+- **A master switch between two ground points is ignored,** in an exercise too. Equipment stays `on`
+  with it open.
+- **One buzzer anywhere refuses an exercise** whose settings make it buzz, even if it has nothing to do
+  with the picked circuit.
+- **The search can take minutes on a short list,** and says nothing meanwhile. In 176 lines with eight
+  reversing motors that were all wrongly marked `series`, an unrelated lamp took 79 seconds. One random
+  tangle of 13 parts, with six relays, was stopped after 7 minutes.
+
 ## How sure it is
 
 **Proved,** for any sheet that's drawn. These proofs start from the parts and wires as they were read,
@@ -274,11 +295,14 @@ It's proved that every path behind a column or a note keeps the first two of the
 One circuit from a list of 20,000 lines takes well under a second. The search is slower where many
 switches or series loads form loops with each other, and no limit is set on its time. Eight window
 motors that are all marked `series`, each with two reversing switches, take over a second, and each
-one more takes four times as long. A chain of relays that each work the next takes half a second for
-300, and 5 seconds for 1,000. With `--omit`, the whole circuit is traced as well, to find which parts
-to name, so omitting doesn't make a slow circuit quick.
+one more takes four times as long. With more switches it's far slower, as "Limits" says. A chain of
+relays that each work the next takes half a second for 300, and 5 seconds for 1,000. With `--omit`,
+the whole circuit is traced as well, to find which parts to name, so omitting doesn't make a slow
+circuit quick.
 
 An exercise adds little to that. Each round works out the whole vehicle, so in 20,000 lines, 1,500
-settings or a chain of 5,000 relays off the sheet add up to half a second. Relays are known never to
-settle only once they're all back in earlier positions, and that has no time limit either. Rings of
-relays that each flash at their own rate take as many rounds as the product of their lengths.
+settings or a chain of 5,000 relays off the sheet add up to half a second. The exercise is worked out
+once more for each fault, to see whether it leaves a sign, so 1,000 faults with one setting take a
+second and a half. Relays are known never to settle only once they're all back in earlier positions,
+and that has no time limit either. Rings of relays that each flash at their own rate take as many
+rounds as the product of their lengths.
