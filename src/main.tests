@@ -153,22 +153,24 @@ test "a series load is refused if no working path runs through it" with scenario
   })
 }
 
+// Nothing feeds K1's coil.
+const dead_fog_relay = """
+  battery B
+  ground G1
+  relay K1 "Fog relay"
+  switch S1 "Override switch"
+  load E1 "Fog lamp" lamp
+  wire B.+ K1.30
+  wire K1.87 E1.1
+  wire B.+ S1.1
+  wire S1.2 E1.1
+  wire E1.2 G1
+  wire K1.85 G1
+  """
+
 test "a coil that can't work is refused, though its lamp has a second feed" with scenarios {
-  list = """
-    battery B
-    ground G1
-    relay K1 "Fog relay"
-    switch S1 "Override switch"
-    load E1 "Fog lamp" lamp
-    wire B.+ K1.30
-    wire K1.87 E1.1
-    wire B.+ S1.1
-    wire S1.2 E1.1
-    wire E1.2 G1
-    wire K1.85 G1
-    """
   with_tool(() => {
-    ended = run_command("- E1 -o sheet.svg", input: list)
+    ended = run_command("- E1 -o sheet.svg", input: dead_fog_relay)
     expect ended.exit_code == 1 and read_file("sheet.svg") is none
     expect ended.stderr.starts_with("circuit-sheet: the coil of K1 Fog relay has no working path")
   })
@@ -674,5 +676,85 @@ test "a fault gets a warning just if the readings would be the same without it" 
     expect ended.stderr.lines().map(line => "{line.cut_text(": the fault in ").0}")
       == unseen.map(fault => "circuit-sheet: warning:{fault}")
     expect run_command("{command}{faults.join("")}", input: list).stderr == ended.stderr
+  })
+}
+
+// Only G0 is strapped, and a wire leads on from it to G1.
+const tail_lamp = """
+  battery B
+  ground G0 "Battery tray"
+  ground G1 "Tail"
+  relay K1 "Lamp relay"
+  switch S1 "Lamp switch"
+  load E1 "Tail lamp" lamp
+  load A1
+  wire B.- G0
+  wire G0 G1
+  wire B.+ S1.1
+  wire S1.2 K1.86
+  wire K1.85 G0
+  wire B.+ K1.30
+  wire K1.87 E1.1
+  wire E1.2 G1
+  wire B.+ A1.1
+  wire A1.2 G0
+  """
+
+test "the menu is in the list's order, and has just the id of a load with no name" with scenarios {
+  with_tool(() => {
+    expect run_command("-", input: tail_lamp)
+      == CommandResult { stdout: "K1 Lamp relay\nE1 Tail lamp\nA1\n" }
+  })
+}
+
+test "a path that has reached the only strapped ground point goes on to no other" with scenarios {
+  check_readings(tail_lamp, "A1", ["G0: 0V", "A1 on: 1=B+ 2=0V"])
+}
+
+test "a wire that leads on from the strapped ground point can be faulted" with scenarios {
+  with_tool(() => {
+    expect run_command("- E1 --set S1=on --fault G0,G1 --readings", input: tail_lamp)
+      == CommandResult {
+        stdout: "G0: 0V\nG1: 0V\nK1 on: 30=B+ 85=0V 86=B+ 87=B+\nS1 on: 1=B+ 2=B+\nE1 on: 1=B+ 2=0V\n",
+        stderr: no_sign("G0,G1", "the wire from G0 to G1"),
+      }
+  })
+}
+
+test "a fault in a strap is refused, whether that's on the negative or on its clamp"
+    with scenarios {
+  (list, strap) = each((tail_lamp, "G0,B.-"), (negative_clamp, "XN,G1"))
+  with_tool(() => {
+    expect run_command("- E1 --fault {strap} --readings", input: list) == failed(
+      1,
+      "--fault {strap}: that's in the battery's negative lead, which can't have a fault",
+    )
+  })
+}
+
+test "omitting the only switch of a coil is refused while its contact is left" with scenarios {
+  with_tool(() => {
+    expect run_command("- E1 --omit S1", input: tail_lamp) == failed(
+      1,
+      "the coil of K1 Lamp relay has no path left, but E1 Tail lamp still has one through that relay: omit less, or omit the relay too",
+    )
+  })
+}
+
+test "omitting a relay whose coil can't work leaves its lamp's second feed" with scenarios {
+  check_readings(dead_fog_relay, "E1 --omit K1 --set S1=on", [
+    "G1: 0V",
+    "S1 on: 1=B+ 2=B+",
+    "E1 on: 1=B+ 2=0V",
+  ])
+}
+
+test "a dead short off the sheet is refused, after the setting that makes it" with scenarios {
+  list = "{tail_lamp}\nswitch S2 \"Test switch\"\nwire K1.87 S2.1\nwire S2.2 G1"
+  with_tool(() => {
+    expect run_command("- A1 --set S2=on --set S1=on --readings", input: list) == failed(
+      1,
+      "after S1=on, the battery is shorted: B.+ to K1.30 to K1.87 to S2.1 to S2.2 to G1 to B.-",
+    )
   })
 }
