@@ -1,7 +1,6 @@
 // Reads the settings and the faults that the master asks for.
 import unicode { name_key }
-import ./routes { Reach }
-import ./wiring { Link, LinkId, NodeId, PartId, Wiring, chassis }
+import ./wiring { LinkId, PartId, Wiring }
 
 pub data Setting { switch: PartId, position: Int }
 
@@ -24,17 +23,13 @@ pub fn read_options(car: Wiring, settings: [Text], faults: [Text]) -> Exercise {
     exercise.settings.push(setting)
   }
 
-  if faults.is_empty() { return exercise }
-
-  lead = negative_lead(car)
   for text in faults {
     fault = read_fault(car, text) catch e {
       fail BadOption { message: "--fault {text}: {e.message}" }
     }
 
-    // Only the battery's strap has no link. The negative is taken to be the chassis, so nothing
-    // that's opened between them would show.
-    if fault.is_empty() or lead.has_any(Set.of(fault)) {
+    // The negative is taken to be the chassis, so nothing that's opened between them would show.
+    if fault.any(link => car.lead.links.has(link)) {
       fail BadOption {
         message: "--fault {text}: that's in the battery's negative lead, which can't have a fault",
       }
@@ -109,35 +104,8 @@ fn read_wire_fault(car: Wiring, text: Str) -> Fault {
       link.role is :wire(_) and ((link.a, link.b) == (a, b) or (link.a, link.b) == (b, a))
     })
 
-    if not wires.is_empty() or is_strap(car, a, b) or is_strap(car, b, a) { return wires }
+    if not wires.is_empty() { return wires }
   }
 
   fail BadOption { message: "the list has no wire between those ends" }
-}
-
-fn is_strap(car: Wiring, from: NodeId, to: NodeId) -> Bool {
-  from == chassis and car.battery_grounds.has(car.nodes[to].part)
-}
-
-// The wires on any way from the negative to the first ground point that it meets, and the links
-// from those points to the chassis.
-fn negative_lead(car: Wiring) -> Set<LinkId> {
-  // With all the ground points as one node, a route to that node can't go on past any of them.
-  any_ground = car.nodes.size
-  ends = List.filled_by(car.nodes.size, node => {
-    if car.parts[car.nodes[node].part].kind == :ground { any_ground } else { NodeId(node) }
-  })
-
-  merged = Wiring {
-    links: car.links.map(link => Link { ..link, a: ends[link.a], b: ends[link.b] }),
-  }
-
-  all_wires = car.links_where(link => link.role is :wire(_))
-  wires = Reach(merged, all_wires, chassis).links_to(any_ground) else []
-  reached = car.links_by_node(wires)
-  Set.of(
-    wires + car.links_where(link => {
-      link.role is :ground and (reached.has(link.a) or is_strap(car, chassis, link.a))
-    })
-  )
 }

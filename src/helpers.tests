@@ -255,11 +255,7 @@ fn is_ground_point(car: Wiring, node: Int) -> Bool {
 
 // Whether wires lead from the negative to a ground point without this node.
 fn is_grounded_without(car: Wiring, node: Int?) -> Bool {
-  reached = joined_by(car, 1, link => {
-    is_strapped = link.role is :ground and car.battery_grounds.has(car.nodes[link.a].part)
-    (link.role is :wire(_) or is_strapped) and link.a != node and link.b != node
-  })
-
+  reached = joined_by(car, 1, link => link.role is :wire(_) and link.a != node and link.b != node)
   reached.any(other => is_ground_point(car, other))
 }
 
@@ -316,11 +312,12 @@ pub fn wired_paths(car: Wiring) -> List<ModelPath> {
 
     if last_part is some(i) and nodes[..i + 1].any(node => joined[at].has(node)) { continue }
 
-    // It mustn't go on from a bottleneck to a ground point, or by a strap from one to a bottleneck.
+    // It mustn't go on from a bottleneck to a ground point, or by a strap from a ground point to a
+    // bottleneck or the negative.
     if is_ground_point(car, at) {
       if nodes[..links.size].any(node => bottlenecks.has(node)) { continue }
-    } else if bottlenecks.has(at) and is_ground_point(car, nodes[links.size - 1]) {
-      continue
+    } else if (at == 1 or bottlenecks.has(at)) and is_ground_point(car, nodes[links.size - 1]) {
+      if car.links[links[links.size - 1]].role is :wire(_) { continue }
     }
 
     if at != 1 {

@@ -92,8 +92,7 @@ pub fn of_drop(car: Wiring, grid: Grid, drop: Drop, note: Text?) -> Label {
 }
 
 pub fn of_battery(car: Wiring) -> Label {
-  grounds = car.battery_grounds + car.links.filter_map(link => car.strapped_by(link))
-  straps = Set.of(grounds).map(ground => car.parts[ground].id)
+  straps = car.lead.strapped_points(car).map(point => car.node_name(point))
   strap = if straps.is_empty() { "" } else { "grounded at {straps.join(", ")}" }
   Label {
     lines: named(car.parts[0]) + svg.wrap(strap, :quiet, max_width),

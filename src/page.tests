@@ -316,7 +316,7 @@ pub fn random_worksheet(
 
   (settings, faults) = (random_settings(edit rng, car), random_faults(edit rng, car))
   asked = exercise.read_options(car, settings, faults.keys()) catch e {
-    expect e.message.contains("negative lead") and not car.battery_grounds.is_empty()
+    expect e.message.contains("negative lead") and not car.lead.straps.is_empty()
     return none
   }
 

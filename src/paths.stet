@@ -149,7 +149,7 @@ spec fn is_ground_point(car: Wiring, node: NodeId) -> Bool {
 spec fn meets_no_ground_point_past_a_bottleneck(car: Wiring, nodes: [NodeId]) -> Bool {
   every later in 0..nodes.size {
     every earlier in 0..later {
-      not (car.bottlenecks.has(nodes[earlier]) and is_ground_point(car, nodes[later]))
+      not (car.lead.bottlenecks.has(nodes[earlier]) and is_ground_point(car, nodes[later]))
     }
   }
 }
@@ -298,7 +298,7 @@ pub fn Path.detour(self, car: Wiring) -> Detour? {
 pub fn turns_back_at(car: Wiring, nodes: [NodeId]) -> Int? {
   claim if result is none { meets_no_ground_point_past_a_bottleneck(car, nodes) }
 
-  first = try nodes.find_where(node => car.bottlenecks.has(node))
+  first = try nodes.find_where(node => car.lead.bottlenecks.has(node))
   if nodes[first + 1..].any(node => car.is_ground_point(node)) { first } else { none }
 }
 

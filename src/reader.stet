@@ -1,6 +1,6 @@
 // Reads a wiring list, whose format README.md describes.
-import graph
 import unicode { name_key }
+import ./lead { Lead }
 import ./statements { Mistake, Statement }
 import ./wiring {
   Contact, Kind, Link, LinkId, Load, Node, NodeId, Part, PartId, Role, Symbol, Wiring, chassis,
@@ -44,34 +44,11 @@ pub fn read_wiring(text: Str) -> Wiring {
     if statement.keyword == "wire" { reader.add_wire(statement) }
   }
 
-  check_negative_lead(reader.wiring)
+  reader.wiring.lead = Lead(reader.wiring)
   reader.wiring.nets = reader.wiring.find_nets(link => link.is_solid())
   reader.wiring.unfused_nets = reader.wiring.find_nets(link => link.role is :wire(_) | :ground)
-  reader.wiring.bottlenecks = reader.wiring.find_bottlenecks()
   reader.wiring.groups = reader.wiring.find_groups()
   reader.wiring
-}
-
-// Every ground point is taken to be joined straight to the battery's negative, so a part that's
-// really between the two would be left off each sheet.
-fn check_negative_lead(car: Wiring) {
-  has_ground = car.parts.any(part => part.kind == :ground)
-  if not has_ground or not car.battery_grounds.is_empty() { return }
-
-  wires = car.links_by_node(car.links_where(link => link.role is :wire(_)))
-  lead = graph.reachable([chassis], node => {
-    (wires.get(node) else []).map(wire => car.links[wire].other_end(node))
-  })
-
-  parts = lead.keys().filter(node => node != chassis).map(node => car.parts[car.nodes[node].part])
-  if parts.any(part => part.kind == :ground) { return }
-
-  // A load may only be returning its own current there, so a switch or a fuse is named before it.
-  culprit = parts.min_by(part => (part.kind == :splice, part.kind == :load)) else return
-  fail Mistake {
-    line: none,
-    message: "the battery's negative is wired to {culprit.title()}, and not to a ground point: parts in that lead aren't drawn, so wire {car.node_name(chassis)} to a ground point",
-  }
 }
 
 fn Reader.name_vehicle(edit self, statement: Statement) {
@@ -247,13 +224,7 @@ fn Reader.add_wire(edit self, statement: Statement) {
     fail statement.mistake("a wire has only two ends, so {third} needs a wire of its own")
   }
 
-  // The battery's ground strap is part of every circuit, so it's drawn with the battery.
-  far_part = @wiring.nodes[if a == chassis { b } else { a }].part
-  if (a == chassis or b == chassis) and @wiring.parts[far_part].kind == :ground {
-    _ = @wiring.battery_grounds.push_unique(far_part)
-  } else {
-    @wiring.links.push(Link { a, b, role: :wire(details.join(" ")) })
-  }
+  @wiring.links.push(Link { a, b, role: :wire(details.join(" ")) })
 }
 
 fn Reader.wire_end(self, statement: Statement, end: Str) -> NodeId {

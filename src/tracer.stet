@@ -50,7 +50,7 @@ pub fn Tracer.new(car: Wiring) -> Tracer {
     links: car.links.map(link => Link { ..link, a: car.nets[link.a], b: car.nets[link.b] }),
   }
 
-  usable = car.links_where(link => conducts(link) and car.strapped_by(link) is none)
+  usable = car.links_where(link => conducts(link)).filter(link => not car.lead.straps.has(link))
   sides = Sides(car, merged, usable)
   own_ways = Map.of(car.equipment(), load => (load, sides.ways(car, load)))
   var served = Map<LinkId, List<LinkId>>()
@@ -402,18 +402,25 @@ fn settlements(car: Wiring, way: Way, path: Path) -> List<Way>? {
   ways
 }
 
-// The route goes on to a ground point from the bottleneck that's at this place in it.
+// The ground route meets a bottleneck at `route.nodes[at]` and a ground point after it, which no
+// wired path does.
 fn lead_settlements(car: Wiring, way: Way, route: Route, at: Int) -> List<Way> {
-  // It may leave that point by a fuse. A wired path could then run the other way between the two.
-  if car.links[route.links[route.links.size - 1]].role is not :ground {
-    return way.without_each(car, route.links[at..])
+  // Usually the route ends in a ground link, from that point or a later one to the chassis. A wired
+  // path either has no ground link but the bottleneck's own, or keeps off the bottleneck. Those two
+  // ways settle it for all the ground points at once, however many there are.
+  bottleneck = route.nodes[at]
+  if car.links[route.links[route.links.size - 1]].role is :ground {
+    return [
+      way.keeping(link => car.links[link].role is not :ground or car.links[link].a == bottleneck),
+      way.keeping(link => car.links[link].a != bottleneck and car.links[link].b != bottleneck),
+    ]
   }
 
-  bottleneck = route.nodes[at]
-  [
-    way.keeping(link => car.links[link].role is not :ground or car.links[link].a == bottleneck),
-    way.keeping(link => car.links[link].a != bottleneck and car.links[link].b != bottleneck),
-  ]
+  // Otherwise it leaves the ground points again, and reaches the negative by a fuse that goes
+  // around the bottleneck. It has no ground link, so the first of those ways would find it again.
+  // Nor can the ground point be left out, since a wired path may meet it before the bottleneck. So
+  // this tries doing without each link from the bottleneck on, as no wired path has them all.
+  way.without_each(car, route.links[at..])
 }
 
 // Each position that closes a part's contacts may also bypass a stretch of the path. Then a wired

@@ -2,6 +2,7 @@
 // are whatever current can flow through between two of them.
 import graph
 import unicode { name_key }
+import ./lead { Lead }
 
 // These are positions in a Wiring's lists.
 pub type PartId = Size
@@ -52,10 +53,9 @@ pub data Wiring {
   parts: List<Part> = [],  // The battery is first.
   nodes: List<Node> = [],
   links: List<Link> = [],
-  battery_grounds: List<PartId> = [],  // The ground points that are wired to the negative itself.
-  bottlenecks: Set<NodeId> = Set(),  // See `find_bottlenecks`.
-  nets: List<NodeId> = [],  // For each node, the one that stands for its net.
-  unfused_nets: List<NodeId> = [],  // The same, were all the fuses pulled out.
+  lead: Lead = Lead {},
+  nets: List<NodeId> = [],                        // For each node, the one that stands for its net.
+  unfused_nets: List<NodeId> = [],                // The same, were all the fuses pulled out.
   groups: Map<(PartId, Int), NetGroups> = Map(),  // For each position that closes a contact.
 
   // Ids and terminals are matched in any case, so these maps go by their `name_key`.
@@ -111,43 +111,6 @@ pub fn Wiring.find_groups(self) -> Map<(PartId, Int), NetGroups> {
 
 pub fn Wiring.is_ground_point(self, node: NodeId) -> Bool {
   @parts[@nodes[node].part].kind == :ground
-}
-
-// The nodes that every way by wire from the ground points to the negative passes through, such as a
-// clamp on the battery. Current that went on from one into the chassis would have to come back to
-// it.
-pub fn Wiring.find_bottlenecks(self) -> Set<NodeId> {
-  body = @nodes.size
-  var edges = List<(Int, Int)>()
-  for link in @links {
-    if link.role is :wire(_) { edges.extend([(link.a, link.b), (link.b, link.a)]) }
-    if link.role is :ground {
-      edges.push((link.a, body))
-      if @battery_grounds.has(@nodes[link.a].part) { edges.push((chassis, link.a)) }
-    }
-  }
-
-  wires =
-    graph.Graph.from_edges(body + 1, edges) else panic("the wiring list has over a billion parts")
-  dominators = wires.dominators(chassis)
-  var found = Set<NodeId>(), at = body
-  while dominators.immediate_dominator(at) is some(node) and node != chassis {
-    found.add(node)
-    at = node
-  }
-
-  found
-}
-
-// The ground point that this link straps to the battery, if it's a wire to one from a bottleneck
-// that's a splice or a terminal. Like a wire from the negative itself, it's on no path.
-pub fn Wiring.strapped_by(self, link: Link) -> PartId? {
-  if link.role is not :wire(_) or @is_ground_point(link.a) == @is_ground_point(link.b) {
-    return none
-  }
-
-  point = if @is_ground_point(link.a) { link.a } else { link.b }
-  if @bottlenecks.has(link.other_end(point)) { @nodes[point].part } else { none }
 }
 
 pub fn Wiring.touches_net(self, link: Link, net: NodeId) -> Bool {
