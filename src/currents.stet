@@ -1,10 +1,11 @@
 // What works and what a meter reads at one moment, when no contact is moving.
 //
 // A point is all the nodes that wires, fuses and closed contacts join. A path that bypasses nothing
-// is then just one that runs through loads and coils, and meets no point twice.
+// is then just one that runs through loads and coils, and meets no point twice. `links` is a
+// vehicle's links, as they're listed or from net to net, and a node is whatever they end at.
 import graph
 import ./paths { conducts }
-import ./wiring { Link, LinkId, NodeId, Wiring, chassis, positive }
+import ./wiring { Link, LinkId, NodeId, chassis, positive }
 
 pub type State = on | weak | off
 
@@ -26,20 +27,20 @@ pub type Currents { pub readonly points: List<NodeId>, through_series: Gates }
 type Gates { numbers: List<Size>, by_number: List<Size> }
 
 // `series` has the series loads that are sound.
-pub fn Currents.new(car: Wiring, take points: List<NodeId>, series: [LinkId]) -> Currents {
+pub fn Currents.new(links: [Link], take points: List<NodeId>, series: [LinkId]) -> Currents {
   require points[positive] != points[chassis]
   claim result.points == points
 
-  Currents { through_series: Gates(car, points, series), points }
+  Currents { through_series: Gates(links, points, series), points }
 }
 
-fn Gates.new(car: Wiring, points: [NodeId], loads: [LinkId]) -> Gates {
+fn Gates.new(links: [Link], points: [NodeId], loads: [LinkId]) -> Gates {
   var numbers = List.filled(points.size, Size(0)), count: Size = 3
   numbers[points[positive]] = 1
   numbers[points[chassis]] = 2
   var edges: List<(Int, Int)> = [(0, 1), (0, 2)]
   for load in loads {
-    (a, b) = (points[car.links[load].a], points[car.links[load].b])
+    (a, b) = (points[links[load].a], points[links[load].b])
     for end in [a, b] {
       if numbers[end] == 0 {
         numbers[end] = count
@@ -76,12 +77,12 @@ pub fn Currents.works(self, a: NodeId, b: NodeId) -> Bool {
 }
 
 // The state of each of the loads and coils that are `sound`.
-pub fn Currents.states(self, car: Wiring, sound: [LinkId]) -> Map<LinkId, State> {
+pub fn Currents.states(self, links: [Link], sound: [LinkId]) -> Map<LinkId, State> {
   // A series load is also on if it's on the path of something that works.
-  in_use = sound.filter(id => conducts(car.links[id]) or @works(car.links[id].a, car.links[id].b))
-  (through_in_use, through_any) = (Gates(car, @points, in_use), Gates(car, @points, sound))
+  in_use = sound.filter(id => conducts(links[id]) or @works(links[id].a, links[id].b))
+  (through_in_use, through_any) = (Gates(links, @points, in_use), Gates(links, @points, sound))
   Map.of(sound, id => {
-    link = car.links[id]
+    link = links[id]
     (a, b) = (@points[link.a], @points[link.b])
     is_on = if conducts(link) { through_in_use.carries(a, b) } else { @works(link.a, link.b) }
     state: State = if is_on { :on } else if through_any.carries(a, b) { :weak } else { :off }
@@ -91,11 +92,11 @@ pub fn Currents.states(self, car: Wiring, sound: [LinkId]) -> Map<LinkId, State>
 }
 
 // The reading at each node, where these loads and coils are `sound`.
-pub fn Currents.readings(self, car: Wiring, sound: [LinkId]) -> List<Reading> {
+pub fn Currents.readings(self, links: [Link], sound: [LinkId]) -> List<Reading> {
   (top, bottom) = (@points[positive], @points[chassis])
   var neighbours = Map<NodeId, List<NodeId>>()
   for id in sound {
-    (a, b) = (@points[car.links[id].a], @points[car.links[id].b])
+    (a, b) = (@points[links[id].a], @points[links[id].b])
     neighbours.get_or_insert(a, []).push(b)
     neighbours.get_or_insert(b, []).push(a)
   }

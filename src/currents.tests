@@ -1,15 +1,16 @@
 import random
 import ./helpers { read_car }
 import ./meter_model { ModelMoment, model_moment }
+import ./wiring { Wiring }
 
 // These lists have no contacts, so their points are their nets.
 fn moment_of(car: Wiring) -> ModelMoment {
   equipment = car.equipment()
-  currents = Currents(car, car.nets, equipment.filter(id => conducts(car.links[id])))
-  states = currents.states(car, equipment)
+  currents = Currents(car.links, car.nets, equipment.filter(id => conducts(car.links[id])))
+  states = currents.states(car.links, equipment)
   ModelMoment {
     states: Map.of(equipment, id => (Int(id), "{states[id].name}")),
-    readings: currents.readings(car, equipment).map(found => "{found.text}"),
+    readings: currents.readings(car.links, equipment).map(found => "{found.text}"),
   }
 }
 

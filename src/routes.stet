@@ -1,9 +1,10 @@
 // Routes between two nodes that visit no node twice. This is only about the graph, and knows
-// nothing of switches.
+// nothing of switches. `all` is a vehicle's links, as they're listed or with some nodes merged, and
+// `links` says which of them may be used.
 //
 // A list with n doubled wires in a row has 2^n routes, so nothing here goes through them all.
 import graph
-import ./wiring { LinkId, NodeId, Wiring }
+import ./wiring { Link, LinkId, NodeId }
 
 // `links[i]` joins `nodes[i]` to `nodes[i + 1]`.
 pub data Route { nodes: List<NodeId>, links: List<LinkId> }
@@ -21,15 +22,15 @@ pub type Reach {
 
 type TreeStep { link: LinkId, parent: NodeId, depth: Int }
 
-pub fn Reach.new(car: Wiring, links: [LinkId], root: NodeId) -> Reach {
-  steps = spanning_tree(car, links, root)
-  reached = links.filter(link => steps.has(car.links[link].a))
+pub fn Reach.new(all: [Link], links: [LinkId], root: NodeId) -> Reach {
+  steps = spanning_tree(all, links, root)
+  reached = links.filter(link => steps.has(all[link].a))
   numbers = Map.of_pairs(List.filled_by(reached.size, i => (reached[i], Size(i))))
 
   // Each link that's outside the tree makes a loop with the tree's branches to its two ends.
   var loops = graph.UnionFind.new()
   for link in reached {
-    var low = car.links[link].a, high = car.links[link].b
+    var low = all[link].a, high = all[link].b
     while low != high {
       if (steps[low]?.depth else 0) < (steps[high]?.depth else 0) { swap(edit low, edit high) }
       step = steps[low] else panic("only the root has depth 0")
@@ -44,8 +45,18 @@ pub fn Reach.new(car: Wiring, links: [LinkId], root: NodeId) -> Reach {
   Reach { steps, blocks, block_of }
 }
 
-fn spanning_tree(car: Wiring, links: [LinkId], root: NodeId) -> Map<NodeId, TreeStep?> {
-  by_node = car.links_by_node(links)
+// For each node that any of these links touches, the ones that do.
+pub fn links_by_node(all: [Link], links: [LinkId]) -> Map<NodeId, List<LinkId>> {
+  var by_node = Map<NodeId, List<LinkId>>()
+  for link in links {
+    for node in [all[link].a, all[link].b] { by_node.get_or_insert(node, []).push(link) }
+  }
+
+  by_node
+}
+
+fn spanning_tree(all: [Link], links: [LinkId], root: NodeId) -> Map<NodeId, TreeStep?> {
+  by_node = links_by_node(all, links)
   var steps = Map<NodeId, TreeStep?>(), done = 0
   steps[root] = none
   while done < steps.size {
@@ -53,7 +64,7 @@ fn spanning_tree(car: Wiring, links: [LinkId], root: NodeId) -> Map<NodeId, Tree
     depth = (steps[parent]?.depth else 0) + 1
     done += 1
     for link in by_node.get(parent) else continue {
-      _ = steps.get_or_insert(car.links[link].other_end(parent), TreeStep { link, parent, depth })
+      _ = steps.get_or_insert(all[link].other_end(parent), TreeStep { link, parent, depth })
     }
   }
 
@@ -76,15 +87,15 @@ pub fn Reach.links_to(self, node: NodeId) -> List<LinkId>? {
 }
 
 // The shortest route over `links`.
-pub fn shortest(car: Wiring, links: [LinkId], from: NodeId, to: NodeId) -> Route? {
-  (try separate_routes(car, links, [from], [to]))[0]
+pub fn shortest(all: [Link], links: [LinkId], from: NodeId, to: NodeId) -> Route? {
+  (try separate_routes(all, links, [from], [to]))[0]
 }
 
 // The shortest route over `links` that takes in `via`.
-pub fn through(car: Wiring, links: [LinkId], from: NodeId, to: NodeId, via: LinkId) -> Route? {
+pub fn through(all: [Link], links: [LinkId], from: NodeId, to: NodeId, via: LinkId) -> Route? {
   if not links.has(via) { return none }
 
-  [head, tail] = try separate_routes(car, links, [from, to], [car.links[via].a, car.links[via].b])
+  [head, tail] = try separate_routes(all, links, [from, to], [all[via].a, all[via].b])
     else panic("there's a route for each start")
   Route {
     nodes: head.nodes + tail.nodes.reversed(),
@@ -96,16 +107,16 @@ pub fn through(car: Wiring, links: [LinkId], from: NodeId, to: NodeId, via: Link
 //
 // This is a flow in which each node carries at most one unit. So a node with the number n is split
 // into an entrance 2n + 2 and an exit 2n + 3, after the flow's source 0 and its sink 1.
-fn separate_routes(car: Wiring, links: [LinkId], starts: [NodeId], ends: [NodeId]) -> List<Route>? {
+fn separate_routes(all: [Link], links: [LinkId], starts: [NodeId], ends: [NodeId]) -> List<Route>? {
   var entrances = Map<NodeId, Int>()
-  for node in starts + ends + links.flat_map(link => [car.links[link].a, car.links[link].b]) {
+  for node in starts + ends + links.flat_map(link => [all[link].a, all[link].b]) {
     _ = entrances.get_or_insert(node, 2 * entrances.size + 2)
   }
 
   // Edges 2i and 2i + 1 are the two ways along links[i].
   var edges = List<(Int, Int)>()
   for link in links {
-    (a, b) = (entrances[car.links[link].a], entrances[car.links[link].b])
+    (a, b) = (entrances[all[link].a], entrances[all[link].b])
     edges.extend([(a + 1, b), (b + 1, a)])
   }
 
@@ -121,17 +132,17 @@ fn separate_routes(car: Wiring, links: [LinkId], starts: [NodeId], ends: [NodeId
 
   var onward = Map<NodeId, LinkId>()
   for i, link in links {
-    if flow.edge_flows[2 * i] > 0 { onward[car.links[link].a] = link }
-    if flow.edge_flows[2 * i + 1] > 0 { onward[car.links[link].b] = link }
+    if flow.edge_flows[2 * i] > 0 { onward[all[link].a] = link }
+    if flow.edge_flows[2 * i + 1] > 0 { onward[all[link].b] = link }
   }
 
-  starts.map(start => follow(car, onward, start))
+  starts.map(start => follow(all, onward, start))
 }
 
-fn follow(car: Wiring, onward: Map<NodeId, LinkId>, start: NodeId) -> Route {
+fn follow(all: [Link], onward: Map<NodeId, LinkId>, start: NodeId) -> Route {
   var route = Route { nodes: [start], links: [] }, at = start
   while onward.get(at) is some(link) {
-    at = car.links[link].other_end(at)
+    at = all[link].other_end(at)
     route.links.push(link)
     route.nodes.push(at)
   }

@@ -24,7 +24,7 @@ type Vehicle {
   // its terminals are `positive` and `chassis` in `merged` too.
   nets: List<NodeId>,
   net_count: Size,
-  merged: Wiring,  // All the links, from net to net.
+  merged: List<Link>,  // All the links, from net to net.
   throws: List<Throw>,
   coils: List<Coil>,
   series: List<LinkId>,
@@ -115,13 +115,10 @@ fn Vehicle.new(car: Wiring, opened: Set<LinkId>) -> Vehicle {
   for link in solid { _ = joined.union(car.links[link].a, car.links[link].b) }
 
   nets = joined.labels(car.nodes.size).map(net => numbers.get_or_insert(net, numbers.size))
-  merged = Wiring {
-    links: car.links.map(link => Link { ..link, a: nets[link.a], b: nets[link.b] }),
-  }
-
+  merged = car.links_between(nets)
   var throws = List<Throw>(), coils = List<Coil>(), series = List<LinkId>()
   for link in sound {
-    Link { a, b, role } = merged.links[link]
+    Link { a, b, role } = merged[link]
     part = car.nodes[car.links[link].a].part
     match role {
       :contact(contact) => for position in contact.closed_in {
@@ -172,7 +169,7 @@ fn Vehicle.currents(self, car: Wiring, positions: [Int]) -> Currents {
   points = joined.labels(@net_count)
   if points[@nets[positive]] == points[@nets[chassis]] {
     closed = @throws.filter(throw => throw.is_made(positions)).map(throw => throw.link)
-    route = routes.shortest(car, @solid + closed, positive, chassis)
+    route = routes.shortest(car.links, @solid + closed, positive, chassis)
       else panic("the two are joined by those links")
     fail Cause.short(route)
   }

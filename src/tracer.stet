@@ -14,7 +14,7 @@ import ./wiring { Link, LinkId, NodeId, PartId, Wiring, chassis, positive }
 pub data Short { route: Route }
 
 pub type Tracer {
-  merged: Wiring,                           // The links, from net to net.
+  merged: List<Link>,                       // The links, from net to net.
   own_ways: Map<LinkId, List<Way>>,         // For each load and coil, over the links that conduct.
   served: Map<LinkId, List<LinkId>>,        // See `may_serve`.
   coils: Map<PartId, LinkId>,               // For each relay.
@@ -44,12 +44,9 @@ pub type Candidate { pub readonly path: Path, way: Way }
 
 pub fn Tracer.new(car: Wiring) -> Tracer {
   solid = car.links_where(link => link.is_solid())
-  if routes.shortest(car, solid, positive, chassis) is some(route) { fail Short { route } }
+  if routes.shortest(car.links, solid, positive, chassis) is some(route) { fail Short { route } }
 
-  merged = Wiring {
-    links: car.links.map(link => Link { ..link, a: car.nets[link.a], b: car.nets[link.b] }),
-  }
-
+  merged = car.links_between(car.nets)
   usable = car.links_where(link => conducts(link)).filter(link => not car.lead.straps.has(link))
   sides = Sides(car, merged, usable)
   own_ways = Map.of(car.equipment(), load => (load, sides.ways(car, load)))
@@ -110,7 +107,7 @@ fn Tracer.find_stuck(edit self, car: Wiring) {
 // Every coil and ordinary load whose current can run through this series load, and perhaps others.
 pub fn Tracer.may_serve(self, series: LinkId) -> List<LinkId> { @served.get(series) else [] }
 
-fn Sides.new(car: Wiring, merged: Wiring, links: [LinkId]) -> Sides {
+fn Sides.new(car: Wiring, merged: [Link], links: [LinkId]) -> Sides {
   Sides {
     supply: Side(car, merged, links, positive, chassis),
     ground: Side(car, merged, links, chassis, positive),
@@ -119,13 +116,17 @@ fn Sides.new(car: Wiring, merged: Wiring, links: [LinkId]) -> Sides {
 
 fn Side.new(
   car: Wiring,
-  merged: Wiring,
+  merged: [Link],
   links: [LinkId],
   root: NodeId,
   other_terminal: NodeId,
 ) -> Side {
   usable = links.filter(link => not car.touches_net(car.links[link], car.nets[other_terminal]))
-  Side { root, by_node: Reach(car, usable, root), by_net: Reach(merged, usable, car.nets[root]) }
+  Side {
+    root,
+    by_node: Reach(car.links, usable, root),
+    by_net: Reach(merged, usable, car.nets[root]),
+  }
 }
 
 // The links that might carry the load's current between the battery and this terminal of the load.
@@ -203,8 +204,8 @@ fn without_dead_ends(
 ) -> List<LinkId>? {
   var left = links
   loop {
-    left = try Reach(car, left, from).links_to(to)
-    dead_ends = car.links_by_node(left).filter((node, meeting) => {
+    left = try Reach(car.links, left, from).links_to(to)
+    dead_ends = routes.links_by_node(car.links, left).filter((node, meeting) => {
       node != from and node != to and not any_two_close_together(car, meeting)
     })
 
@@ -347,18 +348,18 @@ fn avoidable(car: Wiring, path: Path, links: [LinkId]) -> List<LinkId> {
 fn propose(car: Wiring, load: LinkId, way: Way, demand: Demand) -> Path? {
   match demand {
     :anything => Path {
-      supply: try routes.shortest(car, way.supply, positive, way.entry),
+      supply: try routes.shortest(car.links, way.supply, positive, way.entry),
       load,
-      ground: try routes.shortest(car, way.ground, way.exit, chassis),
+      ground: try routes.shortest(car.links, way.ground, way.exit, chassis),
     }
     :fed_through(via) => Path {
-      supply: try routes.through(car, way.supply, positive, way.entry, via),
+      supply: try routes.through(car.links, way.supply, positive, way.entry, via),
       load,
-      ground: try routes.shortest(car, way.ground, way.exit, chassis),
+      ground: try routes.shortest(car.links, way.ground, way.exit, chassis),
     }
     :grounded_through(via) => {
-      ground = try routes.through(car, way.ground, way.exit, chassis, via)
-      Path { supply: try routes.shortest(car, way.supply, positive, way.entry), load, ground }
+      ground = try routes.through(car.links, way.ground, way.exit, chassis, via)
+      Path { supply: try routes.shortest(car.links, way.supply, positive, way.entry), load, ground }
     }
     :avoiding(avoided) if avoided == load => none
     :avoiding(avoided) => propose(car, load, way.keeping(link => link != avoided), :anything)

@@ -160,14 +160,9 @@ pub fn Link.other_end(self, node: NodeId) -> NodeId {
   if node == @a { @b } else { @a }
 }
 
-// For each node that any of these links touches, the ones that do.
-pub fn Wiring.links_by_node(self, links: [LinkId]) -> Map<NodeId, List<LinkId>> {
-  var by_node = Map<NodeId, List<LinkId>>()
-  for link in links {
-    for node in [@links[link].a, @links[link].b] { by_node.get_or_insert(node, []).push(link) }
-  }
-
-  by_node
+// The links with each end moved to its node's net in `nets`. They keep their numbers.
+pub fn Wiring.links_between(self, nets: [NodeId]) -> List<Link> {
+  @links.map(link => Link { ..link, a: nets[link.a], b: nets[link.b] })
 }
 
 pub fn Link.is_closed_in(self, position: Int) -> Bool {
