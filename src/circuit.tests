@@ -120,7 +120,7 @@ test "omitting leaves the other paths, and is refused just if something that's n
   left = all.filter(path => not path.runs_through(car, omitted))
   wired_left = wired_paths(car).filter(path => not path.runs_through(car, omitted))
   for picked in car.equipment() {
-    if omitted.has(car.nodes[car.links[picked].a].part) { continue }
+    if omitted.has(car.owner_of(picked)) { continue }
 
     needed = involved_in(car, left, [picked])
     dead = involved_in(car, wired_left, [picked]).difference(working)

@@ -120,7 +120,7 @@ fn measure(
 fn height(label: Label) -> Int { label.lines.size * svg.line_height + 2 * gap }
 
 pub fn splice_id(car: Wiring, bus: Bus) -> Text? {
-  part = car.parts[car.nodes[bus.node].part]
+  part = car.part_at(bus.node)
   if part.kind == :splice { part.id } else { none }
 }
 
@@ -221,7 +221,7 @@ fn draw_drop(car: Wiring, scale: Scale, drop: Drop, label: Label, found: Finding
   middle = (scale.ys[drop.band] + scale.ys[drop.band + 1]) / 2
   link = car.links[drop.link]
   :wire(details) = link.role else {
-    position = if found is some(shown) { shown.positions[car.nodes[link.a].part] } else { 0 }
+    position = if found is some(shown) { shown.positions[car.owner_of(drop.link)] } else { 0 }
     shape = symbols.of_role(link.role, link.is_closed_in(position))
       else panic("all but a wire has a symbol")
     return draw_part(shape, label, x, top, middle, bottom)

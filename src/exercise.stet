@@ -92,9 +92,9 @@ fn read_fault(car: Wiring, text: Str) -> Fault {
     fail BadOption { message: "{part.id} is a {part.kind.name}, which can't have a fault" }
   }
 
-  car.links_where(link => {
-    car.nodes[link.a].part == faulty and link.role is not :wire(_) and link.coil() is none
-  })
+  car
+    .links_where(link => link.role is not :wire(_) and link.coil() is none)
+    .filter(link => car.owner_of(link) == faulty)
 }
 
 fn read_wire_fault(car: Wiring, text: Str) -> Fault {

@@ -83,7 +83,7 @@ fn compare(car: Wiring, grid: Grid, asked: Exercise, faulty: Settled, sound: Set
 
 fn test_points(car: Wiring, grid: Grid) -> List<NodeId> {
   symbols = grid.drops.filter(drop => car.links[drop.link].role is not :wire(_))
-  splices = grid.buses.filter(bus => car.parts[car.nodes[bus.node].part].kind == :splice)
+  splices = grid.buses.filter(bus => car.part_at(bus.node).kind == :splice)
   [positive, chassis]
     + symbols.flat_map(drop => [drop.top.node, drop.bottom.node])
     + splices.map(bus => bus.node)
@@ -95,7 +95,7 @@ pub fn Symptom.text(self) -> Text { "{@state.name}, should be {@should_be.name}"
 // A line for each part on the sheet but the battery, and then one for each symptom.
 pub fn Findings.text(self, car: Wiring) -> Text {
   by_part = @readings.keys().group_by(node => car.nodes[node].part)
-  states = Map.of(@states.keys(), link => (car.nodes[car.links[link].a].part, @states[link]))
+  states = Map.of(@states.keys(), link => (car.owner_of(link), @states[link]))
   var lines = List<Text>()
   for id, part in car.parts {
     if part.kind == :battery { continue }

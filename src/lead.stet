@@ -102,7 +102,7 @@ fn refuse_part_in_lead(car: Wiring, harness: Harness) {
   if not car.parts.any(part => part.kind == :ground) { return }
 
   wired = harness.wires.reachable([chassis]).filter(node => node != chassis)
-  parts = wired.map(node => car.parts[car.nodes[node].part])
+  parts = wired.map(node => car.part_at(node))
 
   // A load may only be returning its own current there, so a switch or a fuse is named before it.
   culprit = parts.min_by(part => (part.kind == :splice, part.kind == :load)) else return

@@ -38,7 +38,7 @@ pub fn left_off(
   }
 
   inside = links.filter(link => car.is_inside(link, omitted))
-  Set.of(inside.map(link => car.nodes[car.links[link].a].part)).keys().sorted()
+  Set.of(inside.map(link => car.owner_of(link))).keys().sorted()
 }
 
 // What was picked, and all that would be drawn with it if relays could be set by hand.

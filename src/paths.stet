@@ -173,12 +173,12 @@ pub fn Path.relay(self, car: Wiring) -> PartId? {
   claim if result is some(relay) { works_coil_of(car, self, relay) }
 
   coil = try @links().first_where(link => car.links[link].role is :coil)
-  car.nodes[car.links[coil].a].part
+  car.owner_of(coil)
 }
 
 pub fn Path.contacts_of(self, car: Wiring, part: PartId) -> List<LinkId> {
   @links().filter(link => {
-    car.links[link].role is :contact(_) and car.nodes[car.links[link].a].part == part
+    car.links[link].role is :contact(_) and car.owner_of(link) == part
   })
 }
 
@@ -209,7 +209,7 @@ pub fn Path.closing_positions(self, car: Wiring) -> Map<PartId, List<Int>> {
 
     link = car.links[id]
     :contact(contact) = link.role else continue
-    edit allowed = positions.get_or_insert(car.nodes[link.a].part, contact.closed_in)
+    edit allowed = positions.get_or_insert(car.owner_of(id), contact.closed_in)
     allowed.retain(position => contact.closed_in.has(position))
   }
 

@@ -67,7 +67,7 @@ fn Settled.is_consistent(self, car: Wiring, opened: Set<LinkId>) -> Bool {
   claim if result { holds_together(car, opened, self) }
 
   for id, link in car.links {
-    position = @positions[car.nodes[link.a].part]
+    position = @positions[car.owner_of(id)]
     is_joined = not opened.has(id) and (link.is_solid() or link.is_closed_in(position))
     if is_joined and @readings[link.a] != @readings[link.b] { return false }
 
@@ -119,7 +119,7 @@ fn Vehicle.new(car: Wiring, opened: Set<LinkId>) -> Vehicle {
   var throws = List<Throw>(), coils = List<Coil>(), series = List<LinkId>()
   for link in sound {
     Link { a, b, role } = merged[link]
-    part = car.nodes[car.links[link].a].part
+    part = car.owner_of(link)
     match role {
       :contact(contact) => for position in contact.closed_in {
         throws.push(Throw { link, a, b, part, position })

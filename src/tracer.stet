@@ -58,10 +58,7 @@ pub fn Tracer.new(car: Wiring) -> Tracer {
     }
   }
 
-  coils = Map.of(
-    car.links_where(link => link.role is :coil),
-    coil => (car.nodes[car.links[coil].a].part, coil),
-  )
+  coils = Map.of(car.links_where(link => link.role is :coil), coil => (car.owner_of(coil), coil))
   var tracer = Tracer { merged, own_ways, served, coils }
   tracer.find_stuck(car)
   tracer
@@ -74,9 +71,7 @@ fn Tracer.find_stuck(edit self, car: Wiring) {
   var may_need = List<(PartId, PartId)>()
   for relay, coil in @coils {
     for link in @own_ways[coil].flat_map(way => way.supply + way.ground) {
-      if car.links[link].coil() is not none {
-        may_need.push((relay, car.nodes[car.links[link].a].part))
-      }
+      if car.links[link].coil() is not none { may_need.push((relay, car.owner_of(link))) }
     }
   }
 
@@ -376,7 +371,7 @@ fn settlements(car: Wiring, way: Way, path: Path) -> List<Way>? {
   for part, allowed in path.closing_positions(car) {
     if allowed.is_empty() {
       return List.filled_by(car.parts[part].positions.size, position => {
-        way.keeping(link => not is_open(car, car.links[link], part, position))
+        way.keeping(link => not is_open(car, link, part, position))
       })
     }
   }
@@ -442,9 +437,9 @@ fn bypass_settlements(car: Wiring, way: Way, path: Path) -> List<Way>? {
 }
 
 // Whether `link` is a contact that's open when `part` is in this position.
-fn is_open(car: Wiring, link: Link, part: Int, position: Int) -> Bool {
-  car.nodes[link.a].part == part
-    and link.role is :contact(contact)
+fn is_open(car: Wiring, link: LinkId, part: Int, position: Int) -> Bool {
+  car.owner_of(link) == part
+    and car.links[link].role is :contact(contact)
     and not contact.closed_in.has(position)
 }
 

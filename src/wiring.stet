@@ -94,10 +94,10 @@ pub fn Wiring.find_nets(self, joins: fn(Link) -> Bool) -> List<NodeId> {
 // This needs the nets.
 pub fn Wiring.find_groups(self) -> Map<(PartId, Int), NetGroups> {
   var found = Map<(PartId, Int), NetGroups>()
-  for link in @links {
+  for id, link in @links {
     :contact(contact) = link.role else continue
     for position in contact.closed_in {
-      edit groups = found.get_or_insert((@nodes[link.a].part, position), Map())
+      edit groups = found.get_or_insert((@owner_of(id), position), Map())
       for net in [@nets[link.a], @nets[link.b]] { _ = groups.get_or_insert(net, net) }
       (kept, dropped) = (groups[@nets[link.a]], groups[@nets[link.b]])
       for net in groups.keys() {
@@ -109,20 +109,22 @@ pub fn Wiring.find_groups(self) -> Map<(PartId, Int), NetGroups> {
   found
 }
 
-pub fn Wiring.is_ground_point(self, node: NodeId) -> Bool {
-  @parts[@nodes[node].part].kind == :ground
-}
+// The part that a node is a terminal of. A splice or a ground point is a part by itself.
+pub fn Wiring.part_at(self, node: NodeId) -> read Part { @parts[@nodes[node].part] }
+
+pub fn Wiring.is_ground_point(self, node: NodeId) -> Bool { @part_at(node).kind == :ground }
 
 pub fn Wiring.touches_net(self, link: Link, net: NodeId) -> Bool {
   @nets[link.a] == net or @nets[link.b] == net
 }
 
 // The part that a link is inside. A wire isn't inside any, so don't ask about one.
-pub fn Wiring.part_of(self, link: LinkId) -> read Part { @parts[@nodes[@links[link].a].part] }
+pub fn Wiring.owner_of(self, link: LinkId) -> PartId { @nodes[@links[link].a].part }
+pub fn Wiring.part_of(self, link: LinkId) -> read Part { @parts[@owner_of(link)] }
 
 // Whether the link is inside one of these parts. A wire that ends at a part's terminal isn't.
 pub fn Wiring.is_inside(self, link: LinkId, parts: Set<PartId>) -> Bool {
-  @links[link].role is not :wire(_) and parts.has(@nodes[@links[link].a].part)
+  @links[link].role is not :wire(_) and parts.has(@owner_of(link))
 }
 
 pub fn Wiring.links_where(self, is_wanted: fn(Link) -> Bool) -> List<LinkId> {
