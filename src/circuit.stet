@@ -151,7 +151,7 @@ fn in_drawing_order(tracer: Tracer, picked: [LinkId]) -> List<LinkId> {
   claim every link in result { picked.has(link) }
 
   all = Set.of(picked)
-  picked.sorted_by(link => tracer.may_serve(link).any(served => all.has(served)))
+  picked.sorted_by(link => tracer.ways.may_serve(link).any(served => all.has(served)))
 }
 
 fn add_coils(car: Wiring, paths: [Path], edit equipment: List<LinkId>) {

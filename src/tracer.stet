@@ -5,33 +5,24 @@
 // a path whose needs trial.stet can't meet, too.
 import graph
 import ./needs { can_work }
-import ./paths { Detour, Path, conducts }
-import ./routes { Reach, Route }
+import ./paths { Detour, Path }
+import ./routes { Route }
 import ./trial
-import ./wiring { Link, LinkId, NodeId, PartId, Wiring, chassis, positive }
+import ./ways { Way, Ways }
+import ./wiring { LinkId, PartId, Wiring, chassis, positive }
 
 // The battery is joined to the chassis by wires and fuses alone.
 pub data Short { route: Route }
 
 pub type Tracer {
-  merged: List<Link>,                       // The links, from net to net.
-  own_ways: Map<LinkId, List<Way>>,         // For each load and coil, over the links that conduct.
-  served: Map<LinkId, List<LinkId>>,        // See `may_serve`.
+  pub readonly ways: Ways,
   coils: Map<PartId, LinkId>,               // For each relay.
   stuck: Set<PartId> = Set(),               // See `find_stuck`.
   holding: Map<PartId, List<Way>> = Map(),  // Ways to try first, while `find_stuck` runs.
 }
 
-type Sides { supply: Side, ground: Side }
-
-// The routes from one of the battery's terminals, from node to node and from net to net.
-type Side { root: NodeId, by_node: Reach, by_net: Reach }
-
 // The links that might carry a load's current, for each way that it might be fed.
 pub type Region { pub readonly load: LinkId, ways: List<Way>, tracer: read Tracer }
-
-// Current enters the load at `entry`, and leaves at `exit`.
-type Way { entry: NodeId, exit: NodeId, supply: List<LinkId>, ground: List<LinkId> }
 
 // What a path has to do, as well as work.
 pub type Demand = anything | fed_through(LinkId) | grounded_through(LinkId) | avoiding(LinkId)
@@ -46,20 +37,8 @@ pub fn Tracer.new(car: Wiring) -> Tracer {
   solid = car.links_where(link => link.is_solid())
   if routes.shortest(car.links, solid, positive, chassis) is some(route) { fail Short { route } }
 
-  merged = car.links_between(car.nets)
-  usable = car.links_where(link => conducts(link)).filter(link => not car.lead.straps.has(link))
-  sides = Sides(car, merged, usable)
-  own_ways = Map.of(car.equipment(), load => (load, sides.ways(car, load)))
-  var served = Map<LinkId, List<LinkId>>()
-  for worked in car.links_where(link => not conducts(link)) {
-    links = own_ways[worked].flat_map(way => way.supply + way.ground)
-    for series in Set.of(links.filter(link => car.links[link].is_equipment())) {
-      served.get_or_insert(series, []).push(worked)
-    }
-  }
-
   coils = Map.of(car.links_where(link => link.role is :coil), coil => (car.owner_of(coil), coil))
-  var tracer = Tracer { merged, own_ways, served, coils }
+  var tracer = Tracer { ways: Ways(car), coils }
   tracer.find_stuck(car)
   tracer
 }
@@ -70,7 +49,7 @@ pub fn Tracer.new(car: Wiring) -> Tracer {
 fn Tracer.find_stuck(edit self, car: Wiring) {
   var may_need = List<(PartId, PartId)>()
   for relay, coil in @coils {
-    for link in @own_ways[coil].flat_map(way => way.supply + way.ground) {
+    for link in @ways.own[coil].flat_map(way => way.links()) {
       if car.links[link].coil() is not none { may_need.push((relay, car.owner_of(link))) }
     }
   }
@@ -90,7 +69,7 @@ fn Tracer.find_stuck(edit self, car: Wiring) {
       // would be traced back through all the rest.
       @stuck.swap_remove(relay)
       @holding[relay] =
-        @own_ways[coil].map(way => way.keeping(link => (car.links[link].coil() else coil) == coil))
+        @ways.own[coil].map(way => way.keeping(link => (car.links[link].coil() else coil) == coil))
     }
 
     if @stuck.size == before { break }
@@ -99,67 +78,10 @@ fn Tracer.find_stuck(edit self, car: Wiring) {
   @holding.clear()
 }
 
-// Every coil and ordinary load whose current can run through this series load, and perhaps others.
-pub fn Tracer.may_serve(self, series: LinkId) -> List<LinkId> { @served.get(series) else [] }
-
-fn Sides.new(car: Wiring, merged: [Link], links: [LinkId]) -> Sides {
-  Sides {
-    supply: Side(car, merged, links, positive, chassis),
-    ground: Side(car, merged, links, chassis, positive),
-  }
-}
-
-fn Side.new(
-  car: Wiring,
-  merged: [Link],
-  links: [LinkId],
-  root: NodeId,
-  other_terminal: NodeId,
-) -> Side {
-  usable = links.filter(link => not car.touches_net(car.links[link], car.nets[other_terminal]))
-  Side {
-    root,
-    by_node: Reach(car.links, usable, root),
-    by_net: Reach(merged, usable, car.nets[root]),
-  }
-}
-
-// The links that might carry the load's current between the battery and this terminal of the load.
-fn Side.links_to(self, car: Wiring, load: LinkId, terminal: NodeId) -> List<LinkId>? {
-  between_nets = Set.of(try @by_net.links_to(car.nets[terminal]))
-  links = (try @by_node.links_to(terminal)).filter(link => {
-    link != load and (car.stays_in_net(car.links[link]) or between_nets.has(link))
-  })
-
-  without_dead_ends(car, links, @root, terminal)
-}
-
-fn Sides.ways(self, car: Wiring, load: LinkId) -> List<Way> {
-  link = car.links[load]
-  [(link.a, link.b), (link.b, link.a)].filter_map(((entry, exit)) => Way {
-    entry,
-    exit,
-    supply: try @supply.links_to(car, load, entry),
-    ground: try @ground.links_to(car, load, exit),
-  })
-}
-
 pub fn Tracer.region(self, car: Wiring, load: LinkId) -> Region {
   claim result.load == load
 
-  // A series load also has ways within those of each thing that it serves. Taking these one at a
-  // time keeps a path from running through two of them.
-  var ways = @own_ways[load]
-  for worked in @may_serve(load) {
-    for way in @own_ways[worked] {
-      links = Set.of(way.supply + [worked] + way.ground)
-      if links.has(load) {
-        ways.append(Sides(car, @merged, links.keys()).ways(car, load))
-      }
-    }
-  }
-
-  Region { load, ways, tracer: self }
+  Region { load, ways: @ways.of(car, load), tracer: self }
 }
 
 // Leaves out the paths that run through these parts. The vehicle still has them, so the other paths
@@ -186,40 +108,6 @@ pub fn Tracer.coil_search(self, car: Wiring, relay: PartId) -> Search? {
   var search = @region(car, @coils[relay]).search(:anything)
   if @holding.get(relay) is some(ways) { search.left.extend(ways) }
   search
-}
-
-// Leaves out each terminal that current could enter but not leave, such as the middle of a
-// changeover that leads only to another load. The search would get the same answers without this,
-// but each window switch in the vehicle would double its time.
-fn without_dead_ends(
-  car: Wiring,
-  take links: List<LinkId>,
-  from: NodeId,
-  to: NodeId,
-) -> List<LinkId>? {
-  var left = links
-  loop {
-    left = try Reach(car.links, left, from).links_to(to)
-    dead_ends = routes.links_by_node(car.links, left).filter((node, meeting) => {
-      node != from and node != to and not any_two_close_together(car, meeting)
-    })
-
-    if dead_ends.is_empty() { return left }
-
-    left.retain(
-      link => not dead_ends.has(car.links[link].a) and not dead_ends.has(car.links[link].b)
-    )
-  }
-}
-
-// These links meet at a node, so any contacts among them are in the same part.
-fn any_two_close_together(car: Wiring, meeting: [LinkId]) -> Bool {
-  meeting.any(first => meeting.any(second => {
-    first != second and match (car.links[first].role, car.links[second].role) {
-      (:contact(a), :contact(b)) => a.closed_in.any(position => b.closed_in.has(position))
-      else => true
-    }
-  }))
 }
 
 // A working path for the load that meets the demand, or none if there's no such path.
@@ -265,8 +153,7 @@ pub fn Region.covering_paths(self, car: Wiring) -> List<Path> {
 // Wired paths that between them have every relay contact of every wired path, whether or not their
 // needs can be met. It's empty only if there's no wired path.
 pub fn Region.wired_paths(self, car: Wiring) -> List<Path> {
-  has_relays =
-    @ways.any(way => (way.supply + way.ground).any(link => car.links[link].coil() is not none))
+  has_relays = @ways.any(way => way.links().any(link => car.links[link].coil() is not none))
   @cover(demand => if has_relays or demand == :anything { @find_wired(car, demand) } else { none })
 }
 
@@ -329,7 +216,7 @@ pub fn Search.rule_out(edit self, car: Wiring, candidate: Candidate, suspects: [
   // A series load's way may also have paths through a coil. That relay's contacts are free on
   // those, so the links that block this path needn't block them.
   has_other_coil =
-    path.relay(car) is none and (way.supply + way.ground).any(link => car.links[link].role is :coil)
+    path.relay(car) is none and way.links().any(link => car.links[link].role is :coil)
   links = if has_other_coil { path.links() } else { copy suspects }
   @left.append(way.without_each(car, avoidable(car, path, links)).reversed())
 }
@@ -441,33 +328,4 @@ fn is_open(car: Wiring, link: LinkId, part: Int, position: Int) -> Bool {
   car.owner_of(link) == part
     and car.links[link].role is :contact(contact)
     and not contact.closed_in.has(position)
-}
-
-fn Way.keeping(self, is_kept: fn(LinkId) -> Bool) -> Way {
-  Way {
-    ..self,
-    supply: @supply.filter(link => is_kept(link)),
-    ground: @ground.filter(link => is_kept(link)),
-  }
-}
-
-// The ways that each lack one of these links. Links in a row leave the same way once its dead ends
-// are gone, and searching that once for each of them would double the time with every such row.
-fn Way.without_each(self, car: Wiring, links: [LinkId]) -> List<Way> {
-  var ways = List<Way>()
-  for left_out in links {
-    rest = @keeping(link => link != left_out).trimmed(car) else continue
-    _ = ways.push_unique(rest)
-  }
-
-  ways
-}
-
-// The way without its dead ends, or none if it no longer reaches the battery or the chassis.
-fn Way.trimmed(self, car: Wiring) -> Way? {
-  Way {
-    ..self,
-    supply: try without_dead_ends(car, @supply, positive, @entry),
-    ground: try without_dead_ends(car, @ground, chassis, @exit),
-  }
 }

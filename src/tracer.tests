@@ -3,7 +3,7 @@ import ./helpers {
   random_keep_alive_list, random_lead_list, model_bottlenecks, random_list, random_parts,
   random_relay_list, read_car, wired_paths,
 }
-import ./paths { is_wired }
+import ./paths { conducts, is_wired }
 
 fn as_model(path: Path) -> ModelPath {
   ModelPath {
@@ -139,7 +139,7 @@ test "a series load isn't searched for a way to serve a lamp that's only beside 
     wire R.2 B.-
     wire E.2 B.-
     """)
-  expect Tracer(car).may_serve(0).is_empty()
+  expect Tracer(car).ways.may_serve(0).is_empty()
 }
 
 test "current can't cross from one side of a changeover to the other" {
