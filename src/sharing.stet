@@ -2,7 +2,8 @@
 import ./circuit { Circuit }
 import ./needs { can_work }
 import ./paths { Path, all_links, is_on_a_path }
-import ./tracer { Demand, Tracer }
+import ./search { Demand }
+import ./tracer { Tracer }
 import ./wiring { LinkId, Wiring }
 
 // `point` is the fuse or the ground link, and `path` is the evidence: its load is the equipment.
