@@ -85,28 +85,43 @@ pub fn extract(
   kept = picked.filter(link => not car.is_inside(link, omitted))
   refuse_dead(car, tracer, kept, omitted)
 
-  var equipment = in_drawing_order(tracer, kept), paths = List<Path>(), done = 0
-  while done < equipment.size {
-    // The list grows as coils are met, so the loop ends only when each of those has been traced
-    // too.
-    invariant every i in 0..done { has_path_for(paths, equipment[i]) }
-
-    found = tracer.region(car, equipment[done]).without(car, omitted).covering_paths(car)
+  follow_coils(car, in_drawing_order(tracer, kept), (link, so_far) => {
+    found = tracer.region(car, link).without(car, omitted).covering_paths(car)
     if found.is_empty() {
       if omitted.is_empty() {
         panic("all that a working path can bring in was found to work")
       }
 
-      fail no_path_left(car, equipment[done], kept, paths)
+      fail no_path_left(car, link, kept, so_far)
     }
 
-    if found.any(path => path.links().any(link => car.is_inside(link, omitted))) {
+    if found.any(path => path.links().any(other => car.is_inside(other, omitted))) {
       panic("the search found a path through an omitted part")
     }
 
+    found
+  })
+}
+
+// Traces the `first` equipment, then the coil of each relay contact on the paths that this gives,
+// and so on until no new coil is met. `trace` is given a load or a coil, and the paths so far.
+pub fn follow_coils<E>(
+  car: Wiring,
+  first: [LinkId],
+  trace: fn(LinkId, [Path]) -> List<Path> fails E,
+) -> Circuit {
+  var equipment = copy first, paths = List<Path>(), done = 0
+  spec var each_gave_a_path = true  // This stays true for `extract`, whose claims need that.
+  while done < equipment.size {
+    invariant if each_gave_a_path {
+      every i in 0..done { has_path_for(paths, equipment[i]) }
+    }
+
+    found = trace(equipment[done], paths)
     add_coils(car, found, edit equipment)
     paths.extend(found)
-    prove paths[paths.size - 1].load == equipment[done]  // This is the path that it now has.
+    spec each_gave_a_path =
+      each_gave_a_path and found.size > 0 and paths[paths.size - 1].load == equipment[done]
     done += 1
   }
 
@@ -124,20 +139,21 @@ fn no_path_left(car: Wiring, link: LinkId, picked: [LinkId], paths: [Path]) -> N
 // No working path needs a relay whose coil can't work, so going by those alone would leave it off
 // the sheet without a word. This follows the wired paths instead.
 fn refuse_dead(car: Wiring, tracer: Tracer, picked: [LinkId], omitted: Set<PartId>) {
-  var equipment = in_drawing_order(tracer, picked), done = 0
-  while done < equipment.size {
-    region = tracer.region(car, equipment[done])
-    wired = region.without(car, omitted).wired_paths(car)
-    if wired.is_empty() and region.wired_paths(car).is_empty() {
-      fail DeadEquipment { link: equipment[done], is_wired: false }
+  involved = follow_coils(car, in_drawing_order(tracer, picked), (link, _) => {
+    region = tracer.region(car, link)
+    left = region.without(car, omitted)
+
+    // The paths are wanted only for their relays, so a region with none is spared the search.
+    wired = if left.may_use_relay(car) { left.wired_paths(car) } else { [] }
+    if wired.is_empty() and not region.has_wired_path(car) {
+      fail DeadEquipment { link, is_wired: false }
     }
 
-    add_coils(car, wired, edit equipment)
-    done += 1
-  }
+    wired
+  })
 
   // A coil comes after what it works, so this names the cause and not its effect.
-  for link in equipment.reversed() {
+  for link in involved.equipment.reversed() {
     if tracer.region(car, link).find(car, :anything) is none {
       fail DeadEquipment { link, is_wired: true }
     }

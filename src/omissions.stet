@@ -43,13 +43,6 @@ pub fn left_off(
 
 // What was picked, and all that would be drawn with it if relays could be set by hand.
 fn links_if_set_by_hand(car: Wiring, tracer: Tracer, picked: [LinkId]) -> List<LinkId> {
-  var equipment = Set.of(picked), links = copy picked, done = 0
-  while done < equipment.size {
-    wired = tracer.region(car, equipment.key_at(done)).wired_links(car)
-    equipment.extend(wired.filter_map(link => car.links[link].coil()))
-    links.extend(wired)
-    done += 1
-  }
-
-  links
+  wired = circuit.follow_coils(car, picked, (link, _) => tracer.region(car, link).wired_paths(car))
+  picked + wired.paths.flat_map(path => path.links())
 }

@@ -88,16 +88,17 @@ pub fn Region.covering_paths(self, car: Wiring) -> List<Path> {
   @cover(demand => @find(car, demand))
 }
 
-// Wired paths that between them have every relay contact of every wired path, whether or not their
-// needs can be met. It's empty only if there's no wired path.
+// Wired paths that between them have every link of every wired path, whether or not their needs can
+// be met.
 pub fn Region.wired_paths(self, car: Wiring) -> List<Path> {
-  has_relays = @ways.any(way => way.links().any(link => car.links[link].coil() is not none))
-  @cover(demand => if has_relays or demand == :anything { @find_wired(car, demand) } else { none })
+  @cover(demand => @find_wired(car, demand))
 }
 
-// Every link of every wired path.
-pub fn Region.wired_links(self, car: Wiring) -> List<LinkId> {
-  @cover(demand => @find_wired(car, demand)).flat_map(path => path.links())
+pub fn Region.has_wired_path(self, car: Wiring) -> Bool { @find_wired(car, :anything) is not none }
+
+// If this is false, no path runs through a relay's contact. It takes no search.
+pub fn Region.may_use_relay(self, car: Wiring) -> Bool {
+  @ways.any(way => way.links().any(link => car.links[link].coil() is not none))
 }
 
 fn Region.find_wired(self, car: Wiring, demand: Demand) -> Path? {

@@ -66,6 +66,10 @@ test "it does so where loads return to the negative lead" (seed: u64) {
   check_against_model(read_car(random_lead_list(seed)))
 }
 
+fn wired_links(car: Wiring, tracer: Tracer, load: LinkId) -> Set<LinkId> {
+  Set.of(tracer.region(car, load).wired_paths(car).flat_map(path => path.links()))
+}
+
 // This asks the slow model nothing, so it can't share a mistake with it.
 test "adding a fuse across a contact never takes that contact off a load's paths" (seed: u64) {
   list = each(random_list(seed), random_ganged_list(seed), random_relay_list(seed))
@@ -74,11 +78,11 @@ test "adding a fuse across a contact never takes that contact off a load's paths
 
   tracer = Tracer(car)
   for load in car.equipment() {
-    for link in Set.of(tracer.region(car, load).wired_links(car)) {
+    for link in wired_links(car, tracer, load) {
       if car.links[link].role is not :contact(_) { continue }
 
       fused = read_car(list + fuse_across(car, link))
-      expect Tracer(fused).region(fused, load).wired_links(fused).has(link)
+      expect wired_links(fused, Tracer(fused), load).has(link)
     }
   }
 }
