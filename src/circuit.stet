@@ -56,7 +56,7 @@ pub fn extract(
   omitted: Set<PartId> = Set(),
 ) -> Circuit {
   claim if succeeds {
-    every link in picked { is_omitted(car, omitted, link) or result.equipment.has(link) }
+    every link in picked { result.equipment.has(link) }
   }
 
   claim if succeeds {
@@ -82,17 +82,16 @@ pub fn extract(
     every link in result.equipment { picked.has(link) or works_a_contact(car, link, result.paths) }
   }
 
-  kept = picked.filter(link => not car.is_inside(link, omitted))
-  refuse_dead(car, tracer, kept, omitted)
+  refuse_dead(car, tracer, picked, omitted)
 
-  follow_coils(car, in_drawing_order(tracer, kept), (link, so_far) => {
+  follow_coils(car, in_drawing_order(tracer, picked), (link, so_far) => {
     found = tracer.region(car, link).without(car, omitted).covering_paths(car)
     if found.is_empty() {
       if omitted.is_empty() {
         panic("all that a working path can bring in was found to work")
       }
 
-      fail no_path_left(car, link, kept, so_far)
+      fail no_path_left(car, link, picked, so_far)
     }
 
     if found.any(path => path.links().any(other => car.is_inside(other, omitted))) {

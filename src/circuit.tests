@@ -2,6 +2,7 @@ import ./helpers {
   beam_and_fan, involved_in, is_shorted, link_of, model_paths, parts_named, random_list,
   random_parts, random_relay_list, read_car, trainer, winch, wired_paths,
 }
+import ./pick { Pick }
 
 fn equipment_in(car: Wiring, id: Str) -> Text {
   circuit = extract(car, Tracer(car), [link_of(car, id)])
@@ -70,8 +71,8 @@ test "a pick is refused just if it, or a coil that it's wired through, can't wor
 
 // The parts that each path runs through.
 fn narrowed(car: Wiring, ids: Str, omitted: Str) -> List<Text> {
-  picked = ids.words().map(id => link_of(car, id))
-  extract(car, Tracer(car), picked, parts_named(car, omitted)).paths.map(path => {
+  picked = Pick(car, ids.words().map(id => link_of(car, id)), parts_named(car, omitted))
+  extract(car, Tracer(car), picked.equipment, picked.omitted).paths.map(path => {
     inside_parts = path.links().filter(link => car.links[link].role is not :wire(_))
     inside_parts.map(link => car.part_of(link).id).join(" ")
   })

@@ -154,7 +154,7 @@ test "a sheet is legible, however long its names are" (seed: u64, is_single: Boo
   var rng = random.new(seed)
   car = read_car(wordy_list(edit rng, seed))
   circuit = random_circuit(car, is_single) else return
-  picked = Pick { title: odd_phrase(edit rng), equipment: circuit.equipment }
+  picked = Pick { ..Pick(car, circuit.equipment), title: odd_phrase(edit rng) }
   check_legible(read_page(sheet_of(car, picked)))
 }
 
@@ -191,12 +191,7 @@ test "the sheet grows for a battery's long name, and for a long word in a note" 
 
 test "the sheet grows for a long line of omitted parts" {
   car = read_car(beam_and_fan.replace("Flasher", "Wide ".repeat(each(1, 60))))
-  picked = Pick {
-    title: "Beam",
-    equipment: [link_of(car, "E1")],
-    omitted: parts_named(car, "F2 S2"),
-  }
-
+  picked = Pick(car, [link_of(car, "E1")], parts_named(car, "F2 S2"))
   check_legible(read_page(sheet_of(car, picked)))
   check_legible(read_page(sheet_of(car, picked, exercise.read_options(car, [], ["F2"]))))
 }

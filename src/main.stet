@@ -85,8 +85,8 @@ fn read_pick(car: Wiring, options: Options) -> Pick {
   picked = pick.pick(car, options.pick, omitted) else fail Failure.refused(
     "no load or relay matches \"{options.pick.join(" ")}\": leave that out to see what can be picked"
   )
-  if picked.equipment.all(link => car.is_inside(link, omitted)) {
-    titles = picked.equipment.map(link => car.part_of(link).title())
+  if picked.equipment.is_empty() {
+    titles = picked.matched.map(link => car.part_of(link).title())
     fail Failure.refused("all that was picked is omitted: {titles.join("; ")}")
   }
 
@@ -100,7 +100,7 @@ fn draw(car: Wiring, options: Options) -> Output {
   }
 
   {
-    planned = plan.work_out(car, picked.equipment, picked.omitted)
+    planned = plan.work_out(car, picked)
     if options.set.is_empty() and options.fault.is_empty() and not options.readings {
       return Output { text: sheet.make(car, planned, none, picked.title) }
     }

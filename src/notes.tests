@@ -265,7 +265,7 @@ test "both kinds of note are right where loads return to the negative lead" (
 test "with parts omitted, the notes still go by the whole vehicle" (seed: u64, is_single: Bool) {
   car = read_car(each(random_list(seed), random_relay_list(seed)))
   picked = random_narrowed_pick(car, seed, is_single) else return
-  narrowed = lesson(car, picked.equipment, picked.omitted)
+  narrowed = lesson(car, picked.matched, picked.omitted)
   check_paths(narrowed)
   check_sharing(narrowed)
 }

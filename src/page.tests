@@ -224,16 +224,21 @@ pub fn Page.text_under(self, heading: Str) -> Text {
 }
 
 pub fn sheet_of(car: Wiring, picked: Pick, asked: Exercise? = none) -> Text {
-  planned = plan.work_out(car, picked.equipment, picked.omitted)
+  planned = plan.work_out(car, picked)
   found = if asked is some(given) { some(findings.measure(car, planned.grid, given)) } else { none }
   sheet.make(car, planned, found, picked.title)
+}
+
+// Its title is short, so that it can't widen the paper and hide something that would run off it.
+fn test_pick(car: Wiring, matched: [Size], omitted: Set<Size> = Set()) -> Pick {
+  Pick { ..Pick(car, matched, omitted), title: "Test" }
 }
 
 // A sheet, with the list that it's from and the links that it ought to show.
 pub data Lesson { car: Wiring, page: Page, links: List<Int> }
 
 pub fn lesson(car: Wiring, picked: [Size], omitted: Set<Size> = Set()) -> Lesson {
-  picture = sheet_of(car, Pick { title: "Test", equipment: picked, omitted }) catch _ {
+  picture = sheet_of(car, test_pick(car, picked, omitted)) catch _ {
     panic("the pick can be drawn")
   }
 
@@ -257,9 +262,9 @@ pub fn random_narrowed_pick(car: Wiring, seed: u64, is_single: Bool) -> Pick? {
   equipment = drawable.filter(link => car.links[link].role is :load(_))
   tracer = Tracer(car) catch _ { panic("the wiring has no short") }
   for attempt in 0..5 {
-    omitted = random_parts(car, seed +% u64(attempt))
-    left = circuit.extract(car, tracer, equipment, omitted) catch _ { continue }
-    if not left.paths.is_empty() { return Pick { title: "Test", equipment, omitted } }
+    picked = test_pick(car, equipment, random_parts(car, seed +% u64(attempt)))
+    left = circuit.extract(car, tracer, picked.equipment, picked.omitted) catch _ { continue }
+    if not left.paths.is_empty() { return picked }
   }
 
   none
@@ -311,7 +316,7 @@ pub fn random_worksheet(
   picked = if is_narrowed {
     try random_narrowed_pick(car, seed, is_single)
   } else {
-    Pick { title: "Test", equipment: (try random_circuit(car, is_single)).equipment }
+    test_pick(car, (try random_circuit(car, is_single)).equipment)
   }
 
   (settings, faults) = (random_settings(edit rng, car), random_faults(edit rng, car))

@@ -8,6 +8,7 @@ import ./needs { can_work }
 import ./notes { Section, are_true_letters, are_true_notes }
 import ./omissions
 import ./paths { Path, all_links, carries_current, is_on_a_path, joins }
+import ./pick { Pick }
 import ./references { has_coil_of }
 import ./sharing { Share, is_true_share }
 import ./tracer { Tracer }
@@ -68,16 +69,16 @@ proof fn coils_are_drawn(car: Wiring, extracted: Circuit, grid: Grid) {
   }
 }
 
-pub fn work_out(car: Wiring, picked: [LinkId], omitted: Set<PartId> = Set()) -> Plan {
+pub fn work_out(car: Wiring, picked: Pick) -> Plan {
   claim if succeeds { shows_just(car, result.grid, result.circuit.paths) }
+
+  // `Pick.new` claims that this is all that was picked and not omitted.
   claim if succeeds {
-    every link in picked {
-      is_omitted(car, omitted, link) or has_drop(result.grid, link)
-    }
+    every link in picked.equipment { has_drop(result.grid, link) }
   }
 
   claim if succeeds {
-    every drop in result.grid.drops { not is_omitted(car, omitted, drop.link) }
+    every drop in result.grid.drops { not is_omitted(car, picked.omitted, drop.link) }
   }
 
   claim if succeeds {
@@ -107,7 +108,7 @@ pub fn work_out(car: Wiring, picked: [LinkId], omitted: Set<PartId> = Set()) -> 
   }
 
   tracer = Tracer(car)
-  extracted = circuit.extract(car, tracer, picked, omitted)
+  extracted = circuit.extract(car, tracer, picked.equipment, picked.omitted)
   (numbered, grid) = place(car, extracted.paths)
   proof coils_are_drawn(car, extracted, grid)
   shares = sharing.shares(car, tracer, extracted)
@@ -121,6 +122,6 @@ pub fn work_out(car: Wiring, picked: [LinkId], omitted: Set<PartId> = Set()) -> 
     drop_labels: grid.drops.map(drop => labels.of_drop(car, grid, drop, letters.get(drop.link))),
     path_notes: notes.on_paths(car, tracer, numbered.paths),
     sharing_notes: notes.on_sharing(car, shares, letters),
-    left_off: omissions.left_off(car, tracer, picked, omitted),
+    left_off: omissions.left_off(car, tracer, picked.matched, picked.omitted),
   }
 }

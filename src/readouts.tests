@@ -79,8 +79,7 @@ test "the text has the sheet's readings and states, and no others" (seed: u64, i
     is_single,
     each(false, true),
   ) {
-    text = findings.measure(car, plan.work_out(car, picked.equipment, picked.omitted).grid, asked)
-      .text(car)
+    text = findings.measure(car, plan.work_out(car, picked).grid, asked).text(car)
     var listed = Shown { readings: Map.of_pairs([("B.+", "B+"), ("B.-", "0V")]), states: Map() }
     for line in text.lines().filter(line => not line.starts_with("also ")) {
       (heading, some(readings)) = line.cut(':') else panic("each line has a colon")
@@ -102,7 +101,7 @@ test "the text has the sheet's readings and states, and no others" (seed: u64, i
 
 test "omitting changes no reading and no state" (seed: u64, is_single: Bool) {
   for Worksheet { car, picked, asked, page, .. } in random_worksheets(seed, is_single, true) {
-    whole = read_off(car, read_page(sheet_of(car, Pick { ..picked, omitted: Set() }, asked)))
+    whole = read_off(car, read_page(sheet_of(car, Pick(car, picked.matched), asked)))
     narrowed = read_off(car, page)
     expect narrowed.readings.all((name, reading) => whole.readings.get(name) == reading)
     expect narrowed.states.all((id, state) => whole.states.get(id) == state)

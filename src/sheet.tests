@@ -89,7 +89,7 @@ test "a random vehicle's sheet says what its wiring list does" (seed: u64, is_si
 
 fn trainer_page(id: Str) -> Page {
   car = trainer()
-  read_page(sheet_of(car, Pick { title: id, equipment: [link_of(car, id)] }))
+  read_page(sheet_of(car, Pick(car, [link_of(car, id)])))
 }
 
 test "the notes follow each path, and say what else is on its fuses and grounds" {
@@ -359,8 +359,8 @@ test "a random sheet has no symbol for an omitted part, and names those that it 
   is_single: Bool,
 ) {
   car = read_car(each(random_list(seed), random_relay_list(seed)))
-  Pick { equipment, omitted, .. } = random_narrowed_pick(car, seed, is_single) else return
-  (whole, narrowed) = (lesson(car, equipment).page, lesson(car, equipment, omitted))
+  Pick { matched, omitted, .. } = random_narrowed_pick(car, seed, is_single) else return
+  (whole, narrowed) = (lesson(car, matched).page, lesson(car, matched, omitted))
   check_sheet(narrowed)
 
   parts = omitted.keys().sorted().map(part => car.parts[part])
@@ -381,9 +381,9 @@ test "many random omissions take a branch from a sheet, and many take a relay th
   var branches = 0, relays = 0
   for seed in 0..100 {
     car = read_car(random_relay_list(u64(seed)))
-    Pick { equipment, omitted, .. } = random_narrowed_pick(car, u64(seed), false) else continue
-    left = expected_links(car, equipment, omitted)
-    gone = expected_links(car, equipment).filter(link => not left.has(link))
+    Pick { matched, omitted, .. } = random_narrowed_pick(car, u64(seed), false) else continue
+    left = expected_links(car, matched, omitted)
+    gone = expected_links(car, matched).filter(link => not left.has(link))
     if not gone.is_empty() { branches += 1 }
     if gone.any(link => car.links[link].role is :coil and not car.is_inside(link, omitted)) {
       relays += 1
@@ -395,7 +395,7 @@ test "many random omissions take a branch from a sheet, and many take a relay th
 
 fn horn_exercise(settings: [Text], faults: [Text]) -> Text {
   car = read_car(horn_and_fog)
-  picked = Pick { title: "Horn", equipment: [link_of(car, "H1")] }
+  picked = Pick(car, [link_of(car, "H1")])
   sheet_of(car, picked, exercise.read_options(car, settings, faults))
 }
 
@@ -475,8 +475,7 @@ test "the other symptoms are just what the faults change off the sheet" (
   expect page.text_under("Other symptoms")
     == if named.is_empty() { "None." } else { named.join(" ") }
 
-  text = findings.measure(car, plan.work_out(car, picked.equipment, picked.omitted).grid, asked)
-    .text(car)
+  text = findings.measure(car, plan.work_out(car, picked).grid, asked).text(car)
   expect text.lines().filter(line => line.starts_with("also ")).join("\n") == listed.join("\n")
 }
 
@@ -486,7 +485,7 @@ test "an open switch and a broken wire that read alike give the very same sheet"
 
 test "any two faults that give the same text give the same sheet" (seed: u64, has_relays: Bool) {
   Worksheet { car, picked, asked, .. } = worksheet_for(seed, has_relays, true) else return
-  grid = plan.work_out(car, picked.equipment).grid
+  grid = plan.work_out(car, picked).grid
   var sheets = Map<Text, Text>()
   for fault in possible_faults(car).keys() {
     planted = Exercise { ..asked, faults: exercise.read_options(car, [], [fault]).faults }
