@@ -25,25 +25,34 @@ spec fn is_taken_from(found: Findings, now: Settled) -> Bool {
     and every link, state in found.states { now.states.get(link) == state }
 }
 
-pub fn measure(car: Wiring, grid: Grid, asked: Exercise) -> Findings {
+// What's found with all the faults in place, and the faults that leave no sign in that.
+pub data Measurement { found: Findings, unseen: List<Fault> }
+
+pub fn measure(car: Wiring, grid: Grid, asked: Exercise) -> Measurement {
   claim if succeeds {
     any now: Settled {
-      holds_together(car, asked.opened(), now) and is_taken_from(result, now)
+      holds_together(car, asked.opened(), now) and is_taken_from(result.found, now)
     }
   }
 
   opened = asked.opened()
   sound = simulation.run(car, asked.settings, Set())
-  if opened.is_empty() { return compare(car, grid, asked, sound, sound) }
+  if opened.is_empty() {
+    return Measurement { found: compare(car, grid, asked, sound, sound), unseen: [] }
+  }
 
-  compare(car, grid, asked, simulation.run(car, asked.settings, opened), sound)
+  found = compare(car, grid, asked, simulation.run(car, asked.settings, opened), sound)
+  Measurement { unseen: unseen_faults(car, grid, asked, sound, found.text(car)), found }
 }
 
-// The faults without any one of which the text would be just the same. `found` is with them all.
-pub fn unseen_faults(car: Wiring, grid: Grid, asked: Exercise, found: Findings) -> List<Fault> {
-  if asked.faults.is_empty() { return [] }
-
-  (text, sound) = (found.text(car), simulation.run(car, asked.settings, Set()))
+// The faults without any one of which the text would be just the same. `text` is with them all.
+fn unseen_faults(
+  car: Wiring,
+  grid: Grid,
+  asked: Exercise,
+  sound: Settled,
+  text: Str,
+) -> List<Fault> {
   asked.faults.keys().filter(fault => {
     rest = asked.opened().difference(Set.of(fault))
 
@@ -127,7 +136,7 @@ pub fn Findings.text(self, car: Wiring) -> Text {
 // Two sheets of one exercise agree wherever both have a reading or a state, whatever each omits.
 pub proof fn sheets_read_alike(car: Wiring, asked: Exercise, one: Grid, other: Grid) {
   claim if measure(car, one, asked) succeeds and measure(car, other, asked) succeeds {
-    agree(measure(car, one, asked), measure(car, other, asked))
+    agree(measure(car, one, asked).found, measure(car, other, asked).found)
   }
 }
 

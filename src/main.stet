@@ -105,8 +105,7 @@ fn draw(car: Wiring, options: Options) -> Output {
       return Output { text: sheet.make(car, planned, none, picked.title) }
     }
 
-    found = findings.measure(car, planned.grid, asked)
-    unseen = findings.unseen_faults(car, planned.grid, asked, found)
+    findings.Measurement { found, unseen } = findings.measure(car, planned.grid, asked)
     Output {
       text: if options.readings {
         found.text(car)

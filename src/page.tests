@@ -225,7 +225,12 @@ pub fn Page.text_under(self, heading: Str) -> Text {
 
 pub fn sheet_of(car: Wiring, picked: Pick, asked: Exercise? = none) -> Text {
   planned = plan.work_out(car, picked)
-  found = if asked is some(given) { some(findings.measure(car, planned.grid, given)) } else { none }
+  found = if asked is some(given) {
+    some(findings.measure(car, planned.grid, given).found)
+  } else {
+    none
+  }
+
   sheet.make(car, planned, found, picked.title)
 }
 

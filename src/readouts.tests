@@ -79,7 +79,7 @@ test "the text has the sheet's readings and states, and no others" (seed: u64, i
     is_single,
     each(false, true),
   ) {
-    text = findings.measure(car, plan.work_out(car, picked).grid, asked).text(car)
+    text = findings.measure(car, plan.work_out(car, picked).grid, asked).found.text(car)
     var listed = Shown { readings: Map.of_pairs([("B.+", "B+"), ("B.-", "0V")]), states: Map() }
     for line in text.lines().filter(line => not line.starts_with("also ")) {
       (heading, some(readings)) = line.cut(':') else panic("each line has a colon")

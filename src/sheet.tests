@@ -475,7 +475,7 @@ test "the other symptoms are just what the faults change off the sheet" (
   expect page.text_under("Other symptoms")
     == if named.is_empty() { "None." } else { named.join(" ") }
 
-  text = findings.measure(car, plan.work_out(car, picked).grid, asked).text(car)
+  text = findings.measure(car, plan.work_out(car, picked).grid, asked).found.text(car)
   expect text.lines().filter(line => line.starts_with("also ")).join("\n") == listed.join("\n")
 }
 
@@ -489,7 +489,7 @@ test "any two faults that give the same text give the same sheet" (seed: u64, ha
   var sheets = Map<Text, Text>()
   for fault in possible_faults(car).keys() {
     planted = Exercise { ..asked, faults: exercise.read_options(car, [], [fault]).faults }
-    text = findings.measure(car, grid, planted).text(car) catch _ { continue }
+    text = findings.measure(car, grid, planted).found.text(car) catch _ { continue }
     picture = sheet_of(car, picked, planted)
     expect sheets.get_or_insert(text, picture) == picture
   }
