@@ -1,5 +1,6 @@
 // Reads the settings and the faults that the master asks for.
 import unicode { name_key }
+import ./refusals { Refusal }
 import ./wiring { LinkId, PartId, Wiring }
 
 pub data Setting { switch: PartId, position: Int }
@@ -10,14 +11,12 @@ pub type Fault = List<LinkId>
 // With each fault is how it was first written.
 pub data Exercise { settings: List<Setting>, faults: Map<Fault, Text> }
 
-pub data BadOption { message: Text }
-
 // Each setting is such as S1=run, and each fault such as F1 or H1.2,G1.
 pub fn read_options(car: Wiring, settings: [Text], faults: [Text]) -> Exercise {
   var exercise = Exercise { settings: [], faults: Map() }
   for text in settings {
     setting = read_setting(car, text) catch e {
-      fail BadOption { message: "--set {text}: {e.message}" }
+      fail Refusal { message: "--set {text}: {e.message}" }
     }
 
     exercise.settings.push(setting)
@@ -25,12 +24,12 @@ pub fn read_options(car: Wiring, settings: [Text], faults: [Text]) -> Exercise {
 
   for text in faults {
     fault = read_fault(car, text) catch e {
-      fail BadOption { message: "--fault {text}: {e.message}" }
+      fail Refusal { message: "--fault {text}: {e.message}" }
     }
 
     // The negative is taken to be the chassis, so nothing that's opened between them would show.
     if fault.any(link => car.lead.links.has(link)) {
-      fail BadOption {
+      fail Refusal {
         message: "--fault {text}: that's in the battery's negative lead, which can't have a fault",
       }
     }
@@ -60,7 +59,7 @@ fn cuts(text: Str, separator: u8) -> List<(Text, Text)> {
 }
 
 fn part_named(car: Wiring, id: Str) -> PartId {
-  car.find_part(id) else fail BadOption { message: "the list has no part {id}" }
+  car.find_part(id) else fail Refusal { message: "the list has no part {id}" }
 }
 
 fn read_setting(car: Wiring, text: Str) -> Setting {
@@ -71,12 +70,12 @@ fn read_setting(car: Wiring, text: Str) -> Setting {
   switch = part_named(car, id)
   part = car.parts[switch]
   if part.kind != :switch {
-    fail BadOption { message: "{part.id} is a {part.kind.name}, and only a switch can be set" }
+    fail Refusal { message: "{part.id} is a {part.kind.name}, and only a switch can be set" }
   }
 
   position = part.positions.find(name)
     else part.positions.find_where(listed => name_key(listed) == name_key(name))
-    else fail BadOption {
+    else fail Refusal {
       message: "{part.id} has no position {name}: write {part.positions.join(" or ")}",
     }
 
@@ -89,7 +88,7 @@ fn read_fault(car: Wiring, text: Str) -> Fault {
   faulty = part_named(car, text)
   part = car.parts[faulty]
   if part.kind is :battery | :splice {
-    fail BadOption { message: "{part.id} is a {part.kind.name}, which can't have a fault" }
+    fail Refusal { message: "{part.id} is a {part.kind.name}, which can't have a fault" }
   }
 
   car
@@ -107,5 +106,5 @@ fn read_wire_fault(car: Wiring, text: Str) -> Fault {
     if not wires.is_empty() { return wires }
   }
 
-  fail BadOption { message: "the list has no wire between those ends" }
+  fail Refusal { message: "the list has no wire between those ends" }
 }

@@ -6,18 +6,14 @@ import cli
 import io
 import printf
 import system
-import ./circuit { DeadEquipment, NoPathLeft }
 import ./exercise { Fault }
 import ./findings
-import ./omissions
-import ./pick { Pick }
+import ./pick
 import ./plan
 import ./reader
+import ./refusals
 import ./sheet
-import ./routes { Route }
-import ./simulation { Trouble }
-import ./tracer { Short }
-import ./wiring { LinkId, Wiring }
+import ./wiring { Wiring }
 
 // However the list is given, a file is saved over only after it was seen not to hold the same
 // bytes.
@@ -80,26 +76,10 @@ fn menu(car: Wiring) -> Text {
     .join("")
 }
 
-fn read_pick(car: Wiring, options: Options) -> Pick {
-  omitted = omissions.read_options(car, options.omit) catch e { fail Failure.refused(e.message) }
-  picked = pick.pick(car, options.pick, omitted) else fail Failure.refused(
-    "no load or relay matches \"{options.pick.join(" ")}\": leave that out to see what can be picked"
-  )
-  if picked.equipment.is_empty() {
-    titles = picked.matched.map(link => car.part_of(link).title())
-    fail Failure.refused("all that was picked is omitted: {titles.join("; ")}")
-  }
-
-  picked
-}
-
 fn draw(car: Wiring, options: Options) -> Output {
-  picked = read_pick(car, options)
-  asked = exercise.read_options(car, options.set, options.fault) catch e {
-    fail Failure.refused(e.message)
-  }
-
-  {
+  picked = pick.read_options(car, options.pick, options.omit)
+  asked = exercise.read_options(car, options.set, options.fault)
+  refusals.worded(car, () => {
     planned = plan.work_out(car, picked)
     if options.set.is_empty() and options.fault.is_empty() and not options.readings {
       return Output { text: sheet.make(car, planned, none, picked.title) }
@@ -114,14 +94,7 @@ fn draw(car: Wiring, options: Options) -> Output {
       },
       warnings: unseen.map(fault => "--fault {asked.faults[fault]}: {why_unseen(car, fault)}"),
     }
-  } catch e {
-    fail Failure.refused(match e {
-      Short(short) => why_shorted(car, short.route)
-      DeadEquipment(dead) => why_dead(car, dead)
-      NoPathLeft(cut_off) => why_cut_off(car, cut_off)
-      Trouble(trouble) => why_unsettled(car, trouble)
-    })
-  }
+  })
 }
 
 fn why_unseen(car: Wiring, fault: Fault) -> Text {
@@ -133,43 +106,6 @@ fn why_unseen(car: Wiring, fault: Fault) -> Text {
   }
 
   "the fault in {place} leaves no sign with these settings"
-}
-
-fn why_shorted(car: Wiring, route: Route) -> Text {
-  "the battery is shorted: {route.nodes.map(node => car.node_name(node)).join(" to ")}"
-}
-
-fn why_unsettled(car: Wiring, trouble: Trouble) -> Text {
-  moment =
-    trouble.after.map(setting => "after {setting.text(car)}") else "with the switches at rest"
-  faults = if trouble.has_faults { " and with the faults in place" } else { "" }
-  cause = match trouble.cause {
-    :short(route) => why_shorted(car, route)
-    :restless(relay) => "the relays never settle: {car.parts[relay].title()} keeps moving"
-  }
-
-  "{moment}{faults}, {cause}"
-}
-
-fn load_or_coil(car: Wiring, link: LinkId) -> Text {
-  title = car.part_of(link).title()
-  if car.links[link].role is :coil { "the coil of {title}" } else { title }
-}
-
-fn why_dead(car: Wiring, dead: DeadEquipment) -> Text {
-  causes = if dead.is_wired {
-    "a relay that can't be on while its path is closed, or contacts that together close across it or across a coil that it needs"
-  } else {
-    "a missing wire, a contact that closes across it, or a load in its way that should be marked series"
-  }
-
-  "{load_or_coil(car, dead.link)} has no working path from the battery to ground: look for {causes}"
-}
-
-fn why_cut_off(car: Wiring, cut_off: NoPathLeft) -> Text {
-  problem = "{load_or_coil(car, cut_off.link)} has no path left"
-  user = cut_off.needed_by else return "{problem}: each one runs through an omitted part"
-  "{problem}, but {load_or_coil(car, user)} still has one through that relay: omit less, or omit the relay too"
 }
 
 // The list may have come through a pipe, which has no file to compare, so it's known by its bytes
@@ -192,7 +128,12 @@ fn run(options: Options) {
   }
 
   car = read_list(list, bytes)
-  output = if options.pick.is_empty() { Output { text: menu(car) } } else { draw(car, options) }
+  output = if options.pick.is_empty() {
+    Output { text: menu(car) }
+  } else {
+    draw(car, options) catch e { fail Failure.refused(e.message) }
+  }
+
   io.save_or_print(options.out?.path(), add => add(output.text)) catch e {
     fail Failure.write_failed("couldn't write the output: {e}")
   }

@@ -1,6 +1,8 @@
 // Works out which equipment the master's words stand for.
 import unicode
 import ./circuit { is_omitted }
+import ./omissions
+import ./refusals { Refusal }
 import ./wiring { LinkId, PartId, Wiring }
 
 pub data Pick {
@@ -23,6 +25,20 @@ pub fn Pick.new(car: Wiring, matched: [LinkId], omitted: Set<PartId> = Set()) ->
   })
 
   Pick { title: names.join(" + "), matched, equipment, omitted }
+}
+
+// The pick as the command line gives it, which has to leave something to draw.
+pub fn read_options(car: Wiring, words: [Text], omitted_ids: [Text]) -> Pick {
+  picked = pick(car, words, omissions.read_options(car, omitted_ids)) else fail Refusal {
+    message: "no load or relay matches \"{words.join(" ")}\": leave that out to see what can be picked",
+  }
+
+  if picked.equipment.is_empty() {
+    titles = picked.matched.map(link => car.part_of(link).title())
+    fail Refusal { message: "all that was picked is omitted: {titles.join("; ")}" }
+  }
+
+  picked
 }
 
 // The words are either all ids, or else words that a name has to have. Relays are only matched by
