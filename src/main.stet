@@ -4,15 +4,11 @@
 // Reads a vehicle's wiring list, and draws the picked circuit as an SVG lesson sheet.
 import cli
 import io
-import printf
 import system
-import ./exercise { Fault }
-import ./findings
+import ./exercise
+import ./output { Output, Request }
 import ./pick
-import ./plan
 import ./reader
-import ./refusals
-import ./sheet
 import ./wiring { Wiring }
 
 // However the list is given, a file is saved over only after it was seen not to hold the same
@@ -59,9 +55,6 @@ Options is cli.Cli {
 // The ways that a run can fail. Each one holds the message for the user.
 type Failure = refused(Text) | cannot_start(Text) | write_failed(Text)
 
-// What's printed or saved, and the warnings that go with it.
-type Output { text: Text, warnings: List<Text> = [] }
-
 fn read_list(list: cli.FileOrDash, bytes: [u8]) -> Wiring {
   text = bytes.utf8() else fail Failure.refused("{list.text()}: the list isn't UTF-8 text")
   reader.read_wiring(text) catch e {
@@ -70,42 +63,16 @@ fn read_list(list: cli.FileOrDash, bytes: [u8]) -> Wiring {
   }
 }
 
-fn menu(car: Wiring) -> Text {
-  car.equipment()
-    .map(link => printf.replace_control_chars(car.part_of(link).title()) + "\n")
-    .join("")
+fn read_request(car: Wiring, options: Options) -> Request {
+  asked = exercise.read_options(car, options.set, options.fault)
+  if options.readings { return :readings(asked) }
+
+  if options.set.is_empty() and options.fault.is_empty() { :sheet } else { :exercise_sheet(asked) }
 }
 
 fn draw(car: Wiring, options: Options) -> Output {
   picked = pick.read_options(car, options.pick, options.omit)
-  asked = exercise.read_options(car, options.set, options.fault)
-  refusals.worded(car, () => {
-    planned = plan.work_out(car, picked)
-    if options.set.is_empty() and options.fault.is_empty() and not options.readings {
-      return Output { text: sheet.make(car, planned, none, picked.title) }
-    }
-
-    findings.Measurement { found, unseen } = findings.measure(car, planned.grid, asked)
-    Output {
-      text: if options.readings {
-        found.text(car)
-      } else {
-        sheet.make(car, planned, found, picked.title)
-      },
-      warnings: unseen.map(fault => "--fault {asked.faults[fault]}: {why_unseen(car, fault)}"),
-    }
-  })
-}
-
-fn why_unseen(car: Wiring, fault: Fault) -> Text {
-  link = car.links[fault[0]]
-  place = if link.role is :wire(_) {
-    "the wire from {car.node_name(link.a)} to {car.node_name(link.b)}"
-  } else {
-    car.part_of(fault[0]).title()
-  }
-
-  "the fault in {place} leaves no sign with these settings"
+  output.make(car, picked, read_request(car, options))
 }
 
 // The list may have come through a pipe, which has no file to compare, so it's known by its bytes
@@ -128,17 +95,17 @@ fn run(options: Options) {
   }
 
   car = read_list(list, bytes)
-  output = if options.pick.is_empty() {
-    Output { text: menu(car) }
+  made = if options.pick.is_empty() {
+    output.menu(car)
   } else {
     draw(car, options) catch e { fail Failure.refused(e.message) }
   }
 
-  io.save_or_print(options.out?.path(), add => add(output.text)) catch e {
+  io.save_or_print(options.out?.path(), add => add(made.text)) catch e {
     fail Failure.write_failed("couldn't write the output: {e}")
   }
 
-  for warning in output.warnings {
+  for warning in made.warnings {
     Log.line("circuit-sheet: warning: {system.unquoted_line(warning)}")
   }
 }

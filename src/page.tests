@@ -4,10 +4,8 @@ import ./circuit
 import ./exercise { Exercise }
 import ./helpers { model_paths, random_circuit, random_list, random_parts, read_car, trainer }
 import ./meter_model { ModelMoment, model_run, random_faults, random_settings }
-import ./findings
+import ./output
 import ./pick { Pick }
-import ./plan
-import ./sheet
 import ./tracer { Tracer }
 import ./wiring { Wiring }
 
@@ -224,14 +222,11 @@ pub fn Page.text_under(self, heading: Str) -> Text {
 }
 
 pub fn sheet_of(car: Wiring, picked: Pick, asked: Exercise? = none) -> Text {
-  planned = plan.work_out(car, picked)
-  found = if asked is some(given) {
-    some(findings.measure(car, planned.grid, given).found)
-  } else {
-    none
-  }
+  output.make(car, picked, if asked is some(given) { :exercise_sheet(given) } else { :sheet }).text
+}
 
-  sheet.make(car, planned, found, picked.title)
+pub fn readings_of(car: Wiring, picked: Pick, asked: Exercise) -> Text {
+  output.make(car, picked, :readings(asked)).text
 }
 
 // Its title is short, so that it can't widen the paper and hide something that would run off it.

@@ -1,8 +1,7 @@
 // These tests read an exercise's finished SVG, and compare it with the slow model and the text.
 import ./helpers { random_list, random_relay_list, rear_lamps }
-import ./page { Page, Point, Worksheet, random_worksheet, read_page, sheet_of }
+import ./page { Page, Point, Worksheet, random_worksheet, read_page, readings_of, sheet_of }
 import ./pick { Pick }
-import ./plan
 
 fn random_worksheets(seed: u64, is_single: Bool, is_narrowed: Bool = false) -> List<Worksheet> {
   [random_list(seed), random_relay_list(seed), "{rear_lamps}"].filter_map(
@@ -79,7 +78,7 @@ test "the text has the sheet's readings and states, and no others" (seed: u64, i
     is_single,
     each(false, true),
   ) {
-    text = findings.measure(car, plan.work_out(car, picked).grid, asked).found.text(car)
+    text = readings_of(car, picked, asked)
     var listed = Shown { readings: Map.of_pairs([("B.+", "B+"), ("B.-", "0V")]), states: Map() }
     for line in text.lines().filter(line => not line.starts_with("also ")) {
       (heading, some(readings)) = line.cut(':') else panic("each line has a colon")

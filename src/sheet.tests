@@ -8,10 +8,9 @@ import ./exercise { Exercise }
 import ./meter_model { possible_faults }
 import ./page {
   Lesson, Page, Worksheet, expected_links, lesson, random_lesson, random_narrowed_pick,
-  random_worksheet, read_page, sheet_of, trainer_lessons,
+  random_worksheet, read_page, readings_of, sheet_of, trainer_lessons,
 }
 import ./pick { Pick }
-import ./circuit
 
 // Lines are joined at a dot, or where one's end touches another.
 fn Page.joined_terminals(self) -> List<List<Text>> {
@@ -347,7 +346,8 @@ test "what has left the sheet is other equipment in the sharing notes" {
 
 test "a branch that can't work may be omitted, and is then named" {
   car = read_car(beam_and_fan.replace("wire F3.2 K1.86", "").replace("wire E1.2 G1", ""))
-  expect narrowed_sheet(car, "M1", "S1") fails circuit.DeadEquipment { .. }
+  refusal = narrowed_sheet(car, "M1", "S1") catch e { e.message }
+  expect refusal.starts_with("the coil of K1 Fan relay has no working path")
   expect read_page(narrowed_sheet(car, "M1", "S1 K1")).omitted() == "K1 Fan relay"
   expect read_page(narrowed_sheet(car, "R1 E1", "E1")).omitted() == "E1 Main beam"
 }
@@ -475,7 +475,7 @@ test "the other symptoms are just what the faults change off the sheet" (
   expect page.text_under("Other symptoms")
     == if named.is_empty() { "None." } else { named.join(" ") }
 
-  text = findings.measure(car, plan.work_out(car, picked).grid, asked).found.text(car)
+  text = readings_of(car, picked, asked)
   expect text.lines().filter(line => line.starts_with("also ")).join("\n") == listed.join("\n")
 }
 
@@ -485,11 +485,10 @@ test "an open switch and a broken wire that read alike give the very same sheet"
 
 test "any two faults that give the same text give the same sheet" (seed: u64, has_relays: Bool) {
   Worksheet { car, picked, asked, .. } = worksheet_for(seed, has_relays, true) else return
-  grid = plan.work_out(car, picked).grid
   var sheets = Map<Text, Text>()
   for fault in possible_faults(car).keys() {
     planted = Exercise { ..asked, faults: exercise.read_options(car, [], [fault]).faults }
-    text = findings.measure(car, grid, planted).found.text(car) catch _ { continue }
+    text = readings_of(car, picked, planted) catch _ { continue }
     picture = sheet_of(car, picked, planted)
     expect sheets.get_or_insert(text, picture) == picture
   }
