@@ -26,6 +26,16 @@ const number_band = 44  // above and below the rails, for the columns' numbers
 // Where the grid's columns and rows are. A column's stripe begins `indent` to the left of its line.
 pub data Scale { xs: List<Int>, ys: List<Int>, indent: Int, pitch: Int }
 
+// The middle of the battery's symbol, which is halfway between the rails.
+pub fn Scale.battery_middle(self) -> Point {
+  Point { x: @xs[0], y: (@ys[0] + @ys[@ys.size - 1]) / 2 }
+}
+
+// The middle of a drop's symbol, or of a wire's label.
+pub fn Scale.middle_of(self, drop: Drop) -> Point {
+  Point { x: @xs[drop.column], y: (@ys[drop.band] + @ys[drop.band + 1]) / 2 }
+}
+
 // With what an exercise has `found`, it draws the contacts as they stand, and leaves room for the
 // readouts.
 pub fn draw(
@@ -43,9 +53,9 @@ pub fn draw(
   scale = measure(car, grid, drop_labels, battery, found is not none, left, top)
   (top_rail, bottom_rail) = (scale.ys[0], scale.ys[scale.ys.size - 1])
   bottom = bottom_rail + number_band
-  middle = (top_rail + bottom_rail) / 2
+  Point { x, y: middle } = scale.battery_middle()
   pieces = draw_stripes(scale, top, bottom)
-    + draw_part(symbols.battery(), battery, scale.xs[0], top_rail, middle, bottom_rail)
+    + draw_part(symbols.battery(), battery, x, top_rail, middle, bottom_rail)
     + draw_links(car, grid, scale, drop_labels, found)
     + draw_dots(grid, scale)
   right = scale.xs[scale.xs.size - 1] - scale.indent + scale.pitch
@@ -217,8 +227,8 @@ fn draw_drop(car: Wiring, scale: Scale, drop: Drop, label: Label, found: Finding
 
   claim shows_drop(car, scale, drop, label.lines, result)
 
-  (x, top, bottom) = (scale.xs[drop.column], scale.ys[drop.top.row], scale.ys[drop.bottom.row])
-  middle = (scale.ys[drop.band] + scale.ys[drop.band + 1]) / 2
+  (top, bottom) = (scale.ys[drop.top.row], scale.ys[drop.bottom.row])
+  Point { x, y: middle } = scale.middle_of(drop)
   link = car.links[drop.link]
   :wire(details) = link.role else {
     position = if found is some(shown) { shown.positions[car.owner_of(drop.link)] } else { 0 }

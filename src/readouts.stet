@@ -45,7 +45,7 @@ pub fn draw(car: Wiring, grid: Grid, scale: Scale, found: Findings) -> List<Piec
   claim every piece in result { is_ordinary(piece) }
   claim shows_readouts(car, grid, scale, found, result)
 
-  (x, middle) = (scale.xs[0], (scale.ys[0] + scale.ys[scale.ys.size - 1]) / 2)
+  svg.Point { x, y: middle } = scale.battery_middle()
   reading_at(found, positive, x - gap, middle - rise)
     + reading_at(found, chassis, x - gap, middle + rise)
     + grid.drops.flat_map(drop => at_symbol(car, scale, found, drop))
@@ -59,7 +59,7 @@ fn at_symbol(car: Wiring, scale: Scale, found: Findings, drop: Drop) -> List<Pie
   link = car.links[drop.link]
   if link.role is :wire(_) { return [] }
 
-  (x, middle) = (scale.xs[drop.column], (scale.ys[drop.band] + scale.ys[drop.band + 1]) / 2)
+  svg.Point { x, y: middle } = scale.middle_of(drop)
   var pieces = reading_at(found, drop.top.node, x - gap, middle - rise)
 
   // A ground point has just one reading, and the chassis is below it.

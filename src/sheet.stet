@@ -28,7 +28,7 @@ pub fn make(car: Wiring, planned: Plan, found: Findings?, title: Str) -> Text {
     and has_true_labels(car, planned)
 
   sheet = compose(car, planned, found, title)
-  svg.document(title, sheet.width, sheet.height, sheet.pieces)
+  svg.document(title, sheet.width, sheet.height, sheet.pieces, has_readouts: found is not none)
 }
 
 fn compose(car: Wiring, planned: Plan, found: Findings?, title: Str) -> Sheet {

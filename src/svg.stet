@@ -34,8 +34,14 @@ pub const line_height = 15
 const style_sheet: Html = embed "style.html"
 const readout_styles: Html = embed "readouts.html"
 
-pub fn document(title: Str, width: Int, height: Int, pieces: [Piece]) -> Text {
-  has_readouts = pieces.any(piece => piece is :text(Line { style: :reading, .. }, _, _))
+// A sheet with no exercise has nothing of one, so the readouts' styles go in only if it needs them.
+pub fn document(
+  title: Str,
+  width: Int,
+  height: Int,
+  pieces: [Piece],
+  has_readouts: Bool = false,
+) -> Text {
   styles: Html = if has_readouts { "{style_sheet}{readout_styles}" } else { style_sheet }
   paper = element(rect("paper", 0, 0, width, height))
   body = pieces.map(piece => element(piece))
@@ -133,7 +139,7 @@ test "text is escaped, and a character that XML forbids is replaced" {
 
 test "each style has its size in the style sheet" {
   style = each(Style.all)
-  expect document("", 0, 0, [text("", :reading, 0, 0)])
+  expect document("", 0, 0, [], has_readouts: true)
     .contains(".{style.name} \{ font-size: {style.size}px;")
 }
 
