@@ -209,7 +209,7 @@ pub fn fuse_across(car: Wiring, contact: Int) -> Text {
     + "wire {id}.2 {car.node_name(link.b)} RD 2.{contact}\n"
 }
 
-// A list of any kind above, with a fuse across each of up to two contacts.
+// A plain, ganged or relay list, with a fuse across each of up to two contacts.
 pub fn random_keep_alive_list(seed: u64) -> Text {
   var rng = random.new(~seed)
   list = [random_list(seed), random_ganged_list(seed), random_relay_list(seed)][rng.below(3)]
@@ -221,15 +221,15 @@ pub fn random_keep_alive_list(seed: u64) -> Text {
 
 // The nodes that wires, fuses and ground points alone join to `start`.
 pub fn solidly_joined(car: Wiring, start: Int) -> List<Int> {
-  joined_by(car, start, link => link.role is :wire(_) | :fuse(_) | :ground)
+  reached_from(car, start, link => link.role is :wire(_) | :fuse(_) | :ground)
 }
 
 // The nodes that wires and the chassis alone join to `start`.
 pub fn joined_without_fuses(car: Wiring, start: Int) -> List<Int> {
-  joined_by(car, start, link => link.role is :wire(_) | :ground)
+  reached_from(car, start, link => link.role is :wire(_) | :ground)
 }
 
-fn joined_by(car: Wiring, start: Int, joins: fn(Link) -> Bool) -> List<Int> {
+fn reached_from(car: Wiring, start: Int, joins: fn(Link) -> Bool) -> List<Int> {
   var joined: List<Int> = [start]
   for _ in car.nodes {
     for link in car.links {
@@ -255,7 +255,8 @@ fn is_ground_point(car: Wiring, node: Int) -> Bool {
 
 // Whether wires lead from the negative to a ground point without this node.
 fn is_grounded_without(car: Wiring, node: Int?) -> Bool {
-  reached = joined_by(car, 1, link => link.role is :wire(_) and link.a != node and link.b != node)
+  reached =
+    reached_from(car, 1, link => link.role is :wire(_) and link.a != node and link.b != node)
   reached.any(other => is_ground_point(car, other))
 }
 

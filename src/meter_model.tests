@@ -4,7 +4,7 @@ import random
 import ./wiring { Load, Wiring }
 
 // For each node, the nodes that these links join to it.
-fn joined_by(car: Wiring, links: [Int]) -> List<Set<Int>> {
+fn joined_to_each_node(car: Wiring, links: [Int]) -> List<Set<Int>> {
   List.filled_by(car.nodes.size, start => spread(car, start, links, Set()))
 }
 
@@ -29,7 +29,7 @@ pub data ModelMoment { states: Map<Int, Text>, readings: List<Text> }
 
 // `whole` has each link that's neither faulty nor an open contact. It's none for a dead short.
 pub fn model_moment(car: Wiring, whole: [Int]) -> ModelMoment? {
-  joined = joined_by(car, whole.filter(id => car.links[id].role is not :coil | :load(_)))
+  joined = joined_to_each_node(car, whole.filter(id => car.links[id].role is not :coil | :load(_)))
   if joined[0].has(1) { return none }
 
   readings = List.filled_by(car.nodes.size, node => {

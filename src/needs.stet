@@ -72,7 +72,7 @@ pub fn Needs.are_met(self, car: Wiring, path: Path) -> Bool {
   claim if result { is_powered_by(car, path, self) }
   claim if result { can_work(car, path) }
 
-  joined = joined_by(car, @positions)
+  joined = joined_nets(car, @positions)
   is_complete(car, @positions, joined)
     and works_with(car, path, @positions, joined)
     and @positions.all((part, position) => {
@@ -94,7 +94,7 @@ fn works_with(car: Wiring, path: Path, positions: Positions, joined: NetGroups) 
   relay = path.relay(car) else return false
   [off, on].any(position => {
     seen = with_position(positions, relay, position)
-    joined_as_seen = joined_by(car, seen)
+    joined_as_seen = joined_nets(car, seen)
     is_complete(car, seen, joined_as_seen) and runs(car, path, seen, joined_as_seen)
   })
 }
@@ -123,7 +123,7 @@ pub fn with_position(positions: Positions, part: PartId, position: Int) -> Posit
 }
 
 // The nets that are joined when the contacts of all these positions are closed at once.
-pub fn joined_by(car: Wiring, positions: Positions) -> NetGroups {
+pub fn joined_nets(car: Wiring, positions: Positions) -> NetGroups {
   // The nets are numbered as they're met, so that the time doesn't grow with the vehicle.
   var numbers = Map<NodeId, Size>(), joined = graph.UnionFind.new()
   for part, position in positions {

@@ -3,7 +3,7 @@
 //
 // A failure says which choices are to blame, and only those are made again. Otherwise one clash
 // would take twice as long to find for each switch or feed that has nothing to do with it.
-import ./needs { Needs, Positions, joined_by, with_position }
+import ./needs { Needs, Positions, joined_nets, with_position }
 import ./paths { Path }
 import ./tracer { Tracer }
 import ./wiring { LinkId, PartId, Wiring, off, on }
@@ -117,7 +117,7 @@ fn Trial.choose_coil_path(
 
 // Returns none if no load or coil is bypassed on any leg.
 fn Trial.blame_for_bypass(self, car: Wiring) -> Blame? {
-  joined = joined_by(car, @positions)
+  joined = joined_nets(car, @positions)
   for at, leg in @legs {
     has_own_contact = leg.relay is some(relay) and leg.closing.has(relay)
     if not has_own_contact and leg.path.bypassed(car, joined) is none { continue }
@@ -146,10 +146,10 @@ fn Trial.blame_on_leg(self, car: Wiring, at: Int) -> Blame? {
 // The stretch of this leg that these positions bypass, and just those that it takes to do so.
 fn Trial.culprits(self, car: Wiring, at: Int, positions: Positions) -> Blame? {
   path = @legs[at].path
-  var stretch = try path.bypassed(car, joined_by(car, positions)), needed = copy positions
+  var stretch = try path.bypassed(car, joined_nets(car, positions)), needed = copy positions
   for part, _ in positions {
     rest = needed.filter((other, _) => other != part)
-    stretch = path.bypassed(car, joined_by(car, rest)) else continue
+    stretch = path.bypassed(car, joined_nets(car, rest)) else continue
     needed = rest
   }
 

@@ -1,7 +1,9 @@
 #!/bin/sh
-# Draws one lamp, and then all of them, from a list that's far longer than any vehicle's.
+# Runs the built program, $PROGRAM, on lists that are far longer than any vehicle's. It checks sheets,
+# omissions and series loads, exercises with many settings or faults, and long chains of relays.
 set -e
 
+# A thousand lamps each have a relay. One of them is drawn, and then all of them.
 awk 'BEGIN {
   print "battery B\nfuse Main\nswitch Key\nwire B.+ Main.1\nwire Main.2 Key.1"
   for (i = 0; i < 20; i++) print "ground G" i
