@@ -1,8 +1,9 @@
 import ./helpers {
-  beam_and_fan, involved_in, is_shorted, link_of, model_paths, parts_named, random_list,
-  random_parts, random_relay_list, read_car, trainer, winch, wired_paths,
+  involved_in, is_shorted, link_of, model_paths, parts_named, random_list, random_parts,
+  random_relay_list, read_car, wired_paths,
 }
 import ./pick { Pick }
+import ./samples { beam_and_fan, trainer, winch }
 
 fn equipment_in(car: Wiring, id: Str) -> Text {
   circuit = extract(car, Tracer(car), [link_of(car, id)])

@@ -1,4 +1,5 @@
-import ./helpers { random_circuit, random_list, read_car, trainer, trainer_circuit }
+import ./helpers { random_circuit, random_list, read_car, trainer_circuit }
+import ./samples { trainer }
 
 // The parts in each column, from the top down.
 fn parts_by_column(ids: Str) -> List<Text> {

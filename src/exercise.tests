@@ -1,5 +1,6 @@
 import random
-import ./helpers { read_car, trainer }
+import ./helpers { read_car }
+import ./samples { trainer }
 
 fn setting_of(car: Wiring, text: Str) -> Text {
   exercise = read_options(car, [text], []) catch e { return e.message }

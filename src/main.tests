@@ -1,11 +1,12 @@
 // These tests run the real main on a simulated machine.
 import random
 import server/scenarios { CommandResult, read_file, run_command, write_file }
-import ./helpers {
-  beam_and_fan, blower_and_gauge, buzzer, horn_and_fog, isolator, negative_clamp, random_circuit,
-  random_list, random_relay_list, read_car, rear_lamps, starter_relay_ignition, winch,
-}
+import ./helpers { random_circuit, random_list, random_relay_list, read_car }
 import ./meter_model { random_faults, random_settings }
+import ./samples {
+  beam_and_fan, blower_and_gauge, buzzer, horn_and_fog, isolator, negative_clamp, rear_lamps,
+  starter_relay_ignition, trainer_list, winch,
+}
 
 const van = """
   battery B
@@ -273,11 +274,9 @@ test "a master switch in the negative lead is refused, whatever is picked" with 
   })
 }
 
-const trainer: Str = embed "../examples/trainer.txt"
-
 test "a list with a damaged byte or a lost line is drawn or refused" (position: u16, new_byte: u8?)
     with scenarios {
-  var input = copy trainer.bytes
+  var input = copy trainer_list.bytes
   at = Int(position) % input.size
   if new_byte is some(byte) {
     input[at] = byte
@@ -631,7 +630,7 @@ test "a fault that changes no reading gets a warning, and one with a symptom doe
 test "a sheet is still saved, with one warning for each fault that leaves no sign" with scenarios {
   command = "- H1 --set S1=run --set S2=pressed --fault f5 --fault G101,e1.2 --fault F5 -o task.svg"
   with_tool(() => {
-    expect run_command(command, input: trainer) == CommandResult {
+    expect run_command(command, input: trainer_list) == CommandResult {
       stderr: no_sign("f5", "F5 Blower") + no_sign("G101,e1.2", "the wire from E1.2 to G101"),
     }
 

@@ -2,10 +2,11 @@
 import random
 import ./circuit
 import ./exercise { Exercise }
-import ./helpers { model_paths, random_circuit, random_list, random_parts, read_car, trainer }
+import ./helpers { model_paths, random_circuit, random_list, random_parts, read_car }
 import ./meter_model { ModelMoment, model_run, random_faults, random_settings }
 import ./output
 import ./pick { Pick }
+import ./samples { trainer }
 import ./tracer { Tracer }
 import ./wiring { Wiring }
 

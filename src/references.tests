@@ -1,6 +1,7 @@
 import ./columns
-import ./helpers { link_of, trainer, trainer_circuit }
+import ./helpers { link_of, trainer_circuit }
 import ./layout
+import ./samples { trainer }
 
 test "both contacts of a changeover point to its coil, which points back to both" {
   car = trainer()

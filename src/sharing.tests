@@ -1,7 +1,6 @@
 import ./circuit
-import ./helpers {
-  link_of, model_paths, random_circuit, random_lead_list, random_list, read_car, trainer,
-}
+import ./helpers { link_of, model_paths, random_circuit, random_lead_list, random_list, read_car }
+import ./samples { trainer }
 
 // Who shares `point` with the circuit of `id`. A star marks one that has another way.
 fn sharers(car: Wiring, id: Str, point: Str) -> Text {

@@ -1,16 +1,17 @@
 // These tests compare what the finished SVG says with the wiring list.
 import graph
-import ./helpers {
-  beam_and_fan, blower_and_gauge, buzzer, horn_and_fog, isolator, link_of, negative_clamp,
-  parts_named, random_list, random_relay_list, read_car, starter_relay_ignition, trainer, winch,
-}
 import ./exercise { Exercise }
+import ./helpers { link_of, parts_named, random_list, random_relay_list, read_car }
 import ./meter_model { possible_faults }
 import ./page {
   Lesson, Page, Worksheet, expected_links, lesson, random_lesson, random_narrowed_pick,
   random_worksheet, read_page, readings_of, sheet_of, trainer_lessons,
 }
 import ./pick { Pick }
+import ./samples {
+  beam_and_fan, blower_and_gauge, buzzer, horn_and_fog, isolator, negative_clamp,
+  starter_relay_ignition, trainer, winch,
+}
 
 // Lines are joined at a dot, or where one's end touches another.
 fn Page.joined_terminals(self) -> List<List<Text>> {

@@ -1,6 +1,6 @@
 import ./helpers {
-  ModelPath, fuse_across, is_fused_contact, is_shorted, model_paths, random_ganged_list,
-  random_keep_alive_list, random_lead_list, model_bottlenecks, random_list, random_parts,
+  ModelPath, fuse_across, is_fused_contact, is_shorted, model_bottlenecks, model_paths,
+  random_ganged_list, random_keep_alive_list, random_lead_list, random_list, random_parts,
   random_relay_list, read_car, wired_paths,
 }
 import ./paths { conducts, is_wired }
