@@ -1,7 +1,5 @@
-import ./helpers {
-  involved_in, is_shorted, link_of, model_paths, parts_named, random_list, random_parts,
-  random_relay_list, read_car, wired_paths,
-}
+import ./helpers { link_of, parts_named, random_list, random_parts, random_relay_list, read_car }
+import ./path_model { involved_in, is_shorted, model_paths, wired_paths }
 import ./pick { Pick }
 import ./samples { beam_and_fan, trainer, winch }
 

@@ -1,5 +1,6 @@
 import random
-import ./helpers { model_bottlenecks, random_lead_list, random_list }
+import ./helpers { random_lead_list, random_list }
+import ./path_model { model_bottlenecks }
 import ./reader { read_wiring }
 
 test "a strap is a wire to a ground point from the negative or from its clamp" {

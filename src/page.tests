@@ -2,9 +2,10 @@
 import random
 import ./circuit
 import ./exercise { Exercise }
-import ./helpers { model_paths, random_circuit, random_list, random_parts, read_car }
+import ./helpers { random_circuit, random_list, random_parts, read_car }
 import ./meter_model { ModelMoment, model_run, random_faults, random_settings }
 import ./output
+import ./path_model { expected_links }
 import ./pick { Pick }
 import ./samples { trainer }
 import ./tracer { Tracer }
@@ -269,23 +270,6 @@ pub fn random_narrowed_pick(car: Wiring, seed: u64, is_single: Bool) -> Pick? {
   }
 
   none
-}
-
-// The links of every path of the picked equipment, and of every coil that those need, apart from
-// paths that run through an omitted part.
-pub fn expected_links(car: Wiring, picked: [Size], omitted: Set<Size> = Set()) -> List<Int> {
-  all = model_paths(car).filter(path => not path.runs_through(car, omitted))
-  var wanted = Set.of(picked.map(link => Int(link))), links = Set<Int>()
-  for _ in car.equipment() {
-    links.extend(all.filter(path => wanted.has(path.load)).flat_map(path => path.links()))
-    for link in links {
-      if car.links[link].role is :contact(contact) and contact.coil is some(coil) {
-        wanted.add(coil)
-      }
-    }
-  }
-
-  links.keys()
 }
 
 // An exercise's sheet, with how the slow model says that it ends, with its faults and without.

@@ -1,4 +1,5 @@
-import ./helpers { joined_without_fuses, random_list, solidly_joined }
+import ./helpers { random_list }
+import ./path_model { joined_without_fuses, solidly_joined }
 import ./wiring { positive }
 
 fn mistake_in(lines: Str) -> Text {

@@ -1,5 +1,6 @@
 import ./circuit
-import ./helpers { link_of, model_paths, random_circuit, random_lead_list, random_list, read_car }
+import ./helpers { link_of, random_circuit, random_lead_list, random_list, read_car }
+import ./path_model { model_paths }
 import ./samples { trainer }
 
 // Who shares `point` with the circuit of `id`. A star marks one that has another way.

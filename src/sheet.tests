@@ -4,9 +4,10 @@ import ./exercise { Exercise }
 import ./helpers { link_of, parts_named, random_list, random_relay_list, read_car }
 import ./meter_model { possible_faults }
 import ./page {
-  Lesson, Page, Worksheet, expected_links, lesson, random_lesson, random_narrowed_pick,
-  random_worksheet, read_page, readings_of, sheet_of, trainer_lessons,
+  Lesson, Page, Worksheet, lesson, random_lesson, random_narrowed_pick, random_worksheet, read_page,
+  readings_of, sheet_of, trainer_lessons,
 }
+import ./path_model { expected_links }
 import ./pick { Pick }
 import ./samples {
   beam_and_fan, blower_and_gauge, buzzer, horn_and_fog, isolator, negative_clamp,

@@ -1,7 +1,9 @@
 import ./helpers {
-  ModelPath, fuse_across, is_fused_contact, is_shorted, model_bottlenecks, model_paths,
-  random_ganged_list, random_keep_alive_list, random_lead_list, random_list, random_parts,
-  random_relay_list, read_car, wired_paths,
+  fuse_across, random_ganged_list, random_keep_alive_list, random_lead_list, random_list,
+  random_parts, random_relay_list, read_car,
+}
+import ./path_model {
+  ModelPath, is_fused_contact, is_shorted, model_bottlenecks, model_paths, wired_paths,
 }
 import ./paths { conducts, is_wired }
 
