@@ -1,6 +1,7 @@
-import ./helpers { link_of, parts_named, random_list, random_parts, random_relay_list, read_car }
+import ./helpers { link_of, parts_named, read_car }
 import ./path_model { involved_in, is_shorted, model_paths, wired_paths }
 import ./pick { Pick }
+import ./random_lists { random_list, random_parts, random_relay_list }
 import ./samples { beam_and_fan, trainer, winch }
 
 fn equipment_in(car: Wiring, id: Str) -> Text {

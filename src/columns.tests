@@ -1,4 +1,5 @@
-import ./helpers { random_circuit, random_list, read_car, trainer_circuit }
+import ./helpers { random_circuit, read_car, trainer_circuit }
+import ./random_lists { random_list }
 import ./samples { trainer }
 
 // The parts in each column, from the top down.

@@ -1,5 +1,6 @@
 import ./columns
-import ./helpers { random_circuit, random_list, read_car, trainer_circuit }
+import ./helpers { random_circuit, read_car, trainer_circuit }
+import ./random_lists { random_list }
 import ./samples { trainer }
 
 test "the horns are side by side, and the ground points are at the foot" {

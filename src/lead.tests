@@ -1,6 +1,6 @@
 import random
-import ./helpers { random_lead_list, random_list }
 import ./path_model { model_bottlenecks }
+import ./random_lists { random_lead_list, random_list }
 import ./reader { read_wiring }
 
 test "a strap is a wire to a ground point from the negative or from its clamp" {

@@ -1,11 +1,12 @@
 // No text on a sheet may run into other text, a line or a symbol, or off the paper.
 import random
 import ./exercise
-import ./helpers { link_of, parts_named, random_circuit, random_list, random_relay_list, read_car }
+import ./helpers { link_of, parts_named, random_circuit, read_car }
 import ./page {
   Page, Point, Rect, Words, lesson, random_worksheet, read_page, sheet_of, trainer_lessons,
 }
 import ./pick { Pick }
+import ./random_lists { random_list, random_relay_list }
 import ./samples { beam_and_fan }
 import ./svg { Style }
 

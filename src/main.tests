@@ -1,8 +1,9 @@
 // These tests run the real main on a simulated machine.
 import random
 import server/scenarios { CommandResult, read_file, run_command, write_file }
-import ./helpers { random_circuit, random_list, random_relay_list, read_car }
+import ./helpers { random_circuit, read_car }
 import ./meter_model { random_faults, random_settings }
+import ./random_lists { random_list, random_relay_list }
 import ./samples {
   beam_and_fan, blower_and_gauge, buzzer, horn_and_fog, isolator, negative_clamp, rear_lamps,
   starter_relay_ignition, trainer_list, winch,

@@ -2,11 +2,12 @@
 import random
 import ./circuit
 import ./exercise { Exercise }
-import ./helpers { random_circuit, random_list, random_parts, read_car }
+import ./helpers { random_circuit, read_car }
 import ./meter_model { ModelMoment, model_run, random_faults, random_settings }
 import ./output
 import ./path_model { expected_links }
 import ./pick { Pick }
+import ./random_lists { random_list, random_parts }
 import ./samples { trainer }
 import ./tracer { Tracer }
 import ./wiring { Wiring }

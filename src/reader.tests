@@ -1,5 +1,5 @@
-import ./helpers { random_list }
 import ./path_model { joined_without_fuses, solidly_joined }
+import ./random_lists { random_list }
 import ./wiring { positive }
 
 fn mistake_in(lines: Str) -> Text {

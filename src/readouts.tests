@@ -1,7 +1,7 @@
 // These tests read an exercise's finished SVG, and compare it with the slow model and the text.
-import ./helpers { random_list, random_relay_list }
 import ./page { Page, Point, Worksheet, random_worksheet, read_page, readings_of, sheet_of }
 import ./pick { Pick }
+import ./random_lists { random_list, random_relay_list }
 import ./samples { rear_lamps }
 
 fn random_worksheets(seed: u64, is_single: Bool, is_narrowed: Bool = false) -> List<Worksheet> {

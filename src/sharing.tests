@@ -1,6 +1,7 @@
 import ./circuit
-import ./helpers { link_of, random_circuit, random_lead_list, random_list, read_car }
+import ./helpers { link_of, random_circuit, read_car }
 import ./path_model { model_paths }
+import ./random_lists { random_lead_list, random_list }
 import ./samples { trainer }
 
 // Who shares `point` with the circuit of `id`. A star marks one that has another way.

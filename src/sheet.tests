@@ -1,7 +1,7 @@
 // These tests compare what the finished SVG says with the wiring list.
 import graph
 import ./exercise { Exercise }
-import ./helpers { link_of, parts_named, random_list, random_relay_list, read_car }
+import ./helpers { link_of, parts_named, read_car }
 import ./meter_model { possible_faults }
 import ./page {
   Lesson, Page, Worksheet, lesson, random_lesson, random_narrowed_pick, random_worksheet, read_page,
@@ -9,6 +9,7 @@ import ./page {
 }
 import ./path_model { expected_links }
 import ./pick { Pick }
+import ./random_lists { random_list, random_relay_list }
 import ./samples {
   beam_and_fan, blower_and_gauge, buzzer, horn_and_fog, isolator, negative_clamp,
   starter_relay_ignition, trainer, winch,

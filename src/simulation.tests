@@ -1,6 +1,7 @@
 import random
-import ./helpers { link_of, random_ganged_list, random_list, random_relay_list, read_car }
+import ./helpers { link_of, read_car }
 import ./meter_model { ModelMoment, model_run, random_faults, random_settings }
+import ./random_lists { random_ganged_list, random_list, random_relay_list }
 
 fn worked_out(car: Wiring, settings: [Text], faults: [Text]) -> Settled {
   asked = exercise.read_options(car, settings, faults) catch e { panic("{e.message}") }

@@ -1,11 +1,10 @@
-import ./helpers {
+import ./helpers { read_car }
+import ./path_model { ModelPath, is_shorted, model_paths }
+import ./paths { is_wired }
+import ./random_lists {
   fuse_across, random_ganged_list, random_keep_alive_list, random_lead_list, random_list,
-  random_parts, random_relay_list, read_car,
+  random_parts, random_relay_list,
 }
-import ./path_model {
-  ModelPath, is_fused_contact, is_shorted, model_bottlenecks, model_paths, wired_paths,
-}
-import ./paths { conducts, is_wired }
 
 fn as_model(path: Path) -> ModelPath {
   ModelPath {
@@ -332,73 +331,4 @@ test "the check refuses a path that goes on from a bottleneck to a ground point"
 
   expect is_wired(read_car("{list}\nwire B.- G"), path)
   expect not is_wired(read_car(list), path)
-}
-
-test "most random vehicles have working paths, and many have a load with several" {
-  var working = 0, branching = 0
-  for seed in 0..100 {
-    car = read_car(random_list(u64(seed)))
-    if is_shorted(car) { continue }
-
-    all = model_paths(car)
-    if not all.is_empty() { working += 1 }
-    if Set.of(all.map(path => path.load)).size < all.size { branching += 1 }
-  }
-
-  expect working > 60 and branching > 30
-}
-
-test "many random vehicles have a series load before what it serves, and many have one after" {
-  var before = 0, after = 0
-  for seed in 0..100 {
-    car = read_car(random_list(u64(seed)))
-    if is_shorted(car) { continue }
-
-    served = model_paths(car).filter(path => not conducts(car.links[path.load]))
-    if served.any(path => path.supply.any(link => car.links[link].is_equipment())) { before += 1 }
-    if served.any(path => path.ground.any(link => car.links[link].is_equipment())) { after += 1 }
-  }
-
-  expect before > 15 and after > 15
-}
-
-test "many random relay lists lose a path to its needs, and many keep one through a relay that's on" {
-  var lost = 0, kept = 0
-  for seed in 0..100 {
-    car = read_car(random_relay_list(u64(seed)))
-    working = model_paths(car)
-    if not working.is_empty() and working.size < wired_paths(car).size { lost += 1 }
-
-    links = working.flat_map(path => path.links()).map(link => car.links[link])
-    if links.any(
-      link => link.coil() is not none and link.role is :contact(on) and on.closed_in == [1]
-    ) {
-      kept += 1
-    }
-  }
-
-  expect lost > 15 and kept > 30
-}
-
-test "many random vehicles have a contact beside a fuse before a load, and many have one after" {
-  var before = 0, after = 0
-  for seed in 0..100 {
-    car = read_car(random_keep_alive_list(u64(seed)))
-    if is_shorted(car) { continue }
-
-    (all, fused) = (model_paths(car), car.links_where(link => is_fused_contact(car, link)))
-    if all.any(path => fused.any(link => path.supply.has(link))) { before += 1 }
-    if all.any(path => fused.any(link => path.ground.has(link))) { after += 1 }
-  }
-
-  expect before > 30 and after > 10
-}
-
-test "many random negative leads have no bottleneck, and many have one, two or three" {
-  var counts = Map<Int, Int>()
-  for seed in 0..100 {
-    counts.increment(model_bottlenecks(read_car(random_lead_list(u64(seed)))).size)
-  }
-
-  expect [0, 1, 2, 3].all(size => counts[size] >= 10)
 }
