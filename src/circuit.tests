@@ -1,4 +1,4 @@
-import ./helpers { link_of, parts_named, read_car }
+import ./helpers { link_of, parts_along, parts_named, read_car }
 import ./path_model { involved_in, is_shorted, model_paths, wired_paths }
 import ./pick { Pick }
 import ./random_lists { random_list, random_parts, random_relay_list }
@@ -72,10 +72,8 @@ test "a pick is refused just if it, or a coil that it's wired through, can't wor
 // The parts that each path runs through.
 fn narrowed(car: Wiring, ids: Str, omitted: Str) -> List<Text> {
   picked = Pick(car, ids.words().map(id => link_of(car, id)), parts_named(car, omitted))
-  extract(car, Tracer(car), picked.equipment, picked.omitted).paths.map(path => {
-    inside_parts = path.links().filter(link => car.links[link].role is not :wire(_))
-    inside_parts.map(link => car.part_of(link).id).join(" ")
-  })
+  circuit = extract(car, Tracer(car), picked.equipment, picked.omitted)
+  circuit.paths.map(path => parts_along(car, path))
 }
 
 test "a relay's circuit goes with its last contact, unless the relay was picked" {

@@ -1,6 +1,7 @@
 // Reads a list, and looks up its parts and circuits.
 import ./circuit { Circuit }
 import ./path_model { is_shorted }
+import ./paths { Path }
 import ./reader
 import ./samples { trainer }
 import ./tracer { Tracer }
@@ -18,6 +19,19 @@ pub fn parts_named(car: Wiring, ids: Str) -> Set<Size> {
 pub fn link_of(car: Wiring, id: Str) -> Size {
   inside_parts = car.links_where(link => link.role is not :wire(_) | :contact(_))
   inside_parts.first_where(link => car.part_of(link).id == id) else panic("no such part")
+}
+
+// The ids of the parts that the path runs through, such as "F1 S1 E1 G1".
+pub fn parts_along(car: Wiring, path: Path) -> Text {
+  inside_parts = path.links().filter(link => car.links[link].role is not :wire(_))
+  inside_parts.map(link => car.part_of(link).id).join(" ")
+}
+
+// The working paths of the first load in the list, each as the parts that it runs through.
+pub fn paths_of_first_load(list: Str) -> List<Text> {
+  car = read_car(list)
+  load = car.links_where(link => link.role is :load(_))[0]
+  Tracer(car).region(car, load).covering_paths(car).map(path => parts_along(car, path))
 }
 
 // The circuit of all the working equipment in a random vehicle, or with `is_single`, of just one

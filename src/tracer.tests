@@ -1,4 +1,4 @@
-import ./helpers { read_car }
+import ./helpers { paths_of_first_load, read_car }
 import ./path_model { ModelPath, is_shorted, model_paths }
 import ./paths { is_wired }
 import ./random_lists {
@@ -110,15 +110,7 @@ test "a region without some parts has just the paths that run through none of th
   }
 }
 
-// The paths of the first load in the list, each as the parts that it runs through.
-fn traced(list: Str) -> List<Text> {
-  car = read_car("battery B\nground G\n{list}")
-  load = car.links_where(link => link.role is :load(_))[0]
-  Tracer(car).region(car, load).covering_paths(car).map(path => {
-    inside_parts = path.links().filter(link => car.links[link].role is not :wire(_))
-    inside_parts.map(link => car.part_of(link).id).join(" ")
-  })
-}
+fn traced(list: Str) -> List<Text> { paths_of_first_load("battery B\nground G\n{list}") }
 
 test "a lamp isn't grounded through another, unless that one is marked series" {
   lamps = "wire B.+ E1.1\nwire E1.2 E2.1\nwire E2.2 G\nload E1\nload E2"

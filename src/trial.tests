@@ -1,12 +1,8 @@
-import ./helpers { link_of, read_car }
+import ./helpers { link_of, paths_of_first_load, read_car }
 
-// The parts that each path of the load E runs through.
+// These lists each feed the load E.
 fn traced(list: Str) -> List<Text> {
-  car = read_car("battery B\nload E\nwire E.2 B.-\n{list}")
-  Tracer(car).region(car, link_of(car, "E")).covering_paths(car).map(path => {
-    inside_parts = path.links().filter(link => car.links[link].role is not :wire(_))
-    inside_parts.map(link => car.part_of(link).id).join(" ")
-  })
+  paths_of_first_load("battery B\nload E\nwire E.2 B.-\n{list}")
 }
 
 test "two relays hold each other on only if one of them can pull in first" {
