@@ -1,9 +1,8 @@
 // These tests compare each wire and part on the finished SVG with the wiring list.
 import ./helpers { read_car }
+import ./lessons { Lesson, lesson, random_lesson, random_worksheet, trainer_lessons }
 import ./meter_model { stands_open }
-import ./page {
-  Lesson, Page, Segment, lesson, random_lesson, random_worksheet, strokes, trainer_lessons,
-}
+import ./page { Page, Segment, strokes }
 import ./random_lists { insulations, random_list, random_relay_list }
 
 // The sleeve's colour, and then that of the stripe that's painted on it.

@@ -2,9 +2,8 @@
 import random
 import ./exercise
 import ./helpers { link_of, parts_named, random_circuit, read_car }
-import ./page {
-  Page, Point, Rect, Words, lesson, random_worksheet, read_page, sheet_of, trainer_lessons,
-}
+import ./lessons { lesson, random_worksheet, sheet_of, trainer_lessons }
+import ./page { Page, Point, Rect, Words, read_page }
 import ./pick { Pick }
 import ./random_lists { random_list, random_relay_list }
 import ./samples { beam_and_fan }

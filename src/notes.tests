@@ -1,7 +1,8 @@
 // These tests compare the notes on the finished SVG with a search of every path, and with the
 // diagram above them.
 import ./helpers { link_of, random_circuit, read_car }
-import ./page { Lesson, Page, lesson, random_lesson, random_narrowed_pick, trainer_lessons }
+import ./lessons { Lesson, lesson, random_lesson, random_narrowed_pick, trainer_lessons }
+import ./page { Page }
 import ./path_model { ModelPath, ModelRelays, model_paths, model_relays, working_positions }
 import ./random_lists {
   random_ganged_list, random_keep_alive_list, random_lead_list, random_list, random_relay_list,

@@ -1,5 +1,6 @@
 // These tests read an exercise's finished SVG, and compare it with the slow model and the text.
-import ./page { Page, Point, Worksheet, random_worksheet, read_page, readings_of, sheet_of }
+import ./lessons { Worksheet, random_worksheet, readings_of, sheet_of }
+import ./page { Page, Point, read_page }
 import ./pick { Pick }
 import ./random_lists { random_list, random_relay_list }
 import ./samples { rear_lamps }

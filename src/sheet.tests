@@ -2,11 +2,12 @@
 import graph
 import ./exercise { Exercise }
 import ./helpers { link_of, parts_named, read_car }
-import ./meter_model { possible_faults }
-import ./page {
-  Lesson, Page, Worksheet, lesson, random_lesson, random_narrowed_pick, random_worksheet, read_page,
-  readings_of, sheet_of, trainer_lessons,
+import ./lessons {
+  Lesson, Worksheet, lesson, random_lesson, random_narrowed_pick, random_worksheet, readings_of,
+  sheet_of, trainer_lessons,
 }
+import ./meter_model { possible_faults }
+import ./page { Page, read_page }
 import ./path_model { expected_links }
 import ./pick { Pick }
 import ./random_lists { random_list, random_relay_list }
