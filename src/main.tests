@@ -20,6 +20,42 @@ const van = """
   wire K1.85 B.-
   """
 
+// Only G0 is strapped, and a wire leads on from it to G1.
+const tail_lamp = """
+  battery B
+  ground G0 "Battery tray"
+  ground G1 "Tail"
+  relay K1 "Lamp relay"
+  switch S1 "Lamp switch"
+  load E1 "Tail lamp" lamp
+  load A1
+  wire B.- G0
+  wire G0 G1
+  wire B.+ S1.1
+  wire S1.2 K1.86
+  wire K1.85 G0
+  wire B.+ K1.30
+  wire K1.87 E1.1
+  wire E1.2 G1
+  wire B.+ A1.1
+  wire A1.2 G0
+  """
+
+// Nothing feeds K1's coil.
+const dead_fog_relay = """
+  battery B
+  ground G1
+  relay K1 "Fog relay"
+  switch S1 "Override switch"
+  load E1 "Fog lamp" lamp
+  wire B.+ K1.30
+  wire K1.87 E1.1
+  wire B.+ S1.1
+  wire S1.2 E1.1
+  wire E1.2 G1
+  wire K1.85 G1
+  """
+
 fn with_tool(scene: fn()) {
   scenarios.run(main, autostart: false, files: [("van", van)], scene)
 }
@@ -28,10 +64,30 @@ fn failed(exit_code: Int, message: Str) -> CommandResult {
   CommandResult { exit_code, stderr: "circuit-sheet: {message}\n" }
 }
 
+fn check_readings(list: Str, options: Str, lines: [Text]) {
+  with_tool(() => {
+    expect run_command("- {options} --readings", input: list)
+      == CommandResult { stdout: lines.join("\n") + "\n" }
+  })
+}
+
+fn no_sign(fault: Str, place: Str) -> Text {
+  "circuit-sheet: warning: --fault {fault}: the fault in {place} leaves no sign with these settings\n"
+}
+
+// ---- Reading the list, and the menu ----
+
 test "it lists the loads and relays" with scenarios {
   with_tool(() => {
     expect run_command("van") == CommandResult { stdout: "H1 Horn\nK1 Horn relay\n" }
     expect run_command("-", input: van) == run_command("van")
+  })
+}
+
+test "the menu is in the list's order, and has just the id of a load with no name" with scenarios {
+  with_tool(() => {
+    expect run_command("-", input: tail_lamp)
+      == CommandResult { stdout: "K1 Lamp relay\nE1 Tail lamp\nA1\n" }
   })
 }
 
@@ -50,6 +106,64 @@ test "a list that can't be read is reported" with scenarios {
     expect run_command("-", input: "battery B\nfuse") == failed(1, "-:2: a fuse needs an id")
   })
 }
+
+test "a list with a damaged byte or a lost line is drawn or refused" (position: u16, new_byte: u8?)
+    with scenarios {
+  var input = copy trainer_list.bytes
+  at = Int(position) % input.size
+  if new_byte is some(byte) {
+    input[at] = byte
+  } else {
+    input.remove_range(at, at + input[at..].find_or_end('\n'))
+  }
+
+  with_tool(() => {
+    ended = run_command("- H1 E1 E4 M1 M2 M3", input: input)
+    is_drawn = ended.exit_code == 0 and ended.stdout.ends_with("</svg>\n")
+    is_refused =
+      ended.exit_code == 1 and ended.stdout == "" and ended.stderr.starts_with("circuit-sheet: ")
+    expect is_drawn or is_refused
+  })
+}
+
+// ---- Options that need a pick, or are written wrongly ----
+
+test "saving needs a pick, so a sheet isn't replaced by the menu" with scenarios {
+  out = each("horn.svg", "new.svg", "van")
+  with_tool(() => {
+    write_file("horn.svg", "<svg/>")
+    ended = run_command("{each("van", "-", "bus")} {each("-o", "--out")} {out}", input: van)
+    expect read_file("horn.svg") == "<svg/>" and read_file("new.svg") is none
+    expect read_file("van") == van
+    expect ended.exit_code == 2 and ended.stdout == ""
+    expect ended.stderr.contains("--out needs a circuit to be picked")
+  })
+}
+
+test "omitting needs a pick" with scenarios {
+  with_tool(() => {
+    ended = run_command("- --omit S2", input: beam_and_fan)
+    expect ended.exit_code == 2 and ended.stdout == ""
+    expect ended.stderr.contains(
+      "--omit, --set, --fault and --readings need a circuit to be picked"
+    )
+  })
+}
+
+test "an exercise needs a pick, and a setting needs its equals sign" with scenarios {
+  (options, why) = each(
+    ("--readings", "need a circuit to be picked"),
+    ("--set S1=on", "need a circuit to be picked"),
+    ("--fault K1", "need a circuit to be picked"),
+    ("horn --set S1=on --set S1", "takes a switch and a position"),
+  )
+  with_tool(() => {
+    ended = run_command("{each("van", "-")} {options}", input: "")
+    expect ended.exit_code == 2 and ended.stdout == "" and ended.stderr.contains(why)
+  })
+}
+
+// ---- Printing and saving ----
 
 test "a sheet is printed or saved" with scenarios {
   with_tool(() => {
@@ -101,17 +215,7 @@ test "any other file is saved over, even one of the list's size" with scenarios 
   })
 }
 
-test "saving needs a pick, so a sheet isn't replaced by the menu" with scenarios {
-  out = each("horn.svg", "new.svg", "van")
-  with_tool(() => {
-    write_file("horn.svg", "<svg/>")
-    ended = run_command("{each("van", "-", "bus")} {each("-o", "--out")} {out}", input: van)
-    expect read_file("horn.svg") == "<svg/>" and read_file("new.svg") is none
-    expect read_file("van") == van
-    expect ended.exit_code == 2 and ended.stdout == ""
-    expect ended.stderr.contains("--out needs a circuit to be picked")
-  })
-}
+// ---- Equipment that can't work ----
 
 test "wiring that can't work is refused" with scenarios {
   with_tool(() => {
@@ -154,21 +258,6 @@ test "a series load is refused if no working path runs through it" with scenario
       == failed(1, "R1 Blower resistor {why}")
   })
 }
-
-// Nothing feeds K1's coil.
-const dead_fog_relay = """
-  battery B
-  ground G1
-  relay K1 "Fog relay"
-  switch S1 "Override switch"
-  load E1 "Fog lamp" lamp
-  wire B.+ K1.30
-  wire K1.87 E1.1
-  wire B.+ S1.1
-  wire S1.2 E1.1
-  wire E1.2 G1
-  wire K1.85 G1
-  """
 
 test "a coil that can't work is refused, though its lamp has a second feed" with scenarios {
   with_tool(() => {
@@ -251,6 +340,76 @@ test "a relay that's fed only through its own contact is refused, and shares not
   })
 }
 
+// ---- Contacts with a fuse across them ----
+
+test "an isolator with a fuse across it is read along with that fuse" with scenarios {
+  check_readings(isolator, "M1 --set S0=on --set S1=on", [
+    "G: 0V",
+    "S0 on: 1=B+ 2=B+",
+    "F9: 1=B+ 2=B+",
+    "S1 on: 1=B+ 2=B+",
+    "M1 on: 1=B+ 2=0V",
+  ])
+}
+
+test "omitting the keep-alive fuse leaves the path through the isolator" with scenarios {
+  check_readings(isolator, "M1 --omit F9 --set S0=on", [
+    "G: 0V",
+    "S0 on: 1=B+ 2=B+",
+    "S1 off: 1=B+ 2=0V",
+    "M1 off: 1=0V 2=0V",
+  ])
+}
+
+// K1 has F9 across it. S1 and S2 together lead from F1 back into the wiring that F9 keeps live.
+const main_relay = """
+  battery B
+  ground G
+  relay K1 "Main relay"
+  switch S0 "Key"
+  fuse F9 "Keep-alive" 3A
+  load A1 "Radio"
+  fuse F1 "Side lamps" 5A
+  switch S1 "Light switch"
+  switch S2 "Parking switch"
+  load E1 "Side lamp" lamp
+  wire B.+ K1.30
+  wire B.+ F9.1
+  wire K1.87 F9.2
+  wire F9.2 A1.1
+  wire A1.2 G
+  wire B.+ S0.1
+  wire S0.2 K1.86
+  wire K1.85 G
+  wire B.+ F1.1
+  wire F1.2 S1.1
+  wire S1.2 E1.1
+  wire F9.2 S2.1
+  wire S2.2 E1.1
+  wire E1.2 G
+  """
+
+test "a relay with a fuse across it is a feed, and a back feed through two switches isn't"
+    with scenarios {
+  check_readings(main_relay, "A1 --set S0=on", [
+    "G: 0V",
+    "K1 on: 30=B+ 85=0V 86=B+ 87=B+",
+    "S0 on: 1=B+ 2=B+",
+    "F9: 1=B+ 2=B+",
+    "A1 on: 1=B+ 2=0V",
+  ])
+}
+
+test "a coil that can't work is refused, though its contact has a fuse across it" with scenarios {
+  with_tool(() => {
+    ended = run_command("- A1", input: main_relay.replace("wire K1.85 G", ""))
+    expect ended.exit_code == 1
+    expect ended.stderr.starts_with("circuit-sheet: the coil of K1 Main relay has no working path")
+  })
+}
+
+// ---- The negative lead ----
+
 test "a master switch in the negative lead is refused, whatever is picked" with scenarios {
   list = """
     battery B
@@ -275,29 +434,157 @@ test "a master switch in the negative lead is refused, whatever is picked" with 
   })
 }
 
-test "a list with a damaged byte or a lost line is drawn or refused" (position: u16, new_byte: u8?)
-    with scenarios {
-  var input = copy trainer_list.bytes
-  at = Int(position) % input.size
-  if new_byte is some(byte) {
-    input[at] = byte
-  } else {
-    input.remove_range(at, at + input[at..].find_or_end('\n'))
-  }
+test "a radio on the negative clamp has no reading at the body's ground point" with scenarios {
+  check_readings(negative_clamp, "A1", ["XN: 0V", "A1 on: 1=B+ 2=0V"])
+}
 
+test "a lamp's readings end at its ground point, however many straps the clamp has" with scenarios {
+  list = "{negative_clamp}\n{each("", "ground G2 \"Engine\"\nwire XN G2")}"
+  check_readings(list, "E1", ["G1: 0V", "E1 on: 1=B+ 2=0V"])
+}
+
+test "a path that has reached the only strapped ground point goes on to no other" with scenarios {
+  check_readings(tail_lamp, "A1", ["G0: 0V", "A1 on: 1=B+ 2=0V"])
+}
+
+test "a fault in the negative lead is refused" with scenarios {
   with_tool(() => {
-    ended = run_command("- H1 E1 E4 M1 M2 M3", input: input)
-    is_drawn = ended.exit_code == 0 and ended.stdout.ends_with("</svg>\n")
-    is_refused =
-      ended.exit_code == 1 and ended.stdout == "" and ended.stderr.starts_with("circuit-sheet: ")
-    expect is_drawn or is_refused
+    expect run_command("- H1 --set S1=run --fault G0 --readings", input: horn_and_fog)
+      == failed(1, "--fault G0: that's in the battery's negative lead, which can't have a fault")
   })
 }
 
-fn check_readings(list: Str, options: Str, lines: [Text]) {
+test "a fault in a strap is refused, whether that's on the negative or on its clamp"
+    with scenarios {
+  (list, strap) = each((tail_lamp, "G0,B.-"), (negative_clamp, "XN,G1"))
   with_tool(() => {
-    expect run_command("- {options} --readings", input: list)
-      == CommandResult { stdout: lines.join("\n") + "\n" }
+    expect run_command("- E1 --fault {strap} --readings", input: list) == failed(
+      1,
+      "--fault {strap}: that's in the battery's negative lead, which can't have a fault",
+    )
+  })
+}
+
+test "a wire that leads on from the strapped ground point can be faulted" with scenarios {
+  with_tool(() => {
+    expect run_command("- E1 --set S1=on --fault G0,G1 --readings", input: tail_lamp)
+      == CommandResult {
+        stdout: "G0: 0V\nG1: 0V\nK1 on: 30=B+ 85=0V 86=B+ 87=B+\nS1 on: 1=B+ 2=B+\nE1 on: 1=B+ 2=0V\n",
+        stderr: no_sign("G0,G1", "the wire from G0 to G1"),
+      }
+  })
+}
+
+// ---- Omitting ----
+
+test "the readings leave out an omitted branch, and ignore a part that's off the sheet"
+    with scenarios {
+  check_readings(beam_and_fan, "E1 --omit S2 --omit S5 --set S1=on", [
+    "G1: 0V",
+    "F1: 1=B+ 2=B+",
+    "S1 on: 1=B+ 2=B+",
+    "E1 on: 1=B+ 2=0V",
+  ])
+}
+
+test "a switch in an omitted branch still lights the lamp" with scenarios {
+  check_readings(beam_and_fan, "E1 --omit f2 --set S2=pulled", [
+    "G1: 0V",
+    "F1: 1=B+ 2=B+",
+    "S1 off: 1=B+ 2=B+",
+    "E1 on: 1=B+ 2=0V",
+  ])
+}
+
+test "an omitted relay's coil has a symptom, like other equipment" with scenarios {
+  check_readings(beam_and_fan, "M1 --omit K1 --set S3=on --set S5=on --fault F3", [
+    "G1: 0V",
+    "F3: 1=B+ 2=0V",
+    "S5 on: 1=0V 2=0V",
+    "R1 off: 1=0V 2=0V",
+    "M1 off: 1=0V 2=0V",
+    "also K1: off, should be on",
+  ])
+}
+
+test "an omitted load isn't picked, and wires may still meet at an omitted switch" with scenarios {
+  check_readings(beam_and_fan, "fan --omit R1 --omit S3 --set S4=on", [
+    "G1: 0V",
+    "G2: 0V",
+    "F3: 1=B+ 2=B+",
+    "K1 on: 30=B+ 85=0V 86=B+ 87=B+",
+    "S4 on: 1=0V 2=0V",
+    "M1 on: 1=B+ 2=0V",
+  ])
+}
+
+test "an omitted part can be faulted" with scenarios {
+  check_readings(beam_and_fan, "E1 --omit S2 --set S2=pulled --fault S2", [
+    "G1: 0V",
+    "F1: 1=B+ 2=B+",
+    "S1 off: 1=B+ 2=0V",
+    "E1 off: 1=0V 2=0V",
+  ])
+}
+
+test "omitting a relay whose coil can't work leaves its lamp's second feed" with scenarios {
+  check_readings(dead_fog_relay, "E1 --omit K1 --set S1=on", [
+    "G1: 0V",
+    "S1 on: 1=B+ 2=B+",
+    "E1 on: 1=B+ 2=0V",
+  ])
+}
+
+test "omitting is refused for the wrong kind of part, or if it leaves too little" with scenarios {
+  none_left = "has no path left: each one runs through an omitted part"
+  only = "and only a fuse, a switch, a relay or a load can be omitted"
+  (options, why): (Text, Text) = each(
+    ("E1 --omit S1 --omit S2", "E1 Main beam {none_left}"),
+    ("E1 R1 --omit M1", "R1 Fan resistor {none_left}"),
+    ("M1 K1 --omit S3 --omit S4", "the coil of K1 Fan relay {none_left}"),
+    (
+      "M1 --omit S3 --omit S4",
+      "the coil of K1 Fan relay has no path left, but M1 Fan motor still has one through that relay: omit less, or omit the relay too",
+    ),
+    ("fan --omit m1 --omit R1", "all that was picked is omitted: R1 Fan resistor; M1 Fan motor"),
+    ("K1 --omit K1", "all that was picked is omitted: K1 Fan relay"),
+    ("E1 --omit S9", "--omit S9: the list has no part S9"),
+    ("E1 --omit S2.1", "--omit S2.1: the list has no part S2.1"),
+    ("E1 --omit G1", "--omit G1: G1 is a ground, {only}"),
+    ("E1 --omit x1", "--omit x1: X1 is a splice, {only}"),
+    ("E1 --omit B", "--omit B: B is a battery, {only}"),
+  )
+  with_tool(() => {
+    command = "- {options} {each("", "--readings", "-o sheet.svg")}"
+    expect run_command(command, input: "{beam_and_fan}\nsplice X1") == failed(1, why)
+    expect read_file("sheet.svg") is none
+  })
+}
+
+test "omitting the only switch of a coil is refused while its contact is left" with scenarios {
+  with_tool(() => {
+    expect run_command("- E1 --omit S1", input: tail_lamp) == failed(
+      1,
+      "the coil of K1 Lamp relay has no path left, but E1 Tail lamp still has one through that relay: omit less, or omit the relay too",
+    )
+  })
+}
+
+// ---- Exercises and their readings ----
+
+test "either a setting or a fault makes the sheet an exercise" with scenarios {
+  (options, count) = each(("--set S3=on", "0 faults"), ("--fault F1", "1 fault"))
+  with_tool(() => {
+    expect run_command("- H1 {options}", input: horn_and_fog).stdout.contains(">{count} to find.<")
+    expect run_command("- E1 --set S1=on -o sheet.svg", input: buzzer).exit_code == 1
+    expect read_file("sheet.svg") is none
+  })
+}
+
+test "the readings are of the vehicle at rest if nothing is set, and can be saved" with scenarios {
+  with_tool(() => {
+    expect run_command("van horn --readings -o readings.txt") == CommandResult {}
+    expect read_file("readings.txt") == "H1 on: 1=B+ 2=0V\nK1 on: 30=B+ 85=0V 86=B+ 87=B+\n"
   })
 }
 
@@ -389,21 +676,7 @@ test "a coil off the sheet has an also line, as does what it works" with scenari
   })
 }
 
-test "the readings are of the vehicle at rest if nothing is set, and can be saved" with scenarios {
-  with_tool(() => {
-    expect run_command("van horn --readings -o readings.txt") == CommandResult {}
-    expect read_file("readings.txt") == "H1 on: 1=B+ 2=0V\nK1 on: 30=B+ 85=0V 86=B+ 87=B+\n"
-  })
-}
-
-test "either a setting or a fault makes the sheet an exercise" with scenarios {
-  (options, count) = each(("--set S3=on", "0 faults"), ("--fault F1", "1 fault"))
-  with_tool(() => {
-    expect run_command("- H1 {options}", input: horn_and_fog).stdout.contains(">{count} to find.<")
-    expect run_command("- E1 --set S1=on -o sheet.svg", input: buzzer).exit_code == 1
-    expect read_file("sheet.svg") is none
-  })
-}
+// ---- Exercises that can't be worked out ----
 
 test "a buzzer is refused, even if a fault would stop it" with scenarios {
   with_tool(() => {
@@ -428,190 +701,17 @@ test "a dead short is refused, whether a setting or a fault makes it" with scena
   })
 }
 
-test "a fault in the negative lead is refused" with scenarios {
+test "a dead short off the sheet is refused, after the setting that makes it" with scenarios {
+  list = "{tail_lamp}\nswitch S2 \"Test switch\"\nwire K1.87 S2.1\nwire S2.2 G1"
   with_tool(() => {
-    expect run_command("- H1 --set S1=run --fault G0 --readings", input: horn_and_fog)
-      == failed(1, "--fault G0: that's in the battery's negative lead, which can't have a fault")
-  })
-}
-
-test "an exercise needs a pick, and a setting needs its equals sign" with scenarios {
-  (options, why) = each(
-    ("--readings", "need a circuit to be picked"),
-    ("--set S1=on", "need a circuit to be picked"),
-    ("--fault K1", "need a circuit to be picked"),
-    ("horn --set S1=on --set S1", "takes a switch and a position"),
-  )
-  with_tool(() => {
-    ended = run_command("{each("van", "-")} {options}", input: "")
-    expect ended.exit_code == 2 and ended.stdout == "" and ended.stderr.contains(why)
-  })
-}
-
-test "the readings leave out an omitted branch, and ignore a part that's off the sheet"
-    with scenarios {
-  check_readings(beam_and_fan, "E1 --omit S2 --omit S5 --set S1=on", [
-    "G1: 0V",
-    "F1: 1=B+ 2=B+",
-    "S1 on: 1=B+ 2=B+",
-    "E1 on: 1=B+ 2=0V",
-  ])
-}
-
-test "a switch in an omitted branch still lights the lamp" with scenarios {
-  check_readings(beam_and_fan, "E1 --omit f2 --set S2=pulled", [
-    "G1: 0V",
-    "F1: 1=B+ 2=B+",
-    "S1 off: 1=B+ 2=B+",
-    "E1 on: 1=B+ 2=0V",
-  ])
-}
-
-test "an omitted relay's coil has a symptom, like other equipment" with scenarios {
-  check_readings(beam_and_fan, "M1 --omit K1 --set S3=on --set S5=on --fault F3", [
-    "G1: 0V",
-    "F3: 1=B+ 2=0V",
-    "S5 on: 1=0V 2=0V",
-    "R1 off: 1=0V 2=0V",
-    "M1 off: 1=0V 2=0V",
-    "also K1: off, should be on",
-  ])
-}
-
-test "an omitted load isn't picked, and wires may still meet at an omitted switch" with scenarios {
-  check_readings(beam_and_fan, "fan --omit R1 --omit S3 --set S4=on", [
-    "G1: 0V",
-    "G2: 0V",
-    "F3: 1=B+ 2=B+",
-    "K1 on: 30=B+ 85=0V 86=B+ 87=B+",
-    "S4 on: 1=0V 2=0V",
-    "M1 on: 1=B+ 2=0V",
-  ])
-}
-
-test "an omitted part can be faulted" with scenarios {
-  check_readings(beam_and_fan, "E1 --omit S2 --set S2=pulled --fault S2", [
-    "G1: 0V",
-    "F1: 1=B+ 2=B+",
-    "S1 off: 1=B+ 2=0V",
-    "E1 off: 1=0V 2=0V",
-  ])
-}
-
-test "omitting is refused for the wrong kind of part, or if it leaves too little" with scenarios {
-  none_left = "has no path left: each one runs through an omitted part"
-  only = "and only a fuse, a switch, a relay or a load can be omitted"
-  (options, why): (Text, Text) = each(
-    ("E1 --omit S1 --omit S2", "E1 Main beam {none_left}"),
-    ("E1 R1 --omit M1", "R1 Fan resistor {none_left}"),
-    ("M1 K1 --omit S3 --omit S4", "the coil of K1 Fan relay {none_left}"),
-    (
-      "M1 --omit S3 --omit S4",
-      "the coil of K1 Fan relay has no path left, but M1 Fan motor still has one through that relay: omit less, or omit the relay too",
-    ),
-    ("fan --omit m1 --omit R1", "all that was picked is omitted: R1 Fan resistor; M1 Fan motor"),
-    ("K1 --omit K1", "all that was picked is omitted: K1 Fan relay"),
-    ("E1 --omit S9", "--omit S9: the list has no part S9"),
-    ("E1 --omit S2.1", "--omit S2.1: the list has no part S2.1"),
-    ("E1 --omit G1", "--omit G1: G1 is a ground, {only}"),
-    ("E1 --omit x1", "--omit x1: X1 is a splice, {only}"),
-    ("E1 --omit B", "--omit B: B is a battery, {only}"),
-  )
-  with_tool(() => {
-    command = "- {options} {each("", "--readings", "-o sheet.svg")}"
-    expect run_command(command, input: "{beam_and_fan}\nsplice X1") == failed(1, why)
-    expect read_file("sheet.svg") is none
-  })
-}
-
-test "omitting needs a pick" with scenarios {
-  with_tool(() => {
-    ended = run_command("- --omit S2", input: beam_and_fan)
-    expect ended.exit_code == 2 and ended.stdout == ""
-    expect ended.stderr.contains(
-      "--omit, --set, --fault and --readings need a circuit to be picked"
+    expect run_command("- A1 --set S2=on --set S1=on --readings", input: list) == failed(
+      1,
+      "after S1=on, the battery is shorted: B.+ to K1.30 to K1.87 to S2.1 to S2.2 to G1 to B.-",
     )
   })
 }
 
-test "an isolator with a fuse across it is read along with that fuse" with scenarios {
-  check_readings(isolator, "M1 --set S0=on --set S1=on", [
-    "G: 0V",
-    "S0 on: 1=B+ 2=B+",
-    "F9: 1=B+ 2=B+",
-    "S1 on: 1=B+ 2=B+",
-    "M1 on: 1=B+ 2=0V",
-  ])
-}
-
-test "omitting the keep-alive fuse leaves the path through the isolator" with scenarios {
-  check_readings(isolator, "M1 --omit F9 --set S0=on", [
-    "G: 0V",
-    "S0 on: 1=B+ 2=B+",
-    "S1 off: 1=B+ 2=0V",
-    "M1 off: 1=0V 2=0V",
-  ])
-}
-
-// K1 has F9 across it. S1 and S2 together lead from F1 back into the wiring that F9 keeps live.
-const main_relay = """
-  battery B
-  ground G
-  relay K1 "Main relay"
-  switch S0 "Key"
-  fuse F9 "Keep-alive" 3A
-  load A1 "Radio"
-  fuse F1 "Side lamps" 5A
-  switch S1 "Light switch"
-  switch S2 "Parking switch"
-  load E1 "Side lamp" lamp
-  wire B.+ K1.30
-  wire B.+ F9.1
-  wire K1.87 F9.2
-  wire F9.2 A1.1
-  wire A1.2 G
-  wire B.+ S0.1
-  wire S0.2 K1.86
-  wire K1.85 G
-  wire B.+ F1.1
-  wire F1.2 S1.1
-  wire S1.2 E1.1
-  wire F9.2 S2.1
-  wire S2.2 E1.1
-  wire E1.2 G
-  """
-
-test "a relay with a fuse across it is a feed, and a back feed through two switches isn't"
-    with scenarios {
-  check_readings(main_relay, "A1 --set S0=on", [
-    "G: 0V",
-    "K1 on: 30=B+ 85=0V 86=B+ 87=B+",
-    "S0 on: 1=B+ 2=B+",
-    "F9: 1=B+ 2=B+",
-    "A1 on: 1=B+ 2=0V",
-  ])
-}
-
-test "a coil that can't work is refused, though its contact has a fuse across it" with scenarios {
-  with_tool(() => {
-    ended = run_command("- A1", input: main_relay.replace("wire K1.85 G", ""))
-    expect ended.exit_code == 1
-    expect ended.stderr.starts_with("circuit-sheet: the coil of K1 Main relay has no working path")
-  })
-}
-
-test "a radio on the negative clamp has no reading at the body's ground point" with scenarios {
-  check_readings(negative_clamp, "A1", ["XN: 0V", "A1 on: 1=B+ 2=0V"])
-}
-
-test "a lamp's readings end at its ground point, however many straps the clamp has" with scenarios {
-  list = "{negative_clamp}\n{each("", "ground G2 \"Engine\"\nwire XN G2")}"
-  check_readings(list, "E1", ["G1: 0V", "E1 on: 1=B+ 2=0V"])
-}
-
-fn no_sign(fault: Str, place: Str) -> Text {
-  "circuit-sheet: warning: --fault {fault}: the fault in {place} leaves no sign with these settings\n"
-}
+// ---- Faults that leave no sign ----
 
 test "a fault that changes no reading gets a warning, and one with a symptom doesn't"
     with scenarios {
@@ -676,85 +776,5 @@ test "a fault gets a warning just if the readings would be the same without it" 
     expect ended.stderr.lines().map(line => "{line.cut_text(": the fault in ").0}")
       == unseen.map(fault => "circuit-sheet: warning:{fault}")
     expect run_command("{command}{faults.join("")}", input: list).stderr == ended.stderr
-  })
-}
-
-// Only G0 is strapped, and a wire leads on from it to G1.
-const tail_lamp = """
-  battery B
-  ground G0 "Battery tray"
-  ground G1 "Tail"
-  relay K1 "Lamp relay"
-  switch S1 "Lamp switch"
-  load E1 "Tail lamp" lamp
-  load A1
-  wire B.- G0
-  wire G0 G1
-  wire B.+ S1.1
-  wire S1.2 K1.86
-  wire K1.85 G0
-  wire B.+ K1.30
-  wire K1.87 E1.1
-  wire E1.2 G1
-  wire B.+ A1.1
-  wire A1.2 G0
-  """
-
-test "the menu is in the list's order, and has just the id of a load with no name" with scenarios {
-  with_tool(() => {
-    expect run_command("-", input: tail_lamp)
-      == CommandResult { stdout: "K1 Lamp relay\nE1 Tail lamp\nA1\n" }
-  })
-}
-
-test "a path that has reached the only strapped ground point goes on to no other" with scenarios {
-  check_readings(tail_lamp, "A1", ["G0: 0V", "A1 on: 1=B+ 2=0V"])
-}
-
-test "a wire that leads on from the strapped ground point can be faulted" with scenarios {
-  with_tool(() => {
-    expect run_command("- E1 --set S1=on --fault G0,G1 --readings", input: tail_lamp)
-      == CommandResult {
-        stdout: "G0: 0V\nG1: 0V\nK1 on: 30=B+ 85=0V 86=B+ 87=B+\nS1 on: 1=B+ 2=B+\nE1 on: 1=B+ 2=0V\n",
-        stderr: no_sign("G0,G1", "the wire from G0 to G1"),
-      }
-  })
-}
-
-test "a fault in a strap is refused, whether that's on the negative or on its clamp"
-    with scenarios {
-  (list, strap) = each((tail_lamp, "G0,B.-"), (negative_clamp, "XN,G1"))
-  with_tool(() => {
-    expect run_command("- E1 --fault {strap} --readings", input: list) == failed(
-      1,
-      "--fault {strap}: that's in the battery's negative lead, which can't have a fault",
-    )
-  })
-}
-
-test "omitting the only switch of a coil is refused while its contact is left" with scenarios {
-  with_tool(() => {
-    expect run_command("- E1 --omit S1", input: tail_lamp) == failed(
-      1,
-      "the coil of K1 Lamp relay has no path left, but E1 Tail lamp still has one through that relay: omit less, or omit the relay too",
-    )
-  })
-}
-
-test "omitting a relay whose coil can't work leaves its lamp's second feed" with scenarios {
-  check_readings(dead_fog_relay, "E1 --omit K1 --set S1=on", [
-    "G1: 0V",
-    "S1 on: 1=B+ 2=B+",
-    "E1 on: 1=B+ 2=0V",
-  ])
-}
-
-test "a dead short off the sheet is refused, after the setting that makes it" with scenarios {
-  list = "{tail_lamp}\nswitch S2 \"Test switch\"\nwire K1.87 S2.1\nwire S2.2 G1"
-  with_tool(() => {
-    expect run_command("- A1 --set S2=on --set S1=on --readings", input: list) == failed(
-      1,
-      "after S1=on, the battery is shorted: B.+ to K1.30 to K1.87 to S2.1 to S2.2 to G1 to B.-",
-    )
   })
 }
