@@ -16,6 +16,34 @@ import ./samples {
   starter_relay_ignition, trainer, winch,
 }
 
+fn sheet_for(car: Wiring, words: Str) -> Text {
+  sheet_of(car, pick.pick(car, [words]) else panic("nothing matches {words}"))
+}
+
+// The parts in each column, from the top down.
+fn Page.parts_by_column(self) -> List<Text> {
+  seen = @symbols.sorted_by(symbol => (symbol.x, symbol.y)).map(symbol => @look_at(symbol))
+  seen
+    .filter(piece => piece.id != @battery_id())
+    .group_by(piece => piece.column)
+    .map((column, pieces) => "{column}: {pieces.map(piece => piece.label[0]).join(", ")}")
+}
+
+fn Page.notes_under(self, heading: Str) -> List<Text> {
+  @marks_under(heading).map(mark => @note(mark))
+}
+
+fn Page.shares_nothing(self) -> Bool {
+  @notes_under("Shared with other equipment")
+    == ["No other equipment is fed through these fuses or grounded at these points."]
+}
+
+fn Page.battery_label(self) -> List<Text> {
+  @look_at(@symbols.min_by(at => at.x) else panic("there's a battery")).label
+}
+
+// ---- Connections, dots and column references ----
+
 // Lines are joined at a dot, or where one's end touches another.
 fn Page.joined_terminals(self) -> List<List<Text>> {
   var joined = graph.UnionFind.new()
@@ -90,6 +118,16 @@ test "a random vehicle's sheet says what its wiring list does" (seed: u64, is_si
   check_sheet(random_lesson(seed, is_single) else return)
 }
 
+// ---- The heading and the notes ----
+
+test "a sheet is headed by the pick and the vehicle, and names the battery's ground strap" {
+  page = read_page(sheet_for(trainer(), "fog"))
+  expect page.words[..2].map(words => words.text) == ["Fog", "Trainer hatchback · lesson sheet"]
+
+  expect page.battery_label() == ["BAT", "12 V battery", "grounded at G100"]
+  expect not page.symbols.any(symbol => page.look_at(symbol).id == "G100")
+}
+
 fn trainer_page(id: Str) -> Page {
   car = trainer()
   read_page(sheet_of(car, Pick(car, [link_of(car, id)])))
@@ -109,18 +147,7 @@ test "the notes follow each path, and say what else is on its fuses and grounds"
       + "battery + → F0 → F6 → K6 87–30 → M3 → K5 30–87a → G201 → ground"
 }
 
-fn sheet_for(car: Wiring, words: Str) -> Text {
-  sheet_of(car, pick.pick(car, [words]) else panic("nothing matches {words}"))
-}
-
-// The parts in each column, from the top down.
-fn Page.parts_by_column(self) -> List<Text> {
-  seen = @symbols.sorted_by(symbol => (symbol.x, symbol.y)).map(symbol => @look_at(symbol))
-  seen
-    .filter(piece => piece.id != @battery_id())
-    .group_by(piece => piece.column)
-    .map((column, pieces) => "{column}: {pieces.map(piece => piece.label[0]).join(", ")}")
-}
+// ---- Series loads ----
 
 test "a motor that's picked with its resistor is drawn as it is alone" {
   car = if each(true, false) { trainer() } else { read_car(blower_and_gauge) }
@@ -167,13 +194,7 @@ test "a series load that's off the sheet is named in its notes" {
   expect horn.note("B") == "Ground point G2 is also the ground for: P1 Fuel gauge; B1 Fuel sender."
 }
 
-test "a sheet is headed by the pick and the vehicle, and names the battery's ground strap" {
-  page = read_page(sheet_for(trainer(), "fog"))
-  expect page.words[..2].map(words => words.text) == ["Fog", "Trainer hatchback · lesson sheet"]
-
-  expect page.battery_label() == ["BAT", "12 V battery", "grounded at G100"]
-  expect not page.symbols.any(symbol => page.look_at(symbol).id == "G100")
-}
+// ---- Feeds and back feeds ----
 
 // In start, 30–16 goes around the ballast, and both of the ballast's ends are at the battery.
 const ballast_ignition = """
@@ -207,15 +228,6 @@ test "the wipers aren't fed backward through a bypassed ballast" {
     == ["1: S1, F2 15A, M1, G1"]
 }
 
-fn Page.notes_under(self, heading: Str) -> List<Text> {
-  @marks_under(heading).map(mark => @note(mark))
-}
-
-fn Page.shares_nothing(self) -> Bool {
-  @notes_under("Shared with other equipment")
-    == ["No other equipment is fed through these fuses or grounded at these points."]
-}
-
 test "the wipers aren't fed backward through the starter relay" {
   wipers = read_page(sheet_for(read_car(starter_relay_ignition), "wiper"))
   expect wipers.parts_by_column() == ["1: S1, F2 15A, S2, M1, G2"]
@@ -230,6 +242,17 @@ test "the starter relay's fuse feeds the ignition coil, and not the wipers" {
   expect ignition.parts_by_column() == ["1: S1, R1, T1, G1", "2: S1, K1 coil", "3: F3 10A, K1"]
   expect ignition.shares_nothing()
 }
+
+test "the starter's sheet has the isolator and its fuse, and the clock is fed another way" {
+  starter = read_page(sheet_for(read_car(isolator), "M1"))
+  expect starter.notes_under("Follow the current") == [
+    "M1 Starter motor, when S0 is on and S1 is on: battery + → S0 1–2 → S1 1–2 → M1 → G → ground",
+    "M1 Starter motor, when S1 is on: battery + → F9 → S1 1–2 → M1 → G → ground",
+  ]
+  expect starter.note("A") == "Fuse F9 also feeds: A1 Clock (also fed another way)."
+}
+
+// ---- Relays that are stuck, hold or buzz ----
 
 test "a fuse doesn't feed a lamp whose relay can never pull in" {
   car = read_car("""
@@ -274,18 +297,7 @@ test "a buzzer's coil is fed through its own resting contact" {
   ]
 }
 
-test "the starter's sheet has the isolator and its fuse, and the clock is fed another way" {
-  starter = read_page(sheet_for(read_car(isolator), "M1"))
-  expect starter.notes_under("Follow the current") == [
-    "M1 Starter motor, when S0 is on and S1 is on: battery + → S0 1–2 → S1 1–2 → M1 → G → ground",
-    "M1 Starter motor, when S1 is on: battery + → F9 → S1 1–2 → M1 → G → ground",
-  ]
-  expect starter.note("A") == "Fuse F9 also feeds: A1 Clock (also fed another way)."
-}
-
-fn Page.battery_label(self) -> List<Text> {
-  @look_at(@symbols.min_by(at => at.x) else panic("there's a battery")).label
-}
+// ---- The negative lead ----
 
 test "a radio on the negative clamp and a lamp on the body each have one column, and share nothing" {
   car = read_car(negative_clamp)
@@ -316,6 +328,8 @@ test "a radio on the only ground point that's strapped doesn't share one that's 
   expect lamp.marks_under("Follow the current").size == 2
     and lamp.battery_label() == ["B", "grounded at XN"]
 }
+
+// ---- Omitting ----
 
 fn narrowed_sheet(car: Wiring, words: Str, omitted: Str) -> Text {
   picked = pick.pick(car, words.words().map(word => "{word}"), parts_named(car, omitted))
@@ -397,10 +411,22 @@ test "many random omissions take a branch from a sheet, and many take a relay th
   expect branches > 30 and relays > 5
 }
 
+// ---- What an exercise adds to a sheet ----
+
 fn horn_exercise(settings: [Text], faults: [Text]) -> Text {
   car = read_car(horn_and_fog)
   picked = Pick(car, [link_of(car, "H1")])
   sheet_of(car, picked, exercise.read_options(car, settings, faults))
+}
+
+fn worksheet_for(
+  seed: u64,
+  has_relays: Bool,
+  is_single: Bool,
+  is_narrowed: Bool = false,
+) -> Worksheet? {
+  list = if has_relays { random_relay_list(seed) } else { random_list(seed) }
+  random_worksheet(list, seed, is_single, is_narrowed)
 }
 
 test "an exercise's sheet gives its settings, its count of faults, the other symptoms and a key" {
@@ -425,16 +451,6 @@ test "a sheet with no exercise has nothing of one, even in its styles" {
   picture = sheet_for(trainer(), "horn")
   expect picture.contains(">Switches and relays are drawn at rest. Wires that cross are joined")
   expect ["reading", "state", "fault", "symptoms"].all(word => not picture.contains(word))
-}
-
-fn worksheet_for(
-  seed: u64,
-  has_relays: Bool,
-  is_single: Bool,
-  is_narrowed: Bool = false,
-) -> Worksheet? {
-  list = if has_relays { random_relay_list(seed) } else { random_list(seed) }
-  random_worksheet(list, seed, is_single, is_narrowed)
 }
 
 test "an exercise changes no part, column, connection, reference or note" (
@@ -482,6 +498,8 @@ test "the other symptoms are just what the faults change off the sheet" (
   text = readings_of(car, picked, asked)
   expect text.lines().filter(line => line.starts_with("also ")).join("\n") == listed.join("\n")
 }
+
+// ---- That a sheet doesn't give a fault away ----
 
 test "an open switch and a broken wire that read alike give the very same sheet" {
   expect horn_exercise(["S3=on"], ["S3"]) == horn_exercise(["S3=on"], ["S3.2,E1.1"])
