@@ -157,7 +157,7 @@ test "a sheet is legible, however long its names are" (seed: u64, is_single: Boo
   check_legible(read_page(sheet_of(car, picked)))
 }
 
-test "so is an exercise's sheet" (seed: u64, is_single: Bool) {
+test "an exercise's sheet is legible, however long its names are" (seed: u64, is_single: Bool) {
   var rng = random.new(seed)
   for list in [wordy_list(edit rng, seed), random_relay_list(seed)] {
     check_legible((random_worksheet(list, seed, is_single) else continue).page)

@@ -77,7 +77,7 @@ fn no_sign(fault: Str, place: Str) -> Text {
 
 // ---- Reading the list, and the menu ----
 
-test "it lists the loads and relays" with scenarios {
+test "with no pick, the menu lists the loads and relays" with scenarios {
   with_tool(() => {
     expect run_command("van") == CommandResult { stdout: "H1 Horn\nK1 Horn relay\n" }
     expect run_command("-", input: van) == run_command("van")

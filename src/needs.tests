@@ -1,7 +1,7 @@
 import ./helpers { link_of, read_car }
 import ./tracer { Tracer }
 
-test "the check refuses needs that leave out a part or a coil's path, or that clash" {
+test "are_met refuses needs that leave out a part or a coil's path, or that clash" {
   // The parts are B, S, K and E. In `short`, S closes across K's coil.
   car = read_car("""
     battery B

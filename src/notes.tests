@@ -111,12 +111,16 @@ test "each of a random vehicle's notes follows the working path that's in its co
   check_paths(random_lesson(seed, is_single) else return)
 }
 
-test "so does each note where switches close several contacts at once" (seed: u64) {
+test "each note follows its working path where switches close several contacts at once" (
+  seed: u64,
+) {
   car = read_car(random_ganged_list(seed))
   check_paths(lesson(car, (random_circuit(car, false) else return).equipment))
 }
 
-test "so does each note where relays work each other and bypass loads" (seed: u64) {
+test "each note follows its working path where relays work each other and bypass loads" (
+  seed: u64,
+) {
   car = read_car(random_relay_list(seed))
   check_paths(lesson(car, (random_circuit(car, false) else return).equipment))
 }
@@ -238,12 +242,14 @@ test "a random vehicle's notes name just what shares each fuse and ground point"
   check_sharing(random_lesson(seed, is_single) else return)
 }
 
-test "they do so where relays work each other and bypass loads" (seed: u64) {
+test "the notes name just what shares each fuse and ground point where relays work each other and bypass loads" (
+  seed: u64,
+) {
   car = read_car(random_relay_list(seed))
   check_sharing(lesson(car, (random_circuit(car, true) else return).equipment))
 }
 
-test "both kinds of note are right where contacts have fuses across them" (
+test "the path notes and the sharing notes are right where contacts have fuses across them" (
   seed: u64,
   is_single: Bool,
 ) {
@@ -253,7 +259,7 @@ test "both kinds of note are right where contacts have fuses across them" (
   check_sharing(drawn)
 }
 
-test "both kinds of note are right where loads return to the negative lead" (
+test "the path notes and the sharing notes are right where loads return to the negative lead" (
   seed: u64,
   is_single: Bool,
 ) {

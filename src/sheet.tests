@@ -310,7 +310,7 @@ test "a radio on the negative clamp and a lamp on the body each have one column,
   }
 }
 
-test "both ways are real if another strap avoids the clamp" {
+test "a radio on the clamp also returns through the body if another strap avoids the clamp" {
   radio = read_page(sheet_for(read_car("{negative_clamp}\nground G2\nwire B.- G2"), "A1"))
   expect radio.parts_by_column() == ["1: A1", "2: G1"]
   expect radio.note("A")
@@ -336,7 +336,7 @@ fn narrowed_sheet(car: Wiring, words: Str, omitted: Str) -> Text {
   sheet_of(car, picked else panic("nothing matches {words}"))
 }
 
-test "the hatchback's main beam can be drawn without its flasher" {
+test "the trainer's main beam can be drawn without its flasher" {
   page = read_page(narrowed_sheet(trainer(), "main beam", "S6"))
   expect page.parts_by_column() == ["1: F0 80A, F3 20A, S4, S5, E4, G101"]
   expect page.omitted() == "S6 Flasher"

@@ -137,7 +137,7 @@ test "the relay that's named keeps moving, however many moved before it" {
   panic("a buzzer never settles")
 }
 
-test "the check refuses readings that differ across a joint, and contacts that don't follow their coil" {
+test "is_consistent refuses readings that differ across a joint, and contacts that don't follow their coil" {
   car = read_car("battery B\n{holding}")
   good = worked_out(car, ["S=on"], [])
   expect good.is_consistent(car, Set())
