@@ -41,7 +41,7 @@
 
 **Saving**
 
-15. `--out` never overwrites the list that was read.
+15. `--out` never overwrites the list that was read, however that was given.
 
 ## Other rules that a user would notice
 
@@ -56,8 +56,12 @@
 
 **Feeds**
 - There are no diodes, so every part conducts both ways.
-- A back feed is a supply if it leads into wiring that would otherwise be dead, or if it runs through
-  a single contact, as from one fuse's output to another's.
+- A back feed isn't a supply if it leads through two or more contacts into wiring that the path has
+  already made live, as from one fuse through a light switch and a parking switch to the output of
+  another. One into wiring that would otherwise be dead is a supply, and so is one through a single
+  contact.
+- A contact has a fuse across it if wires and one or more fuses join its ends, before or after the
+  load. One whose ends are joined by wires or the chassis alone carries no current.
 - A contact with a fuse across it conducts like a second fuse. So a path may run through several such
   contacts, or out through the fuse and back through the contact, if no terminal is met twice.
 
@@ -83,8 +87,12 @@
   the negative, a switch, a fuse or a relay is named before a load.
 - A part with both its ends on the chassis isn't refused. A master switch beside a strap from the
   negative to a ground point carries no current and is on no sheet.
-- Only wires decide whether every way to the negative passes through one point. A fuse or a switch
-  that goes around that point doesn't count as another strap.
+- The lead is each wire on a way from the negative to the first ground point that it meets, and that
+  point.
+- If all of those ways pass through one splice or terminal, a wire from there to a ground point is a
+  strap too. So a radio on the clamp is drawn with its wire to the battery, and shares no ground point.
+- If another strap avoids that point, both ways are real, and both are drawn. Only wires decide this,
+  so a fuse or a switch that goes around the point doesn't count as another strap.
 - A wire from one ground point to another is never a strap, and is beyond the negative lead. With only
   G0 strapped and a wire from G0 to G1, that wire is drawn for equipment on G1, and both it and G1 can
   be faulted.
@@ -107,6 +115,11 @@
   fuse, since its own current never passes through it.
 
 **Omitting**
+- Only a fuse, a switch, a relay or a load can be omitted. Any other part, or an unknown id, is refused.
+- A path that only meets another wire at an omitted part's terminal doesn't run through that part.
+- The circuit of a relay that wasn't picked goes with its last contact. A load or coil that has left
+  the sheet is other equipment, in the sharing notes and the symptoms.
+- An omitted part can still be set or faulted. `--readings` has lines for the parts that remain.
 - `--omit` never adds a path. Which paths work, and with which positions, goes by the whole vehicle.
 - A sheet's title goes by what's left of the pick. Words pick the same things with `--omit` as
   without, so they don't fall back on a relay when all the loads that they match are omitted.
@@ -118,14 +131,21 @@
   contacts were only in omitted paths.
 - An omitted part is named under the drawing if it would have a symbol with no `--omit` at all. If
   that sheet would be refused, it's named if it was picked or would be there were relays set by hand.
-- The line of omitted parts is never wrapped, so a long one widens the sheet.
+  Any other is accepted, and isn't named.
+- The omitted parts are named in the list's order, on one line, so a long line widens the sheet.
 
 **Faults and readings**
+- Only a switch can be set, and a splice or the battery can't be faulted. Those are refused, as is an
+  unknown part, position or wire.
+- Relays begin at rest. At first, and after each setting in order, they all follow their coils
+  together, round by round, until none moves. Only an `on` coil pulls in or holds.
 - An id may have a comma in it, so `--fault A,B` means the part of that name if there is one.
 - A fault that's given twice counts once, and so does one that breaks several wires or contacts.
-- A fault gets no warning if the exercise would be refused without it. Two faults that hide each
-  other each get one. Warnings go by the sheet that's left after `--omit`, and come only once the
-  output is written.
+- A fault gets a warning if `--readings` would print just the same without it, keeping the other
+  faults. So two faults that hide each other each get one, and a fault gets none if the exercise would
+  be refused without it.
+- Warnings go by the sheet that's left after `--omit`, come only once the output is written, and leave
+  the exit code at 0.
 - `--readings` is refused wherever the exercise's sheet would be, and by itself it reads the vehicle
   at rest.
 - The battery's terminals show their readings on the sheet. The ground point that's only named beside
