@@ -168,8 +168,8 @@ naming any file with the same bytes as the list. It then writes nothing.
   with the picked circuit.
 - **The search for paths has no time limit,** and says nothing meanwhile. One circuit from 20,000
   lines takes well under a second, and a chain of 1,000 relays takes 5 seconds. Loops of switches or
-  series loads are far slower, and `--omit` doesn't help. Eight reversing motors that were wrongly
-  marked `series` took 79 seconds, and one random tangle of 13 parts was stopped after 7 minutes.
+  series loads are far slower, and `--omit` doesn't help. One list with eight reversing motors
+  wrongly marked `series` took 79 seconds, and a random tangle of 13 parts was stopped after 7 minutes.
 - **An exercise has no time limit either,** though it usually adds little. In 20,000 lines, 1,000
   faults take a second and a half. Rings of relays that each flash at their own rate take as many
   rounds to refuse as the product of their lengths.
