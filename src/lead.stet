@@ -101,6 +101,7 @@ fn Harness.wires_to_body(self, car: Wiring) -> List<LinkId> {
 fn refuse_part_in_lead(car: Wiring, harness: Harness) {
   if not car.parts.any(part => part.kind == :ground) { return }
 
+  // allow(slow-guard): it checks just the one start, once for each list.
   wired = harness.wires.reachable([chassis]).filter(node => node != chassis)
   parts = wired.map(node => car.part_at(node))
 
